@@ -1,0 +1,17 @@
+# Notes
+
+## Open questions about the spec
+- **When do two positions, or two tools, match?** The spec only says that for signals. Here they match if the name and every number are the same. Two cells may each have a "pick" at different places, and reusing one for the other would send the robot to the wrong place with nobody asked to check. The cost is that a position which has been taught again no longer matches its original, so a later copy that needs it adds another.
+- **Who confirms a position?** Here a programmer records the pose that was taught, and a supervisor confirms it.
+- **What if a released routine's position has to be taught again?** Here that's refused until the release is withdrawn, so that work on a copy can't change a routine that's running.
+- **Is a position confirmed for one tool, or for all?** The spec says "in that cell", so for all. A copy that brings a new tool to a confirmed position doesn't make it unconfirmed, but the review shows that the tool is new.
+- **Do inputs and outputs share their numbers?** Here they don't, as on most controllers, so input 1 and output 1 are different slots.
+
+## Rules that must always hold
+1. A copy never overwrites an occupied slot, or changes a routine that's already in the cell.
+2. A copy is made whole or not at all. If there are too few free slots, nothing changes.
+3. A copied routine does what the original does: the same steps in the same order, each with a slot that means the same thing.
+4. A copy reuses what the cell already has. A signal is matched by its name and direction, never by its number.
+5. No released routine uses a position that's unconfirmed in its cell. A confirmation doesn't travel with a copy, or outlast a change to the pose.
+6. Only a supervisor confirms a position or releases a routine.
+7. A slot isn't freed while a routine uses it.
