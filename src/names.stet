@@ -1,0 +1,21 @@
+// The names that people give to cells, routines and slots.
+import unicode
+
+pub type Name = Text where is_name(it), "must be 1 to 100 characters that can be seen, on one line"
+
+fn is_name(text: Str) -> Bool {
+  text.char_count() <= 100
+    and not unicode.trim(text).is_empty()
+    and not text.char_list().any(char => char.is_unsafe_to_print() or char is '\n' | '\t')
+}
+
+// Two names are the same if their keys are. Teach pendants often write half-width katakana, and
+// Japanese keyboards full-width letters, so width is ignored, along with case and outer spaces.
+pub fn key(name: Str) -> Text { unicode.name_key(unicode.nfkc(name)) }
+
+expect key("ﾊﾝﾄﾞ開") == key("ハンド開")
+expect key("ＣＬＡＭＰ１　") == key("clamp1")
+expect key("ハンド開") != key("ハンド閉")
+expect key("ハンド") != key("ハント")
+expect is_name("原点") and is_name("ワーク　有り") and is_name("点".repeat(100))
+expect not is_name(each("", "\u{3000}", "a\nb", "a\rb", "a\u{0}", "点".repeat(101)))
