@@ -80,3 +80,12 @@ pub Cells is row_ids.Table {
 }
 
 pub fn cells() -> sql.Writable<Cells, sql.Everyone> { Cells.rows() }
+
+pub type Slots {}
+
+Slots is tables.Shared {
+  name = "slot"
+  fixed = ["cell_id", "kind", "number"]
+}
+
+pub fn slots() -> sql.Writable<Slots, sql.Everyone> { Slots.rows() }

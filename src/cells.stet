@@ -2,17 +2,26 @@
 import error
 import json { Json }
 import sql { Row }
-import server/db { Tx }
-import server/http { Created }
+import server/db { Page, Tx }
+import server/http { Created, SignedIn }
+import server/owned
 import server/row_ids { Id }
 import server/verbs { Verbs }
 import ./access { Cells, Supervisor }
 import ./names { Name }
 import ./slots { Capacity }
 
-pub fn add_routes(edit router: http.Router<Text>) { router.change("POST /cells", add_cell) }
+pub fn add_routes(edit router: http.Router<Text>) {
+  router.change("POST /cells", add_cell)
+  router.read("GET /cells", list_cells)
+  router.query("GET /cells/:id", show_cell)
+}
 
 pub data Cell is Json, Row { id: Id<Cells>, name: Text, capacity: Capacity }
+
+pub fn find(edit tx: Tx, id: Int) -> Cell {
+  tx.find<Cell>(access.cells(), id) else fail error.not_found("there's no such cell")
+}
 
 data NewCell is Json { name: Name, capacity: Capacity }
 
@@ -27,3 +36,9 @@ fn add_cell(_: Supervisor, edit tx: Tx, new: NewCell) -> Created<Cell> {
       else fail error.conflict("another cell has that name", code: "name_taken")
   )
 }
+
+fn list_cells(_: SignedIn<Text>, paging: owned.Wanted<100>) -> Page<Cell> {
+  db.page<Cell>(access.cells(), "id", paging.page())
+}
+
+fn show_cell(_: SignedIn<Text>, edit tx: Tx, id: Int) -> Cell { find(edit tx, id) }

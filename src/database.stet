@@ -37,5 +37,19 @@ pub Migrations is db.Schema {
           outputs integer not null check (outputs >= 0))
         """,
     ),
+    db.step(
+      "create_slot",
+      """
+        create table slot (
+          cell_id bigint not null references cell,
+          kind text not null check (kind in ('position', 'tool', 'input', 'output')),
+          number integer not null check (number >= 1),
+          name_key text not null,
+          definition jsonb not null check (definition ->> 'kind' = kind),
+          primary key (cell_id, kind, number));
+        create unique index signal_by_name on slot (cell_id, kind, name_key)
+          where kind in ('input', 'output')
+        """,
+    ),
   ]
 }

@@ -10,12 +10,14 @@ import server/db { Db, Tx }
 import server/http
 import ./access { Role }
 import ./accounts
+import ./cell_slots
 import ./cells
 import ./database
 
 fn add_routes(edit router: http.Router<Text>) {
   accounts.add_routes(edit router)
   cells.add_routes(edit router)
+  cell_slots.add_routes(edit router)
   router.health("/healthz", () => true)
 }
 

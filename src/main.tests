@@ -58,9 +58,105 @@ test "a supervisor adds a cell, under a name of its own" {
 
     added = sato.post("/cells", new_cell("溶接1"))
     expect added.status() == 201 and added.int_at("capacity.tools") == 10
+    expect ito.get("/cells/{added.int_at("id")}").body == added.body
+    expect ito.get("/cells").text_at("items.0.name") == "溶接1"
+    expect ito.get("/cells/99").status() == 404
     expect is_conflict(sato.post("/cells", new_cell("溶接１")), "name_taken")
     for bad in [new_cell(" "), new_cell("B", -1), new_cell("B", 10_000)] {
       expect sato.post("/cells", bad).status() == 400
     }
+  })
+}
+
+// ## Slots
+
+// The people in a scene, and two empty cells.
+data Factory { programmer: TestClient, supervisor: TestClient, cell_a: Int, cell_b: Int }
+
+fn open_factory(size_of_b: Int = 10) -> Factory {
+  supervisor = add_person("sato", :supervisor)
+  Factory {
+    programmer: add_person("ito", :programmer),
+    cell_a: supervisor.post("/cells", new_cell("A")).int_at("id"),
+    cell_b: supervisor.post("/cells", new_cell("B", size_of_b)).int_at("id"),
+    supervisor,
+  }
+}
+
+fn pose(x: Str) -> Text {
+  "\{\"x\":{x},\"y\":0,\"z\":250.5,\"rx\":180,\"ry\":0,\"rz\":-90}"
+}
+
+fn named(kind: Str, name: Str) -> json.Writer { json.object().put("kind", kind).put("name", name) }
+
+fn position(name: Str, x: Str) -> json.Writer { named("position", name).raw("pose", pose(x)) }
+
+fn tool(name: Str, payload_kg: Int) -> json.Writer {
+  named("tool", name).raw("offset", pose("0")).put("payload_kg", payload_kg)
+}
+
+fn input(name: Str) -> json.Writer { named("input", name) }
+
+fn output(name: Str) -> json.Writer { named("output", name) }
+
+fn Factory.try_define(self, cell: Int, number: Int, take definition: json.Writer) -> Reply {
+  body = json.object().put("number", number).object("definition", definition).finish()
+  @programmer.post("/cells/{cell}/slots", body)
+}
+
+fn Factory.define(self, cell: Int, number: Int, take definition: json.Writer) {
+  expect @try_define(cell, number, definition).status() == 201
+}
+
+fn Factory.slots(self, cell: Int) -> Reply { @programmer.get("/cells/{cell}/slots") }
+
+test "a slot is only defined if the cell has it and it's free" {
+  with_server(() => {
+    factory = open_factory()
+    cell = factory.cell_a
+    factory.define(cell, 10, position("原点", "100.125"))
+    factory.define(cell, 10, tool("ハンド", 3))
+    factory.define(factory.cell_b, 10, position("別", "1"))
+
+    expect is_conflict(factory.try_define(cell, 10, position("置く", "1")), "slot_occupied")
+    expect is_conflict(factory.try_define(cell, 11, position("置く", "1")), "beyond_capacity")
+    expect factory.try_define(cell, 0, position("置く", "1")).status() == 400
+    expect factory.try_define(cell, 1, position("置く", "0.0001")).status() == 400
+    expect factory.try_define(99, 1, position("置く", "1")).status() == 404
+
+    expect factory.slots(cell).int_at("items.size") == 2
+    expect factory.slots(cell).text_at("items.0.definition.name") == "原点"
+    expect factory.slots(cell).json_at("items.0.definition.pose.x") == "100.125"
+    tools = factory.programmer.get("/cells/{cell}/slots?kind=tool")
+    expect tools.int_at("items.size") == 1 and tools.text_at("items.0.definition.name") == "ハンド"
+
+    expect factory.programmer.delete("/cells/{cell}/slots/position/10").status() == 204
+    expect factory.programmer.delete("/cells/{cell}/slots/position/10").status() == 404
+    expect factory.slots(cell).int_at("items.size") == 1
+    expect factory.slots(factory.cell_b).int_at("items.size") == 1
+    factory.define(cell, 10, position("置く", "1"))
+  })
+}
+
+test "a cell has one signal for each name and direction" {
+  with_server(() => {
+    factory = open_factory()
+    factory.define(factory.cell_a, 1, input("クランプ"))
+    factory.define(factory.cell_a, 1, output("クランプ"))
+    factory.define(factory.cell_b, 1, input("クランプ"))
+    expect is_conflict(factory.try_define(factory.cell_a, 2, input("ｸﾗﾝﾌﾟ")), "name_taken")
+  })
+}
+
+test "a list of slots can be read a page at a time" {
+  with_server(() => {
+    factory = open_factory()
+    factory.define(factory.cell_a, 2, input("a"))
+    factory.define(factory.cell_a, 1, output("b"))
+    path = "/cells/{factory.cell_a}/slots?limit=1"
+    first = factory.programmer.get(path)
+    expect first.text_at("items.0.definition.name") == "a"
+    second = factory.programmer.get("{path}&after={first.text_at("next")}")
+    expect second.text_at("items.0.definition.name") == "b"
   })
 }

@@ -1,0 +1,95 @@
+// The routes for a cell's slots, and the statements that read and fill them.
+import error
+import json { AsText, Json }
+import sql { Row }
+import server/db { Page, Tx }
+import server/http { Created, SignedIn }
+import server/owned
+import server/verbs { Verbs }
+import ./access
+import ./cells
+import ./names
+import ./slots { Definition, Kind, Number, Slot }
+
+pub fn add_routes(edit router: http.Router<Text>) {
+  router.change("POST /cells/:cell_id/slots", define_slot)
+  router.query("GET /cells/:cell_id/slots", list_slots)
+  router.change("DELETE /cells/:cell_id/slots/:kind/:number", free_slot)
+}
+
+data NewRow is Row {
+  cell_id: Int,
+  kind: Kind,
+  number: Number,
+  name_key: Text,
+  definition: AsText<Definition>,
+}
+
+// Only ever inserts, so if a slot is occupied, the primary key fails the whole transaction.
+pub fn fill(edit tx: Tx, cell_id: Int, definitions: Map<Slot, Definition>) {
+  rows = definitions.map((slot, definition) => NewRow {
+    cell_id,
+    kind: slot.kind,
+    number: slot.number,
+    name_key: names.key(definition.name()),
+    definition: AsText(definition),
+  })
+
+  _ = tx.insert_all(access.slots(), rows)
+}
+
+fn is_slot(cell_id: Int, slot: Slot) -> sql.Fragment<access.Slots> {
+  "cell_id = {cell_id} and kind = {slot.kind} and number = {slot.number}"
+}
+
+data OccupiedSlot is Json, Row { kind: Kind, number: Number, definition: AsText<Definition> }
+
+fn find(edit tx: Tx, cell_id: Int, slot: Slot) -> OccupiedSlot? {
+  tx.one<OccupiedSlot>("select * from {access.slots()} where {is_slot(cell_id, slot)}")
+}
+
+data NewSlot is Json { number: Number, definition: Definition }
+
+fn define_slot(_: SignedIn<Text>, edit tx: Tx, cell_id: Int, new: NewSlot) -> Created<Slot> {
+  slot = Slot { kind: new.definition.kind(), number: new.number }
+  capacity = cells.find(edit tx, cell_id).capacity.of(slot.kind)
+  if slot.number > capacity {
+    fail error.conflict("the cell only has {capacity} {slot.kind} slots", code: "beyond_capacity")
+  }
+
+  if find(edit tx, cell_id, slot) is not none {
+    fail error.conflict("{slot.kind} {slot.number} is occupied", code: "slot_occupied")
+  }
+
+  // A copy finds a signal by its name and direction, so only one may have them.
+  namesake = tx.one<Int>("""
+    select number from {access.slots()}
+    where cell_id = {cell_id} and kind = {slot.kind} and kind in ('input', 'output')
+      and name_key = {names.key(new.definition.name())}
+    """)
+  if namesake is some(number) {
+    fail error.conflict("{slot.kind} {number} has that name", code: "name_taken")
+  }
+
+  fill(edit tx, cell_id, Map.of_pairs([(slot, new.definition)]))
+  Created(slot)
+}
+
+data Filter is http.Query { kind: Kind? = none }
+
+fn list_slots(
+  _: SignedIn<Text>,
+  edit tx: Tx,
+  cell_id: Int,
+  filter: Filter,
+  paging: owned.Wanted<500>,
+) -> Page<OccupiedSlot> {
+  _ = cells.find(edit tx, cell_id)
+  var rows = access.slots().where("cell_id = {cell_id}")
+  if filter.kind is some(kind) { rows = rows.where("kind = {kind}") }
+  tx.page<OccupiedSlot>(rows, "kind, number", paging.page())
+}
+
+fn free_slot(_: SignedIn<Text>, edit tx: Tx, cell_id: Int, kind: Kind, number: Number) {
+  tx.must_change("delete from {access.slots()} where {is_slot(cell_id, Slot { kind, number })}")
+}
