@@ -89,3 +89,23 @@ Slots is tables.Shared {
 }
 
 pub fn slots() -> sql.Writable<Slots, sql.Everyone> { Slots.rows() }
+
+pub type Routines {}
+
+Routines is tables.Shared {
+  name = "routine"
+  fixed = ["cell_id", "steps"]
+}
+
+pub Routines is row_ids.Table {
+  Key = Int
+  fn column() -> row_ids.Column { Routines.whole().ids_in("id") }
+}
+
+pub fn routines() -> sql.Writable<Routines, sql.Everyone> { Routines.rows() }
+
+// Which routines use which slots.
+pub type Uses {}
+Uses is tables.Shared { name = "slot_use" }
+
+pub fn uses() -> sql.Writable<Uses, sql.Everyone> { Uses.rows() }

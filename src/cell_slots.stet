@@ -38,7 +38,7 @@ pub fn fill(edit tx: Tx, cell_id: Int, definitions: Map<Slot, Definition>) {
   _ = tx.insert_all(access.slots(), rows)
 }
 
-fn is_slot(cell_id: Int, slot: Slot) -> sql.Fragment<access.Slots> {
+fn is_slot(cell_id: Int, slot: Slot) -> sql.Fragment<Slot> {
   "cell_id = {cell_id} and kind = {slot.kind} and number = {slot.number}"
 }
 
@@ -46,6 +46,10 @@ data OccupiedSlot is Json, Row { kind: Kind, number: Number, definition: AsText<
 
 fn find(edit tx: Tx, cell_id: Int, slot: Slot) -> OccupiedSlot? {
   tx.one<OccupiedSlot>("select * from {access.slots()} where {is_slot(cell_id, slot)}")
+}
+
+pub fn occupied(edit tx: Tx, cell_id: Int) -> Set<Slot> {
+  Set.of(tx.all<Slot>("select kind, number from {access.slots()} where cell_id = {cell_id}"))
 }
 
 data NewSlot is Json { number: Number, definition: Definition }
@@ -91,5 +95,14 @@ fn list_slots(
 }
 
 fn free_slot(_: SignedIn<Text>, edit tx: Tx, cell_id: Int, kind: Kind, number: Number) {
-  tx.must_change("delete from {access.slots()} where {is_slot(cell_id, Slot { kind, number })}")
+  slot = Slot { kind, number }
+  user = tx.one<Int>("""
+    select routine_id from {access.uses()} where {is_slot(cell_id, slot)}
+    order by routine_id limit 1
+    """)
+  if user is some(routine_id) {
+    fail error.conflict("routine {routine_id} uses that slot", code: "slot_in_use")
+  }
+
+  tx.must_change("delete from {access.slots()} where {is_slot(cell_id, slot)}")
 }

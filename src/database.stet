@@ -51,5 +51,29 @@ pub Migrations is db.Schema {
           where kind in ('input', 'output')
         """,
     ),
+    db.step(
+      "create_routine",
+      """
+        create table routine (
+          id bigserial primary key,
+          cell_id bigint not null references cell,
+          name text not null,
+          name_key text not null,
+          steps jsonb not null,
+          created_by bigint not null references account,
+          created_at timestamptz not null default now(),
+          unique (cell_id, name_key),
+          unique (cell_id, id));
+        create table slot_use (
+          routine_id bigint not null,
+          cell_id bigint not null,
+          kind text not null,
+          number integer not null,
+          primary key (routine_id, kind, number),
+          foreign key (cell_id, routine_id) references routine (cell_id, id) on delete cascade,
+          foreign key (cell_id, kind, number) references slot);
+        create index slot_use_by_slot on slot_use (cell_id, kind, number)
+        """,
+    ),
   ]
 }

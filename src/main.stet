@@ -13,11 +13,13 @@ import ./accounts
 import ./cell_slots
 import ./cells
 import ./database
+import ./routines
 
 fn add_routes(edit router: http.Router<Text>) {
   accounts.add_routes(edit router)
   cells.add_routes(edit router)
   cell_slots.add_routes(edit router)
+  routines.add_routes(edit router)
   router.health("/healthz", () => true)
 }
 

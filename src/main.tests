@@ -4,6 +4,8 @@ import keys { FakeKeys }
 import server/db { Schema }
 import server/scenarios { Reply, TestClient, anonymous, as_user }
 import server/test_db
+import ./slots { Number }
+import ./steps { Move, Pause, SelectTool, SetOutput, Step, WaitForInput }
 
 with scenarios
 
@@ -158,5 +160,88 @@ test "a list of slots can be read a page at a time" {
     expect first.text_at("items.0.definition.name") == "a"
     second = factory.programmer.get("{path}&after={first.text_at("next")}")
     expect second.text_at("items.0.definition.name") == "b"
+  })
+}
+
+// ## Routines
+
+fn move_to(position: Number) -> Step {
+  :move(Move { position, motion: :linear, speed_percent: 40 })
+}
+
+// The steps of a routine that picks up a part, with the slots that it has in some cell.
+fn picking(home: Number, part: Number, tool: Number, ready: Number, grip: Number) -> List<Step> {
+  [
+    :select_tool(SelectTool { tool }),
+    move_to(home),
+    :wait_for_input(WaitForInput { input: ready, is_on: true }),
+    move_to(part),
+    :set_output(SetOutput { output: grip, is_on: true }),
+    :pause(Pause { milliseconds: 200 }),
+    move_to(home),
+  ]
+}
+
+fn Factory.try_add_routine(self, cell: Int, name: Str, steps: [Step]) -> Reply {
+  body = json.object().put("name", name).put("steps", steps).finish()
+  @programmer.post("/cells/{cell}/routines", body)
+}
+
+fn Factory.add_routine(self, cell: Int, name: Str, steps: [Step]) -> Int {
+  @try_add_routine(cell, name, steps).int_at("id")
+}
+
+fn Factory.steps(self, routine: Int) -> List<Step> {
+  json.decode<List<Step>>(@programmer.get("/routines/{routine}").json_at("steps"))
+}
+
+// Adds that routine to cell A, with its slots.
+fn Factory.add_picking(self) -> Int {
+  @define(@cell_a, 1, position("原点", "0"))
+  @define(@cell_a, 2, position("取る", "420"))
+  @define(@cell_a, 1, tool("ハンド", 3))
+  @define(@cell_a, 1, input("ワーク有り"))
+  @define(@cell_a, 1, output("ハンド閉"))
+  @add_routine(@cell_a, "取り出し", picking(home: 1, part: 2, tool: 1, ready: 1, grip: 1))
+}
+
+test "a routine reads back as it was written, and only from its own cell" {
+  with_server(() => {
+    factory = open_factory()
+    id = factory.add_picking()
+    expect factory.steps(id) == picking(home: 1, part: 2, tool: 1, ready: 1, grip: 1)
+    expect factory.programmer.get("/routines/{id}").text_at("name") == "取り出し"
+    expect factory.programmer.get("/cells/{factory.cell_a}/routines").int_at("items.0.id") == id
+    expect factory.programmer.get("/cells/{factory.cell_b}/routines").int_at("items.size") == 0
+  })
+}
+
+test "a routine needs a name of its own, some steps, and slots that its cell defines" {
+  with_server(() => {
+    factory = open_factory()
+    _ = factory.add_picking()
+    (a, b) = (factory.cell_a, factory.cell_b)
+    expect is_conflict(factory.try_add_routine(a, "取り出し", [move_to(1)]), "name_taken")
+    expect factory.try_add_routine(a, "空", []).status() == 400
+    expect is_conflict(factory.try_add_routine(b, "戻る", [move_to(1)]), "slot_undefined")
+
+    // The cell has a position 2, but no tool 2.
+    refused = factory.try_add_routine(a, "戻る", [move_to(2), :select_tool(SelectTool { tool: 2 })])
+    expect refused.text_at("error") == "step 2 uses tool 2, which isn't defined"
+  })
+}
+
+test "a slot can't be freed until its last routine is deleted" {
+  with_server(() => {
+    factory = open_factory()
+    routines = [factory.add_picking(), factory.add_routine(factory.cell_a, "戻る", [move_to(1)])]
+    home = "/cells/{factory.cell_a}/slots/position/1"
+    for id in routines {
+      expect is_conflict(factory.programmer.delete(home), "slot_in_use")
+      expect factory.programmer.delete("/routines/{id}").status() == 204
+      expect factory.programmer.get("/routines/{id}").status() == 404
+    }
+
+    expect factory.programmer.delete(home).status() == 204
   })
 }

@@ -1,0 +1,103 @@
+// The routes for routines. A routine's steps never change, so what's reviewed is what's released.
+import error
+import format
+import json { AsText, Json }
+import sql { Row }
+import server/db { Page, Tx }
+import server/http { Created, SignedIn }
+import server/owned
+import server/row_ids { Id }
+import server/verbs { Verbs }
+import ./access { Routines }
+import ./cell_slots
+import ./cells
+import ./names { Name }
+import ./slots { Slot }
+import ./steps { Step, used_slots }
+
+pub fn add_routes(edit router: http.Router<Text>) {
+  router.with(http.Options { max_body: 2_000_000 }, group => {
+    group.change("POST /cells/:cell_id/routines", add_routine)
+  })
+
+  router.query("GET /cells/:cell_id/routines", list_routines)
+  router.query("GET /routines/:id", show_routine)
+  router.change("DELETE /routines/:id", delete_routine)
+}
+
+pub data Summary is Json, Row {
+  id: Id<Routines>,
+  cell_id: Int,
+  name: Text,
+  created_by: Int,
+  created_at: Moment,
+}
+
+pub data Routine is Row { summary: Summary, steps: AsText<List<Step>> }
+
+pub fn find(edit tx: Tx, id: Int) -> Routine {
+  tx.find<Routine>(access.routines(), id) else fail error.not_found("there's no such routine")
+}
+
+type Steps = List<Step> where 1 <= it.size <= 10_000
+pub data NewRoutine is Json { name: Name, steps: Steps }
+
+data Use is Row { routine_id: Int, cell_id: Int, slot: Slot }
+
+// Also records the slots that the routine uses, which the database's rules go by.
+pub fn insert(edit tx: Tx, caller: SignedIn<Text>, cell_id: Int, new: NewRoutine) -> Summary {
+  added = tx.execute_one<Summary>("""
+    insert into {access.routines()} (cell_id, name, name_key, steps, created_by)
+    values (
+      {cell_id}, {new.name}, {names.key(new.name)}, {AsText(new.steps)},
+      {access.account_id(caller)})
+    on conflict (cell_id, name_key) do nothing returning *
+    """)
+    else fail error.conflict("the cell has a routine with that name", code: "name_taken")
+
+  uses = used_slots(new.steps).map(slot => Use { routine_id: added.id.value, cell_id, slot })
+  _ = tx.insert_all(access.uses(), uses)
+  added
+}
+
+fn add_routine(
+  caller: SignedIn<Text>,
+  edit tx: Tx,
+  cell_id: Int,
+  new: NewRoutine,
+) -> Created<Summary> {
+  _ = cells.find(edit tx, cell_id)
+  occupied = cell_slots.occupied(edit tx, cell_id)
+  for index, step in new.steps {
+    if step.slot() is some(slot) and not occupied.has(slot) {
+      fail error.conflict(
+        "step {index + 1} uses {slot.kind} {slot.number}, which isn't defined",
+        code: "slot_undefined",
+      )
+    }
+  }
+
+  Created(insert(edit tx, caller, cell_id, new))
+}
+
+fn list_routines(
+  _: SignedIn<Text>,
+  edit tx: Tx,
+  cell_id: Int,
+  paging: owned.Wanted<100>,
+) -> Page<Summary> {
+  _ = cells.find(edit tx, cell_id)
+  tx.page<Summary>(access.routines().where("cell_id = {cell_id}"), "id", paging.page())
+}
+
+data RoutineView is Json { summary: format.Flat<Summary>, steps: List<Step> }
+
+fn show_routine(_: SignedIn<Text>, edit tx: Tx, id: Int) -> RoutineView {
+  routine = find(edit tx, id)
+  RoutineView { summary: format.Flat(routine.summary), steps: routine.steps.value }
+}
+
+// Its slots stay defined, since other routines may use them.
+fn delete_routine(_: SignedIn<Text>, edit tx: Tx, id: Int) {
+  tx.must_change("delete from {access.routines()} where id = {id}")
+}

@@ -1,0 +1,47 @@
+// A routine's steps, and the slots that they refer to.
+import json { Json }
+import ./slots { Number, Slot }
+
+pub type Motion = joint | linear
+pub type Percent = Int where 1 <= it <= 100
+pub type Milliseconds = Int where it >= 0
+
+pub data Move { position: Number, motion: Motion, speed_percent: Percent }
+pub data SelectTool { tool: Number }
+pub data SetOutput { output: Number, is_on: Bool }
+pub data WaitForInput { input: Number, is_on: Bool }
+pub data Pause { milliseconds: Milliseconds }
+
+pub type Step =
+  | move(Move)
+  | select_tool(SelectTool)
+  | set_output(SetOutput)
+  | wait_for_input(WaitForInput)
+  | pause(Pause)
+
+pub Step is Json {
+  tag = :member("type")
+  is_saved = true
+}
+
+pub fn Step.slot(self) -> Slot? {
+  match self {
+    :move(step) => Slot { kind: :position, number: step.position }
+    :select_tool(step) => Slot { kind: :tool, number: step.tool }
+    :set_output(step) => Slot { kind: :output, number: step.output }
+    :wait_for_input(step) => Slot { kind: :input, number: step.input }
+    :pause(_) => none
+  }
+}
+
+// In the order in which they're first used.
+pub fn used_slots(steps: [Step]) -> Set<Slot> {
+  claim every slot: Slot { result.has(slot) == steps.any(step => step.slot() == slot) }
+
+  var used = Set<Slot>()
+  for step in steps {
+    if step.slot() is some(slot) { used.add(slot) }
+  }
+
+  used
+}
