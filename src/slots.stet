@@ -28,7 +28,7 @@ pub fn Capacity.of(self, kind: Kind) -> Count {
 }
 
 // These are exact, so that a definition equals its copy however it was stored or sent.
-type Thousandths = Decimal(3)
+pub type Thousandths = Decimal(3)
 pub type Millimeters = Thousandths where -1_000_000 <= it <= 1_000_000
 pub type Degrees = Thousandths where -360 <= it <= 360
 pub type Kilograms = Thousandths where 0 <= it <= 100_000
@@ -71,3 +71,6 @@ pub fn Definition.name(self) -> Str {
     :input(signal) | :output(signal) => signal.name
   }
 }
+
+// A cell's slots. Those that have no definition are free.
+pub data Layout { capacity: Capacity, definitions: Map<Slot, Definition> }

@@ -34,6 +34,17 @@ pub fn Step.slot(self) -> Slot? {
   }
 }
 
+// The same step, for another slot of the same kind.
+pub fn Step.with_number(self, number: Number) -> Step {
+  match self {
+    :move(step) => :move(Move { ..step, position: number })
+    :select_tool(_) => :select_tool(SelectTool { tool: number })
+    :set_output(step) => :set_output(SetOutput { ..step, output: number })
+    :wait_for_input(step) => :wait_for_input(WaitForInput { ..step, input: number })
+    :pause(step) => :pause(step)
+  }
+}
+
 // In the order in which they're first used.
 pub fn used_slots(steps: [Step]) -> Set<Slot> {
   claim every slot: Slot { result.has(slot) == steps.any(step => step.slot() == slot) }

@@ -1,0 +1,90 @@
+import ./slots { Capacity, Millimeters, Position, Signal, Tool }
+import ./names { Name }
+import ./steps { Move, Pause, SelectTool, SetOutput, WaitForInput }
+
+fn at(x: Millimeters) -> Pose { Pose { x, y: 0, z: 0, rx: 0, ry: 0, rz: 0 } }
+
+fn position(name: Name, x: Millimeters) -> Definition { :position(Position { name, pose: at(x) }) }
+
+fn tool(name: Name, x: Millimeters, payload_kg: Kilograms) -> Definition {
+  :tool(Tool { name, offset: at(x), payload_kg })
+}
+
+fn input(name: Name) -> Definition { :input(Signal { name }) }
+
+fn output(name: Name) -> Definition { :output(Signal { name }) }
+
+// A cell with three slots of each kind.
+fn cell(entries: [(Number, Definition)]) -> Layout {
+  Layout {
+    capacity: Capacity { positions: 3, tools: 3, inputs: 3, outputs: 3 },
+    definitions: Map.of(entries, ((number, held)) => (Slot { kind: held.kind(), number }, held)),
+  }
+}
+
+fn step_using(slot: Slot) -> Step {
+  match slot.kind {
+    :position => :move(Move { position: slot.number, motion: :linear, speed_percent: 30 })
+    :tool => :select_tool(SelectTool { tool: slot.number })
+    :input => :wait_for_input(WaitForInput { input: slot.number, is_on: true })
+    :output => :set_output(SetOutput { output: slot.number, is_on: false })
+  }
+}
+
+// Copies a routine that has a step for each of the source's slots, and returns the steps' numbers.
+fn numbers_after(source: Layout, target: Layout) -> List<Int> {
+  copied = plan(source.definitions.keys().map(step_using), source.definitions, target)
+  copied.steps.filter_map(step => step.slot().map(slot => Int(slot.number)))
+}
+
+test "a signal is matched by its name and direction, whatever its number" {
+  source = cell([(1, input("クランプ")), (1, output("クランプ"))])
+  target = cell([(1, input("扉")), (3, input("ｸﾗﾝﾌﾟ")), (2, output("クランプ"))])
+  expect numbers_after(source, target) == [3, 2]
+  expect numbers_after(source, cell([(3, output("クランプ"))])) == [1, 3]
+}
+
+test "a position or a tool is only reused if its name and all of its numbers match" {
+  source = cell([(1, position("home", 5)), (1, tool("hand", 5, 2))])
+  expect numbers_after(source, cell([(3, position("HOME", 5)), (3, tool("hand", 5, 2))])) == [3, 3]
+
+  other_position = each(position("home", 5.001), position("wait", 5))
+  other_tool = each(tool("hand", 5.001, 2), tool("hand", 5, 2.001), tool("claw", 5, 2))
+  expect numbers_after(source, cell([(1, other_position), (1, other_tool)])) == [2, 2]
+}
+
+test "numbers that trade places are each rewritten once" {
+  source = cell([(1, input("a")), (2, input("b"))])
+  expect numbers_after(source, cell([(1, input("b")), (2, input("a"))])) == [2, 1]
+}
+
+test "new slots fill the gaps from the lowest up, and the lowest match is reused" {
+  source = cell([(3, input("a")), (1, input("b")), (2, position("home", 0))])
+  target = cell([(2, input("c")), (3, position("home", 0)), (1, position("home", 0))])
+  expect numbers_after(source, target) == [1, 3, 1]
+}
+
+test "a copy takes one slot for each that the routine uses, however often it does" {
+  source = cell([(2, input("used")), (3, input("unused"))])
+  wait = step_using(Slot { kind: :input, number: 2 })
+  copied = plan([wait, :pause(Pause { milliseconds: 5 }), wait], source.definitions, cell([]))
+  expect copied.added == cell([(1, input("used"))]).definitions
+  expect copied.steps[1] == :pause(Pause { milliseconds: 5 })
+}
+
+test "a full cell takes a routine whose slots all match" {
+  full = cell([(1, input("a")), (2, input("b")), (3, input("c"))])
+  expect numbers_after(full, full) == [1, 2, 3]
+}
+
+test "a refusal lists each kind that's short" {
+  source = cell([(1, input("a")), (2, input("b")), (1, tool("hand", 0, 1)), (1, output("c"))])
+  var target = cell([(1, input("x")), (3, input("y"))])
+  target.capacity.tools = 0
+  expect numbers_after(source, target) fails TooFewSlots {
+    shortages: [
+      Shortage { kind: :tool, needed: 1, free: 0 },
+      Shortage { kind: :input, needed: 2, free: 1 },
+    ],
+  }
+}
