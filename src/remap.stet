@@ -3,27 +3,129 @@ import ./names
 import ./slots { Definition, Kilograms, Kind, Layout, Number, Pose, Slot }
 import ./steps { Step, used_slots }
 
-// `numbers` has the target's number for each slot that the routine uses in its source, and `added`
-// has the target's slots that the copy fills.
-pub data Plan { steps: List<Step>, numbers: Map<Slot, Number>, added: Map<Slot, Definition> }
+// Each slot that the routine uses in its source is in `reused` or in `assigned`, with its number in
+// the target. `added` has the target's slots that the copy fills.
+pub data Plan {
+  steps: List<Step>,
+  reused: Map<Slot, Number>,
+  assigned: Map<Slot, Number>,
+  added: Map<Slot, Definition>,
+}
 
 pub data Shortage { kind: Kind, needed: Int, free: Int }
 pub data TooFewSlots { shortages: List<Shortage> }
 
-pub fn plan(steps: [Step], source: Map<Slot, Definition>, target: Layout) -> Plan {
-  require steps.all(step => step.slot() is not some(slot) or source.has(slot))
+pub fn plan(steps: [Step], source: Layout, target: Layout) -> Plan {
+  require steps.all(step => step.slot() is not some(slot) or source.definitions.has(slot))
 
-  existing = by_identity(target.definitions)
-  var numbers = Map<Slot, Number>(), unmatched = List<Slot>()
-  for slot in used_slots(steps) {
-    match existing.get(identity(slot.kind, source[slot])) {
-      some(number) => numbers[slot] = number
-      none => unmatched.push(slot)
+  // A copy only fills slots that the cell has, and that are free.
+  claim if succeeds {
+    every slot, _ in result.added { is_free(target, slot) }
+  }
+
+  // It has the same steps in the same order, and each has a slot that matches the original's.
+  claim if succeeds {
+    result.steps.size == steps.size and every i in 0..steps.size {
+      does_the_same(steps[i], source, result.steps[i], target, result.added)
     }
   }
 
-  var added = Map<Slot, Definition>(), shortages = List<Shortage>()
-  for kind in Kind.all {
+  // It adds nothing that the cell has already.
+  claim if succeeds {
+    every _, definition in result.added { not has_match(target, definition) }
+  }
+
+  // It's refused if, and only if, some kind has too few free slots.
+  claim fails == Kind.all.any(kind => {
+    count_needed(used_slots(steps), source, target, kind) > count_free(target, kind)
+  })
+
+  used = used_slots(steps)
+  reused = find_matches(used, source, target)
+  unmatched = used.filter(slot => not reused.has(slot))
+  prove every kind: Kind {
+    unmatched.count(slot => slot.kind == kind) == count_needed(used, source, target, kind)
+  } by {
+    count_same(
+      used,
+      slot => slot.kind == kind and not reused.has(slot),
+      slot => is_needed(slot, source, target, kind),
+    )
+  }
+
+  assigned = assign_free(unmatched, target)
+
+  var added = Map<Slot, Definition>()
+  for slot, number in assigned {
+    invariant every to, definition in added {
+      is_free(target, to) and not has_match(target, definition)
+    }
+
+    invariant every from, to in assigned {
+      _rest.has(from)
+        or added.get(Slot { kind: from.kind, number: to }) == source.definitions.get(from)
+    }
+
+    added[Slot { kind: slot.kind, number }] = source.definitions[slot]
+  }
+
+  Plan { steps: steps.map(step => renumbered(step, reused, assigned)), reused, assigned, added }
+}
+
+fn renumbered(step: Step, reused: Map<Slot, Number>, assigned: Map<Slot, Number>) -> Step {
+  slot = step.slot() else return step
+  step.with_number(reused.get(slot) else assigned[slot])
+}
+
+// Returns the target's number for each of the `used` slots that it has a match for.
+fn find_matches(used: [Slot], source: Layout, target: Layout) -> Map<Slot, Number> {
+  require used.all(slot => source.definitions.has(slot))
+  claim every slot in used {
+    result.has(slot) == has_match(target, source.definitions[slot])
+  }
+
+  claim are_matches(result, source, target)
+
+  existing = by_identity(target)
+  var matched = Map<Slot, Number>()
+  for index, slot in used {
+    invariant are_matches(matched, source, target)
+    invariant every done in used[..index] {
+      matched.has(done) or not has_match(target, source.definitions[done])
+    }
+
+    wanted = source.definitions[slot]
+    key = identity(wanted)
+    prove every _, held in target.definitions { matches(held, wanted) == (identity(held) == key) }
+
+    if existing.get(key) is some(number) { matched[slot] = number }
+  }
+
+  matched
+}
+
+// Gives each of the `unmatched` slots a free number in the target.
+fn assign_free(unmatched: [Slot], target: Layout) -> Map<Slot, Number> {
+  claim fails == Kind.all.any(kind => {
+    unmatched.count(slot => slot.kind == kind) > count_free(target, kind)
+  })
+
+  claim if succeeds {
+    every slot: Slot { result.has(slot) == unmatched.has(slot) }
+  }
+
+  claim if succeeds { are_free_and_apart(result, target) }
+
+  var assigned = Map<Slot, Number>(), shortages = List<Shortage>()
+  for done, kind in Kind.all {
+    invariant shortages.is_empty() == Kind.all[..done].all(
+      each_kind => unmatched.count(slot => slot.kind == each_kind) <= count_free(target, each_kind)
+    )
+    invariant are_free_and_apart(assigned, target)
+    invariant every slot, _ in assigned { unmatched.has(slot) and Int(slot.kind) < done }
+    invariant not shortages.is_empty()
+      or every slot in unmatched { Int(slot.kind) >= done or assigned.has(slot) }
+
     needy = unmatched.filter(slot => slot.kind == kind)
     free = free_numbers(target, kind)
     if needy.size > free.size {
@@ -32,24 +134,30 @@ pub fn plan(steps: [Step], source: Map<Slot, Definition>, target: Layout) -> Pla
     }
 
     for index, slot in needy {
-      numbers[slot] = free[index]
-      added[Slot { kind, number: free[index] }] = source[slot]
+      invariant are_free_and_apart(assigned, target)
+      invariant every other, number in assigned {
+        unmatched.has(other)
+          and Int(other.kind) <= done
+          and (other.kind != kind or free[..index].has(number))
+      }
+
+      invariant not shortages.is_empty()
+        or every other in unmatched { Int(other.kind) >= done or assigned.has(other) }
+      invariant every other in needy[..index] { assigned.has(other) }
+
+      assigned[slot] = free[index]
     }
   }
 
   if not shortages.is_empty() { fail TooFewSlots { shortages } }
-  Plan { steps: steps.map(step => renumbered(step, numbers)), numbers, added }
-}
-
-fn renumbered(step: Step, numbers: Map<Slot, Number>) -> Step {
-  step.with_number(numbers[step.slot() else return step])
+  assigned
 }
 
 // Two definitions match if these are equal. A slot's number is no part of it.
 data Identity { kind: Kind, name_key: Text, pose: Pose? = none, payload_kg: Kilograms? = none }
 
-fn identity(kind: Kind, definition: Definition) -> Identity {
-  name_key = names.key(definition.name())
+fn identity(definition: Definition) -> Identity {
+  (kind, name_key) = (definition.kind(), names.key(definition.name()))
   match definition {
     :position(position) => Identity { kind, name_key, pose: position.pose }
     :tool(tool) => Identity { kind, name_key, pose: tool.offset, payload_kg: tool.payload_kg }
@@ -58,10 +166,18 @@ fn identity(kind: Kind, definition: Definition) -> Identity {
 }
 
 // If several slots hold the same thing, this has the lowest.
-fn by_identity(definitions: Map<Slot, Definition>) -> Map<Identity, Number> {
+fn by_identity(layout: Layout) -> Map<Identity, Number> {
+  claim every _, held in layout.definitions {
+    identity(held) returns _ and result.has(identity(held))
+  }
+
+  claim every key, number in result {
+    layout.definitions.get(Slot { kind: key.kind, number }) is some(held) and identity(held) == key
+  }
+
   var numbers = Map<Identity, Number>()
-  for slot, definition in definitions {
-    edit lowest = numbers.get_or_insert(identity(slot.kind, definition), slot.number)
+  for slot, definition in layout.definitions {
+    edit lowest = numbers.get_or_insert(identity(definition), slot.number)
     lowest = min(lowest, slot.number)
   }
 
@@ -70,10 +186,100 @@ fn by_identity(definitions: Map<Slot, Definition>) -> Map<Identity, Number> {
 
 // From the lowest up.
 fn free_numbers(layout: Layout, kind: Kind) -> List<Number> {
+  claim result.size == count_free(layout, kind)
+  claim every number in result { is_free(layout, Slot { kind, number }) }
+  claim every i in 0..result.size {
+    every j in 0..i { result[j] < result[i] }
+  }
+
   var free = List<Number>()
   for number in 1..layout.capacity.of(kind) + 1 {
     if not layout.definitions.has(Slot { kind, number }) { free.push(number) }
   }
 
   free
+}
+
+// ## What the claims mean
+// These are worded from the spec, apart from the code above. They share only `names.key` with it.
+
+spec fn matches(a: Definition, b: Definition) -> Bool {
+  match (a, b) {
+    (:position(x), :position(y)) => names.key(x.name) == names.key(y.name) and x.pose == y.pose
+    (:tool(x), :tool(y)) => {
+      names.key(x.name) == names.key(y.name)
+        and x.offset == y.offset
+        and x.payload_kg == y.payload_kg
+    }
+    (:input(x), :input(y)) | (:output(x), :output(y)) => names.key(x.name) == names.key(y.name)
+    else => false
+  }
+}
+
+spec fn holds_match(cell: Layout, slot: Slot, wanted: Definition) -> Bool {
+  cell.definitions.get(slot) is some(held) and matches(held, wanted)
+}
+
+spec fn has_match(cell: Layout, wanted: Definition) -> Bool {
+  any _, held in cell.definitions { matches(held, wanted) }
+}
+
+spec fn are_matches(numbers: Map<Slot, Number>, source: Layout, target: Layout) -> Bool {
+  every slot, number in numbers {
+    source.definitions.get(slot) is some(wanted)
+      and holds_match(target, Slot { kind: slot.kind, number }, wanted)
+  }
+}
+
+spec fn is_free(cell: Layout, slot: Slot) -> Bool {
+  slot.number <= cell.capacity.of(slot.kind) and not cell.definitions.has(slot)
+}
+
+spec fn count_free(cell: Layout, kind: Kind) -> Int {
+  range_list(1, cell.capacity.of(kind) + 1).count(n => {
+    Number.of(n) is some(number) and not cell.definitions.has(Slot { kind, number })
+  })
+}
+
+spec fn is_needed(slot: Slot, source: Layout, target: Layout, kind: Kind) -> Bool {
+  slot.kind == kind
+    and source.definitions.get(slot) is some(wanted)
+    and not has_match(target, wanted)
+}
+
+spec fn count_needed(used: [Slot], source: Layout, target: Layout, kind: Kind) -> Int {
+  used.count(slot => is_needed(slot, source, target, kind))
+}
+
+spec fn are_free_and_apart(assigned: Map<Slot, Number>, target: Layout) -> Bool {
+  every slot, number in assigned {
+    is_free(target, Slot { kind: slot.kind, number }) and every other, its_number in assigned {
+      other == slot or other.kind != slot.kind or its_number != number
+    }
+  }
+}
+
+spec fn does_the_same(
+  original: Step,
+  source: Layout,
+  copied: Step,
+  target: Layout,
+  added: Map<Slot, Definition>,
+) -> Bool {
+  if not differ_only_in_number(original, copied) { return false }
+  from = original.slot() else return true
+  to = copied.slot() else return false
+  wanted = source.definitions.get(from) else return false
+  holds_match(target, to, wanted) or added.get(to) == wanted
+}
+
+spec fn differ_only_in_number(a: Step, b: Step) -> Bool {
+  match (a, b) {
+    (:move(x), :move(y)) => x.motion == y.motion and x.speed_percent == y.speed_percent
+    (:select_tool(_), :select_tool(_)) => true
+    (:set_output(x), :set_output(y)) => x.is_on == y.is_on
+    (:wait_for_input(x), :wait_for_input(y)) => x.is_on == y.is_on
+    (:pause(x), :pause(y)) => x == y
+    else => false
+  }
 }

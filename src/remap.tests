@@ -33,7 +33,7 @@ fn step_using(slot: Slot) -> Step {
 
 // Copies a routine that has a step for each of the source's slots, and returns the steps' numbers.
 fn numbers_after(source: Layout, target: Layout) -> List<Int> {
-  copied = plan(source.definitions.keys().map(step_using), source.definitions, target)
+  copied = plan(source.definitions.keys().map(step_using), source, target)
   copied.steps.filter_map(step => step.slot().map(slot => Int(slot.number)))
 }
 
@@ -67,7 +67,7 @@ test "new slots fill the gaps from the lowest up, and the lowest match is reused
 test "a copy takes one slot for each that the routine uses, however often it does" {
   source = cell([(2, input("used")), (3, input("unused"))])
   wait = step_using(Slot { kind: :input, number: 2 })
-  copied = plan([wait, :pause(Pause { milliseconds: 5 }), wait], source.definitions, cell([]))
+  copied = plan([wait, :pause(Pause { milliseconds: 5 }), wait], source, cell([]))
   expect copied.added == cell([(1, input("used"))]).definitions
   expect copied.steps[1] == :pause(Pause { milliseconds: 5 })
 }

@@ -74,3 +74,4 @@ pub fn Definition.name(self) -> Str {
 
 // A cell's slots. Those that have no definition are free.
 pub data Layout { capacity: Capacity, definitions: Map<Slot, Definition> }
+  where every slot, definition in definitions { slot.kind == definition.kind() }

@@ -45,14 +45,17 @@ pub fn Step.with_number(self, number: Number) -> Step {
   }
 }
 
-// In the order in which they're first used.
-pub fn used_slots(steps: [Step]) -> Set<Slot> {
+// Each slot once, in the order in which they're first used.
+pub fn used_slots(steps: [Step]) -> List<Slot> {
   claim every slot: Slot { result.has(slot) == steps.any(step => step.slot() == slot) }
+  claim every i in 0..result.size {
+    every j in 0..i { result[j] != result[i] }
+  }
 
   var used = Set<Slot>()
   for step in steps {
     if step.slot() is some(slot) { used.add(slot) }
   }
 
-  used
+  used.keys()
 }
