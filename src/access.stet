@@ -109,3 +109,9 @@ pub type Uses {}
 Uses is tables.Shared { name = "slot_use" }
 
 pub fn uses() -> sql.Writable<Uses, sql.Everyone> { Uses.rows() }
+
+// Where each copied routine came from.
+pub type Origins {}
+Origins is tables.Shared { name = "routine_origin" }
+
+pub fn origins() -> sql.Writable<Origins, sql.Everyone> { Origins.rows() }

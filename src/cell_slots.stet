@@ -9,7 +9,7 @@ import server/verbs { Verbs }
 import ./access
 import ./cells
 import ./names
-import ./slots { Definition, Kind, Number, Slot }
+import ./slots { Definition, Kind, Layout, Number, Slot }
 
 pub fn add_routes(edit router: http.Router<Text>) {
   router.change("POST /cells/:cell_id/slots", define_slot)
@@ -50,6 +50,15 @@ fn find(edit tx: Tx, cell_id: Int, slot: Slot) -> OccupiedSlot? {
 
 pub fn occupied(edit tx: Tx, cell_id: Int) -> Set<Slot> {
   Set.of(tx.all<Slot>("select kind, number from {access.slots()} where cell_id = {cell_id}"))
+}
+
+data Held is Row { slot: Slot, definition: AsText<Definition> }
+
+pub fn layout(edit tx: Tx, cell_id: Int) -> Layout {
+  capacity = cells.find(edit tx, cell_id).capacity
+  rows =
+    tx.all<Held>("select kind, number, definition from {access.slots()} where cell_id = {cell_id}")
+  Layout { capacity, definitions: Map.of(rows, row => (row.slot, row.definition.value)) }
 }
 
 data NewSlot is Json { number: Number, definition: Definition }

@@ -75,5 +75,13 @@ pub Migrations is db.Schema {
         create index slot_use_by_slot on slot_use (cell_id, kind, number)
         """,
     ),
+    db.step(
+      "create_routine_origin",
+      """
+        create table routine_origin (
+          routine_id bigint primary key references routine on delete cascade,
+          origin jsonb not null)
+        """,
+    ),
   ]
 }

@@ -12,6 +12,7 @@ import ./access { Role }
 import ./accounts
 import ./cell_slots
 import ./cells
+import ./copies
 import ./database
 import ./routines
 
@@ -20,6 +21,7 @@ fn add_routes(edit router: http.Router<Text>) {
   cells.add_routes(edit router)
   cell_slots.add_routes(edit router)
   routines.add_routes(edit router)
+  copies.add_routes(edit router)
   router.health("/healthz", () => true)
 }
 
