@@ -38,13 +38,20 @@ pub fn fill(edit tx: Tx, cell_id: Int, definitions: Map<Slot, Definition>) {
   _ = tx.insert_all(access.slots(), rows)
 }
 
-fn is_slot(cell_id: Int, slot: Slot) -> sql.Fragment<Slot> {
+pub fn is_slot(cell_id: Int, slot: Slot) -> sql.Fragment<Slot> {
   "cell_id = {cell_id} and kind = {slot.kind} and number = {slot.number}"
 }
 
-data OccupiedSlot is Json, Row { kind: Kind, number: Number, definition: AsText<Definition> }
+// Only a position is ever confirmed.
+pub data OccupiedSlot is Json, Row {
+  kind: Kind,
+  number: Number,
+  definition: AsText<Definition>,
+  confirmed_by: Int?,
+  confirmed_at: Moment?,
+}
 
-fn find(edit tx: Tx, cell_id: Int, slot: Slot) -> OccupiedSlot? {
+pub fn find(edit tx: Tx, cell_id: Int, slot: Slot) -> OccupiedSlot? {
   tx.one<OccupiedSlot>("select * from {access.slots()} where {is_slot(cell_id, slot)}")
 }
 

@@ -1,5 +1,6 @@
 // The tables. `stet test` checks every statement in the program against them.
 import server/db
+import server/db_rules
 import server/idempotency_sql
 
 pub type Migrations {}
@@ -81,6 +82,24 @@ pub Migrations is db.Schema {
         create table routine_origin (
           routine_id bigint primary key references routine on delete cascade,
           origin jsonb not null)
+        """,
+    ),
+    db.step(
+      "add_confirmation",
+      """
+        alter table slot
+          add confirmed_by bigint references account,
+          add confirmed_at timestamptz,
+          add check ((confirmed_by is null) = (confirmed_at is null)),
+          add check (confirmed_at is null or kind = 'position')
+        """,
+    ),
+    db_rules.on_update(
+      "only_teaching_changes_a_slot",
+      "slot",
+      """
+        new.definition = old.definition
+          or (new.definition - 'pose' = old.definition - 'pose' and new.confirmed_at is null)
         """,
     ),
   ]

@@ -15,6 +15,7 @@ import ./cells
 import ./copies
 import ./database
 import ./routines
+import ./teaching
 
 fn add_routes(edit router: http.Router<Text>) {
   accounts.add_routes(edit router)
@@ -22,6 +23,7 @@ fn add_routes(edit router: http.Router<Text>) {
   cell_slots.add_routes(edit router)
   routines.add_routes(edit router)
   copies.add_routes(edit router)
+  teaching.add_routes(edit router)
   router.health("/healthz", () => true)
 }
 

@@ -1,6 +1,7 @@
 // These tests run the real server beside an empty database, on a simulated network and clock.
 import json
 import keys { FakeKeys }
+import sql
 import tasks
 import server/db { Schema }
 import server/scenarios { Reply, TestClient, anonymous, as_user }
@@ -378,5 +379,73 @@ test "a copy is whole or absent whatever fails, and a retry doesn't make two" {
 
     expect factory.try_copy(original, factory.cell_b).status() == 201
     expect factory.programmer.get(routines).int_at("items.size") == 1
+  })
+}
+
+// ## Teaching
+
+fn Factory.teach(self, cell: Int, number: Int, x: Str) -> Reply {
+  @programmer.put("/cells/{cell}/slots/position/{number}/pose", pose(x))
+}
+
+fn Factory.confirm(self, cell: Int, number: Int, x: Str) -> Reply {
+  @supervisor.post("/cells/{cell}/slots/position/{number}/confirmation", pose(x))
+}
+
+// Sends a statement straight to the database, as a route that forgot a check would. Returns why it
+// was refused, or "accepted".
+fn verdict_on(statement: sql.Statement) -> Text {
+  with db.Pool = db.new_pool(), db.Db = test_db.of_scene() {
+    db.transaction(tx => tx.execute(statement)) catch e { return e.operator_message() }
+  }
+
+  "accepted"
+}
+
+test "a supervisor confirms the pose that they checked, until it's taught again" {
+  with_server(() => {
+    factory = open_factory()
+    cell = factory.cell_a
+    factory.define(cell, 1, position("原点", "0"))
+    expect not factory.slots(cell).contains("confirmed_by")
+    for other in [factory.programmer, admin()] {
+      expect other.post("/cells/{cell}/slots/position/1/confirmation", pose("0")).status() == 403
+    }
+
+    expect factory.confirm(cell, 1, "0").status() == 204
+    expect factory.slots(cell).int_at("items.0.confirmed_by") == 2
+
+    expect factory.teach(cell, 1, "1.5").status() == 204
+    expect factory.slots(cell).json_at("items.0.definition.pose.x") == "1.500"
+    expect is_conflict(factory.confirm(cell, 1, "0"), "pose_differs")
+    expect not factory.slots(cell).contains("confirmed_by")
+
+    expect factory.teach(cell, 2, "0").status() == 404
+    expect factory.confirm(factory.cell_b, 1, "1.5").status() == 404
+  })
+}
+
+test "the database refuses to overwrite a slot, or to keep a confirmation for another pose" {
+  with_server(() => {
+    factory = open_factory()
+    _ = factory.add_picking()
+    expect factory.confirm(factory.cell_a, 1, "0").status() == 204
+    expect verdict_on("insert into slot select * from slot where kind = 'tool'")
+      .contains("slot_pkey")
+    expect verdict_on("delete from slot where kind = 'tool'").contains("slot_use")
+    expect verdict_on("""
+      update slot set definition = jsonb_set(definition, '\{name}', '"x"') where kind = 'input'
+      """)
+      .contains("only_teaching_changes_a_slot")
+    expect verdict_on("""
+      update slot set definition = jsonb_set(definition, '\{pose,x}', '9')
+      where kind = 'position' and number = 1
+      """)
+      .contains("only_teaching_changes_a_slot")
+    expect verdict_on("""
+      update slot set definition = jsonb_set(definition, '\{pose,x}', '9')
+      where kind = 'position' and number = 2
+      """)
+      == "accepted"
   })
 }

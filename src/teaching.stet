@@ -1,0 +1,45 @@
+// The routes that record a position's pose as it was taught on the robot, and that confirm it.
+import error
+import json { AsText }
+import server/db { Tx }
+import server/http { SignedIn }
+import server/verbs { Verbs }
+import ./access { Supervisor }
+import ./cell_slots { is_slot }
+import ./slots { Definition, Number, Pose, Position, Slot }
+
+pub fn add_routes(edit router: http.Router<Text>) {
+  router.change("PUT /cells/:cell_id/slots/position/:number/pose", teach)
+  router.change("POST /cells/:cell_id/slots/position/:number/confirmation", confirm)
+}
+
+fn find_position(edit tx: Tx, cell_id: Int, slot: Slot) -> Position {
+  found =
+    cell_slots.find(edit tx, cell_id, slot) else fail error.not_found("there's no such position")
+  :position(position) = found.definition.value else panic("a position's slot holds a position")
+  position
+}
+
+// The position is unconfirmed afterward, even if its pose is the same.
+fn teach(_: SignedIn<Text>, edit tx: Tx, cell_id: Int, number: Number, pose: Pose) {
+  slot = Slot { kind: :position, number }
+  taught = Definition.position(Position { ..find_position(edit tx, cell_id, slot), pose })
+  tx.must_change("""
+    update {access.slots()}
+    set definition = {AsText(taught)}, confirmed_by = null, confirmed_at = null
+    where {is_slot(cell_id, slot)}
+    """)
+}
+
+// The supervisor sends the pose that they checked, so they can't confirm one that was taught since.
+fn confirm(supervisor: Supervisor, edit tx: Tx, cell_id: Int, number: Number, checked: Pose) {
+  slot = Slot { kind: :position, number }
+  if find_position(edit tx, cell_id, slot).pose != checked {
+    fail error.conflict("position {number} doesn't have that pose", code: "pose_differs")
+  }
+
+  tx.must_change("""
+    update {access.slots()} set confirmed_by = {supervisor.account_id}, confirmed_at = now()
+    where {is_slot(cell_id, slot)}
+    """)
+}
