@@ -102,5 +102,26 @@ pub Migrations is db.Schema {
           or (new.definition - 'pose' = old.definition - 'pose' and new.confirmed_at is null)
         """,
     ),
+    db.step(
+      "add_release",
+      """
+        alter table routine
+          add released_by bigint references account,
+          add released_at timestamptz,
+          add check ((released_by is null) = (released_at is null))
+        """,
+    ),
+    db_rules.always(
+      "released_is_confirmed",
+      "routine",
+      """
+        released_at is null or not exists (
+          select 1 from slot_use
+          join slot on slot.cell_id = slot_use.cell_id
+            and slot.kind = slot_use.kind and slot.number = slot_use.number
+          where slot_use.routine_id = routine.id
+            and slot.kind = 'position' and slot.confirmed_at is null)
+        """,
+    ),
   ]
 }

@@ -14,6 +14,7 @@ import ./cell_slots
 import ./cells
 import ./copies
 import ./database
+import ./releases
 import ./routines
 import ./teaching
 
@@ -24,6 +25,7 @@ fn add_routes(edit router: http.Router<Text>) {
   routines.add_routes(edit router)
   copies.add_routes(edit router)
   teaching.add_routes(edit router)
+  releases.add_routes(edit router)
   router.health("/healthz", () => true)
 }
 

@@ -449,3 +449,114 @@ test "the database refuses to overwrite a slot, or to keep a confirmation for an
       == "accepted"
   })
 }
+
+// ## Releases
+
+fn Factory.review(self, routine: Int) -> Reply { @supervisor.get("/routines/{routine}/review") }
+
+fn Factory.release(self, routine: Int) -> Reply {
+  @supervisor.post("/routines/{routine}/release", "")
+}
+
+fn Factory.add_released_picking(self) -> Int {
+  id = @add_picking()
+  expect @confirm(@cell_a, 1, "0").status() == 204 and @confirm(@cell_a, 2, "420").status() == 204
+  expect @release(id).status() == 200
+  id
+}
+
+test "a copy isn't released until its new positions are confirmed in its own cell" {
+  with_server(() => {
+    factory = open_factory()
+    (original, b) = (factory.add_released_picking(), factory.cell_b)
+    factory.define(b, 1, position("原点", "0"))
+    factory.define(b, 9, position("使わない", "0"))
+    expect factory.confirm(b, 1, "0").status() == 204
+
+    id = factory.copy_to_b(original)
+    review = factory.review(id)
+    expect review.json_at("needs_teaching") == "[2]" and not review.contains("released_at")
+    expect review.int_at("slots.size") == 5 and review.int_at("origin.routine_id") == original
+    expect is_conflict(factory.release(id), "unconfirmed_positions")
+
+    // Teaching isn't enough, and doesn't reach the original.
+    expect factory.teach(b, 2, "418.5").status() == 204
+    expect is_conflict(factory.release(id), "unconfirmed_positions")
+    expect factory.review(original).json_at("slots.3.definition.pose.x") == "420.000"
+
+    expect factory.confirm(b, 2, "418.5").status() == 204
+    expect factory.review(id).json_at("needs_teaching") == "[]"
+    expect factory.release(id).int_at("released_by") == 2
+    expect is_conflict(factory.release(id), "released")
+  })
+}
+
+test "a reused position that's unconfirmed holds up a release too" {
+  with_server(() => {
+    factory = open_factory()
+    original = factory.add_released_picking()
+    factory.define(factory.cell_b, 4, position("原点", "0"))
+    id = factory.copy_to_b(original)
+    expect factory.review(id).json_at("needs_teaching") == "[4,1]"
+    expect factory.confirm(factory.cell_b, 1, "420").status() == 204
+    expect is_conflict(factory.release(id), "unconfirmed_positions")
+  })
+}
+
+test "a released routine is left alone until a supervisor withdraws it" {
+  with_server(() => {
+    factory = open_factory()
+    id = factory.add_released_picking()
+    expect is_conflict(factory.teach(factory.cell_a, 2, "1"), "released")
+    expect is_conflict(factory.programmer.delete("/routines/{id}"), "released")
+    expect verdict_on("update slot set confirmed_by = null, confirmed_at = null")
+      .contains("released_is_confirmed")
+
+    // The same number in another cell is another position.
+    factory.define(factory.cell_b, 2, position("別", "0"))
+    expect factory.teach(factory.cell_b, 2, "1").status() == 204
+
+    for other in [factory.programmer, admin()] {
+      expect other.delete("/routines/{id}/release").status() == 403
+    }
+
+    expect factory.supervisor.delete("/routines/{id}/release").status() == 204
+    for other in [factory.programmer, admin()] {
+      expect other.post("/routines/{id}/release", "").status() == 403
+    }
+
+    expect factory.teach(factory.cell_a, 2, "1").status() == 204
+    expect is_conflict(factory.release(id), "unconfirmed_positions")
+    expect verdict_on("update routine set released_by = 2, released_at = now()")
+      .contains("released_is_confirmed")
+  })
+}
+
+test "when a release races with teaching, only one of them happens" {
+  with_server(() => {
+    factory = open_factory()
+    id = factory.add_moves(1)[0]
+    expect factory.confirm(factory.cell_a, 1, "1").status() == 204
+    releasing = each(0, 1)
+    statuses = tasks.map_index(2, i => {
+      if i == releasing { return factory.release(id).status() }
+      factory.teach(factory.cell_a, 1, "2").status()
+    })
+
+    expect statuses.count(status => status == 409) == 1
+    review = factory.review(id)
+    expect review.contains("released_at") == (review.json_at("needs_teaching") == "[]")
+  })
+}
+
+test "a copy keeps its origin after the original is deleted" {
+  with_server(() => {
+    factory = open_factory()
+    original = factory.add_picking()
+    id = factory.copy_to_b(original)
+    expect not factory.review(original).contains("origin")
+    expect factory.programmer.delete("/routines/{original}").status() == 204
+    expect factory.review(id).int_at("origin.cell_id") == factory.cell_a
+    expect factory.programmer.delete("/routines/{id}").status() == 204
+  })
+}

@@ -31,7 +31,11 @@ pub data Summary is Json, Row {
   name: Text,
   created_by: Int,
   created_at: Moment,
+  released_by: Int?,
+  released_at: Moment?,
 }
+
+pub fn Summary.is_released(self) -> Bool { @released_at is not none }
 
 pub data Routine is Row { summary: Summary, steps: AsText<List<Step>> }
 
@@ -99,5 +103,9 @@ fn show_routine(_: SignedIn<Text>, edit tx: Tx, id: Int) -> RoutineView {
 
 // Its slots stay defined, since other routines may use them.
 fn delete_routine(_: SignedIn<Text>, edit tx: Tx, id: Int) {
+  if find(edit tx, id).summary.is_released() {
+    fail error.conflict("the routine is released, so withdraw it first", code: "released")
+  }
+
   tx.must_change("delete from {access.routines()} where id = {id}")
 }

@@ -24,6 +24,16 @@ fn find_position(edit tx: Tx, cell_id: Int, slot: Slot) -> Position {
 fn teach(_: SignedIn<Text>, edit tx: Tx, cell_id: Int, number: Number, pose: Pose) {
   slot = Slot { kind: :position, number }
   taught = Definition.position(Position { ..find_position(edit tx, cell_id, slot), pose })
+  released = tx.one<Int>("""
+    select id from {access.routines()}
+    where released_at is not null
+      and id in (select routine_id from {access.uses()} where {is_slot(cell_id, slot)})
+    order by id limit 1
+    """)
+  if released is some(id) {
+    fail error.conflict("routine {id} is released and uses that position", code: "released")
+  }
+
   tx.must_change("""
     update {access.slots()}
     set definition = {AsText(taught)}, confirmed_by = null, confirmed_at = null

@@ -1,0 +1,97 @@
+// The routes that review a routine, release it and withdraw it.
+import error
+import json { AsText, Json }
+import server/db { Tx }
+import server/http { SignedIn }
+import server/verbs { Verbs }
+import ./access { Supervisor }
+import ./cell_slots { OccupiedSlot }
+import ./copies { Origin }
+import ./routines { Summary }
+import ./slots { Number }
+import ./steps { Step, used_slots }
+
+pub fn add_routes(edit router: http.Router<Text>) {
+  router.query("GET /routines/:id/review", review)
+  router.change("POST /routines/:id/release", release)
+  router.change("DELETE /routines/:id/release", withdraw)
+}
+
+// The positions that hold up a release, in the order in which the robot reaches them.
+fn needs_teaching(steps: [Step], confirmed: Set<Number>) -> List<Number> {
+  claim every number: Number {
+    result.has(number)
+      == (not confirmed.has(number)
+        and steps.any(step => step is :move(to) and to.position == number))
+  }
+
+  used_slots(steps)
+    .filter(slot => slot.kind == :position and not confirmed.has(slot.number))
+    .map(slot => slot.number)
+}
+
+fn confirmed_positions(edit tx: Tx, cell_id: Int) -> Set<Number> {
+  Set.of(tx.all<Number>("""
+    select number from {access.slots()}
+    where cell_id = {cell_id} and kind = 'position' and confirmed_at is not null
+    """))
+}
+
+// `slots` has what the routine uses, and `origin` is left out unless it's a copy.
+data Review is Json {
+  routine: Summary,
+  needs_teaching: List<Number>,
+  slots: List<OccupiedSlot>,
+  origin: Origin?,
+}
+
+fn review(_: SignedIn<Text>, edit tx: Tx, id: Int) -> Review {
+  routine = routines.find(edit tx, id)
+  confirmed = confirmed_positions(edit tx, routine.summary.cell_id)
+  used = tx.all<OccupiedSlot>("""
+    select slot.* from {access.slots()} join {access.uses()} using (cell_id, kind, number)
+    where routine_id = {id} order by kind, number
+    """)
+  origin = tx.one<AsText<Origin>>("select origin from {access.origins()} where routine_id = {id}")
+  Review {
+    routine: routine.summary,
+    needs_teaching: needs_teaching(routine.steps.value, confirmed),
+    slots: used,
+    origin: origin?.value,
+  }
+}
+
+fn release(supervisor: Supervisor, edit tx: Tx, id: Int) -> Summary {
+  claim before mark_released(_, _, _) {
+    any needs_teaching(_, _) returned waiting { waiting.is_empty() }
+  }
+
+  routine = routines.find(edit tx, id)
+  if routine.summary.is_released() {
+    fail error.conflict("the routine is already released", code: "released")
+  }
+
+  waiting =
+    needs_teaching(routine.steps.value, confirmed_positions(edit tx, routine.summary.cell_id))
+  if waiting.first() is some(first) {
+    fail error.conflict(
+      "position {first} is unconfirmed ({waiting.size} in all, which the review lists)",
+      code: "unconfirmed_positions",
+    )
+  }
+
+  mark_released(edit tx, supervisor, id)
+}
+
+fn mark_released(edit tx: Tx, supervisor: Supervisor, id: Int) -> Summary {
+  error.found(tx.execute_one<Summary>("""
+    update {access.routines()} set released_by = {supervisor.account_id}, released_at = now()
+    where id = {id} returning *
+    """))
+}
+
+fn withdraw(_: Supervisor, edit tx: Tx, id: Int) {
+  tx.must_change(
+    "update {access.routines()} set released_by = null, released_at = null where id = {id}"
+  )
+}
