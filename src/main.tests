@@ -3,7 +3,9 @@ import json
 import keys { FakeKeys }
 import sql
 import tasks
+import server/access_test { Customer }
 import server/db { Schema }
+import server/request_search
 import server/scenarios { Reply, TestClient, anonymous, as_user }
 import server/test_db
 import ./slots { Number }
@@ -51,6 +53,18 @@ test "only an admin hands out tokens, and a new token ends the last one" {
     expect sato.post("/accounts/2/token", "").status() == 403
     expect admin().post("/accounts/2/token", "").status() == 201
     expect sato.post("/cells", new_cell("A")).status() == 401
+  })
+}
+
+test "an admin lists the accounts, and revokes a token" {
+  with_server(() => {
+    sato = add_person("sato", :supervisor)
+    expect admin().get("/accounts").json_at("items.1")
+      == `{"id":2,"name":"sato","role":"supervisor"}`
+    expect sato.get("/accounts").status() == 403
+    expect sato.delete("/accounts/2/token").status() == 403
+    expect admin().delete("/accounts/2/token").status() == 204
+    expect sato.get("/cells").status() == 401
   })
 }
 
@@ -559,4 +573,50 @@ test "a copy keeps its origin after the original is deleted" {
     expect factory.review(id).int_at("origin.cell_id") == factory.cell_a
     expect factory.programmer.delete("/routines/{id}").status() == 204
   })
+}
+
+// ## Every route
+
+// Takes a routine through each of its states, in cells that are small enough to fill.
+fn set_up_team(name: Str) -> Customer {
+  supervisor = add_person("{name}-sato", :supervisor)
+  factory = Factory {
+    programmer: add_person("{name}-ito", :programmer),
+    cell_a: supervisor.post("/cells", new_cell("{name}-A", 3)).int_at("id"),
+    cell_b: supervisor.post("/cells", new_cell("{name}-B", 3)).int_at("id"),
+    supervisor,
+  }
+
+  original = factory.add_released_picking()
+  _ = factory.review(factory.copy_to_b(original))
+  _ = factory.teach(factory.cell_b, 1, "5")
+  factory.define(factory.cell_b, 3, input("予備"))
+  _ = factory.programmer.delete("/cells/{factory.cell_b}/slots/input/3")
+  Customer {
+    people: [factory.supervisor, factory.programmer],
+    never_changes: [
+      ([factory.programmer], "select * from routine where released_at is not null"),
+      ([factory.supervisor, factory.programmer], "select account::text from account"),
+    ],
+    refused: [
+      (factory.programmer, "POST DELETE /routines/:id/release"),
+      (factory.programmer, "POST /cells/:cell_id/slots/position/:number/confirmation"),
+    ],
+  }
+}
+
+// These two find each route by themselves, including any that are added later.
+test "no route lets a programmer change what's released" {
+  set_time_limit(5m)
+  access_test.run(
+    with_server,
+    set_up_team,
+    [:shared("/*"), :untested("/accounts/*")],
+    read_rows: test_db.rows,
+  )
+}
+
+test "no sequence of requests breaks a database rule or gets a 500" (seed: request_search.Seed) {
+  set_time_limit(5m)
+  request_search.run(with_server, seed, set_up_team, except: ["/accounts/*"], requests: 150)
 }
