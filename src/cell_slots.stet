@@ -59,13 +59,32 @@ pub fn occupied(edit tx: Tx, cell_id: Int) -> Set<Slot> {
   Set.of(tx.all<Slot>("select kind, number from {access.slots()} where cell_id = {cell_id}"))
 }
 
-data Held is Row { slot: Slot, definition: AsText<Definition> }
+fn layout_of(edit tx: Tx, cell_id: Int, held: [OccupiedSlot]) -> Layout {
+  Layout {
+    capacity: cells.find(edit tx, cell_id).capacity,
+    definitions: Map.of(
+      held,
+      row => (Slot { kind: row.kind, number: row.number }, row.definition.value),
+    ),
+  }
+}
 
 pub fn layout(edit tx: Tx, cell_id: Int) -> Layout {
-  capacity = cells.find(edit tx, cell_id).capacity
-  rows =
-    tx.all<Held>("select kind, number, definition from {access.slots()} where cell_id = {cell_id}")
-  Layout { capacity, definitions: Map.of(rows, row => (row.slot, row.definition.value)) }
+  held = tx.all<OccupiedSlot>("select * from {access.slots()} where cell_id = {cell_id}")
+  layout_of(edit tx, cell_id, held)
+}
+
+pub fn used_by(edit tx: Tx, routine_id: Int) -> List<OccupiedSlot> {
+  tx.all<OccupiedSlot>("""
+    select slot.* from {access.slots()} join {access.uses()} using (cell_id, kind, number)
+    where routine_id = {routine_id} order by kind, number
+    """)
+}
+
+// Leaves out the slots that the routine doesn't use, so it can't tell which are free.
+pub fn layout_used_by(edit tx: Tx, cell_id: Int, routine_id: Int) -> Layout {
+  held = used_by(edit tx, routine_id)
+  layout_of(edit tx, cell_id, held)
 }
 
 data NewSlot is Json { number: Number, definition: Definition }

@@ -14,7 +14,10 @@ import ./slots { Kind, Number }
 import ./steps { Step, used_slots }
 
 pub fn add_routes(edit router: http.Router<Text>) {
-  router.change("POST /routines/:id/copies", copy_routine)
+  // Comparing the names in the largest cell takes more than the usual 250 ms.
+  router.with(http.Options { cpu: 3s }, group => {
+    group.change("POST /routines/:id/copies", copy_routine)
+  })
 }
 
 // `from` is a slot's number in the source, and `to` is its number in the copy.
@@ -44,7 +47,7 @@ fn copy_routine(caller: SignedIn<Text>, edit tx: Tx, id: Int, new: NewCopy) -> C
   }
 
   target = cell_slots.layout(edit tx, new.cell_id)
-  source = cell_slots.layout(edit tx, source_id)
+  source = cell_slots.layout_used_by(edit tx, source_id, id)
   plan = remap.plan(original.steps.value, source, target) catch e {
     fail error.conflict("too few free slots: {describe(e.shortages)}", code: "too_few_slots")
   }

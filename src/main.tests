@@ -618,5 +618,5 @@ test "no route lets a programmer change what's released" {
 
 test "no sequence of requests breaks a database rule or gets a 500" (seed: request_search.Seed) {
   set_time_limit(5m)
-  request_search.run(with_server, seed, set_up_team, except: ["/accounts/*"], requests: 150)
+  request_search.run(with_server, seed, set_up_team, requests: 150)
 }

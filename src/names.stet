@@ -4,9 +4,11 @@ import unicode
 pub type Name = Text where is_name(it), "must be 1 to 100 characters that can be seen, on one line"
 
 fn is_name(text: Str) -> Bool {
-  text.char_count() <= 100
-    and not unicode.trim(text).is_empty()
-    and not text.char_list().any(char => char.is_unsafe_to_print() or char is '\n' | '\t')
+  for char in text.chars {
+    if char.is_unsafe_to_print() or char is '\n' | '\t' { return false }
+  }
+
+  text.char_count() <= 100 and not unicode.trim(text).is_empty()
 }
 
 // Two names are the same if their keys are. Teach pendants often write half-width katakana, and

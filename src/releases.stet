@@ -12,7 +12,7 @@ import ./slots { Number }
 import ./steps { Step, used_slots }
 
 pub fn add_routes(edit router: http.Router<Text>) {
-  router.query("GET /routines/:id/review", review)
+  router.with(http.Options { cpu: 1s }, group => group.query("GET /routines/:id/review", review))
   router.change("POST /routines/:id/release", release)
   router.change("DELETE /routines/:id/release", withdraw)
 }
@@ -48,10 +48,7 @@ data Review is Json {
 fn review(_: SignedIn<Text>, edit tx: Tx, id: Int) -> Review {
   routine = routines.find(edit tx, id)
   confirmed = confirmed_positions(edit tx, routine.summary.cell_id)
-  used = tx.all<OccupiedSlot>("""
-    select slot.* from {access.slots()} join {access.uses()} using (cell_id, kind, number)
-    where routine_id = {id} order by kind, number
-    """)
+  used = cell_slots.used_by(edit tx, id)
   origin = tx.one<AsText<Origin>>("select origin from {access.origins()} where routine_id = {id}")
   Review {
     routine: routine.summary,
