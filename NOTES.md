@@ -15,3 +15,17 @@
 5. No released routine uses a position that's unconfirmed in its cell. A confirmation doesn't travel with a copy, or outlast a change to the pose.
 6. Only a supervisor confirms a position or releases a routine.
 7. A slot isn't freed while a routine uses it.
+
+## Other rules that a user would notice
+- Names are compared without regard to case, outer spaces or width, so ﾊﾝﾄﾞ is ハンド. Hiragana and katakana stay different.
+- A cell's name is unique in the factory, a routine's in its cell, and a signal's among its cell's signals of that direction. Positions and tools may share a name.
+- A copy takes the lowest free numbers, in the order that its steps first use them. If several slots match, it reuses the lowest.
+- Two identical positions, or tools, in one routine both go to the target's match if it has one. Otherwise each takes a free slot.
+- A signal that a copy adds isn't wired by that. The review shows it as new, but it doesn't hold up a release.
+- Any routine can be copied, released or not, and its copy starts unreleased. It can't be copied into its own cell.
+- A routine's steps, a tool, a signal and a cell can't be edited. To change a routine, delete it and add another. A routine can't call another.
+- Deleting a routine leaves its slots defined, even those that its copy added. A released routine can't be deleted.
+- Recording a pose makes the position unconfirmed, even if the pose is the same. It changes the position for every unreleased routine in the cell that uses it.
+- A position that's defined by hand also starts unconfirmed.
+- Withdrawing a routine that isn't released does nothing. Only the latest confirmation and release are kept.
+- Everyone with an account sees every cell. An admin can do what a programmer can, but not what only a supervisor can.

@@ -1,3 +1,78 @@
 # Copying robot cell programs
 
-An HTTP service, on Postgres, that copies robot routines between work cells. SPEC.md says what it's for, and NOTES.md has its rules.
+An HTTP service, on Postgres, that copies a robot routine from one work cell to another. It reuses the positions, tools and signals that the target cell already has, puts the rest in free slots, and rewrites the routine's steps. A supervisor releases the copy once each position that it uses is confirmed in that cell. NOTES.md has the rules, and the questions that SPEC.md left open.
+
+## Running it
+Postgres 14 or later has to be installed.
+
+    export ADMIN_TOKEN=$(openssl rand -hex 16)
+    stet run        # builds it, and serves it on a development database
+
+`stet release` builds it into out/, for the Postgres that DATABASE_URL names. It listens on HOST and PORT, which are 127.0.0.1 and 8080 unless you set them. Several copies can share a database.
+
+On an empty database, this copies a routine from cell 1 to cell 2, and releases it:
+
+    api() { curl -s -w '\n' -X "$1" "127.0.0.1:8080$2" -H "Authorization: Bearer $TOKEN" ${3:+--json "$3"}; }
+    TOKEN=$ADMIN_TOKEN
+    api POST /accounts '{"name": "佐藤", "role": "supervisor"}'
+    TOKEN=$(api POST /accounts/2/token | cut -d'"' -f4)
+
+    size='{"positions": 100, "tools": 10, "inputs": 32, "outputs": 32}'
+    pose='{"x": 420, "y": 0, "z": 250.5, "rx": 180, "ry": 0, "rz": -90}'
+    api POST /cells '{"name": "組立1", "capacity": '"$size"'}'
+    api POST /cells '{"name": "組立2", "capacity": '"$size"'}'
+    api POST /cells/1/slots '{"number": 7, "definition": {"kind": "position", "name": "取る", "pose": '"$pose"'}}'
+    api POST /cells/1/slots '{"number": 3, "definition": {"kind": "output", "name": "ハンド閉"}}'
+    api POST /cells/2/slots '{"number": 12, "definition": {"kind": "output", "name": "ﾊﾝﾄﾞ閉"}}'
+    api POST /cells/1/routines '{"name": "取り出し", "steps": [
+      {"type": "move", "position": 7, "motion": "linear", "speed_percent": 40},
+      {"type": "set_output", "output": 3, "is_on": true}]}'
+
+    api POST /routines/1/copies '{"cell_id": 2}'    # position 7 becomes a new 1, and output 3 the existing 12
+    api GET /routines/2/review                      # "needs_teaching":[1]
+    api POST /routines/2/release                    # refused
+    taught='{"x": 418.25, "y": 1, "z": 250.5, "rx": 180, "ry": 0, "rz": -90}'
+    api PUT /cells/2/slots/position/1/pose "$taught"
+    api POST /cells/2/slots/position/1/confirmation "$taught"
+    api POST /routines/2/release                    # released
+
+## Routes
+An account is a `programmer`, a `supervisor` or an `admin`. "Any" means any of those.
+
+| Route | Who | What it does |
+|-|-|-|
+| `POST /accounts`, `GET /accounts` | Admin | Adds an account, or lists them |
+| `POST`, `DELETE /accounts/:id/token` | Admin | Replaces an account's token, or revokes it |
+| `POST /cells` | Supervisor | Adds a cell, with up to 9,999 slots of each kind |
+| `GET /cells`, `GET /cells/:id` | Any | Lists the cells, or shows one |
+| `POST`, `GET /cells/:id/slots` | Any | Defines a free slot, or lists the occupied ones, which `?kind=` narrows |
+| `DELETE /cells/:id/slots/:kind/:number` | Any | Frees a slot that no routine uses |
+| `POST`, `GET /cells/:id/routines` | Any | Adds a routine of up to 10,000 steps, or lists the cell's |
+| `GET`, `DELETE /routines/:id` | Any | Shows a routine with its steps, or deletes it |
+| `POST /routines/:id/copies` | Any | Copies it to `cell_id`, under a new `name` if that's given |
+| `GET /routines/:id/review` | Any | Shows its slots, the positions that need teaching, and how a copy was remapped |
+| `PUT /cells/:id/slots/position/:number/pose` | Any | Records the pose that was taught on the robot |
+| `POST /cells/:id/slots/position/:number/confirmation` | Supervisor | Confirms the position, if it has the pose that's sent |
+| `POST`, `DELETE /routines/:id/release` | Supervisor | Releases a routine, or withdraws it |
+| `GET /healthz` | No account needed | Says that the server is up |
+
+- A definition has a `kind` and a `name`. A `position` also has a `pose`, and a `tool` has an `offset`, which is a pose, and a `payload_kg`. A signal's kind is `input` or `output`. A pose is in millimeters and degrees, with up to three decimal places.
+- A step's `type` is `move` (`position`, `motion` of `joint` or `linear`, `speed_percent`), `select_tool` (`tool`), `set_output` (`output`, `is_on`), `wait_for_input` (`input`, `is_on`) or `pause` (`milliseconds`).
+- A list has `items`, and a `next` to pass as `?after=` if there are more.
+- A refusal has an `error` in words. A 409 also has a `code`: `too_few_slots`, `name_taken`, `same_cell`, `slot_occupied`, `beyond_capacity`, `slot_undefined`, `slot_in_use`, `pose_differs`, `unconfirmed_positions` or `released`.
+- To retry a write safely, send it with the same `Idempotency-Key` header.
+
+## What's proved, and what isn't
+**Proved,** for any routine and cells, of the plan that a copy works out:
+- It only fills slots that the target cell has and that are free.
+- It has the original's steps in their order, with only their slot numbers changed. Each step's slot holds a matching definition: a signal of the same name and direction, or a position or a tool of the same name and measurements.
+- It adds nothing that the target already has a match for.
+- It's refused if, and only if, some kind has fewer free slots than the routine has unmatched ones.
+
+It's also proved that the copy route hands the plan's slots and steps, unaltered, to the code that saves them. And given a cell's confirmed positions, the list of those that need teaching is exactly the others that the steps move to. The release route only goes on if that list is empty.
+
+**Checked by the database on every write,** whichever route makes it:
+- A slot has one definition. Only a position's pose can be changed, and that ends its confirmation.
+- A slot isn't freed while a routine uses it, and no released routine uses an unconfirmed position. These go by a table of the slots that each routine uses, whose filling is only tested.
+
+**Only tested:** which spellings of a name count as the same, which kind of slot each step and each capacity refers to, the SQL that reads and saves, the remapping that a reply shows, and who may call each route. So is that a copy is saved whole or not at all, through crashes, retries and races. test/real_size.py races two real servers, and runs the largest cell and routine, whose copy takes about two seconds.

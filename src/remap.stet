@@ -201,7 +201,8 @@ fn free_numbers(layout: Layout, kind: Kind) -> List<Number> {
 }
 
 // ## What the claims mean
-// These are worded from the spec, apart from the code above. They share only `names.key` with it.
+// These are worded from the spec, apart from the code above. They share `names.key`, `Step.slot`
+// and `Capacity.of` with it, which have tests of their own.
 
 spec fn matches(a: Definition, b: Definition) -> Bool {
   match (a, b) {

@@ -37,6 +37,10 @@ fn numbers_after(source: Layout, target: Layout) -> List<Int> {
   copied.steps.filter_map(step => step.slot().map(slot => Int(slot.number)))
 }
 
+test "a step refers to a slot of its own kind" (slot: Slot) {
+  expect step_using(slot).slot() == slot
+}
+
 test "a signal is matched by its name and direction, whatever its number" {
   source = cell([(1, input("クランプ")), (1, output("クランプ"))])
   target = cell([(1, input("扉")), (3, input("ｸﾗﾝﾌﾟ")), (2, output("クランプ"))])

@@ -27,6 +27,9 @@ pub fn Capacity.of(self, kind: Kind) -> Count {
   }
 }
 
+expect Kind.all.map(kind => Capacity { positions: 1, tools: 2, inputs: 3, outputs: 4 }.of(kind))
+  == [1, 2, 3, 4]
+
 // These are exact, so that a definition equals its copy however it was stored or sent.
 pub type Thousandths = Decimal(3)
 pub type Millimeters = Thousandths where -1_000_000 <= it <= 1_000_000
