@@ -35,6 +35,37 @@ pub fn plan(steps: [Step], source: Layout, target: Layout) -> Plan {
     every _, definition in result.added { not has_match(target, definition) }
   }
 
+  // Each slot that the steps use is either reused or assigned, and no other is.
+  claim if succeeds {
+    every slot: Slot {
+      (result.reused.has(slot) or result.assigned.has(slot))
+          == steps.any(step => step.slot() == slot)
+        and not (result.reused.has(slot) and result.assigned.has(slot))
+    }
+  }
+
+  // Those are the numbers that the copied steps have.
+  claim if succeeds {
+    every i in 0..steps.size { is_remapped(steps[i], result.steps[i], result) }
+  }
+
+  // A reused slot was in the target already, and an assigned one gets the source's definition.
+  claim if succeeds { are_matches(result.reused, source, target) }
+  claim if succeeds {
+    every from, number in result.assigned {
+      source.definitions.get(from) is some(wanted)
+        and result.added.get(Slot { kind: from.kind, number }) == wanted
+    }
+  }
+
+  // No two slots share a new one, even if they're identical.
+  claim if succeeds { are_free_and_apart(result.assigned, target) }
+
+  // It only fills slots that its steps use.
+  claim if succeeds {
+    every slot, _ in result.added { result.steps.any(step => step.slot() == slot) }
+  }
+
   // It's refused if, and only if, some kind has too few free slots.
   claim fails == Kind.all.any(kind => {
     count_needed(used_slots(steps), source, target, kind) > count_free(target, kind)
@@ -66,6 +97,10 @@ pub fn plan(steps: [Step], source: Layout, target: Layout) -> Plan {
         or added.get(Slot { kind: from.kind, number: to }) == source.definitions.get(from)
     }
 
+    invariant every to, _ in added {
+      any from, its_number in assigned { to == Slot { kind: from.kind, number: its_number } }
+    }
+
     added[Slot { kind: slot.kind, number }] = source.definitions[slot]
   }
 
@@ -84,6 +119,7 @@ fn find_matches(used: [Slot], source: Layout, target: Layout) -> Map<Slot, Numbe
     result.has(slot) == has_match(target, source.definitions[slot])
   }
 
+  claim every slot, _ in result { used.has(slot) }
   claim are_matches(result, source, target)
 
   existing = by_identity(target)
@@ -272,6 +308,12 @@ spec fn does_the_same(
   to = copied.slot() else return false
   wanted = source.definitions.get(from) else return false
   holds_match(target, to, wanted) or added.get(to) == wanted
+}
+
+spec fn is_remapped(original: Step, copied: Step, plan: Plan) -> Bool {
+  from = original.slot() else return true
+  to = copied.slot() else return false
+  plan.reused.get(from) == to.number or plan.assigned.get(from) == to.number
 }
 
 spec fn differ_only_in_number(a: Step, b: Step) -> Bool {
