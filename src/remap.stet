@@ -1,7 +1,7 @@
 // Works out how a routine is copied into another cell. Nothing here reads or saves anything.
 import ./names
 import ./slots { Definition, Kilograms, Kind, Layout, Number, Pose, Slot }
-import ./steps { Step, used_slots }
+import ./steps { Step, first_use, used_slots }
 
 // Each slot that the routine uses in its source is in `reused` or in `assigned`, with its number in
 // the target. `added` has the target's slots that the copy fills.
@@ -66,6 +66,19 @@ pub fn plan(steps: [Step], source: Layout, target: Layout) -> Plan {
     every slot, _ in result.added { result.steps.any(step => step.slot() == slot) }
   }
 
+  // It takes the lowest free numbers, in the order that the steps first use them.
+  claim if succeeds { skips_no_free_slot(result.assigned, target) }
+  claim if succeeds {
+    every a, a_number in result.assigned {
+      every b, b_number in result.assigned {
+        if a.kind == b.kind and a_number < b_number { first_use(steps, a) < first_use(steps, b) }
+      }
+    }
+  }
+
+  // If several slots match, it reuses the lowest.
+  claim if succeeds { skips_no_match(result.reused, source, target) }
+
   // It's refused if, and only if, some kind has too few free slots.
   claim fails == Kind.all.any(kind => {
     count_needed(used_slots(steps), source, target, kind) > count_free(target, kind)
@@ -82,6 +95,13 @@ pub fn plan(steps: [Step], source: Layout, target: Layout) -> Plan {
       slot => slot.kind == kind and not reused.has(slot),
       slot => is_needed(slot, source, target, kind),
     )
+  }
+
+  // This step makes the proof of the numbers' order quick.
+  prove every i in 0..unmatched.size {
+    every j in 0..i {
+      first_use(steps, unmatched[j]) < first_use(steps, unmatched[i])
+    }
   }
 
   assigned = assign_free(unmatched, target)
@@ -121,11 +141,13 @@ fn find_matches(used: [Slot], source: Layout, target: Layout) -> Map<Slot, Numbe
 
   claim every slot, _ in result { used.has(slot) }
   claim are_matches(result, source, target)
+  claim skips_no_match(result, source, target)
 
   existing = by_identity(target)
   var matched = Map<Slot, Number>()
   for index, slot in used {
     invariant are_matches(matched, source, target)
+    invariant skips_no_match(matched, source, target)
     invariant every done in used[..index] {
       matched.has(done) or not has_match(target, source.definitions[done])
     }
@@ -142,6 +164,10 @@ fn find_matches(used: [Slot], source: Layout, target: Layout) -> Map<Slot, Numbe
 
 // Gives each of the `unmatched` slots a free number in the target.
 fn assign_free(unmatched: [Slot], target: Layout) -> Map<Slot, Number> {
+  proved require every i in 0..unmatched.size {
+    every j in 0..i { unmatched[j] != unmatched[i] }
+  }
+
   claim fails == Kind.all.any(kind => {
     unmatched.count(slot => slot.kind == kind) > count_free(target, kind)
   })
@@ -151,6 +177,8 @@ fn assign_free(unmatched: [Slot], target: Layout) -> Map<Slot, Number> {
   }
 
   claim if succeeds { are_free_and_apart(result, target) }
+  claim if succeeds { skips_no_free_slot(result, target) }
+  claim if succeeds { keeps_order(result, unmatched) }
 
   var assigned = Map<Slot, Number>(), shortages = List<Shortage>()
   for done, kind in Kind.all {
@@ -158,6 +186,8 @@ fn assign_free(unmatched: [Slot], target: Layout) -> Map<Slot, Number> {
       each_kind => unmatched.count(slot => slot.kind == each_kind) <= count_free(target, each_kind)
     )
     invariant are_free_and_apart(assigned, target)
+    invariant skips_no_free_slot(assigned, target)
+    invariant keeps_order(assigned, unmatched)
     invariant every slot, _ in assigned { unmatched.has(slot) and Int(slot.kind) < done }
     invariant not shortages.is_empty()
       or every slot in unmatched { Int(slot.kind) >= done or assigned.has(slot) }
@@ -179,7 +209,10 @@ fn assign_free(unmatched: [Slot], target: Layout) -> Map<Slot, Number> {
 
       invariant not shortages.is_empty()
         or every other in unmatched { Int(other.kind) >= done or assigned.has(other) }
-      invariant every other in needy[..index] { assigned.has(other) }
+      invariant every i in 0..index { assigned.get(needy[i]) == free[i] }
+      invariant every i in index..needy.size { not assigned.has(needy[i]) }
+      invariant skips_no_free_slot(assigned, target)
+      invariant keeps_order(assigned, unmatched)
 
       assigned[slot] = free[index]
     }
@@ -211,6 +244,10 @@ fn by_identity(layout: Layout) -> Map<Identity, Number> {
     layout.definitions.get(Slot { kind: key.kind, number }) is some(held) and identity(held) == key
   }
 
+  claim every slot, held in layout.definitions {
+    result.get(identity(held)) is some(number) and number <= slot.number
+  }
+
   var numbers = Map<Identity, Number>()
   for slot, definition in layout.definitions {
     edit lowest = numbers.get_or_insert(identity(definition), slot.number)
@@ -223,7 +260,7 @@ fn by_identity(layout: Layout) -> Map<Identity, Number> {
 // From the lowest up.
 fn free_numbers(layout: Layout, kind: Kind) -> List<Number> {
   claim result.size == count_free(layout, kind)
-  claim every number in result { is_free(layout, Slot { kind, number }) }
+  claim every number: Number { result.has(number) == is_free(layout, Slot { kind, number }) }
   claim every i in 0..result.size {
     every j in 0..i { result[j] < result[i] }
   }
@@ -292,6 +329,35 @@ spec fn are_free_and_apart(assigned: Map<Slot, Number>, target: Layout) -> Bool 
   every slot, number in assigned {
     is_free(target, Slot { kind: slot.kind, number }) and every other, its_number in assigned {
       other == slot or other.kind != slot.kind or its_number != number
+    }
+  }
+}
+
+// Each free slot below an assigned one is assigned too.
+spec fn skips_no_free_slot(assigned: Map<Slot, Number>, target: Layout) -> Bool {
+  every slot, number in assigned {
+    every lower: Number {
+      if lower < number and is_free(target, Slot { kind: slot.kind, number: lower }) {
+        any other, its_number in assigned { other.kind == slot.kind and its_number == lower }
+      }
+    }
+  }
+}
+
+spec fn skips_no_match(reused: Map<Slot, Number>, source: Layout, target: Layout) -> Bool {
+  every slot, number in reused {
+    source.definitions.get(slot) is some(wanted) and every other, held in target.definitions {
+      if matches(held, wanted) { number <= other.number }
+    }
+  }
+}
+
+spec fn keeps_order(assigned: Map<Slot, Number>, slots: [Slot]) -> Bool {
+  every i in 0..slots.size {
+    every j in 0..i {
+      if slots[j].kind == slots[i].kind and assigned.get(slots[i]) is some(later) {
+        assigned.get(slots[j]) is some(earlier) and earlier < later
+      }
     }
   }
 }

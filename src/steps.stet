@@ -49,7 +49,7 @@ pub fn Step.with_number(self, number: Number) -> Step {
 pub fn used_slots(steps: [Step]) -> List<Slot> {
   claim every slot: Slot { result.has(slot) == steps.any(step => step.slot() == slot) }
   claim every i in 0..result.size {
-    every j in 0..i { result[j] != result[i] }
+    every j in 0..i { first_use(steps, result[j]) < first_use(steps, result[i]) }
   }
 
   var used = Set<Slot>()
@@ -58,4 +58,9 @@ pub fn used_slots(steps: [Step]) -> List<Slot> {
   }
 
   used.keys()
+}
+
+// The index of the first step that uses the slot, or the number of steps if none does.
+pub spec fn first_use(steps: [Step], slot: Slot) -> Int {
+  steps.find_where(step => step.slot() == slot) else steps.size
 }
