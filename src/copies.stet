@@ -2,7 +2,7 @@
 // at any point leaves nothing behind.
 import error { Sentence }
 import json { AsText, Json }
-import server/db { Tx }
+import server/db { Db, Tx }
 import server/http { Created, SignedIn }
 import server/verbs { Verbs }
 import ./access
@@ -10,7 +10,7 @@ import ./cell_slots
 import ./names { Name }
 import ./remap { Plan, Shortage }
 import ./routines { NewRoutine, Summary }
-import ./slots { Kind, Number }
+import ./slots { Kind, Number, Slot }
 import ./steps { Step, used_slots }
 
 pub fn add_routes(edit router: http.Router<Text>) {
@@ -31,6 +31,25 @@ data NewCopy is Json { cell_id: Int, name: Name? = none }
 data Copied is Json { routine: Summary, origin: Origin }
 
 fn copy_routine(caller: SignedIn<Text>, edit tx: Tx, id: Int, new: NewCopy) -> Created<Copied> {
+  // The plan is for this routine's steps, from its own cell to the one that was asked for.
+  claim before routines.find(_, routine_id) { routine_id == id }
+  claim before cell_slots.layout(_, cell_id) { cell_id == new.cell_id }
+  claim before cell_slots.layout_used_by(_, cell_id, routine_id) {
+    routine_id == id and last routines.find returned found and cell_id == found.summary.cell_id
+  }
+
+  claim before remap.plan(steps, source, target) {
+    last routines.find returned found
+      and steps == found.steps.value
+      and found.summary.cell_id != new.cell_id
+      and last cell_slots.layout_used_by returned used
+      and identical(used, source)
+      and last cell_slots.layout returned whole
+      and identical(whole, target)
+  }
+
+  claim remap.plan.calls.size <= 1
+
   // What's saved is what was planned, so the plan's claims hold of it.
   claim before cell_slots.fill(_, cell_id, definitions) {
     cell_id == new.cell_id and any remap.plan(_, _, _) returned made { made.added == definitions }
@@ -39,6 +58,23 @@ fn copy_routine(caller: SignedIn<Text>, edit tx: Tx, id: Int, new: NewCopy) -> C
   claim before routines.insert(_, _, cell_id, routine) {
     cell_id == new.cell_id and any remap.plan(_, _, _) returned made { made.steps == routine.steps }
   }
+
+  // The remapping that's kept for the review is the one between the two routines' steps.
+  claim before save_origin(_, copy_id, origin) {
+    origin.routine_id == id
+      and any routines.find(_, _) returned found { origin.cell_id == found.summary.cell_id }
+      and any routines.insert(_, _, _, _) returned copied { copy_id == copied.id.value }
+      and any remap.plan(steps, _, _) returned made { describes(origin.slots, steps, made) }
+  }
+
+  // A success has saved all three parts, and replies with what it saved.
+  claim if succeeds {
+    cell_slots.fill returned _
+      and routines.insert(_, _, _, _) returned result.value.routine
+      and save_origin(_, _, result.value.origin) returned _
+  }
+
+  claim never uses Db.write except [cell_slots.fill, routines.insert, save_origin]
 
   original = routines.find(edit tx, id)
   source_id = original.summary.cell_id
@@ -61,13 +97,28 @@ fn copy_routine(caller: SignedIn<Text>, edit tx: Tx, id: Int, new: NewCopy) -> C
   cell_slots.fill(edit tx, new.cell_id, plan.added)
   name = new.name else original.summary.name
   routine = routines.insert(edit tx, caller, new.cell_id, NewRoutine { name, steps: plan.steps })
-  tx.execute("""
-    insert into {access.origins()} (routine_id, origin) values ({routine.id}, {AsText(origin)})
-    """)
+  save_origin(edit tx, routine.id.value, origin)
   Created(Copied { routine, origin })
 }
 
+fn save_origin(edit tx: Tx, copy_id: Int, origin: Origin) {
+  tx.execute("""
+    insert into {access.origins()} (routine_id, origin) values ({copy_id}, {AsText(origin)})
+    """)
+}
+
 fn remappings(steps: [Step], plan: Plan) -> List<Remapping> {
+  proved require plan.steps.size == steps.size and every i in 0..steps.size {
+    if steps[i].slot() is some(from) {
+      plan.steps[i].slot() is some(to)
+        and to.kind == from.kind
+        and to.number == (plan.reused.get(from) else plan.assigned.get(from))
+        and plan.added.has(to) == plan.assigned.has(from)
+    }
+  }
+
+  claim describes(result, steps, plan)
+
   used_slots(steps).map(slot => Remapping {
     kind: slot.kind,
     from: slot.number,
@@ -84,4 +135,24 @@ fn describe(shortages: [Shortage]) -> Sentence {
   }
 
   all
+}
+
+// There's one line for each slot that the original's steps use. It has the number that the copy's
+// steps have in its place, and is new only if the copy fills that slot.
+spec fn describes(lines: [Remapping], original: [Step], plan: Plan) -> Bool {
+  plan.steps.size == original.size
+    and every i in 0..original.size {
+      if original[i].slot() is some(from) {
+        plan.steps[i].slot() is some(to) and lines.has(Remapping {
+          kind: from.kind,
+          from: from.number,
+          to: to.number,
+          is_new: plan.added.has(to),
+        })
+      }
+    }
+    and every i, line in lines {
+      original.any(step => step.slot() == Slot { kind: line.kind, number: line.from })
+        and every earlier in lines[..i] { earlier.kind != line.kind or earlier.from != line.from }
+    }
 }

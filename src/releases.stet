@@ -1,7 +1,7 @@
 // The routes that review a routine, release it and withdraw it.
 import error
 import json { AsText, Json }
-import server/db { Tx }
+import server/db { Db, Tx }
 import server/http { SignedIn }
 import server/verbs { Verbs }
 import ./access { Supervisor }
@@ -46,6 +46,18 @@ data Review is Json {
 }
 
 fn review(_: SignedIn<Text>, edit tx: Tx, id: Int) -> Review {
+  // It lists what needs teaching for this routine's steps, in its own cell.
+  claim before routines.find(_, routine_id) { routine_id == id }
+  claim before confirmed_positions(_, cell_id) {
+    last routines.find returned found and cell_id == found.summary.cell_id
+  }
+
+  claim if succeeds {
+    last routines.find returned found
+      and last confirmed_positions returned numbers
+      and result.needs_teaching == needs_teaching(found.steps.value, numbers)
+  }
+
   routine = routines.find(edit tx, id)
   confirmed = confirmed_positions(edit tx, routine.summary.cell_id)
   used = cell_slots.used_by(edit tx, id)
@@ -59,9 +71,18 @@ fn review(_: SignedIn<Text>, edit tx: Tx, id: Int) -> Review {
 }
 
 fn release(supervisor: Supervisor, edit tx: Tx, id: Int) -> Summary {
-  claim before mark_released(_, _, _) {
-    any needs_teaching(_, _) returned waiting { waiting.is_empty() }
+  // The routine that's released is the one that was read, and its own cell has confirmed every
+  // position that it moves to.
+  claim before routines.find(_, routine_id) { routine_id == id }
+  claim before confirmed_positions(_, cell_id) {
+    last routines.find returned found and cell_id == found.summary.cell_id
   }
+
+  claim before mark_released(_, _, routine_id) { routine_id == id and is_found_ready() }
+
+  // Once they are, the release goes ahead, and it writes nothing else.
+  claim not is_found_ready() or mark_released called
+  claim never uses Db.write except [mark_released]
 
   routine = routines.find(edit tx, id)
   if routine.summary.is_released() {
@@ -78,6 +99,13 @@ fn release(supervisor: Supervisor, edit tx: Tx, id: Int) -> Summary {
   }
 
   mark_released(edit tx, supervisor, id)
+}
+
+spec fn is_found_ready() -> Bool {
+  last routines.find returned routine
+    and routine.summary.released_at is none
+    and last confirmed_positions returned confirmed
+    and every step in routine.steps.value { step is not :move(to) or confirmed.has(to.position) }
 }
 
 fn mark_released(edit tx: Tx, supervisor: Supervisor, id: Int) -> Summary {
