@@ -123,5 +123,20 @@ pub Migrations is db.Schema {
             and slot.kind = 'position' and slot.confirmed_at is null)
         """,
     ),
+    // The rules about slots in use go by slot_use, so it has to list just the slots that the steps
+    // use. A step keeps its slot's number in a member that's named for the slot's kind.
+    db_rules.always(
+      "uses_match_steps",
+      "routine",
+      """
+        array(
+          select kind || ' ' || number from slot_use
+          where slot_use.routine_id = routine.id order by 1)
+        = array(
+          select distinct member.key || ' ' || member.value
+          from jsonb_array_elements(routine.steps) step, jsonb_each_text(step.value) member
+          where member.key in ('position', 'tool', 'input', 'output') order by 1)
+        """,
+    ),
   ]
 }

@@ -8,7 +8,7 @@ import server/db { Schema }
 import server/request_search
 import server/scenarios { Reply, TestClient, anonymous, as_user }
 import server/test_db
-import ./slots { Number }
+import ./slots { Kind, Number }
 import ./steps { Move, Pause, SelectTool, SetOutput, Step, WaitForInput }
 
 with scenarios
@@ -461,6 +461,26 @@ test "the database refuses to overwrite a slot, or to keep a confirmation for an
       where kind = 'position' and number = 2
       """)
       == "accepted"
+  })
+}
+
+test "the database refuses a routine whose steps and recorded uses differ" {
+  with_server(() => {
+    factory = open_factory()
+    _ = factory.add_picking()
+    factory.define(factory.cell_a, 3, position("予備", "0"))
+    verdicts = [
+      verdict_on("delete from slot_use where kind = {each(Kind.all)} and number = 1"),
+      verdict_on("update slot_use set number = 3 where number = 2"),
+      verdict_on("insert into slot_use select id, cell_id, 'position', 3 from routine"),
+      verdict_on("update routine set steps = jsonb_set(steps, '\{1,position}', '3')"),
+      verdict_on("""
+        insert into routine (cell_id, name, name_key, steps, created_by)
+        select cell_id, 'x', 'x', steps, created_by from routine
+        """),
+    ]
+
+    for verdict in verdicts { expect verdict.contains("uses_match_steps") }
   })
 }
 
