@@ -138,5 +138,38 @@ pub Migrations is db.Schema {
           where member.key in ('position', 'tool', 'input', 'output') order by 1)
         """,
     ),
+    db_rules.on_delete(
+      "slot_is_not_replaced",
+      "slot",
+      """
+        not exists (
+          select 1 from slot
+          where slot.cell_id = old.cell_id and slot.kind = old.kind and slot.number = old.number)
+        """,
+    ),
+    db_rules.on_update(
+      "steps_never_change",
+      "routine",
+      "new.cell_id = old.cell_id and new.steps = old.steps",
+    ),
+    db_rules.on_delete("released_is_not_deleted", "routine", "old.released_at is null"),
+    db_rules.on_insert("slot_starts_unconfirmed", "slot", "new.confirmed_at is null"),
+    db_rules.on_insert("routine_starts_unreleased", "routine", "new.released_at is null"),
+    db_rules.on_update(
+      "only_a_supervisor_confirms",
+      "slot",
+      """
+        new.confirmed_by is null or exists (
+          select 1 from account where account.id = new.confirmed_by and account.role = 'supervisor')
+        """,
+    ),
+    db_rules.on_update(
+      "only_a_supervisor_releases",
+      "routine",
+      """
+        new.released_by is null or exists (
+          select 1 from account where account.id = new.released_by and account.role = 'supervisor')
+        """,
+    ),
   ]
 }

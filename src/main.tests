@@ -566,6 +566,73 @@ test "a released routine is left alone until a supervisor withdraws it" {
   })
 }
 
+test "the database refuses to replace a slot, reorder steps or delete what's released" {
+  with_server(() => {
+    factory = open_factory()
+    _ = factory.add_released_picking()
+    factory.define(factory.cell_a, 2, input("予備"))
+    expect verdict_on("""
+      with freed as (delete from slot where kind = 'input' and number = 2 returning *)
+      insert into slot (cell_id, kind, number, name_key, definition)
+      select cell_id, kind, number, 'x', jsonb_set(definition, '\{name}', '"x"') from freed
+      """)
+      .contains("slot_is_not_replaced")
+    expect verdict_on("update routine set steps = (steps - 0) || (steps -> 0)")
+      .contains("steps_never_change")
+    expect verdict_on("delete from routine").contains("released_is_not_deleted")
+  })
+}
+
+test "the database refuses a confirmation or a release that's copied, or isn't a supervisor's" {
+  with_server(() => {
+    factory = open_factory()
+    _ = factory.add_released_picking()
+    expect verdict_on("""
+      insert into slot (cell_id, kind, number, name_key, definition, confirmed_by, confirmed_at)
+      select {factory.cell_b}, kind, number, name_key, definition, confirmed_by, confirmed_at
+      from slot
+      """)
+      .contains("slot_starts_unconfirmed")
+    expect verdict_on("""
+      insert into routine (cell_id, name, name_key, steps, created_by, released_by, released_at)
+      select {factory.cell_b}, name, name_key, jsonb_build_array(steps -> 5), created_by,
+        released_by, released_at
+      from routine
+      """)
+      .contains("routine_starts_unreleased")
+
+    role = each(Role.all)
+    confirming = verdict_on("""
+      update slot set confirmed_by = (select id from account where role = {role})
+      where kind = 'position'
+      """)
+    releasing =
+      verdict_on("update routine set released_by = (select id from account where role = {role})")
+    if role == :supervisor {
+      expect confirming == "accepted" and releasing == "accepted"
+    } else {
+      expect confirming.contains("only_a_supervisor_confirms")
+      expect releasing.contains("only_a_supervisor_releases")
+    }
+  })
+}
+
+test "a database from before the rule on slot_use keeps its released routine, and gains the rule" {
+  rows: Sql = """
+    insert into account (name, role) values ('sato', 'supervisor');
+    insert into cell (name, name_key, positions, tools, inputs, outputs) values ('a', 'a', 9, 0, 0, 0);
+    insert into slot values (1, 'position', 7, 'p', '\{"kind": "position"}', 2, now());
+    insert into routine (cell_id, name, name_key, steps, created_by, released_by, released_at)
+    values (1, 'r', 'r', '[\{"type": "move", "position": 7, "motion": "joint", "speed_percent": 5}]',
+      2, 2, now());
+    insert into slot_use values (1, 1, 'position', 7)
+    """
+  test_db.run(main, database.Migrations.steps[..11], inserts: [rows], () => {
+    expect admin().get("/routines/1").int_at("released_by") == 2
+    expect verdict_on("delete from slot_use").contains("uses_match_steps")
+  })
+}
+
 test "when a release races with teaching, only one of them happens" {
   with_server(() => {
     factory = open_factory()
