@@ -679,28 +679,37 @@ fn set_up_team(name: Str) -> Customer {
   _ = factory.teach(factory.cell_b, 1, "5")
   factory.define(factory.cell_b, 3, input("予備"))
   _ = factory.programmer.delete("/cells/{factory.cell_b}/slots/input/3")
+  others = [factory.programmer, admin()]
   Customer {
     people: [factory.supervisor, factory.programmer],
+    staff: [admin()],
+    staff_only: ["/accounts/*"],
     never_changes: [
-      ([factory.programmer], "select * from routine where released_at is not null"),
+      (others, "select * from routine where released_at is not null"),
+      (others, slots_of_released),
+      // They may end a confirmation, but the set-up has none that a released routine doesn't need.
+      (others, "select * from slot where confirmed_at is not null"),
       ([factory.supervisor, factory.programmer], "select account::text from account"),
     ],
-    refused: [
-      (factory.programmer, "POST DELETE /routines/:id/release"),
-      (factory.programmer, "POST /cells/:cell_id/slots/position/:number/confirmation"),
-    ],
+    refused: others.flat_map(other => [
+      (other, "POST /cells"),
+      (other, "POST DELETE /routines/:id/release"),
+      (other, "POST /cells/:cell_id/slots/position/:number/confirmation"),
+    ]),
   }
 }
 
+// The poses, tools and signals that released routines use. It goes by their steps, not slot_use.
+const slots_of_released: Sql = """
+  select routine.id, slot::text from routine join slot using (cell_id)
+  where released_at is not null
+    and steps @> jsonb_build_array(jsonb_build_object(slot.kind, slot.number))
+  """
+
 // These two find each route by themselves, including any that are added later.
-test "no route lets a programmer change what's released" {
+test "no route lets a programmer or an admin confirm a position, or change what's released" {
   set_time_limit(5m)
-  access_test.run(
-    with_server,
-    set_up_team,
-    [:shared("/*"), :untested("/accounts/*")],
-    read_rows: test_db.rows,
-  )
+  access_test.run(with_server, set_up_team, [:shared("/*")], read_rows: test_db.rows)
 }
 
 // A seed can take a minute against Postgres, so all 128 would take half an hour.
