@@ -8,7 +8,8 @@ import server/db { Schema }
 import server/request_search
 import server/scenarios { Reply, TestClient, anonymous, as_user }
 import server/test_db
-import ./slots { Kind, Number }
+import ./model { Action, Held, Model }
+import ./slots { Capacity, Kind, Number, Slot }
 import ./steps { Move, Pause, SelectTool, SetOutput, Step, WaitForInput }
 
 with scenarios
@@ -659,6 +660,133 @@ test "a copy keeps its origin after the original is deleted" {
     expect factory.programmer.delete("/routines/{original}").status() == 204
     expect factory.review(id).int_at("origin.cell_id") == factory.cell_a
     expect factory.programmer.delete("/routines/{id}").status() == 204
+  })
+}
+
+// ## Against a plain model
+
+// The server's ids for the model's cells and routines.
+data Ids { cells: List<Int> = [], routines: List<Int> = [] }
+
+fn Ids.send(self, client: TestClient, action: Action) -> Reply {
+  match action {
+    :define(cell, number, definition) => {
+      body = json.object().put("number", number).put("definition", definition).finish()
+      client.post("/cells/{@cells[cell]}/slots", body)
+    }
+    :free(cell, slot) => client.delete("/cells/{@cells[cell]}/slots/{slot.kind}/{slot.number}")
+    :add_routine(cell, name, steps) => {
+      body = json.object().put("name", name).put("steps", steps).finish()
+      client.post("/cells/{@cells[cell]}/routines", body)
+    }
+    :delete_routine(id) => client.delete("/routines/{@routines[id]}")
+    :copy_routine(id, cell, name) => {
+      body = json.object().put("cell_id", @cells[cell]).put("name", name).finish()
+      client.post("/routines/{@routines[id]}/copies", body)
+    }
+    :teach(cell, number, pose) => {
+      client.put("/cells/{@cells[cell]}/slots/position/{number}/pose", json.encode(pose))
+    }
+    :confirm(cell, number, pose) => {
+      client.post("/cells/{@cells[cell]}/slots/position/{number}/confirmation", json.encode(pose))
+    }
+    :release(id) => client.post("/routines/{@routines[id]}/release", "")
+    :withdraw(id) => client.delete("/routines/{@routines[id]}/release")
+  }
+}
+
+fn outcome_of(reply: Reply) -> Text {
+  match reply.status() {
+    200..=204 => "done"
+    409 => reply.text_at("code")
+    else => "{reply.status()}"
+  }
+}
+
+fn held_in(cell: Int, slots_json: Str) -> List<Held> {
+  json.decode<List<cell_slots.OccupiedSlot>>(slots_json).map(row => Held {
+    cell,
+    slot: Slot { kind: row.kind, number: row.number },
+    definition: row.definition.value,
+    is_confirmed: row.confirmed_at is not none,
+  })
+}
+
+fn remapping_in(reply: Reply) -> List<copies.Remapping> {
+  json.decode<copies.Origin>(reply.json_at("origin")).slots
+}
+
+fn in_listed_order(held: [Held]) -> List<Held> {
+  held.sorted_by(one => (one.slot.kind.name, Int(one.slot.number)))
+}
+
+fn Ids.expect_cells(self, client: TestClient, expected: Model) {
+  for cell, id in @cells {
+    expect held_in(cell, client.get("/cells/{id}/slots").json_at("items"))
+      == in_listed_order(expected.held.filter(held => held.cell == cell))
+
+    listed =
+      json.decode<List<routines.Summary>>(client.get("/cells/{id}/routines").json_at("items"))
+    expect listed.map(routine => (routine.id.value, routine.name, routine.released_at is not none))
+      == expected.routines
+        .filter(routine => routine.cell == cell)
+        .map(routine => (@routines[routine.id], routine.name, routine.is_released))
+  }
+}
+
+fn Ids.expect_routine(self, client: TestClient, expected: Model, routine: model.Routine) {
+  path = "/routines/{@routines[routine.id]}"
+  expect client.get(path).json_at("steps") == json.encode(routine.steps)
+
+  review = client.get("{path}/review")
+  expect review.json_at("needs_teaching") == json.encode(expected.needs_teaching(routine))
+  expect held_in(routine.cell, review.json_at("slots"))
+    == in_listed_order(expected.held.filter(held => routine.uses(held)))
+  match routine.remapping {
+    some(lines) => expect remapping_in(review) == lines
+    none => expect not review.contains("origin")
+  }
+}
+
+test "the server agrees with a plain model, whatever is sent and by whom" (seed: model.Seed) {
+  set_time_limit(5m)
+  with_server(() => {
+    (ito, sato) = (add_person("ito", :programmer), add_person("sato", :supervisor))
+    var ids = Ids {}, expected = Model {}
+    for cell, sizes in model.capacities {
+      capacity = Capacity {
+        positions: sizes[0],
+        tools: sizes[1],
+        inputs: sizes[2],
+        outputs: sizes[3],
+      }
+
+      body = json.object().put("name", "{cell}").put("capacity", capacity).finish()
+      ids.cells.push(sato.post("/cells", body).int_at("id"))
+    }
+
+    for (role, action) in model.draw_requests(seed) {
+      client = match role {
+        :programmer => ito
+        :supervisor => sato
+        :admin => admin()
+      }
+
+      reply = ids.send(client, action)
+      expect (action, outcome_of(reply)) == (action, expected.request(role, action))
+
+      if expected.routines_added > ids.routines.size {
+        added = expected.routines.last() else panic("one was just added")
+        ids.routines.push(reply.int_at(if added.remapping is none { "id" } else { "routine.id" }))
+        if added.remapping is some(lines) { expect remapping_in(reply) == lines }
+
+        ids.expect_routine(ito, expected, added)
+      }
+
+      ids.expect_cells(ito, expected)
+    }
+
+    for routine in expected.routines { ids.expect_routine(ito, expected, routine) }
   })
 }
 

@@ -1,0 +1,364 @@
+// A plain model of the service, written from SPEC.md and NOTES.md, and the requests that are drawn
+// for it. main.tests sends them to the server too, and compares. It uses the program's data types,
+// but none of its functions.
+import random { Rng }
+import ./access { Role }
+import ./copies { Remapping }
+import ./slots { Definition, Kind, Number, Pose, Position, Signal, Slot, Tool }
+import ./steps { Move, Pause, SelectTool, SetOutput, Step, WaitForInput }
+
+// A cell or a routine is named by its place in the order that they were added.
+pub type Action =
+  | define(cell: Int, number: Number, definition: Definition)
+  | free(cell: Int, slot: Slot)
+  | add_routine(cell: Int, name: Text, steps: List<Step>)
+  | delete_routine(routine: Int)
+  | copy_routine(routine: Int, cell: Int, name: Text?)
+  | teach(cell: Int, number: Number, pose: Pose)
+  | confirm(cell: Int, number: Number, pose: Pose)
+  | release(routine: Int)
+  | withdraw(routine: Int)
+
+pub data Held { cell: Int, slot: Slot, definition: Definition, is_confirmed: Bool = false }
+
+pub data Routine {
+  id: Int,
+  cell: Int,
+  name: Text,
+  steps: List<Step>,
+  remapping: List<Remapping>? = none,
+  is_released: Bool = false,
+}
+
+pub data Model { held: List<Held> = [], routines: List<Routine> = [], routines_added: Int = 0 }
+
+// Each cell's number of positions, tools, inputs and outputs.
+pub const capacities: List<List<Int>> = [[5, 3, 4, 2], [4, 2, 1, 3], [6, 4, 2, 0]]
+
+// The spellings in each list are the same name.
+const spellings: List<List<Text>> = [
+  ["ハンド", "ﾊﾝﾄﾞ"],
+  ["はんど"],
+  ["clamp", "ＣＬＡＭＰ　"],
+  ["原点"],
+]
+
+fn is_same_name(a: Str, b: Str) -> Bool {
+  a == b or spellings.any(names => names.has(a) and names.has(b))
+}
+
+fn is_match(a: Definition, b: Definition) -> Bool {
+  match (a, b) {
+    (:position(x), :position(y)) => is_same_name(x.name, y.name) and x.pose == y.pose
+    (:tool(x), :tool(y)) => is_same_name(x.name, y.name) and Tool { ..x, name: y.name } == y
+    (:input(x), :input(y)) | (:output(x), :output(y)) => is_same_name(x.name, y.name)
+    else => false
+  }
+}
+
+fn kind_of(definition: Definition) -> Kind {
+  match definition {
+    :position(_) => :position
+    :tool(_) => :tool
+    :input(_) => :input
+    :output(_) => :output
+  }
+}
+
+fn slot_of(step: Step) -> Slot? {
+  match step {
+    :move(to) => Slot { kind: :position, number: to.position }
+    :select_tool(to) => Slot { kind: :tool, number: to.tool }
+    :wait_for_input(to) => Slot { kind: :input, number: to.input }
+    :set_output(to) => Slot { kind: :output, number: to.output }
+    :pause(_) => none
+  }
+}
+
+pub fn Routine.uses(self, held: Held) -> Bool {
+  @cell == held.cell and @steps.any(step => slot_of(step) == held.slot)
+}
+
+// ## The rules
+
+// `outcome` is a 409's code, or else a status.
+data Refused { outcome: Text }
+
+fn refuse_if(is_refused: Bool, outcome: Str) {
+  if is_refused { fail Refused { outcome } }
+}
+
+fn Model.find_slot(self, cell: Int, slot: Slot) -> Int? {
+  @held.find_where(held => held.cell == cell and held.slot == slot)
+}
+
+fn Model.slot_at(self, cell: Int, slot: Slot) -> Int {
+  @find_slot(cell, slot) else fail Refused { outcome: "404" }
+}
+
+fn Model.routine_at(self, id: Int) -> Int {
+  @routines.find_where(routine => routine.id == id) else fail Refused { outcome: "404" }
+}
+
+fn Model.lowest_match(self, cell: Int, wanted: Definition) -> Number? {
+  @held
+    .filter(held => held.cell == cell and is_match(held.definition, wanted))
+    .map(held => held.slot.number)
+    .min()
+}
+
+fn Model.lowest_free(self, cell: Int, kind: Kind) -> Number {
+  for number in 1..=capacities[cell][Int(kind)] {
+    if @find_slot(cell, Slot { kind, number }) is none { return number }
+  }
+
+  fail Refused { outcome: "too_few_slots" }
+}
+
+pub fn Model.needs_teaching(self, routine: Routine) -> List<Int> {
+  var numbers = List<Int>()
+  for slot in routine.steps.filter_map(slot_of) {
+    if slot.kind == :position and not @held[@slot_at(routine.cell, slot)].is_confirmed {
+      numbers.push_unique(slot.number)
+    }
+  }
+
+  numbers
+}
+
+// Returns "done", or how it was refused, in which case nothing has changed.
+pub fn Model.request(edit self, role: Role, action: Action) -> Text {
+  needs_supervisor = action is :confirm(_, _, _) | :release(_) | :withdraw(_)
+  if needs_supervisor and role != :supervisor { return "403" }
+
+  var after = copy self
+  after.apply(action) catch e { return e.outcome }
+  self = after
+  "done"
+}
+
+fn Model.apply(edit self, action: Action) {
+  match action {
+    :define(cell, number, definition) => {
+      slot = Slot { kind: kind_of(definition), number }
+      refuse_if(number > capacities[cell][Int(slot.kind)], "beyond_capacity")
+      refuse_if(@find_slot(cell, slot) is not none, "slot_occupied")
+      is_signal = slot.kind is :input | :output
+      refuse_if(is_signal and @lowest_match(cell, definition) is not none, "name_taken")
+      @held.push(Held { cell, slot, definition })
+    }
+    :free(cell, slot) => {
+      at = @slot_at(cell, slot)
+      refuse_if(@routines.any(routine => routine.uses(@held[at])), "slot_in_use")
+      @held.remove(at)
+    }
+    :add_routine(cell, name, steps) => {
+      used = steps.filter_map(slot_of)
+      refuse_if(used.any(slot => @find_slot(cell, slot) is none), "slot_undefined")
+      @add(Routine { id: @routines_added, cell, name, steps })
+    }
+    :delete_routine(id) => {
+      refuse_if(@routines[@routine_at(id)].is_released, "released")
+      @routines.remove(@routine_at(id))
+    }
+    :copy_routine(id, cell, name) => @copy_routine(@routines[@routine_at(id)], cell, name)
+    :teach(cell, number, pose) => {
+      at = @slot_at(cell, Slot { kind: :position, number })
+      refuse_if(@routines.any(each => each.is_released and each.uses(@held[at])), "released")
+      if edit @held[at].definition is :position(position) { position.pose = pose }
+      @held[at].is_confirmed = false
+    }
+    :confirm(cell, number, pose) => {
+      edit held = @held[@slot_at(cell, Slot { kind: :position, number })]
+      refuse_if(held.definition is :position(position) and position.pose != pose, "pose_differs")
+      held.is_confirmed = true
+    }
+    :release(id) => {
+      at = @routine_at(id)
+      refuse_if(@routines[at].is_released, "released")
+      refuse_if(not @needs_teaching(@routines[at]).is_empty(), "unconfirmed_positions")
+      @routines[at].is_released = true
+    }
+    :withdraw(id) => @routines[@routine_at(id)].is_released = false
+  }
+}
+
+fn Model.add(edit self, take new: Routine) {
+  namesakes =
+    @routines.count(other => other.cell == new.cell and is_same_name(other.name, new.name))
+  refuse_if(namesakes > 0, "name_taken")
+  @routines.push(new)
+  @routines_added += 1
+}
+
+// Goes through the steps, and places each slot when it's first used.
+fn Model.copy_routine(edit self, original: Routine, cell: Int, name: Text?) {
+  refuse_if(cell == original.cell, "same_cell")
+  before = copy self
+  var steps = copy original.steps, lines = List<Remapping>()
+  for edit step in steps {
+    Slot { kind, number: from } = slot_of(step) else continue
+    if not lines.any(line => line.kind == kind and line.from == from) {
+      definition = before.held[@slot_at(original.cell, Slot { kind, number: from })].definition
+      found = before.lowest_match(cell, definition)
+      to = found else @lowest_free(cell, kind)
+      if found is none {
+        @held.push(Held { cell, slot: Slot { kind, number: to }, definition })
+      }
+
+      lines.push(Remapping { kind, from, to, is_new: found is none })
+    }
+
+    line = lines.first_where(each => each.kind == kind and each.from == from) else panic("placed")
+    match edit step {
+      :move(it) => it.position = line.to
+      :select_tool(it) => it.tool = line.to
+      :wait_for_input(it) => it.input = line.to
+      :set_output(it) => it.output = line.to
+      :pause(_) => {}
+    }
+  }
+
+  @add(Routine {
+    id: @routines_added,
+    cell,
+    name: name else original.name,
+    steps,
+    remapping: lines,
+  })
+}
+
+// ## Drawing requests
+// Generated values would seldom name a slot that exists, so these look at the model first. There
+// are few names and poses, so that definitions often match, or nearly do.
+
+const seed_count = 24
+
+pub type Seed = Int where 0 <= it < seed_count
+
+pub fn draw_requests(seed: Seed) -> List<(Role, Action)> {
+  var rng = random.new(seed), model = Model {}, requests = List<(Role, Action)>()
+  for index in 0..120 {
+    action = if index < 20 { draw_define(edit rng) } else { model.draw(edit rng) }
+    role = if rng.below(3) == 0 { pick(edit rng, Role.all) } else { Role.supervisor }
+    _ = model.request(role, action)
+    requests.push((role, action))
+  }
+
+  requests
+}
+
+fn pick<T: Copy>(edit rng: Rng, items: [T]) -> T { items[rng.below(items.size)] }
+
+fn draw_name(edit rng: Rng) -> Text { pick(edit rng, pick(edit rng, spellings)) }
+
+fn draw_pose(edit rng: Rng) -> Pose {
+  Pose { x: if rng.below(3) == 0 { 420.001 } else { 420 }, y: -1, z: 2, rx: 180, ry: 0, rz: -90 }
+}
+
+fn draw_slot(edit rng: Rng) -> Slot {
+  kind = if rng.below(4) == 0 { Kind.position } else { pick(edit rng, Kind.all) }
+  Slot { kind, number: 1 + rng.below(if kind == :position { 5 } else { 3 }) }
+}
+
+fn draw_define(edit rng: Rng) -> Action {
+  (slot, name, pose) = (draw_slot(edit rng), draw_name(edit rng), draw_pose(edit rng))
+  definition: Definition = match slot.kind {
+    :position => :position(Position { name, pose })
+    :tool => :tool(Tool { name, offset: pose, payload_kg: if rng.below(3) == 0 { 3 } else { 2.5 } })
+    :input => :input(Signal { name })
+    :output => :output(Signal { name })
+  }
+
+  :define(rng.below(capacities.size), slot.number, definition)
+}
+
+// One time in ten it's any slot, which may be free.
+fn draw_slot_among(edit rng: Rng, held: [Held]) -> Slot {
+  if held.is_empty() or rng.below(10) == 0 {
+    draw_slot(edit rng)
+  } else {
+    pick(edit rng, held).slot
+  }
+}
+
+fn draw_step(edit rng: Rng, held: [Held]) -> Step {
+  if rng.below(8) == 0 { return :pause(Pause { milliseconds: rng.below(500) }) }
+  (Slot { kind, number }, is_on) = (draw_slot_among(edit rng, held), rng.below(2) == 0)
+  match kind {
+    :position => :move(Move {
+      position: number,
+      motion: if is_on { :joint } else { :linear },
+      speed_percent: 1 + rng.below(100),
+    })
+    :tool => :select_tool(SelectTool { tool: number })
+    :input => :wait_for_input(WaitForInput { input: number, is_on })
+    :output => :set_output(SetOutput { output: number, is_on })
+  }
+}
+
+fn Model.draw(self, edit rng: Rng) -> Action {
+  cell = rng.below(capacities.size)
+  held = @held.filter(each => each.cell == cell)
+  name = if rng.below(3) == 0 { draw_name(edit rng) } else { "R{@routines_added}" }
+  match rng.below(if @routines.is_empty() { 6 } else { 20 }) {
+    0..=1 => {
+      :add_routine(cell, name, List.filled_by(1 + rng.below(7), _ => draw_step(edit rng, held)))
+    }
+    2..=3 => draw_define(edit rng)
+    4..=5 => :free(cell, draw_slot_among(edit rng, held))
+    else => @draw_for(edit rng, pick(edit rng, @routines.last_items(4)), name)
+  }
+}
+
+// Mostly helps the routine toward a release.
+fn Model.draw_for(self, edit rng: Rng, routine: Routine, name: Text) -> Action {
+  // Now and then it's another routine, which may have been deleted.
+  id = if rng.below(8) == 0 { rng.below(@routines_added) } else { routine.id }
+  positions = @held.filter(held => held.slot.kind == :position and routine.uses(held))
+  unconfirmed = positions.filter(held => not held.is_confirmed)
+  choice = rng.below(14)
+  slot = draw_slot_among(edit rng, if choice < 4 { unconfirmed } else { positions })
+  match choice {
+    0..=3 => :confirm(routine.cell, slot.number, draw_pose(edit rng))
+    4..=7 => {
+      cell = (routine.cell + pick(edit rng, [0, 1, 1, 1, 2, 2, 2])) % capacities.size
+      :copy_routine(id, cell, if rng.below(4) == 0 { none } else { name })
+    }
+    8..=10 => :release(id)
+    11 => :teach(routine.cell, slot.number, draw_pose(edit rng))
+    12 => :delete_routine(id)
+    else => :withdraw(id)
+  }
+}
+
+// Otherwise a change to the drawing could leave the server's comparison with little to compare.
+test "the drawn requests reach every outcome, and release a copy that brought a position" {
+  var outcomes = Map<Text, Set<Text>>(), has_released_copy = false
+  for seed in 0..seed_count {
+    var model = Model {}
+    for (role, action) in draw_requests(seed) {
+      outcome = model.request(role, action)
+      outcomes.get_or_insert("{action}".cut('(').0, Set()).add(outcome)
+    }
+
+    for routine in model.routines {
+      if routine.is_released and routine.remapping is some(lines) {
+        if lines.any(line => line.kind == :position and line.is_new) { has_released_copy = true }
+      }
+    }
+  }
+
+  expect has_released_copy
+  expect outcomes.map((action, seen) => "{action}: {seen.keys().sorted().join(" ")}").sorted() == [
+    "add_routine: done name_taken slot_undefined",
+    "confirm: 403 404 done pose_differs",
+    "copy_routine: 404 done name_taken same_cell too_few_slots",
+    "define: beyond_capacity done name_taken slot_occupied",
+    "delete_routine: 404 done released",
+    "free: 404 done slot_in_use",
+    "release: 403 404 done released unconfirmed_positions",
+    "teach: 404 done released",
+    "withdraw: 403 404 done",
+  ]
+}
