@@ -9,7 +9,8 @@ import server/request_search
 import server/scenarios { Reply, TestClient, anonymous, as_user }
 import server/test_db
 import ./model { Action, Held, Model }
-import ./slots { Capacity, Kind, Number, Slot }
+import ./names { Name }
+import ./slots { Capacity, Definition, Kind, Millimeters, Number, Pose, Position, Slot }
 import ./steps { Move, Pause, SelectTool, SetOutput, Step, WaitForInput }
 
 with scenarios
@@ -391,6 +392,7 @@ test "a copy is whole or absent whatever fails, and a retry doesn't make two" {
     routines = "/cells/{factory.cell_b}/routines"
     made = factory.programmer.get(routines).int_at("items.size")
     expect factory.slots(factory.cell_b).int_at("items.size") == 5 * made
+    expect test_db.rows("select routine_id from routine_origin").size == made
 
     expect factory.try_copy(original, factory.cell_b).status() == 201
     expect factory.programmer.get(routines).int_at("items.size") == 1
@@ -748,45 +750,109 @@ fn Ids.expect_routine(self, client: TestClient, expected: Model, routine: model.
   }
 }
 
+// The server, beside the model that it should agree with.
+data Comparison { clients: List<TestClient>, ids: Ids, expected: Model }
+
+fn start_comparison() -> Comparison {
+  (ito, sato) = (add_person("ito", :programmer), add_person("sato", :supervisor))
+  var ids = Ids {}
+  for cell, sizes in model.capacities {
+    [positions, tools, inputs, outputs] = sizes else panic("there are four kinds")
+    capacity = Capacity { positions, tools, inputs, outputs }
+    body = json.object().put("name", "{cell}").put("capacity", capacity).finish()
+    ids.cells.push(sato.post("/cells", body).int_at("id"))
+  }
+
+  Comparison { clients: [ito, sato, admin()], ids, expected: Model {} }
+}
+
+fn Comparison.send(self, role: Role, action: Action) -> Reply {
+  @ids.send(@clients[Int(role)], action)
+}
+
+// Gives the model a request that the server has answered.
+fn Comparison.follow(edit self, role: Role, action: Action, reply: Reply) {
+  expect (action, outcome_of(reply)) == (action, @expected.request(role, action))
+  if @expected.routines_added == @ids.routines.size { return }
+
+  added = @expected.routines.last() else panic("one was just added")
+  @ids.routines.push(reply.int_at(if added.remapping is none { "id" } else { "routine.id" }))
+  if added.remapping is some(lines) { expect remapping_in(reply) == lines }
+}
+
+fn Comparison.expect_everything(self) {
+  @ids.expect_cells(@clients[0], @expected)
+  for routine in @expected.routines { @ids.expect_routine(@clients[0], @expected, routine) }
+}
+
 test "the server agrees with a plain model, whatever is sent and by whom" (seed: model.Seed) {
   set_time_limit(5m)
   with_server(() => {
-    (ito, sato) = (add_person("ito", :programmer), add_person("sato", :supervisor))
-    var ids = Ids {}, expected = Model {}
-    for cell, sizes in model.capacities {
-      capacity = Capacity {
-        positions: sizes[0],
-        tools: sizes[1],
-        inputs: sizes[2],
-        outputs: sizes[3],
-      }
-
-      body = json.object().put("name", "{cell}").put("capacity", capacity).finish()
-      ids.cells.push(sato.post("/cells", body).int_at("id"))
-    }
-
+    var both = start_comparison()
     for (role, action) in model.draw_requests(seed) {
-      client = match role {
-        :programmer => ito
-        :supervisor => sato
-        :admin => admin()
+      both.follow(role, action, both.send(role, action))
+      both.ids.expect_cells(both.clients[0], both.expected)
+      if both.expected.routines.last() is some(newest) {
+        both.ids.expect_routine(both.clients[0], both.expected, newest)
       }
-
-      reply = ids.send(client, action)
-      expect (action, outcome_of(reply)) == (action, expected.request(role, action))
-
-      if expected.routines_added > ids.routines.size {
-        added = expected.routines.last() else panic("one was just added")
-        ids.routines.push(reply.int_at(if added.remapping is none { "id" } else { "routine.id" }))
-        if added.remapping is some(lines) { expect remapping_in(reply) == lines }
-
-        ids.expect_routine(ito, expected, added)
-      }
-
-      ids.expect_cells(ito, expected)
     }
 
-    for routine in expected.routines { ids.expect_routine(ito, expected, routine) }
+    both.expect_everything()
+  })
+}
+
+// Cell 1 has a match for routine 0's first position, which it doesn't use. Routine 1 is in cell 2,
+// and is ready for release.
+fn before_races() -> List<Action> {
+  [
+    :define(0, 1, place("原点")),
+    :define(0, 2, place("clamp")),
+    :add_routine(0, "R0", [move_to(1), move_to(2)]),
+    :define(1, 3, place("原点")),
+    :define(2, 1, place("原点")),
+    :confirm(2, 1, at(0)),
+    :add_routine(2, "R1", [move_to(1)]),
+  ]
+}
+
+// Each pair's replies show which of the two went first.
+fn races() -> List<(Action, Action)> {
+  (copying, spare) = (Action.copy_routine(0, 1, none), Slot { kind: :position, number: 3 })
+  [
+    (copying, :define(1, 1, place("ハンド"))),
+    (copying, :free(1, spare)),
+    (copying, :delete_routine(0)),
+    (:add_routine(1, "R2", [move_to(3)]), :free(1, spare)),
+    (:confirm(1, 3, at(0)), :teach(1, 3, at(5))),
+    (:release(1), :teach(2, 1, at(5))),
+    (:release(1), :delete_routine(1)),
+  ]
+}
+
+fn at(x: Millimeters) -> Pose { Pose { x, y: 0, z: 0, rx: 0, ry: 0, rz: 0 } }
+
+fn place(name: Name) -> Definition { :position(Position { name, pose: at(0) }) }
+
+test "two requests that race end as if one had followed the other" {
+  set_time_limit(5m)
+  with_server(() => {
+    var both = start_comparison()
+    for action in before_races() {
+      both.follow(:supervisor, action, both.send(:supervisor, action))
+    }
+
+    (a, b) = each(races())
+    actions = [a, b]
+    replies = simulate(only: [], () => tasks.map_index(2, i => both.send(:supervisor, actions[i])))
+
+    var in_order = copy both.expected
+    is_in_order =
+      [0, 1].all(i => in_order.request(:supervisor, actions[i]) == outcome_of(replies[i]))
+    for i in if is_in_order { [0, 1] } else { [1, 0] } {
+      both.follow(:supervisor, actions[i], replies[i])
+    }
+
+    both.expect_everything()
   })
 }
 
