@@ -28,6 +28,8 @@ pub Supervisor is verbs.Caller<Text> {
   checks = ["supervisor"]
 
   fn admit(take by: SignedIn<Text>, _given: (), edit _tx: Tx) -> Supervisor {
+    claim succeeds == (by.role == Int(Role.supervisor))
+
     if by.role != Int(Role.supervisor) { fail error.forbidden("only a supervisor may do that") }
     Supervisor { account_id: account_id(by) }
   }

@@ -18,6 +18,9 @@ import ./releases
 import ./routines
 import ./teaching
 
+// A routine is only released by the route whose claims say when it may be.
+claim never uses releases.mark_released except [releases.release]
+
 fn add_routes(edit router: http.Router<Text>) {
   accounts.add_routes(edit router)
   cells.add_routes(edit router)

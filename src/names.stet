@@ -17,6 +17,8 @@ pub fn key(name: Str) -> Text { unicode.name_key(unicode.nfkc(name)) }
 
 expect key("ﾊﾝﾄﾞ開") == key("ハンド開")
 expect key("ＣＬＡＭＰ１　") == key("clamp1")
+expect key("弁①") == key("弁1")
+expect key("ハンド") != key("はんど") and key("ワーク有り") != key("ワーク 有り")
 expect key("ハンド開") != key("ハンド閉")
 expect key("ハンド") != key("ハント")
 expect is_name("原点") and is_name("ワーク　有り") and is_name("点".repeat(100))
