@@ -3,6 +3,7 @@
 ## Open questions about the spec
 - **When do two positions, or two tools, match?** The spec only says that for signals. Here they match if the name and every number are the same. Two cells may each have a "pick" at different places, and reusing one for the other would send the robot to the wrong place with nobody asked to check. The cost is that a position which has been taught again no longer matches its original, so a later copy that needs it adds another.
 - **Who confirms a position?** Here a programmer records the pose that was taught, and a supervisor confirms it.
+- **Is an admin trusted not to act as a supervisor?** Here they are. An admin's own token can't confirm or release, but an admin hands out every token, so could use a supervisor's.
 - **What if a released routine's position has to be taught again?** Here that's refused until the release is withdrawn, so that work on a copy can't change a routine that's running.
 - **Is a position confirmed for one tool, or for all?** The spec says "in that cell", so for all. A copy that brings a new tool to a confirmed position doesn't make it unconfirmed, but the review shows that the tool is new.
 - **Do inputs and outputs share their numbers?** Here they don't, as on most controllers, so input 1 and output 1 are different slots.
@@ -17,7 +18,7 @@
 7. A slot isn't freed while a routine uses it.
 
 ## Other rules that a user would notice
-- Names are compared without regard to case, outer spaces or width, so ﾊﾝﾄﾞ is ハンド. Hiragana and katakana stay different.
+- Names are compared without regard to case, outer spaces or width, so ﾊﾝﾄﾞ is ハンド. A circled or raised digit is the plain one, so 弁① is 弁1. Hiragana and katakana stay different, and a space inside a name counts.
 - A cell's name is unique in the factory, a routine's in its cell, and a signal's among its cell's signals of that direction. Positions and tools may share a name.
 - A copy takes the lowest free numbers, in the order that its steps first use them. If several slots match, it reuses the lowest.
 - Two identical positions, or tools, in one routine both go to the target's match if it has one. Otherwise each takes a free slot.

@@ -64,15 +64,30 @@ An account is a `programmer`, a `supervisor` or an `admin`. "Any" means any of t
 
 ## What's proved, and what isn't
 **Proved,** for any routine and cells, of the plan that a copy works out:
-- It only fills slots that the target cell has and that are free.
+- It only fills slots that the target cell has, that are free and that the copied steps use. No two of the original's slots share a new one.
 - It has the original's steps in their order, with only their slot numbers changed. Each step's slot holds a matching definition: a signal of the same name and direction, or a position or a tool of the same name and measurements.
-- It adds nothing that the target already has a match for.
+- It adds nothing that the target already has a match for, and reuses the lowest match.
+- It takes the lowest free numbers, in the order that the steps first use them.
 - It's refused if, and only if, some kind has fewer free slots than the routine has unmatched ones.
 
-It's also proved that the copy route hands the plan's slots and steps, unaltered, to the code that saves them. And given a cell's confirmed positions, the list of those that need teaching is exactly the others that the steps move to. The release route only goes on if that list is empty.
+**Proved** of the routes:
+- A copy is planned from what was read for that routine, its own cell and the cell that was asked for. The plan's slots and steps go unaltered to the code that saves them in that cell. A copy that succeeds has called the code that saves its slots, its routine and its origin, and it writes in no other way.
+- The remapping that a copy saves and replies with has one line for each slot that the original uses. That has the number that the copied steps use in its place, and says that it's new just when the copy fills it.
+- Once a release has read the routine and its own cell's confirmed positions, it goes ahead if, and only if, the routine is unreleased and every position that it moves to is among them. No other route calls the code that releases.
+- A review's `needs_teaching` is exactly the positions that the routine moves to, and that aren't among those read as confirmed in its cell.
+- A route that asks for a supervisor lets in that role, and no other.
+
+**The proofs stop at the SQL.** They say which function is called with which routine, cell and values, and not which rows its statements read or write. They also share three helpers with the code, which are only tested: which spellings of a name count as the same, which kind of slot each step refers to, and which capacity is for each kind.
 
 **Checked by the database on every write,** whichever route makes it:
-- A slot has one definition. Only a position's pose can be changed, and that ends its confirmation.
-- A slot isn't freed while a routine uses it, and no released routine uses an unconfirmed position. These go by a table of the slots that each routine uses, whose filling is only tested.
+- A slot has one definition, and can't be freed and refilled in one transaction. Only a position's pose can be changed, and that ends its confirmation.
+- A routine's steps and cell never change, and a released one isn't deleted.
+- The table of the slots that each routine uses lists exactly those in its steps. Going by that table, a slot isn't freed while a routine uses it, and no released routine uses an unconfirmed position.
+- A new slot is unconfirmed, and a new routine is unreleased, so neither travels with a copy.
+- The account that's recorded as confirming or releasing is a supervisor's. That it's the caller's is only tested.
 
-**Only tested:** which spellings of a name count as the same, which kind of slot each step and each capacity refers to, the SQL that reads and saves, the remapping that a reply shows, and who may call each route. So is that a copy is saved whole or not at all, through crashes, retries and races. test/real_size.py races two real servers, and runs the largest cell and routine, whose copy takes about two seconds.
+**Only tested:**
+- The SQL that reads and saves, and the routes' other refusals. The server has to agree with a plain model (src/model.tests) over 24 drawn sequences of 120 requests, and over seven pairs of requests that race.
+- Who is signed in, and which routes ask for a supervisor or an admin. A test that finds every route by itself checks that no request from a programmer or an admin confirms a position, or changes a released routine or a slot that it uses.
+- That a copy is saved whole or not at all, through crashes, retries and races.
+- The real program. test/real_size.py races two servers, and runs the largest cell and routine, whose copy takes about two seconds.
