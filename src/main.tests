@@ -912,5 +912,5 @@ type FewSeeds = request_search.Seed where it < 12
 test "no sequence of requests breaks a database rule or gets a 500" (seed: FewSeeds) {
   set_time_limit(5m)
   for_admins = ["POST /accounts", "POST /accounts/:id/token", "DELETE /accounts/:id/token"]
-  request_search.run(with_server, seed, set_up_team, except: for_admins, requests: 150)
+  request_search.run(with_server, seed, set_up_team, except: for_admins)
 }
