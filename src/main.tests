@@ -70,6 +70,14 @@ test "an admin lists the accounts, and revokes a token" {
   })
 }
 
+test "revoking the first admin's token is refused, since ADMIN_TOKEN would go on working" {
+  with_server(() => {
+    expect is_conflict(admin().delete("/accounts/1/token"), "token_is_setting")
+    expect is_conflict(admin().post("/accounts/1/token", ""), "token_is_setting")
+    expect admin().get("/accounts").status() == 200
+  })
+}
+
 test "a supervisor adds a cell, under a name of its own" {
   with_server(() => {
     (sato, ito) = (add_person("sato", :supervisor), add_person("ito", :programmer))
