@@ -78,6 +78,18 @@ test "revoking the first admin's token is refused, since ADMIN_TOKEN would go on
   })
 }
 
+test "any account's token has ended if, and only if, the admin is told so" {
+  with_server(() => {
+    // The first admin, and then one of each role, in the order of their ids.
+    holders = [admin()] + Role.all.map(role => add_person(role.name, role))
+    id = each(1..=holders.size)
+    is_done = admin().call(each("POST", "DELETE"), "/accounts/{id}/token", "").status() < 300
+    for index, holder in holders {
+      expect holder.get("/cells").status() == if is_done and index + 1 == id { 401 } else { 200 }
+    }
+  })
+}
+
 test "a supervisor adds a cell, under a name of its own" {
   with_server(() => {
     (sato, ito) = (add_person("sato", :supervisor), add_person("ito", :programmer))
