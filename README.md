@@ -42,7 +42,7 @@ An account is a `programmer`, a `supervisor` or an `admin`. "Any" means any of t
 | Route | Who | What it does |
 |-|-|-|
 | `POST /accounts`, `GET /accounts` | Admin | Adds an account, or lists them |
-| `POST`, `DELETE /accounts/:id/token` | Admin | Replaces an account's token, or revokes it |
+| `POST`, `DELETE /accounts/:id/token` | Admin | Replaces an account's token, or revokes it. Account 1's is ADMIN_TOKEN, so to end that, change the setting and restart |
 | `POST /cells` | Supervisor | Adds a cell, with up to 9,999 slots of each kind |
 | `GET /cells`, `GET /cells/:id` | Any | Lists the cells, or shows one |
 | `POST`, `GET /cells/:id/slots` | Any | Defines a free slot, or lists the occupied ones, which `?kind=` narrows |
@@ -59,7 +59,7 @@ An account is a `programmer`, a `supervisor` or an `admin`. "Any" means any of t
 - A definition has a `kind` and a `name`. A `position` also has a `pose`, and a `tool` has an `offset`, which is a pose, and a `payload_kg`. A signal's kind is `input` or `output`. A pose is in millimeters and degrees, with up to three decimal places.
 - A step's `type` is `move` (`position`, `motion` of `joint` or `linear`, `speed_percent`), `select_tool` (`tool`), `set_output` (`output`, `is_on`), `wait_for_input` (`input`, `is_on`) or `pause` (`milliseconds`).
 - A list has `items`, and a `next` to pass as `?after=` if there are more.
-- A refusal has an `error` in words. A 409 also has a `code`: `too_few_slots`, `name_taken`, `same_cell`, `slot_occupied`, `beyond_capacity`, `slot_undefined`, `slot_in_use`, `pose_differs`, `unconfirmed_positions` or `released`.
+- A refusal has an `error` in words. A 409 also has a `code`: `too_few_slots`, `name_taken`, `same_cell`, `slot_occupied`, `beyond_capacity`, `slot_undefined`, `slot_in_use`, `pose_differs`, `unconfirmed_positions`, `released` or `token_is_setting`.
 - To retry a write safely, send it with the same `Idempotency-Key` header.
 
 ## What's proved, and what isn't

@@ -1,4 +1,5 @@
 // An admin adds accounts, and hands out their tokens.
+import error
 import json { Json }
 import sql { Row }
 import server/auth
@@ -35,16 +36,25 @@ fn list_accounts(staff: Staff<Text>, paging: owned.Wanted<100>) -> Page<Account>
   db.page<Account>(access.accounts_for_staff(staff), "id", paging.page())
 }
 
-// The account's last token stops working. `must_change` fails with 404 if no row matches.
 fn replace_token(staff: Staff<Text>, edit tx: Tx, id: Int) -> http.Response {
   token = auth.new_token()
-  tx.must_change(
-    "update {access.accounts_for_staff(staff)} set token_hash = {token.hash} where id = {id}"
-  )
+  set_token(staff, edit tx, id, token.hash)
   http.json_with_token(201, "token", token)
 }
 
 // The account stays, since routines and confirmations name it.
-fn revoke_token(staff: Staff<Text>, edit tx: Tx, id: Int) {
-  tx.must_change("update {access.accounts_for_staff(staff)} set token_hash = null where id = {id}")
+fn revoke_token(staff: Staff<Text>, edit tx: Tx, id: Int) { set_token(staff, edit tx, id, none) }
+
+// The account's last token stops working. `must_change` fails with 404 if no row matches.
+fn set_token(staff: Staff<Text>, edit tx: Tx, id: Int, hash: [u8; 32]?) {
+  if id == access.first_admin_id {
+    fail error.conflict(
+      "that account's token is ADMIN_TOKEN, so change that setting and restart",
+      code: "token_is_setting",
+    )
+  }
+
+  tx.must_change(
+    "update {access.accounts_for_staff(staff)} set token_hash = {hash} where id = {id}"
+  )
 }

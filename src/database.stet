@@ -171,5 +171,14 @@ pub Migrations is db.Schema {
           select 1 from account where account.id = new.released_by and account.role = 'supervisor')
         """,
     ),
+    // A stored token would outlast a change of ADMIN_TOKEN, and no route could revoke it.
+    db.step(
+      "first_admin_has_no_stored_token",
+      """
+        update account set token_hash = null where id = 1;
+        alter table account
+          add constraint first_admin_has_no_stored_token check (id <> 1 or token_hash is null)
+        """,
+    ).ignorable(),
   ]
 }

@@ -90,6 +90,19 @@ test "any account's token has ended if, and only if, the admin is told so" {
   })
 }
 
+test "an older database loses the first admin's stored token, and keeps the others" {
+  rows: Sql = """
+    update account set token_hash = sha256('spare');
+    insert into account (name, role, token_hash) values ('sato', 'supervisor', sha256('sato'))
+    """
+  test_db.run(main, database.Migrations.steps[..19], inserts: [rows], () => {
+    expect with_token("spare", "spare").get("/cells").status() == 401
+    expect with_token("sato", "sato").get("/cells").status() == 200
+    expect verdict_on("update account set token_hash = 'x' where id = 1")
+      .contains("first_admin_has_no_stored_token")
+  })
+}
+
 test "a supervisor adds a cell, under a name of its own" {
   with_server(() => {
     (sato, ito) = (add_person("sato", :supervisor), add_person("ito", :programmer))
