@@ -6,7 +6,7 @@ import tasks
 import server/access_test { Customer }
 import server/db { Schema }
 import server/request_search
-import server/scenarios { Reply, TestClient, anonymous, as_user }
+import server/scenarios { Call, Reply, TestClient, anonymous, as_user }
 import server/test_db
 import ./model { Action, Held, Model }
 import ./names { Name }
@@ -683,6 +683,33 @@ test "when a release races with teaching, only one of them happens" {
     expect statuses.count(status => status == 409) == 1
     review = factory.review(id)
     expect review.contains("released_at") == (review.json_at("needs_teaching") == "[]")
+  })
+}
+
+// Sends a request whose body takes a second to arrive, and has the admin act in the meantime.
+fn send_during(by_admin: Call, client: TestClient, method: Str, path: Str) -> Reply {
+  replies = tasks.map_index(2, i => {
+    if i == 0 {
+      return client.with_slow_body(1s).call(method, path, "\{        }")
+    }
+
+    _ = tasks.sleep(300ms)
+    by_admin.send()
+  })
+
+  expect replies[1].status() < 300
+  replies[0]
+}
+
+test "a supervisor whose token is revoked while their request arrives doesn't release" {
+  with_server(() => {
+    factory = open_factory()
+    id = factory.add_moves(1)[0]
+    expect factory.confirm(factory.cell_a, 1, "1").status() == 204
+    revoking = admin().new_request("DELETE", "/accounts/2/token", "")
+    expect send_during(revoking, factory.supervisor, "POST", "/routines/{id}/release").status()
+      == 401
+    expect not factory.programmer.get("/routines/{id}").contains("released_at")
   })
 }
 
