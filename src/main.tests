@@ -960,10 +960,31 @@ const slots_of_released: Sql = """
     and steps @> jsonb_build_array(jsonb_build_object(slot.kind, slot.number))
   """
 
-// These two find each route by themselves, including any that are added later.
+// These tests find each route by themselves, including any that are added later.
 test "no route lets a programmer or an admin confirm a position, or change what's released" {
   set_time_limit(5m)
   access_test.run(with_server, set_up_team, [:shared("/*")], read_rows: test_db.rows)
+}
+
+test "every route refuses a token that's revoked or replaced while the request arrives" {
+  with_server(() => {
+    ending = each("DELETE", "POST")
+    var id = 1
+    for (method, pattern) in scenarios.served_routes() {
+      if pattern == "/healthz" { continue }
+
+      // Their role lets them use the route, so only the token can be the reason.
+      person =
+        add_person("P{id}", if pattern.starts_with("/accounts") { :admin } else { :supervisor })
+      id += 1
+      by_admin = admin().new_request(ending, "/accounts/{id}/token", "")
+      path = scenarios.fill_in_path(pattern, ["{id}"])[0]
+      expect (method, pattern, send_during(by_admin, person, method, path).status())
+        == (method, pattern, 401)
+    }
+
+    expect id > 20
+  })
 }
 
 // A seed can take a minute against Postgres, so all 128 would take half an hour.
