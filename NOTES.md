@@ -29,4 +29,5 @@
 - Recording a pose makes the position unconfirmed, even if the pose is the same. It changes the position for every unreleased routine in the cell that uses it.
 - A position that's defined by hand also starts unconfirmed.
 - Withdrawing a routine that isn't released does nothing. Only the latest confirmation and release are kept.
+- A token that's revoked or replaced is refused even for a request that's still arriving. Only a change that was already being saved may finish.
 - Everyone with an account sees every cell. An admin can do what a programmer can, but not what only a supervisor can.

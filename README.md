@@ -75,7 +75,7 @@ An account is a `programmer`, a `supervisor` or an `admin`. "Any" means any of t
 - The remapping that a copy saves and replies with has one line for each slot that the original uses. That has the number that the copied steps use in its place, and says that it's new just when the copy fills it.
 - Once a release has read the routine and its own cell's confirmed positions, it goes ahead if, and only if, the routine is unreleased and every position that it moves to is among them. No other route calls the code that releases.
 - A review's `needs_teaching` is exactly the positions that the routine moves to, and that aren't among those read as confirmed in its cell.
-- A route that asks for a supervisor lets in that role, and no other.
+- A route that asks for a supervisor lets in that role, and no other, once their token has been checked.
 
 **The proofs stop at the SQL.** They say which function is called with which routine, cell and values, and not which rows its statements read or write. They also share three helpers with the code, which are only tested: which spellings of a name count as the same, which kind of slot each step refers to, and which capacity is for each kind.
 
@@ -89,5 +89,6 @@ An account is a `programmer`, a `supervisor` or an `admin`. "Any" means any of t
 **Only tested:**
 - The SQL that reads and saves, and the routes' other refusals. The server has to agree with a plain model (src/model.tests) over 24 drawn sequences of 120 requests, and over seven pairs of requests that race.
 - Who is signed in, and which routes ask for a supervisor or an admin. A test that finds every route by itself checks that no request from a programmer or an admin confirms a position, or changes a released routine or a slot that it uses.
+- That every route refuses a token that was revoked or replaced while the request was arriving.
 - That a copy is saved whole or not at all, through crashes, retries and races.
 - The real program. test/real_size.py races two servers, and runs the largest cell and routine, whose copy takes about two seconds.

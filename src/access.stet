@@ -13,30 +13,61 @@ import server/tables
 import server/verbs
 
 // ## Callers
-// A handler's first parameter is a SignedIn for anyone with an account, a Supervisor, or a Staff
-// for an admin.
+// A handler's first parameter is an Employee for anyone with an account, a Supervisor or an Admin.
 
 // The library knows a role by its number, and takes the last one for staff.
 pub type Role = programmer | supervisor | admin
 pub Role is Json
 pub Role is Row
 
-// An admin outranks a supervisor, but doesn't answer for the robots, so isn't let in as one.
-pub check Supervisor { pub readonly account_id: Int }
+// Whom `sign_in` found. ADMIN_TOKEN isn't stored, so it has no hash.
+pub type Login { account_id: Int, token_hash: [u8; 32]? }
 
-pub Supervisor is verbs.Caller<Text> {
-  checks = ["supervisor"]
+pub check Employee { pub readonly account_id: Int }
 
-  fn admit(take by: SignedIn<Text>, _given: (), edit _tx: Tx) -> Supervisor {
-    claim succeeds == (by.role == Int(Role.supervisor))
+pub Employee is verbs.Caller<Login> {
+  checks = ["token"]
 
-    if by.role != Int(Role.supervisor) { fail error.forbidden("only a supervisor may do that") }
-    Supervisor { account_id: account_id(by) }
+  fn admit(take by: SignedIn<Login>, _given: (), edit tx: Tx) -> Employee {
+    check_token(edit tx, by)
+    Employee { account_id: by.id.account_id }
   }
 }
 
-pub fn account_id(caller: SignedIn<Text>) -> Int {
-  caller.id.to_int() else panic("sign_in only gives out accounts' ids")
+// An admin outranks a supervisor, but doesn't answer for the robots, so isn't let in as one.
+pub check Supervisor { pub readonly account_id: Int }
+
+pub Supervisor is verbs.Caller<Login> {
+  checks = ["token", "supervisor"]
+
+  fn admit(take by: SignedIn<Login>, _given: (), edit tx: Tx) -> Supervisor {
+    claim succeeds == (by.role == Int(Role.supervisor) and check_token returned _)
+
+    check_token(edit tx, by)
+    if by.role != Int(Role.supervisor) { fail error.forbidden("only a supervisor may do that") }
+    Supervisor { account_id: by.id.account_id }
+  }
+}
+
+pub check Admin { staff: Staff<Login> }
+
+pub Admin is verbs.Caller<Login> {
+  checks = ["token"]
+
+  fn admit(take by: Staff<Login>, _given: (), edit tx: Tx) -> Admin {
+    check_token(edit tx, http.caller_of_staff(by))
+    Admin { staff: by }
+  }
+}
+
+// `sign_in` runs before the body has arrived, and the token may have ended since. So it's looked up
+// again, in the handler's own transaction.
+fn check_token(edit tx: Tx, caller: SignedIn<Login>) {
+  hash = caller.id.token_hash else return
+  own = Accounts.readable(caller.owner())
+  if tx.one<Int>("select id from {own} where token_hash = {hash}") is none {
+    fail error.new(401, "sign in to do this")
+  }
 }
 
 // The first migration adds this account. Its only token is ADMIN_TOKEN.
@@ -45,20 +76,25 @@ pub const first_admin_id = 1
 data TokenOwner is Row { id: Int, role: Role }
 
 // The admin's token is a setting. Every other is stored, as its hash.
-pub fn sign_in(request: http.SignInRequest, admin_token: keys.Key) -> auth.SignIn<Text> {
+pub fn sign_in(request: http.SignInRequest, admin_token: keys.Key) -> auth.SignIn<Login> {
   proof = auth.verify_key("ADMIN_TOKEN", request.bearer(), admin_token) catch e {
     return auth.key_unavailable(e)
   }
 
   if proof is not none {
-    return auth.by_proof_lookup(proof, _ => :found("{first_admin_id}", Int(Role.admin)))
+    first_admin = Login { account_id: first_admin_id, token_hash: none }
+    return auth.by_proof_lookup_with_id(proof, _ => :found(first_admin, Int(Role.admin)), id_of)
   }
 
-  auth.by_hash(request.bearer(), hash => {
-    owner = Accounts.whole().find_by_token<TokenOwner>("token_hash", hash) else return :unknown
-    :found("{owner.id}", Int(owner.role))
-  })
+  auth.by_hash_with_id(request.bearer(), look_up, id_of)
 }
+
+fn look_up(take hash: [u8; 32]) -> auth.LookupResult<Login> {
+  owner = Accounts.whole().find_by_token<TokenOwner>("token_hash", hash) else return :unknown
+  :found(Login { account_id: owner.id, token_hash: hash }, Int(owner.role))
+}
+
+fn id_of(login: Login) -> Text { "{login.account_id}" }
 
 // ## Tables
 
@@ -69,8 +105,8 @@ Accounts is tables.OfMember {
   member_column = "id"
 }
 
-pub fn accounts_for_staff(staff: Staff<Text>) -> sql.Writable<Accounts, sql.Everyone> {
-  Accounts.whole().for_staff(staff)
+pub fn accounts(admin: Admin) -> sql.Writable<Accounts, sql.Everyone> {
+  Accounts.whole().for_staff(admin.staff)
 }
 
 pub type Cells {}

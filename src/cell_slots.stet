@@ -3,15 +3,15 @@ import error
 import json { AsText, Json }
 import sql { Row }
 import server/db { Page, Tx }
-import server/http { Created, SignedIn }
+import server/http { Created }
 import server/owned
 import server/verbs { Verbs }
-import ./access
+import ./access { Employee, Login }
 import ./cells
 import ./names
 import ./slots { Definition, Kind, Layout, Number, Slot }
 
-pub fn add_routes(edit router: http.Router<Text>) {
+pub fn add_routes(edit router: http.Router<Login>) {
   router.change("POST /cells/:cell_id/slots", define_slot)
   router.query("GET /cells/:cell_id/slots", list_slots)
   router.change("DELETE /cells/:cell_id/slots/:kind/:number", free_slot)
@@ -89,7 +89,7 @@ pub fn layout_used_by(edit tx: Tx, cell_id: Int, routine_id: Int) -> Layout {
 
 data NewSlot is Json { number: Number, definition: Definition }
 
-fn define_slot(_: SignedIn<Text>, edit tx: Tx, cell_id: Int, new: NewSlot) -> Created<Slot> {
+fn define_slot(_: Employee, edit tx: Tx, cell_id: Int, new: NewSlot) -> Created<Slot> {
   slot = Slot { kind: new.definition.kind(), number: new.number }
   capacity = cells.find(edit tx, cell_id).capacity.of(slot.kind)
   if slot.number > capacity {
@@ -117,7 +117,7 @@ fn define_slot(_: SignedIn<Text>, edit tx: Tx, cell_id: Int, new: NewSlot) -> Cr
 data Filter is http.Query { kind: Kind? = none }
 
 fn list_slots(
-  _: SignedIn<Text>,
+  _: Employee,
   edit tx: Tx,
   cell_id: Int,
   filter: Filter,
@@ -129,7 +129,7 @@ fn list_slots(
   tx.page<OccupiedSlot>(rows, "kind, number", paging.page())
 }
 
-fn free_slot(_: SignedIn<Text>, edit tx: Tx, cell_id: Int, kind: Kind, number: Number) {
+fn free_slot(_: Employee, edit tx: Tx, cell_id: Int, kind: Kind, number: Number) {
   slot = Slot { kind, number }
   user = tx.one<Int>("""
     select routine_id from {access.uses()} where {is_slot(cell_id, slot)}

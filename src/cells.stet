@@ -3,15 +3,15 @@ import error
 import json { Json }
 import sql { Row }
 import server/db { Page, Tx }
-import server/http { Created, SignedIn }
+import server/http { Created }
 import server/owned
 import server/row_ids { Id }
 import server/verbs { Verbs }
-import ./access { Cells, Supervisor }
+import ./access { Cells, Employee, Login, Supervisor }
 import ./names { Name }
 import ./slots { Capacity }
 
-pub fn add_routes(edit router: http.Router<Text>) {
+pub fn add_routes(edit router: http.Router<Login>) {
   router.change("POST /cells", add_cell)
   router.read("GET /cells", list_cells)
   router.query("GET /cells/:id", show_cell)
@@ -37,8 +37,8 @@ fn add_cell(_: Supervisor, edit tx: Tx, new: NewCell) -> Created<Cell> {
   )
 }
 
-fn list_cells(_: SignedIn<Text>, paging: owned.Wanted<100>) -> Page<Cell> {
+fn list_cells(_: Employee, paging: owned.Wanted<100>) -> Page<Cell> {
   db.page<Cell>(access.cells(), "id", paging.page())
 }
 
-fn show_cell(_: SignedIn<Text>, edit tx: Tx, id: Int) -> Cell { find(edit tx, id) }
+fn show_cell(_: Employee, edit tx: Tx, id: Int) -> Cell { find(edit tx, id) }

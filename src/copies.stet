@@ -3,9 +3,9 @@
 import error { Sentence }
 import json { AsText, Json }
 import server/db { Db, Tx }
-import server/http { Created, SignedIn }
+import server/http { Created }
 import server/verbs { Verbs }
-import ./access
+import ./access { Employee, Login }
 import ./cell_slots
 import ./names { Name }
 import ./remap { Plan, Shortage }
@@ -13,7 +13,7 @@ import ./routines { NewRoutine, Summary }
 import ./slots { Kind, Number, Slot }
 import ./steps { Step, used_slots }
 
-pub fn add_routes(edit router: http.Router<Text>) {
+pub fn add_routes(edit router: http.Router<Login>) {
   // Comparing the names in the largest cell takes more than the usual 250 ms.
   router.with(http.Options { cpu: 3s }, group => {
     group.change("POST /routines/:id/copies", copy_routine)
@@ -30,7 +30,7 @@ pub Origin is Json { is_saved = true }
 data NewCopy is Json { cell_id: Int, name: Name? = none }
 data Copied is Json { routine: Summary, origin: Origin }
 
-fn copy_routine(caller: SignedIn<Text>, edit tx: Tx, id: Int, new: NewCopy) -> Created<Copied> {
+fn copy_routine(caller: Employee, edit tx: Tx, id: Int, new: NewCopy) -> Created<Copied> {
   // The plan is for this routine's steps, from its own cell to the one that was asked for.
   claim before routines.find(_, routine_id) { routine_id == id }
   claim before cell_slots.layout(_, cell_id) { cell_id == new.cell_id }

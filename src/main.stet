@@ -8,7 +8,7 @@ import system
 import server/config
 import server/db { Db, Tx }
 import server/http
-import ./access { Role }
+import ./access { Login, Role }
 import ./accounts
 import ./cell_slots
 import ./cells
@@ -21,7 +21,7 @@ import ./teaching
 // A routine is only released by the route whose claims say when it may be.
 claim never uses releases.mark_released except [releases.release]
 
-fn add_routes(edit router: http.Router<Text>) {
+fn add_routes(edit router: http.Router<Login>) {
   accounts.add_routes(edit router)
   cells.add_routes(edit router)
   cell_slots.add_routes(edit router)

@@ -2,16 +2,16 @@
 import error
 import json { AsText, Json }
 import server/db { Db, Tx }
-import server/http { SignedIn }
+import server/http
 import server/verbs { Verbs }
-import ./access { Supervisor }
+import ./access { Employee, Login, Supervisor }
 import ./cell_slots { OccupiedSlot }
 import ./copies { Origin }
 import ./routines { Summary }
 import ./slots { Number }
 import ./steps { Step, used_slots }
 
-pub fn add_routes(edit router: http.Router<Text>) {
+pub fn add_routes(edit router: http.Router<Login>) {
   router.with(http.Options { cpu: 1s }, group => group.query("GET /routines/:id/review", review))
   router.change("POST /routines/:id/release", release)
   router.change("DELETE /routines/:id/release", withdraw)
@@ -45,7 +45,7 @@ data Review is Json {
   origin: Origin?,
 }
 
-fn review(_: SignedIn<Text>, edit tx: Tx, id: Int) -> Review {
+fn review(_: Employee, edit tx: Tx, id: Int) -> Review {
   // It lists what needs teaching for this routine's steps, in its own cell.
   claim before routines.find(_, routine_id) { routine_id == id }
   claim before confirmed_positions(_, cell_id) {

@@ -4,18 +4,18 @@ import format
 import json { AsText, Json }
 import sql { Row }
 import server/db { Page, Tx }
-import server/http { Created, SignedIn }
+import server/http { Created }
 import server/owned
 import server/row_ids { Id }
 import server/verbs { Verbs }
-import ./access { Routines }
+import ./access { Employee, Login, Routines }
 import ./cell_slots
 import ./cells
 import ./names { Name }
 import ./slots { Slot }
 import ./steps { Step, used_slots }
 
-pub fn add_routes(edit router: http.Router<Text>) {
+pub fn add_routes(edit router: http.Router<Login>) {
   router.with(http.Options { max_body: 2_000_000 }, group => {
     group.change("POST /cells/:cell_id/routines", add_routine)
   })
@@ -49,12 +49,12 @@ pub data NewRoutine is Json { name: Name, steps: Steps }
 data Use is Row { routine_id: Int, cell_id: Int, slot: Slot }
 
 // Also records the slots that the routine uses, which the database's rules go by.
-pub fn insert(edit tx: Tx, caller: SignedIn<Text>, cell_id: Int, new: NewRoutine) -> Summary {
+pub fn insert(edit tx: Tx, caller: Employee, cell_id: Int, new: NewRoutine) -> Summary {
   added = tx.execute_one<Summary>("""
     insert into {access.routines()} (cell_id, name, name_key, steps, created_by)
     values (
       {cell_id}, {new.name}, {names.key(new.name)}, {AsText(new.steps)},
-      {access.account_id(caller)})
+      {caller.account_id})
     on conflict (cell_id, name_key) do nothing returning *
     """)
     else fail error.conflict("the cell has a routine with that name", code: "name_taken")
@@ -64,12 +64,7 @@ pub fn insert(edit tx: Tx, caller: SignedIn<Text>, cell_id: Int, new: NewRoutine
   added
 }
 
-fn add_routine(
-  caller: SignedIn<Text>,
-  edit tx: Tx,
-  cell_id: Int,
-  new: NewRoutine,
-) -> Created<Summary> {
+fn add_routine(caller: Employee, edit tx: Tx, cell_id: Int, new: NewRoutine) -> Created<Summary> {
   _ = cells.find(edit tx, cell_id)
   occupied = cell_slots.occupied(edit tx, cell_id)
   for index, step in new.steps {
@@ -85,7 +80,7 @@ fn add_routine(
 }
 
 fn list_routines(
-  _: SignedIn<Text>,
+  _: Employee,
   edit tx: Tx,
   cell_id: Int,
   paging: owned.Wanted<100>,
@@ -96,13 +91,13 @@ fn list_routines(
 
 data RoutineView is Json { summary: format.Flat<Summary>, steps: List<Step> }
 
-fn show_routine(_: SignedIn<Text>, edit tx: Tx, id: Int) -> RoutineView {
+fn show_routine(_: Employee, edit tx: Tx, id: Int) -> RoutineView {
   routine = find(edit tx, id)
   RoutineView { summary: format.Flat(routine.summary), steps: routine.steps.value }
 }
 
 // Its slots stay defined, since other routines may use them.
-fn delete_routine(_: SignedIn<Text>, edit tx: Tx, id: Int) {
+fn delete_routine(_: Employee, edit tx: Tx, id: Int) {
   if find(edit tx, id).summary.is_released() {
     fail error.conflict("the routine is released, so withdraw it first", code: "released")
   }

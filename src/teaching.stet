@@ -2,13 +2,13 @@
 import error
 import json { AsText }
 import server/db { Tx }
-import server/http { SignedIn }
+import server/http
 import server/verbs { Verbs }
-import ./access { Supervisor }
+import ./access { Employee, Login, Supervisor }
 import ./cell_slots { is_slot }
 import ./slots { Definition, Number, Pose, Position, Slot }
 
-pub fn add_routes(edit router: http.Router<Text>) {
+pub fn add_routes(edit router: http.Router<Login>) {
   router.change("PUT /cells/:cell_id/slots/position/:number/pose", teach)
   router.change("POST /cells/:cell_id/slots/position/:number/confirmation", confirm)
 }
@@ -21,7 +21,7 @@ fn find_position(edit tx: Tx, cell_id: Int, slot: Slot) -> Position {
 }
 
 // The position is unconfirmed afterward, even if its pose is the same.
-fn teach(_: SignedIn<Text>, edit tx: Tx, cell_id: Int, number: Number, pose: Pose) {
+fn teach(_: Employee, edit tx: Tx, cell_id: Int, number: Number, pose: Pose) {
   slot = Slot { kind: :position, number }
   taught = Definition.position(Position { ..find_position(edit tx, cell_id, slot), pose })
   released = tx.one<Int>("""
