@@ -201,6 +201,14 @@ test "a cell has one signal for each name and direction" {
   })
 }
 
+test "a signal's name can't be invisible, or hide a byte order mark that stops it from matching" {
+  with_server(() => {
+    factory = open_factory()
+    name = each("\u{200b}", "\u{feff}ハンド閉")
+    expect factory.try_define(factory.cell_a, 1, output(name)).status() == 400
+  })
+}
+
 test "a list of slots can be read a page at a time" {
   with_server(() => {
     factory = open_factory()
