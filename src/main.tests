@@ -3,6 +3,7 @@ import json
 import keys { FakeKeys }
 import sql
 import tasks
+import unicode
 import server/access_test { Customer }
 import server/db { Schema }
 import server/request_search
@@ -730,6 +731,50 @@ test "a copy keeps its origin after the original is deleted" {
     expect factory.programmer.delete("/routines/{original}").status() == 204
     expect factory.review(id).int_at("origin.cell_id") == factory.cell_a
     expect factory.programmer.delete("/routines/{id}").status() == 204
+  })
+}
+
+// ## Names
+
+// Gives the name to one of each thing that has one, and returns the statuses.
+fn Factory.try_name(self, name: Str, routine: Int) -> List<Int> {
+  account = json.object().put("name", name).put("role", Role.programmer).finish()
+  copying = json.object().put("cell_id", @cell_b).put("name", name).finish()
+  replies = [
+    admin().post("/accounts", account),
+    @supervisor.post("/cells", new_cell(name)),
+    @try_define(@cell_a, 9, position(name, "0")),
+    @try_define(@cell_a, 9, tool(name, 1)),
+    @try_define(@cell_a, 9, input(name)),
+    @try_define(@cell_a, 9, output(name)),
+    @try_add_routine(@cell_a, name, [move_to(1)]),
+    @programmer.post("/routines/{routine}/copies", copying),
+  ]
+
+  replies.map(reply => reply.status())
+}
+
+test "nothing can be given a name with a character that can't be seen" {
+  with_server(() => {
+    factory = open_factory()
+    routine = factory.add_moves(1)[0]
+
+    // The first of each run of invisible characters in Unicode.
+    ranges = unicode.property_ranges("Default_Ignorable_Code_Point") else panic("it's a property")
+    for index in 0..ranges.size by 2 {
+      hidden = Char.of(u32(ranges[index])) else panic("it's a character")
+      for name in ["{hidden}", "{hidden}ハンド", "ハンド {hidden}", "ハ{hidden}{hidden}ンド"] {
+        expect (name, factory.try_name(name, routine)) == (name, List.filled(8, 400))
+      }
+    }
+  })
+}
+
+test "a name may have a variant of a kanji or a symbol, a separate dakuten or a wide space" {
+  with_server(() => {
+    factory = open_factory()
+    name = each("葛\u{e0100}飾", "\u{26a0}\u{fe0f}停止", "ハント\u{3099}", "ワーク　有り")
+    expect factory.try_name(name, factory.add_moves(1)[0]) == List.filled(8, 201)
   })
 }
 
