@@ -19,6 +19,7 @@
 
 ## Other rules that a user would notice
 - Names are compared without regard to case, outer spaces or width, so ﾊﾝﾄﾞ is ハンド. A circled or raised digit is the plain one, so 弁① is 弁1. Hiragana and katakana stay different, and a space inside a name counts.
+- A new name can't have an invisible character, such as a zero-width space or a byte order mark. It may have a variation selector after a character. A stored name that has one is still shown and copied, and only matches a name that has the same one.
 - A cell's name is unique in the factory, a routine's in its cell, and a signal's among its cell's signals of that direction. Positions and tools may share a name.
 - A copy takes the lowest free numbers, in the order that its steps first use them. If several slots match, it reuses the lowest.
 - Two identical positions, or tools, in one routine both go to the target's match if it has one. Otherwise each takes a free slot.

@@ -9,7 +9,7 @@ import server/owned
 import server/row
 import server/verbs { Verbs }
 import ./access { Admin, Login, Role }
-import ./names { Name }
+import ./names { NewName }
 
 pub fn add_routes(edit router: http.Router<Login>) {
   router.change("POST /accounts", add_account)
@@ -20,7 +20,7 @@ pub fn add_routes(edit router: http.Router<Login>) {
   router.change("DELETE /accounts/:id/token", revoke_token)
 }
 
-data NewAccount is Json { name: Name, role: Role }
+data NewAccount is Json { name: NewName, role: Role }
 data Added is Json, Row { id: Int }
 
 fn add_account(admin: Admin, edit tx: Tx, new: NewAccount) -> Created<Added> {

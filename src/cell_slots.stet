@@ -88,6 +88,7 @@ pub fn layout_used_by(edit tx: Tx, cell_id: Int, routine_id: Int) -> Layout {
 }
 
 data NewSlot is Json { number: Number, definition: Definition }
+  where names.is_visible(definition.name()), "a name can't have a character that can't be seen"
 
 fn define_slot(_: Employee, edit tx: Tx, cell_id: Int, new: NewSlot) -> Created<Slot> {
   slot = Slot { kind: new.definition.kind(), number: new.number }

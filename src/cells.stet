@@ -8,7 +8,7 @@ import server/owned
 import server/row_ids { Id }
 import server/verbs { Verbs }
 import ./access { Cells, Employee, Login, Supervisor }
-import ./names { Name }
+import ./names { NewName }
 import ./slots { Capacity }
 
 pub fn add_routes(edit router: http.Router<Login>) {
@@ -23,7 +23,7 @@ pub fn find(edit tx: Tx, id: Int) -> Cell {
   tx.find<Cell>(access.cells(), id) else fail error.not_found("there's no such cell")
 }
 
-data NewCell is Json { name: Name, capacity: Capacity }
+data NewCell is Json { name: NewName, capacity: Capacity }
 
 fn add_cell(_: Supervisor, edit tx: Tx, new: NewCell) -> Created<Cell> {
   Capacity { positions, tools, inputs, outputs } = new.capacity

@@ -7,9 +7,9 @@ import server/http { Created }
 import server/verbs { Verbs }
 import ./access { Employee, Login }
 import ./cell_slots
-import ./names { Name }
+import ./names { NewName }
 import ./remap { Plan, Shortage }
-import ./routines { NewRoutine, Summary }
+import ./routines { Summary }
 import ./slots { Kind, Number, Slot }
 import ./steps { Step, used_slots }
 
@@ -27,7 +27,7 @@ pub data Remapping { kind: Kind, from: Number, to: Number, is_new: Bool }
 pub data Origin { routine_id: Int, cell_id: Int, slots: List<Remapping> }
 pub Origin is Json { is_saved = true }
 
-data NewCopy is Json { cell_id: Int, name: Name? = none }
+data NewCopy is Json { cell_id: Int, name: NewName? = none }
 data Copied is Json { routine: Summary, origin: Origin }
 
 fn copy_routine(caller: Employee, edit tx: Tx, id: Int, new: NewCopy) -> Created<Copied> {
@@ -55,22 +55,22 @@ fn copy_routine(caller: Employee, edit tx: Tx, id: Int, new: NewCopy) -> Created
     cell_id == new.cell_id and any remap.plan(_, _, _) returned made { made.added == definitions }
   }
 
-  claim before routines.insert(_, _, cell_id, routine) {
-    cell_id == new.cell_id and any remap.plan(_, _, _) returned made { made.steps == routine.steps }
+  claim before routines.insert(_, _, cell_id, _, steps) {
+    cell_id == new.cell_id and any remap.plan(_, _, _) returned made { made.steps == steps }
   }
 
   // The remapping that's kept for the review is the one between the two routines' steps.
   claim before save_origin(_, copy_id, origin) {
     origin.routine_id == id
       and any routines.find(_, _) returned found { origin.cell_id == found.summary.cell_id }
-      and any routines.insert(_, _, _, _) returned copied { copy_id == copied.id.value }
+      and any routines.insert(_, _, _, _, _) returned copied { copy_id == copied.id.value }
       and any remap.plan(steps, _, _) returned made { describes(origin.slots, steps, made) }
   }
 
   // A success has saved all three parts, and replies with what it saved.
   claim if succeeds {
     cell_slots.fill returned _
-      and routines.insert(_, _, _, _) returned result.value.routine
+      and routines.insert(_, _, _, _, _) returned result.value.routine
       and save_origin(_, _, result.value.origin) returned _
   }
 
@@ -96,7 +96,7 @@ fn copy_routine(caller: Employee, edit tx: Tx, id: Int, new: NewCopy) -> Created
 
   cell_slots.fill(edit tx, new.cell_id, plan.added)
   name = new.name else original.summary.name
-  routine = routines.insert(edit tx, caller, new.cell_id, NewRoutine { name, steps: plan.steps })
+  routine = routines.insert(edit tx, caller, new.cell_id, name, plan.steps)
   save_origin(edit tx, routine.id.value, origin)
   Created(Copied { routine, origin })
 }

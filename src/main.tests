@@ -778,6 +778,24 @@ test "a name may have a variant of a kanji or a symbol, a separate dakuten or a 
   })
 }
 
+test "a routine and a signal that are stored with invisible names are still read and copied" {
+  with_server(() => {
+    factory = open_factory()
+    (hidden, set) = ("\u{200b}", Step.set_output(SetOutput { output: 1, is_on: true }))
+    expect verdict_on("""
+      insert into slot (cell_id, kind, number, name_key, definition)
+      values ({factory.cell_a}, 'output', 1, {hidden}, {output(hidden).finish()}::text::jsonb)
+      """)
+      == "accepted"
+    original = factory.add_routine(factory.cell_a, "R", [set])
+    expect verdict_on("update routine set name = {hidden}") == "accepted"
+
+    review = factory.review(factory.copy_to_b(original))
+    expect review.text_at("routine.name") == hidden
+    expect review.text_at("slots.0.definition.name") == hidden
+  })
+}
+
 // ## Against a plain model
 
 // The server's ids for the model's cells and routines.

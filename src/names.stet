@@ -1,7 +1,10 @@
 // The names that people give to cells, routines and slots.
 import unicode
 
+// A stored name. It may have invisible characters, so a request's field should be a NewName.
 pub type Name = Text where is_name(it), "must be 1 to 100 characters that can be seen, on one line"
+
+pub type NewName = Name where is_visible(it), "can't have a character that can't be seen"
 
 fn is_name(text: Str) -> Bool {
   for char in text.chars {
@@ -9,6 +12,20 @@ fn is_name(text: Str) -> Bool {
   }
 
   text.char_count() <= 100 and not unicode.trim(text).is_empty()
+}
+
+// An invisible character would keep a name from matching one that looks just the same. A variation
+// selector is allowed where it picks the shape of the character before it, as in many surnames.
+pub fn is_visible(text: Str) -> Bool {
+  var follows_shape = false
+  for char in text.chars {
+    is_hidden = unicode.is_default_ignorable(char)
+    is_selector = char is '\u{fe00}'..='\u{fe0f}' | '\u{e0100}'..='\u{e01ef}'
+    if is_hidden and not (is_selector and follows_shape) { return false }
+    follows_shape = not is_hidden and not char.is_space()
+  }
+
+  true
 }
 
 // Two names are the same if their keys are. Teach pendants often write half-width katakana, and

@@ -11,7 +11,7 @@ import server/verbs { Verbs }
 import ./access { Employee, Login, Routines }
 import ./cell_slots
 import ./cells
-import ./names { Name }
+import ./names { NewName }
 import ./slots { Slot }
 import ./steps { Step, used_slots }
 
@@ -43,26 +43,30 @@ pub fn find(edit tx: Tx, id: Int) -> Routine {
   tx.find<Routine>(access.routines(), id) else fail error.not_found("there's no such routine")
 }
 
-type Steps = List<Step> where 1 <= it.size <= 10_000
-pub data NewRoutine is Json { name: Name, steps: Steps }
-
 data Use is Row { routine_id: Int, cell_id: Int, slot: Slot }
 
 // Also records the slots that the routine uses, which the database's rules go by.
-pub fn insert(edit tx: Tx, caller: Employee, cell_id: Int, new: NewRoutine) -> Summary {
+pub fn insert(
+  edit tx: Tx,
+  caller: Employee,
+  cell_id: Int,
+  name: Str,
+  steps: List<Step>,
+) -> Summary {
   added = tx.execute_one<Summary>("""
     insert into {access.routines()} (cell_id, name, name_key, steps, created_by)
-    values (
-      {cell_id}, {new.name}, {names.key(new.name)}, {AsText(new.steps)},
-      {caller.account_id})
+    values ({cell_id}, {name}, {names.key(name)}, {AsText(steps)}, {caller.account_id})
     on conflict (cell_id, name_key) do nothing returning *
     """)
     else fail error.conflict("the cell has a routine with that name", code: "name_taken")
 
-  uses = used_slots(new.steps).map(slot => Use { routine_id: added.id.value, cell_id, slot })
+  uses = used_slots(steps).map(slot => Use { routine_id: added.id.value, cell_id, slot })
   _ = tx.insert_all(access.uses(), uses)
   added
 }
+
+type Steps = List<Step> where 1 <= it.size <= 10_000
+data NewRoutine is Json { name: NewName, steps: Steps }
 
 fn add_routine(caller: Employee, edit tx: Tx, cell_id: Int, new: NewRoutine) -> Created<Summary> {
   _ = cells.find(edit tx, cell_id)
@@ -76,7 +80,7 @@ fn add_routine(caller: Employee, edit tx: Tx, cell_id: Int, new: NewRoutine) -> 
     }
   }
 
-  Created(insert(edit tx, caller, cell_id, new))
+  Created(insert(edit tx, caller, cell_id, new.name, new.steps))
 }
 
 fn list_routines(
