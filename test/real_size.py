@@ -135,6 +135,17 @@ def largest(token):
     call(token, "POST", f"/cells/{target}/slots", slot)
 
 
+def crowded(token):
+    """One step is copied into a cell that's full of names which are slow to compare."""
+    source, target = add_cell(token, "small", 1), add_cell(token, "crowded", MOST_SLOTS)
+    fill(target, KINDS, "\ufdfa")
+    slot = {"number": 1, "definition": definition("position", "\ufdfa" * 96 + "7")}
+    call(token, "POST", f"/cells/{source}/slots", slot)
+    original = add_routine(token, source, "one step", [move(1)])
+    copied = call(token, "POST", f"/routines/{original}/copies", {"cell_id": target})
+    assert copied["origin"]["slots"][0]["to"] == 7
+
+
 def main():
     settings = [{**os.environ, "PORT": str(port), "ADMIN_TOKEN": ADMIN} for port in PORTS]
     servers = [subprocess.Popen([os.environ["PROGRAM"]], env=env) for env in settings]
@@ -145,6 +156,7 @@ def main():
         token = call(ADMIN, "POST", f"/accounts/{id}/token")["token"]
         race(token)
         largest(token)
+        crowded(token)
     finally:
         for server in servers:
             server.terminate()
