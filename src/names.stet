@@ -40,3 +40,11 @@ expect key("ハンド開") != key("ハンド閉")
 expect key("ハンド") != key("ハント")
 expect is_name("原点") and is_name("ワーク　有り") and is_name("点".repeat(100))
 expect not is_name(each("", "\u{3000}", "a\nb", "a\rb", "a\u{0}", "点".repeat(101)))
+
+// test/real_size.py fills its largest cells with this one, to try the most work for a copy.
+test "no character makes a longer key than U+FDFA" {
+  longest = key("\u{fdfa}").size
+  for code in 0..=0x10ffff {
+    if Char.of(u32(code)) is some(char) { expect key("{char}").size <= longest }
+  }
+}

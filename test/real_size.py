@@ -12,6 +12,7 @@ ADMIN = "the-admin-token-for-this-script"
 PORTS = [int(os.environ["PORT"]), int(os.environ["PORT"]) + 1]
 KINDS = ["position", "tool", "input", "output"]
 MOST_SLOTS, MOST_STEPS = 9999, 10_000
+COSTLIEST = "\ufdfa"  # No character makes a longer key, as a test in src/names.stet shows.
 
 
 def send(token, method, path, body=None, port=PORTS[0]):
@@ -93,14 +94,14 @@ def race(token):
 
 
 def fill(cell, kinds, letter):
-    """Fills every slot of these kinds, with the longest names. The routes would take minutes."""
+    """Fills every slot of these kinds, with the costliest names. The routes would take minutes."""
     for kind in kinds:
         sql(f"""
             insert into slot (cell_id, kind, number, name_key, definition)
             select {cell}, '{kind}', number, name,
               '{json.dumps(definition(kind, ""))}'::jsonb || jsonb_build_object('name', name)
             from generate_series(1, {MOST_SLOTS}) number,
-              lateral (select repeat('{letter}', 96) || number as name) named""")
+              lateral (select repeat('{COSTLIEST}', 95) || '{letter}' || number as name) named""")
 
 
 def largest(token):
@@ -117,6 +118,9 @@ def largest(token):
     assert copied_steps == [move(i % MOST_SLOTS + 1) for i in range(MOST_STEPS)]
     again = call(token, "POST", f"/routines/{original}/copies", {"cell_id": target, "name": "again"})
     assert not any(slot["is_new"] for slot in again["origin"]["slots"])
+    short = add_routine(token, source, "one step", [move(1)])
+    copied = call(token, "POST", f"/routines/{short}/copies", {"cell_id": target})
+    assert copied["origin"]["slots"][0]["to"] == MOST_SLOTS
 
     assert len(call(token, "GET", f"/routines/{copy}/review")["needs_teaching"]) == MOST_SLOTS
     assert len(call(token, "GET", f"/cells/{target}/slots")["items"]) == 500
@@ -135,17 +139,6 @@ def largest(token):
     call(token, "POST", f"/cells/{target}/slots", slot)
 
 
-def crowded(token):
-    """One step is copied into a cell that's full of names which are slow to compare."""
-    source, target = add_cell(token, "small", 1), add_cell(token, "crowded", MOST_SLOTS)
-    fill(target, KINDS, "\ufdfa")
-    slot = {"number": 1, "definition": definition("position", "\ufdfa" * 96 + "7")}
-    call(token, "POST", f"/cells/{source}/slots", slot)
-    original = add_routine(token, source, "one step", [move(1)])
-    copied = call(token, "POST", f"/routines/{original}/copies", {"cell_id": target})
-    assert copied["origin"]["slots"][0]["to"] == 7
-
-
 def main():
     settings = [{**os.environ, "PORT": str(port), "ADMIN_TOKEN": ADMIN} for port in PORTS]
     servers = [subprocess.Popen([os.environ["PROGRAM"]], env=env) for env in settings]
@@ -156,7 +149,6 @@ def main():
         token = call(ADMIN, "POST", f"/accounts/{id}/token")["token"]
         race(token)
         largest(token)
-        crowded(token)
     finally:
         for server in servers:
             server.terminate()
