@@ -91,4 +91,4 @@ An account is a `programmer`, a `supervisor` or an `admin`. "Any" means any of t
 - Who is signed in, and which routes ask for a supervisor or an admin. A test that finds every route by itself checks that no request from a programmer or an admin confirms a position, or changes a released routine or a slot that it uses.
 - That every route refuses a token that was revoked or replaced while the request was arriving.
 - That a copy is saved whole or not at all, through crashes, retries and races.
-- The real program. test/real_size.py races two servers, and runs the largest cell and routine, whose copy takes about two seconds.
+- The real program. test/real_size.py races two servers, and runs the largest cell and routine, with the names that are slowest to compare. That copy takes about five seconds.

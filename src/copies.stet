@@ -13,9 +13,11 @@ import ./routines { Summary }
 import ./slots { Kind, Number, Slot }
 import ./steps { Step, used_slots }
 
+// Comparing the costliest names in the largest cell takes 3 to 7 s. This allows for a slow machine.
+pub const max_planning_time = 20s
+
 pub fn add_routes(edit router: http.Router<Login>) {
-  // Comparing the names in the largest cell takes more than the usual 250 ms.
-  router.with(http.Options { cpu: 3s }, group => {
+  router.with(http.Options { cpu: max_planning_time }, group => {
     group.change("POST /routines/:id/copies", copy_routine)
   })
 }

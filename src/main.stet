@@ -50,6 +50,9 @@ fn main() {
   // Transactions behave as if they ran one at a time, across all copies of the server. So what a
   // handler has checked is still true when it commits.
   var opened = db.open_from_settings(db.all_serializable())
+
+  // A copy's transaction sends nothing while the copy is being planned.
+  opened.idle_transaction_timeout = copies.max_planning_time
   opened.migrate<database.Migrations>()
 
   // Up to four cores serve requests. They share what's created above, and the database's
