@@ -5,7 +5,11 @@
 - **Who confirms a position?** Here a programmer records the pose that was taught, and a supervisor confirms it.
 - **Is an admin trusted not to act as a supervisor?** Here they are. An admin's own token can't confirm or release, but an admin hands out every token, so could use a supervisor's.
 - **What if a released routine's position has to be taught again?** Here that's refused until the release is withdrawn, so that work on a copy can't change a routine that's running.
-- **Is a position confirmed for one tool, or for all?** The spec says "in that cell", so for all. A copy that brings a new tool to a confirmed position doesn't make it unconfirmed, but the review shows that the tool is new.
+- **Is a position confirmed for one tool, or for all?** The spec says "in that cell", so for all. A copy that brings a new tool to a confirmed position doesn't make it unconfirmed, but that copy's review shows that the tool is new.
+- **Should a new signal or tool be confirmed before a release, as a position is?** Here it isn't, and only the review of the copy that added it shows it as new. If that copy is deleted and made again, or another routine is copied, the signal shows as reused though nobody has wired it, and the routine can be released.
+- **Should a copy share a position with the routines that are already there?** Here it does if they match. So teaching it for the copy also moves it for the cell's unreleased routines, which then need it confirmed again, and the review doesn't name them. Two identical positions in one routine also become one if the target has a match, and can't then be taught apart. The alternative is to give a copy positions of its own, which takes more slots.
+- **Which spellings are the same name?** Here 弁① is 弁1, so if those are different valves, a copy drives the wrong one. But 1〜3 isn't 1～3, 弁−1 isn't 弁－1, and a kanji with a variation selector isn't the plain one, so a copy adds a second signal. The alternative is a list of the factory's own, and stored names would have to be checked against it first.
+- **Is everyone with an account trusted not to overload the service?** Here they are. Nothing limits how many routines or requests one has, and a copy into a full cell holds one of the server's cores for between a quarter of a second and several seconds.
 - **Do inputs and outputs share their numbers?** Here they don't, as on most controllers, so input 1 and output 1 are different slots.
 
 ## Rules that must always hold
@@ -23,7 +27,7 @@
 - A cell's name is unique in the factory, a routine's in its cell, and a signal's among its cell's signals of that direction. Positions and tools may share a name.
 - A copy takes the lowest free numbers, in the order that its steps first use them. If several slots match, it reuses the lowest.
 - Two identical positions, or tools, in one routine both go to the target's match if it has one. Otherwise each takes a free slot.
-- A signal that a copy adds isn't wired by that. The review shows it as new, but it doesn't hold up a release.
+- A signal that a copy adds isn't wired by that. That copy's review shows it as new, but it doesn't hold up a release.
 - Any routine can be copied, released or not, and its copy starts unreleased. It can't be copied into its own cell.
 - A routine's steps, a tool, a signal and a cell can't be edited. To change a routine, delete it and add another. A routine can't call another.
 - Deleting a routine leaves its slots defined, even those that its copy added. A released routine can't be deleted.

@@ -84,11 +84,13 @@ An account is a `programmer`, a `supervisor` or an `admin`. "Any" means any of t
 - A routine's steps and cell never change, and a released one isn't deleted.
 - The table of the slots that each routine uses lists exactly those in its steps. Going by that table, a slot isn't freed while a routine uses it, and no released routine uses an unconfirmed position.
 - A new slot is unconfirmed, and a new routine is unreleased, so neither travels with a copy.
+- Account 1 has no stored token, so ADMIN_TOKEN is its only one.
 - The account that's recorded as confirming or releasing is a supervisor's. That it's the caller's is only tested.
 
 **Only tested:**
 - The SQL that reads and saves, and the routes' other refusals. The server has to agree with a plain model (src/model.tests) over 24 drawn sequences of 120 requests, and over seven pairs of requests that race.
 - Who is signed in, and which routes ask for a supervisor or an admin. A test that finds every route by itself checks that no request from a programmer or an admin confirms a position, or changes a released routine or a slot that it uses.
 - That every route refuses a token that was revoked or replaced while the request was arriving.
+- Which names are accepted, the name that a copy gets, and the counts in a refusal for too few slots.
 - That a copy is saved whole or not at all, through crashes, retries and races.
 - The real program. test/real_size.py races two servers, and runs the largest cell and routine, with the names that are slowest to compare. That copy takes about five seconds.
