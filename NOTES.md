@@ -18,7 +18,7 @@
 3. A copied routine does what the original does: the same steps in the same order, each with a slot that means the same thing.
 4. A copy reuses what the cell already has. A signal is matched by its name and direction, never by its number.
 5. No released routine uses a position that's unconfirmed in its cell. A confirmation doesn't travel with a copy, or outlast a change to the pose.
-6. Only a supervisor confirms a position or releases a routine.
+6. Only a supervisor confirms a slot or releases a routine.
 7. A slot isn't freed while a routine uses it.
 
 ## Other rules that a user would notice

@@ -53,13 +53,14 @@ An account is a `programmer`, a `supervisor` or an `admin`. "Any" means any of t
 | `GET /routines/:id/review` | Any | Shows its slots, the positions that need teaching, and how a copy was remapped |
 | `PUT /cells/:id/slots/position/:number/pose` | Any | Records the pose that was taught on the robot |
 | `POST /cells/:id/slots/position/:number/confirmation` | Supervisor | Confirms the position, if it has the pose that's sent |
+| `POST /cells/:id/slots/:kind/:number/confirmation` | Supervisor | Confirms a `tool`, `input` or `output`, if the definition that's sent matches it as a copy would judge |
 | `POST`, `DELETE /routines/:id/release` | Supervisor | Releases a routine, or withdraws it |
 | `GET /healthz` | No account needed | Says that the server is up |
 
 - A definition has a `kind` and a `name`. A `position` also has a `pose`, and a `tool` has an `offset`, which is a pose, and a `payload_kg`. A signal's kind is `input` or `output`. A pose is in millimeters and degrees, with up to three decimal places.
 - A step's `type` is `move` (`position`, `motion` of `joint` or `linear`, `speed_percent`), `select_tool` (`tool`), `set_output` (`output`, `is_on`), `wait_for_input` (`input`, `is_on`) or `pause` (`milliseconds`).
 - A list has `items`, and a `next` to pass as `?after=` if there are more.
-- A refusal has an `error` in words. A 409 also has a `code`: `too_few_slots`, `name_taken`, `same_cell`, `slot_occupied`, `beyond_capacity`, `slot_undefined`, `slot_in_use`, `pose_differs`, `unconfirmed_positions`, `released` or `token_is_setting`.
+- A refusal has an `error` in words. A 409 also has a `code`: `too_few_slots`, `name_taken`, `same_cell`, `slot_occupied`, `beyond_capacity`, `slot_undefined`, `slot_in_use`, `pose_differs`, `definition_differs`, `unconfirmed_positions`, `released` or `token_is_setting`.
 - To retry a write safely, send it with the same `Idempotency-Key` header.
 
 ## What's proved, and what isn't
@@ -89,7 +90,7 @@ An account is a `programmer`, a `supervisor` or an `admin`. "Any" means any of t
 
 **Only tested:**
 - The SQL that reads and saves, and the routes' other refusals. The server has to agree with a plain model (src/model.tests) over 24 drawn sequences of 120 requests, and over seven pairs of requests that race.
-- Who is signed in, and which routes ask for a supervisor or an admin. A test that finds every route by itself checks that no request from a programmer or an admin confirms a position, or changes a released routine or a slot that it uses.
+- Who is signed in, and which routes ask for a supervisor or an admin. A test that finds every route by itself checks that no request from a programmer or an admin confirms a slot, or changes a released routine or a slot that it uses.
 - That every route refuses a token that was revoked or replaced while the request was arriving.
 - Which names are accepted, the name that a copy gets, and the counts in a refusal for too few slots.
 - That a copy is saved whole or not at all, through crashes, retries and races.

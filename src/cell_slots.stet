@@ -42,7 +42,6 @@ pub fn is_slot(cell_id: Int, slot: Slot) -> sql.Fragment<Slot> {
   "cell_id = {cell_id} and kind = {slot.kind} and number = {slot.number}"
 }
 
-// Only a position is ever confirmed.
 pub data OccupiedSlot is Json, Row {
   kind: Kind,
   number: Number,

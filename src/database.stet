@@ -180,5 +180,7 @@ pub Migrations is db.Schema {
           add constraint first_admin_has_no_stored_token check (id <> 1 or token_hash is null)
         """,
     ).ignorable(),
+    // This is the check that only a position is confirmed.
+    db.step("confirm_any_slot", "alter table slot drop constraint slot_check2").ignorable(),
   ]
 }

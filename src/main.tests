@@ -484,6 +484,48 @@ test "a supervisor confirms the pose that they checked, until it's taught again"
   })
 }
 
+// `slot` is like "tool/2".
+fn Factory.confirm_slot(self, cell: Int, slot: Str, take checked: json.Writer) -> Reply {
+  @supervisor.post("/cells/{cell}/slots/{slot}/confirmation", checked.finish())
+}
+
+test "a supervisor confirms the tool or signal that they checked, however they spell its name" {
+  with_server(() => {
+    factory = open_factory()
+    cell = factory.cell_a
+    (slot, defined, checked) = each(
+      ("tool/1", tool("ハンド", 3), tool("ﾊﾝﾄﾞ", 3)),
+      ("input/1", input("ハンド"), input("ﾊﾝﾄﾞ")),
+      ("output/1", output("ハンド"), output("ﾊﾝﾄﾞ")),
+    )
+    factory.define(cell, 1, defined)
+    for other in [factory.programmer, admin()] {
+      reply = other.post("/cells/{cell}/slots/{slot}/confirmation", (copy checked).finish())
+      expect reply.status() == 403
+    }
+
+    for wrong in [position("ハンド", "0"), tool("ハンド", 4), input("扉"), output("扉")] {
+      expect is_conflict(factory.confirm_slot(cell, slot, wrong), "definition_differs")
+    }
+
+    expect factory.confirm_slot(factory.cell_b, slot, checked).status() == 404
+    expect not factory.slots(cell).contains("confirmed_by")
+
+    expect factory.confirm_slot(cell, slot, checked).status() == 204
+    listed = factory.slots(cell)
+    expect listed.int_at("items.0.confirmed_by") == 2 and listed.contains("confirmed_at")
+    expect listed.text_at("items.0.definition.name") == "ハンド"
+  })
+}
+
+test "a position is confirmed by its pose, and not by its definition" {
+  with_server(() => {
+    factory = open_factory()
+    factory.define(factory.cell_a, 1, position("原点", "0"))
+    expect factory.confirm_slot(factory.cell_a, "position/1", position("原点", "0")).status() == 400
+  })
+}
+
 test "the database refuses to overwrite a slot, or to keep a confirmation for another pose" {
   with_server(() => {
     factory = open_factory()
@@ -778,7 +820,7 @@ test "a name may have a variant of a kanji or a symbol, a separate dakuten or a 
   })
 }
 
-test "a routine and a signal that are stored with invisible names are still read and copied" {
+test "a routine and a signal that are stored with invisible names are still read, copied and confirmed" {
   with_server(() => {
     factory = open_factory()
     (hidden, set) = ("\u{200b}", Step.set_output(SetOutput { output: 1, is_on: true }))
@@ -793,6 +835,7 @@ test "a routine and a signal that are stored with invisible names are still read
     review = factory.review(factory.copy_to_b(original))
     expect review.text_at("routine.name") == hidden
     expect review.text_at("slots.0.definition.name") == hidden
+    expect factory.confirm_slot(factory.cell_b, "output/1", output(hidden)).status() == 204
   })
 }
 
@@ -822,6 +865,10 @@ fn Ids.send(self, client: TestClient, action: Action) -> Reply {
     }
     :confirm(cell, number, pose) => {
       client.post("/cells/{@cells[cell]}/slots/position/{number}/confirmation", json.encode(pose))
+    }
+    :confirm_equipment(cell, slot, definition) => {
+      path = "/cells/{@cells[cell]}/slots/{slot.kind}/{slot.number}/confirmation"
+      client.post(path, json.encode(definition))
     }
     :release(id) => client.post("/routines/{@routines[id]}/release", "")
     :withdraw(id) => client.delete("/routines/{@routines[id]}/release")
@@ -1000,6 +1047,9 @@ fn set_up_team(name: Str) -> Customer {
   }
 
   original = factory.add_released_picking()
+  _ = factory.confirm_slot(factory.cell_a, "tool/1", tool("ハンド", 3))
+  _ = factory.confirm_slot(factory.cell_a, "input/1", input("ワーク有り"))
+  _ = factory.confirm_slot(factory.cell_a, "output/1", output("ハンド閉"))
   _ = factory.review(factory.copy_to_b(original))
   _ = factory.teach(factory.cell_b, 1, "5")
   factory.define(factory.cell_b, 3, input("予備"))
@@ -1020,6 +1070,7 @@ fn set_up_team(name: Str) -> Customer {
       (other, "POST /cells"),
       (other, "POST DELETE /routines/:id/release"),
       (other, "POST /cells/:cell_id/slots/position/:number/confirmation"),
+      (other, "POST /cells/:cell_id/slots/:kind/:number/confirmation"),
     ]),
   }
 }
@@ -1032,7 +1083,7 @@ const slots_of_released: Sql = """
   """
 
 // These tests find each route by themselves, including any that are added later.
-test "no route lets a programmer or an admin confirm a position, or change what's released" {
+test "no route lets a programmer or an admin confirm a slot, or change what's released" {
   set_time_limit(5m)
   access_test.run(with_server, set_up_team, [:shared("/*")], read_rows: test_db.rows)
 }

@@ -16,6 +16,7 @@ pub type Action =
   | copy_routine(routine: Int, cell: Int, name: Text?)
   | teach(cell: Int, number: Number, pose: Pose)
   | confirm(cell: Int, number: Number, pose: Pose)
+  | confirm_equipment(cell: Int, slot: Slot, definition: Definition)
   | release(routine: Int)
   | withdraw(routine: Int)
 
@@ -128,7 +129,8 @@ pub fn Model.needs_teaching(self, routine: Routine) -> List<Int> {
 
 // Returns "done", or how it was refused, in which case nothing has changed.
 pub fn Model.request(edit self, role: Role, action: Action) -> Text {
-  needs_supervisor = action is :confirm(_, _, _) | :release(_) | :withdraw(_)
+  needs_supervisor =
+    action is :confirm(_, _, _) | :confirm_equipment(_, _, _) | :release(_) | :withdraw(_)
   if needs_supervisor and role != :supervisor { return "403" }
 
   var after = copy self
@@ -171,6 +173,11 @@ fn Model.apply(edit self, action: Action) {
     :confirm(cell, number, pose) => {
       edit held = @held[@slot_at(cell, Slot { kind: :position, number })]
       refuse_if(held.definition is :position(position) and position.pose != pose, "pose_differs")
+      held.is_confirmed = true
+    }
+    :confirm_equipment(cell, slot, definition) => {
+      edit held = @held[@slot_at(cell, slot)]
+      refuse_if(not is_match(held.definition, definition), "definition_differs")
       held.is_confirmed = true
     }
     :release(id) => {
@@ -261,16 +268,19 @@ fn draw_slot(edit rng: Rng) -> Slot {
   Slot { kind, number: 1 + rng.below(if kind == :position { 5 } else { 3 }) }
 }
 
-fn draw_define(edit rng: Rng) -> Action {
-  (slot, name, pose) = (draw_slot(edit rng), draw_name(edit rng), draw_pose(edit rng))
-  definition: Definition = match slot.kind {
+fn draw_definition(edit rng: Rng, kind: Kind) -> Definition {
+  (name, pose) = (draw_name(edit rng), draw_pose(edit rng))
+  match kind {
     :position => :position(Position { name, pose })
     :tool => :tool(Tool { name, offset: pose, payload_kg: if rng.below(3) == 0 { 3 } else { 2.5 } })
     :input => :input(Signal { name })
     :output => :output(Signal { name })
   }
+}
 
-  :define(rng.below(capacities.size), slot.number, definition)
+fn draw_define(edit rng: Rng) -> Action {
+  slot = draw_slot(edit rng)
+  :define(rng.below(capacities.size), slot.number, draw_definition(edit rng, slot.kind))
 }
 
 // One time in ten it's any slot, which may be free.
@@ -314,10 +324,10 @@ fn Model.draw(self, edit rng: Rng) -> Action {
 // Mostly helps the routine toward a release.
 fn Model.draw_for(self, edit rng: Rng, routine: Routine, name: Text) -> Action {
   // Now and then it's another routine, which may have been deleted.
-  id = if rng.below(8) == 0 { rng.below(@routines_added) } else { routine.id }
+  id = if rng.below(5) == 0 { rng.below(@routines_added) } else { routine.id }
   positions = @held.filter(held => held.slot.kind == :position and routine.uses(held))
   unconfirmed = positions.filter(held => not held.is_confirmed)
-  choice = rng.below(14)
+  choice = rng.below(17)
   slot = draw_slot_among(edit rng, if choice < 4 { unconfirmed } else { positions })
   match choice {
     0..=3 => :confirm(routine.cell, slot.number, draw_pose(edit rng))
@@ -328,8 +338,22 @@ fn Model.draw_for(self, edit rng: Rng, routine: Routine, name: Text) -> Action {
     8..=10 => :release(id)
     11 => :teach(routine.cell, slot.number, draw_pose(edit rng))
     12 => :delete_routine(id)
-    else => :withdraw(id)
+    13 => :withdraw(id)
+    else => @draw_confirm_equipment(edit rng, routine)
   }
+}
+
+// Mostly sends the slot's own definition, and otherwise one of any kind.
+fn Model.draw_confirm_equipment(self, edit rng: Rng, routine: Routine) -> Action {
+  equipment = @held.filter(held => held.slot.kind != :position and routine.uses(held))
+  var slot = draw_slot_among(edit rng, equipment)
+  if slot.kind == :position { slot.kind = :tool }
+  definition = match @find_slot(routine.cell, slot) {
+    some(at) if rng.below(4) > 0 => copy @held[at].definition
+    else => draw_definition(edit rng, pick(edit rng, Kind.all))
+  }
+
+  :confirm_equipment(routine.cell, slot, definition)
 }
 
 // Otherwise a change to the drawing could leave the server's comparison with little to compare.
@@ -353,6 +377,7 @@ test "the drawn requests reach every outcome, and release a copy that brought a 
   expect outcomes.map((action, seen) => "{action}: {seen.keys().sorted().join(" ")}").sorted() == [
     "add_routine: done name_taken slot_undefined",
     "confirm: 403 404 done pose_differs",
+    "confirm_equipment: 403 404 definition_differs done",
     "copy_routine: 404 done name_taken same_cell too_few_slots",
     "define: beyond_capacity done name_taken slot_occupied",
     "delete_routine: 404 done released",

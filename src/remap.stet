@@ -222,6 +222,13 @@ fn assign_free(unmatched: [Slot], target: Layout) -> Map<Slot, Number> {
   assigned
 }
 
+// Whether a copy would take one for the other.
+pub fn is_match(a: Definition, b: Definition) -> Bool {
+  claim result == matches(a, b)
+
+  identity(a) == identity(b)
+}
+
 // Two definitions match if these are equal. A slot's number is no part of it.
 data Identity { kind: Kind, name_key: Text, pose: Pose? = none, payload_kg: Kilograms? = none }
 

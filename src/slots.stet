@@ -13,6 +13,8 @@ pub type Kind = position | tool | input | output
 pub Kind is Json
 pub Kind is Row
 
+pub type EquipmentKind = Kind where it != :position
+
 pub data Slot is Json, Row { kind: Kind, number: Number }
 
 // How many slots of each kind a cell's controller has. Each kind is numbered from 1.

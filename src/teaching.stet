@@ -1,4 +1,5 @@
-// The routes that record a position's pose as it was taught on the robot, and that confirm it.
+// The routes that record a position's pose as it was taught on the robot, and that confirm a
+// position, a tool or a signal.
 import error
 import json { AsText }
 import server/db { Tx }
@@ -6,11 +7,13 @@ import server/http
 import server/verbs { Verbs }
 import ./access { Employee, Login, Supervisor }
 import ./cell_slots { is_slot }
-import ./slots { Definition, Number, Pose, Position, Slot }
+import ./remap
+import ./slots { Definition, EquipmentKind, Number, Pose, Position, Slot }
 
 pub fn add_routes(edit router: http.Router<Login>) {
   router.change("PUT /cells/:cell_id/slots/position/:number/pose", teach)
   router.change("POST /cells/:cell_id/slots/position/:number/confirmation", confirm)
+  router.change("POST /cells/:cell_id/slots/:kind/:number/confirmation", confirm_equipment)
 }
 
 fn find_position(edit tx: Tx, cell_id: Int, slot: Slot) -> Position {
@@ -48,6 +51,28 @@ fn confirm(supervisor: Supervisor, edit tx: Tx, cell_id: Int, number: Number, ch
     fail error.conflict("position {number} doesn't have that pose", code: "pose_differs")
   }
 
+  mark_confirmed(edit tx, supervisor, cell_id, slot)
+}
+
+// The supervisor sends the definition that they checked, since the slot may have been refilled.
+fn confirm_equipment(
+  supervisor: Supervisor,
+  edit tx: Tx,
+  cell_id: Int,
+  kind: EquipmentKind,
+  number: Number,
+  checked: Definition,
+) {
+  slot = Slot { kind, number }
+  found = cell_slots.find(edit tx, cell_id, slot) else fail error.not_found("that slot is free")
+  if not remap.is_match(found.definition.value, checked) {
+    fail error.conflict("{kind} {number} doesn't have that definition", code: "definition_differs")
+  }
+
+  mark_confirmed(edit tx, supervisor, cell_id, slot)
+}
+
+fn mark_confirmed(edit tx: Tx, supervisor: Supervisor, cell_id: Int, slot: Slot) {
   tx.must_change("""
     update {access.slots()} set confirmed_by = {supervisor.account_id}, confirmed_at = now()
     where {is_slot(cell_id, slot)}
