@@ -776,6 +776,36 @@ test "a copy keeps its origin after the original is deleted" {
   })
 }
 
+// ## Waiting tools and signals
+
+fn turn_on(output: Number) -> Step { :set_output(SetOutput { output, is_on: true }) }
+
+fn hand(z: Int) -> json.Writer {
+  offset = "\{\"x\":0,\"y\":0,\"z\":{z},\"rx\":0,\"ry\":0,\"rz\":0}"
+  named("tool", "ハンド").raw("offset", offset).put("payload_kg", 2)
+}
+
+// Adds a routine to cell A that uses a hand and its output. Cell B gets a shorter hand.
+fn Factory.add_gripping(self) -> Int {
+  @define(@cell_a, 2, hand(300))
+  @define(@cell_a, 3, output("ハンド閉"))
+  @define(@cell_b, 1, hand(100))
+  turn_off = Step.set_output(SetOutput { output: 3, is_on: false })
+  @add_routine(@cell_a, "R", [turn_on(3), :select_tool(SelectTool { tool: 2 }), turn_off])
+}
+
+test "a copy that's deleted and made again isn't released with a tool and an output nobody fitted" {
+  with_server(() => {
+    factory = open_factory(size_of_b: 20)
+    original = factory.add_gripping()
+    expect factory.programmer.delete("/routines/{factory.copy_to_b(original)}").status() == 204
+
+    again = factory.try_copy(original, factory.cell_b)
+    expect remapping_in(again).map(line => line.is_new) == [false, false]
+    expect outcome_of(factory.release(again.int_at("routine.id"))) == "unconfirmed_equipment"
+  })
+}
+
 // ## Names
 
 // Gives the name to one of each thing that has one, and returns the statuses.
