@@ -89,7 +89,7 @@ An account is a `programmer`, a `supervisor` or an `admin`. "Any" means any of t
 - The account that's recorded as confirming or releasing is a supervisor's. That it's the caller's is only tested.
 
 **Only tested:**
-- The SQL that reads and saves, and the routes' other refusals. The server has to agree with a plain model (src/model.tests) over 24 drawn sequences of 120 requests, and over seven pairs of requests that race.
+- The SQL that reads and saves, and the routes' other refusals. The server has to agree with a plain model (src/model.tests) over 24 drawn sequences of 160 requests, and over seven pairs of requests that race.
 - Who is signed in, and which routes ask for a supervisor or an admin. A test that finds every route by itself checks that no request from a programmer or an admin confirms a slot, or changes a released routine or a slot that it uses.
 - That every route refuses a token that was revoked or replaced while the request was arriving.
 - Which names are accepted, the name that a copy gets, and the counts in a refusal for too few slots.

@@ -31,7 +31,12 @@ pub data Routine {
   is_released: Bool = false,
 }
 
-pub data Model { held: List<Held> = [], routines: List<Routine> = [], routines_added: Int = 0 }
+pub data Model {
+  held: List<Held> = [],
+  waiting: Set<(Int, Slot)> = Set(),  // Tools and signals, each with its cell.
+  routines: List<Routine> = [],
+  routines_added: Int = 0,
+}
 
 // Each cell's number of positions, tools, inputs and outputs.
 pub const capacities: List<List<Int>> = [[5, 3, 4, 2], [4, 2, 1, 3], [6, 4, 2, 0]]
@@ -127,6 +132,15 @@ pub fn Model.needs_teaching(self, routine: Routine) -> List<Int> {
   numbers
 }
 
+pub fn Model.needs_confirming(self, routine: Routine) -> List<Slot> {
+  var slots = List<Slot>()
+  for slot in routine.steps.filter_map(slot_of) {
+    if @waiting.has((routine.cell, slot)) { slots.push_unique(slot) }
+  }
+
+  slots
+}
+
 // Returns "done", or how it was refused, in which case nothing has changed.
 pub fn Model.request(edit self, role: Role, action: Action) -> Text {
   needs_supervisor =
@@ -153,6 +167,7 @@ fn Model.apply(edit self, action: Action) {
       at = @slot_at(cell, slot)
       refuse_if(@routines.any(routine => routine.uses(@held[at])), "slot_in_use")
       @held.remove(at)
+      @waiting.swap_remove((cell, slot))
     }
     :add_routine(cell, name, steps) => {
       used = steps.filter_map(slot_of)
@@ -179,11 +194,13 @@ fn Model.apply(edit self, action: Action) {
       edit held = @held[@slot_at(cell, slot)]
       refuse_if(not is_match(held.definition, definition), "definition_differs")
       held.is_confirmed = true
+      @waiting.swap_remove((cell, slot))
     }
     :release(id) => {
       at = @routine_at(id)
       refuse_if(@routines[at].is_released, "released")
       refuse_if(not @needs_teaching(@routines[at]).is_empty(), "unconfirmed_positions")
+      refuse_if(not @needs_confirming(@routines[at]).is_empty(), "unconfirmed_equipment")
       @routines[at].is_released = true
     }
     :withdraw(id) => @routines[@routine_at(id)].is_released = false
@@ -211,6 +228,7 @@ fn Model.copy_routine(edit self, original: Routine, cell: Int, name: Text?) {
       to = found else @lowest_free(cell, kind)
       if found is none {
         @held.push(Held { cell, slot: Slot { kind, number: to }, definition })
+        if kind != :position { @waiting.add((cell, Slot { kind, number: to })) }
       }
 
       lines.push(Remapping { kind, from, to, is_new: found is none })
@@ -245,7 +263,7 @@ pub type Seed = Int where 0 <= it < seed_count
 
 pub fn draw_requests(seed: Seed) -> List<(Role, Action)> {
   var rng = random.new(seed), model = Model {}, requests = List<(Role, Action)>()
-  for index in 0..120 {
+  for index in 0..160 {
     action = if index < 20 { draw_define(edit rng) } else { model.draw(edit rng) }
     role = if rng.below(3) == 0 { pick(edit rng, Role.all) } else { Role.supervisor }
     _ = model.request(role, action)
@@ -346,7 +364,8 @@ fn Model.draw_for(self, edit rng: Rng, routine: Routine, name: Text) -> Action {
 // Mostly sends the slot's own definition, and otherwise one of any kind.
 fn Model.draw_confirm_equipment(self, edit rng: Rng, routine: Routine) -> Action {
   equipment = @held.filter(held => held.slot.kind != :position and routine.uses(held))
-  var slot = draw_slot_among(edit rng, equipment)
+  waiting = equipment.filter(held => @waiting.has((held.cell, held.slot)))
+  var slot = draw_slot_among(edit rng, if waiting.is_empty() { equipment } else { waiting })
   if slot.kind == :position { slot.kind = :tool }
   definition = match @find_slot(routine.cell, slot) {
     some(at) if rng.below(4) > 0 => copy @held[at].definition
@@ -357,23 +376,27 @@ fn Model.draw_confirm_equipment(self, edit rng: Rng, routine: Routine) -> Action
 }
 
 // Otherwise a change to the drawing could leave the server's comparison with little to compare.
-test "the drawn requests reach every outcome, and release a copy that brought a position" {
-  var outcomes = Map<Text, Set<Text>>(), has_released_copy = false
+test "the drawn requests reach every outcome, and release copies that brought each kind of slot" {
+  var outcomes = Map<Text, Set<Text>>(), brought = Set<Kind>(), has_refused_reuse = false
   for seed in 0..seed_count {
     var model = Model {}
     for (role, action) in draw_requests(seed) {
       outcome = model.request(role, action)
       outcomes.get_or_insert("{action}".cut('(').0, Set()).add(outcome)
+      if outcome == "unconfirmed_equipment" and action is :release(id) {
+        lines = model.routines[model.routine_at(id)].remapping else continue
+        if not lines.any(line => line.is_new) { has_refused_reuse = true }
+      }
     }
 
     for routine in model.routines {
       if routine.is_released and routine.remapping is some(lines) {
-        if lines.any(line => line.kind == :position and line.is_new) { has_released_copy = true }
+        brought.extend(lines.filter(line => line.is_new).map(line => line.kind))
       }
     }
   }
 
-  expect has_released_copy
+  expect brought == Set.of(Kind.all) and has_refused_reuse
   expect outcomes.map((action, seen) => "{action}: {seen.keys().sorted().join(" ")}").sorted() == [
     "add_routine: done name_taken slot_undefined",
     "confirm: 403 404 done pose_differs",
@@ -382,7 +405,7 @@ test "the drawn requests reach every outcome, and release a copy that brought a 
     "define: beyond_capacity done name_taken slot_occupied",
     "delete_routine: 404 done released",
     "free: 404 done slot_in_use",
-    "release: 403 404 done released unconfirmed_positions",
+    "release: 403 404 done released unconfirmed_equipment unconfirmed_positions",
     "teach: 404 done released",
     "withdraw: 403 404 done",
   ]
