@@ -1,6 +1,6 @@
 # Copying robot cell programs
 
-An HTTP service, on Postgres, that copies a robot routine from one work cell to another. It reuses the positions, tools and signals that the target cell already has, puts the rest in free slots, and rewrites the routine's steps. A supervisor releases the copy once each position that it uses is confirmed in that cell. NOTES.md has the rules, and the questions that SPEC.md left open.
+An HTTP service, on Postgres, that copies a robot routine from one work cell to another. It reuses the positions, tools and signals that the target cell already has, puts the rest in free slots, and rewrites the routine's steps. A supervisor releases the copy once each position that it uses is confirmed in that cell, and so is each of its tools and signals that a copy put there. NOTES.md has the rules.
 
 ## Running it
 Postgres 14 or later has to be installed.
@@ -8,7 +8,7 @@ Postgres 14 or later has to be installed.
     export ADMIN_TOKEN=$(openssl rand -hex 16)
     stet run        # builds it, and serves it on a development database
 
-`stet release` builds it into out/, for the Postgres that DATABASE_URL names. It listens on HOST and PORT, which are 127.0.0.1 and 8080 unless you set them. Several copies can share a database.
+`stet release` builds it into out/, for the Postgres that DATABASE_URL names. It listens on HOST and PORT, which are 127.0.0.1 and 8080 unless you set them. Several copies can share a database. To upgrade, stop the old ones first. A build from before tools and signals waited won't start on an upgraded database.
 
 On an empty database, this copies a routine from cell 1 to cell 2, and releases it:
 
@@ -50,7 +50,7 @@ An account is a `programmer`, a `supervisor` or an `admin`. "Any" means any of t
 | `POST`, `GET /cells/:id/routines` | Any | Adds a routine of up to 10,000 steps, or lists the cell's |
 | `GET`, `DELETE /routines/:id` | Any | Shows a routine with its steps, or deletes it |
 | `POST /routines/:id/copies` | Any | Copies it to `cell_id`, under a new `name` if that's given |
-| `GET /routines/:id/review` | Any | Shows its slots, the positions that need teaching, and how a copy was remapped |
+| `GET /routines/:id/review` | Any | Shows its slots, the positions in `needs_teaching`, the waiting tools and signals in `needs_confirming`, and how a copy was remapped |
 | `PUT /cells/:id/slots/position/:number/pose` | Any | Records the pose that was taught on the robot |
 | `POST /cells/:id/slots/position/:number/confirmation` | Supervisor | Confirms the position, if it has the pose that's sent |
 | `POST /cells/:id/slots/:kind/:number/confirmation` | Supervisor | Confirms a `tool`, `input` or `output`, if the definition that's sent matches it as a copy would judge |
@@ -58,9 +58,10 @@ An account is a `programmer`, a `supervisor` or an `admin`. "Any" means any of t
 | `GET /healthz` | No account needed | Says that the server is up |
 
 - A definition has a `kind` and a `name`. A `position` also has a `pose`, and a `tool` has an `offset`, which is a pose, and a `payload_kg`. A signal's kind is `input` or `output`. A pose is in millimeters and degrees, with up to three decimal places.
+- A listed slot has `is_waiting`. That's true for an unconfirmed position, and for a tool or a signal that a copy added and that no supervisor has confirmed.
 - A step's `type` is `move` (`position`, `motion` of `joint` or `linear`, `speed_percent`), `select_tool` (`tool`), `set_output` (`output`, `is_on`), `wait_for_input` (`input`, `is_on`) or `pause` (`milliseconds`).
 - A list has `items`, and a `next` to pass as `?after=` if there are more.
-- A refusal has an `error` in words. A 409 also has a `code`: `too_few_slots`, `name_taken`, `same_cell`, `slot_occupied`, `beyond_capacity`, `slot_undefined`, `slot_in_use`, `pose_differs`, `definition_differs`, `unconfirmed_positions`, `released` or `token_is_setting`.
+- A refusal has an `error` in words. A 409 also has a `code`: `too_few_slots`, `name_taken`, `same_cell`, `slot_occupied`, `beyond_capacity`, `slot_undefined`, `slot_in_use`, `pose_differs`, `definition_differs`, `unconfirmed_positions`, `unconfirmed_equipment`, `released` or `token_is_setting`.
 - To retry a write safely, send it with the same `Idempotency-Key` header.
 
 ## What's proved, and what isn't
@@ -72,10 +73,10 @@ An account is a `programmer`, a `supervisor` or an `admin`. "Any" means any of t
 - It's refused if, and only if, some kind has fewer free slots than the routine has unmatched ones.
 
 **Proved** of the routes:
-- A copy is planned from what was read for that routine, its own cell and the cell that was asked for. The plan's slots and steps go unaltered to the code that saves them in that cell. A copy that succeeds has called the code that saves its slots, its routine and its origin, and it writes in no other way.
+- A copy is planned from what was read for that routine, its own cell and the cell that was asked for. The plan's slots and steps go unaltered to the code that saves them in that cell, with the slots marked as a copy's. A copy that succeeds has called the code that saves its slots, its routine and its origin, and it writes in no other way.
 - The remapping that a copy saves and replies with has one line for each slot that the original uses. That has the number that the copied steps use in its place, and says that it's new just when the copy fills it.
-- Once a release has read the routine and its own cell's confirmed positions, it goes ahead if, and only if, the routine is unreleased and every position that it moves to is among them. No other route calls the code that releases.
-- A review's `needs_teaching` is exactly the positions that the routine moves to, and that aren't among those read as confirmed in its cell.
+- A release reads the routine, and its own cell's confirmed positions and waiting tools and signals. If those reads succeed, it goes ahead if, and only if, the routine is unreleased, every position that it moves to was read as confirmed, and no slot that it uses was read as waiting. No other route calls the code that releases.
+- A review's `needs_teaching` is exactly the positions that the routine moves to, and that aren't among those read as confirmed in its cell. Its `needs_confirming` is exactly the slots that it uses and that were read as waiting there, once each, in order of first use.
 - A route that asks for a supervisor lets in that role, and no other, once their token has been checked.
 
 **The proofs stop at the SQL.** They say which function is called with which routine, cell and values, and not which rows its statements read or write. They also share three helpers with the code, which are only tested: which spellings of a name count as the same, which kind of slot each step refers to, and which capacity is for each kind.
@@ -83,13 +84,15 @@ An account is a `programmer`, a `supervisor` or an `admin`. "Any" means any of t
 **Checked by the database on every write,** whichever route makes it:
 - A slot has one definition, and can't be freed and refilled in one transaction. Only a position's pose can be changed, and that ends its confirmation.
 - A routine's steps and cell never change, and a released one isn't deleted.
-- The table of the slots that each routine uses lists exactly those in its steps. Going by that table, a slot isn't freed while a routine uses it, and no released routine uses an unconfirmed position.
+- The table of the slots that each routine uses lists exactly those in its steps. Going by that table, a slot isn't freed while a routine uses it, and no released routine uses an unconfirmed position or a waiting tool or signal.
+- A slot's mark that a copy added it never changes, so only a confirmation of that slot ends its wait.
 - A new slot is unconfirmed, and a new routine is unreleased, so neither travels with a copy.
 - Account 1 has no stored token, so ADMIN_TOKEN is its only one.
 - The account that's recorded as confirming or releasing is a supervisor's. That it's the caller's is only tested.
 
 **Only tested:**
-- The SQL that reads and saves, and the routes' other refusals. The server has to agree with a plain model (src/model.tests) over 24 drawn sequences of 160 requests, and over seven pairs of requests that race.
+- The SQL that reads and saves, and the routes' other refusals. The server has to agree with a plain model (src/model.tests) over 24 drawn sequences of 160 requests, and over nine pairs of requests that race.
+- A slot's `is_waiting`, that a confirmation is refused unless the definition matches, and the order of a release's refusals.
 - Who is signed in, and which routes ask for a supervisor or an admin. A test that finds every route by itself checks that no request from a programmer or an admin confirms a slot, or changes a released routine or a slot that it uses.
 - That every route refuses a token that was revoked or replaced while the request was arriving.
 - Which names are accepted, the name that a copy gets, and the counts in a refusal for too few slots.

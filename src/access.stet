@@ -123,7 +123,7 @@ pub type Slots {}
 
 Slots is tables.Shared {
   name = "slot"
-  fixed = ["cell_id", "kind", "number"]
+  fixed = ["cell_id", "kind", "number", "is_from_copy"]
 }
 
 pub fn slots() -> sql.Writable<Slots, sql.Everyone> { Slots.rows() }

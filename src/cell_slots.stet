@@ -23,16 +23,18 @@ data NewRow is Row {
   number: Number,
   name_key: Text,
   definition: AsText<Definition>,
+  is_from_copy: Bool,
 }
 
 // Only ever inserts, so if a slot is occupied, the primary key fails the whole transaction.
-pub fn fill(edit tx: Tx, cell_id: Int, definitions: Map<Slot, Definition>) {
+pub fn fill(edit tx: Tx, cell_id: Int, definitions: Map<Slot, Definition>, is_from_copy: Bool) {
   rows = definitions.map((slot, definition) => NewRow {
     cell_id,
     kind: slot.kind,
     number: slot.number,
     name_key: names.key(definition.name()),
     definition: AsText(definition),
+    is_from_copy,
   })
 
   _ = tx.insert_all(access.slots(), rows)
@@ -48,10 +50,26 @@ pub data OccupiedSlot is Json, Row {
   definition: AsText<Definition>,
   confirmed_by: Int?,
   confirmed_at: Moment?,
+  is_waiting: Bool,
+}
+
+// Any position waits until it's confirmed, and so does a tool or a signal that a copy added.
+const is_waiting: Sql = "(confirmed_at is null and (kind = 'position' or is_from_copy))"
+
+fn in_cell(cell_id: Int) -> sql.Rows<OccupiedSlot> {
+  "select *, {is_waiting} as is_waiting from {access.slots()} where cell_id = {cell_id}"
+}
+
+pub fn waiting_equipment(edit tx: Tx, cell_id: Int) -> Set<Slot> {
+  Set.of(tx.all<Slot>("""
+    select kind, number from {in_cell(cell_id)} where is_waiting and kind <> 'position'
+    """))
 }
 
 pub fn find(edit tx: Tx, cell_id: Int, slot: Slot) -> OccupiedSlot? {
-  tx.one<OccupiedSlot>("select * from {access.slots()} where {is_slot(cell_id, slot)}")
+  tx.one<OccupiedSlot>("""
+    select * from {in_cell(cell_id)} where kind = {slot.kind} and number = {slot.number}
+    """)
 }
 
 pub fn occupied(edit tx: Tx, cell_id: Int) -> Set<Slot> {
@@ -69,13 +87,14 @@ fn layout_of(edit tx: Tx, cell_id: Int, held: [OccupiedSlot]) -> Layout {
 }
 
 pub fn layout(edit tx: Tx, cell_id: Int) -> Layout {
-  held = tx.all<OccupiedSlot>("select * from {access.slots()} where cell_id = {cell_id}")
+  held = tx.all<OccupiedSlot>("select * from {in_cell(cell_id)}")
   layout_of(edit tx, cell_id, held)
 }
 
 pub fn used_by(edit tx: Tx, routine_id: Int) -> List<OccupiedSlot> {
   tx.all<OccupiedSlot>("""
-    select slot.* from {access.slots()} join {access.uses()} using (cell_id, kind, number)
+    select slot.*, {is_waiting} as is_waiting
+    from {access.slots()} join {access.uses()} using (cell_id, kind, number)
     where routine_id = {routine_id} order by kind, number
     """)
 }
@@ -110,7 +129,7 @@ fn define_slot(_: Employee, edit tx: Tx, cell_id: Int, new: NewSlot) -> Created<
     fail error.conflict("{slot.kind} {number} has that name", code: "name_taken")
   }
 
-  fill(edit tx, cell_id, Map.of_pairs([(slot, new.definition)]))
+  fill(edit tx, cell_id, Map.of_pairs([(slot, new.definition)]), is_from_copy: false)
   Created(slot)
 }
 
@@ -124,7 +143,7 @@ fn list_slots(
   paging: owned.Wanted<500>,
 ) -> Page<OccupiedSlot> {
   _ = cells.find(edit tx, cell_id)
-  var rows = access.slots().where("cell_id = {cell_id}")
+  var rows = in_cell(cell_id)
   if filter.kind is some(kind) { rows = rows.where("kind = {kind}") }
   tx.page<OccupiedSlot>(rows, "kind, number", paging.page())
 }

@@ -53,13 +53,16 @@ fn copy_routine(caller: Employee, edit tx: Tx, id: Int, new: NewCopy) -> Created
   claim remap.plan.calls.size <= 1
 
   // What's saved is what was planned, so the plan's claims hold of it.
-  claim before cell_slots.fill(_, cell_id, definitions) {
+  claim before cell_slots.fill(_, cell_id, definitions, _) {
     cell_id == new.cell_id and any remap.plan(_, _, _) returned made { made.added == definitions }
   }
 
   claim before routines.insert(_, _, cell_id, _, steps) {
     cell_id == new.cell_id and any remap.plan(_, _, _) returned made { made.steps == steps }
   }
+
+  // Each slot that it adds is marked as a copy's, which makes it wait.
+  claim before cell_slots.fill(_, _, _, is_from_copy) { is_from_copy }
 
   // The remapping that's kept for the review is the one between the two routines' steps.
   claim before save_origin(_, copy_id, origin) {
@@ -96,7 +99,7 @@ fn copy_routine(caller: Employee, edit tx: Tx, id: Int, new: NewCopy) -> Created
     slots: remappings(original.steps.value, plan),
   }
 
-  cell_slots.fill(edit tx, new.cell_id, plan.added)
+  cell_slots.fill(edit tx, new.cell_id, plan.added, is_from_copy: true)
   name = new.name else original.summary.name
   routine = routines.insert(edit tx, caller, new.cell_id, name, plan.steps)
   save_origin(edit tx, routine.id.value, origin)

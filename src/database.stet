@@ -182,5 +182,27 @@ pub Migrations is db.Schema {
     ).ignorable(),
     // This is the check that only a position is confirmed.
     db.step("confirm_any_slot", "alter table slot drop constraint slot_check2").ignorable(),
+    // A slot that's already stored never waits. One that an older server adds while it's still
+    // running does, since a copy may have added it.
+    db.step(
+      "add_is_from_copy",
+      """
+        alter table slot add is_from_copy boolean not null default false;
+        alter table slot alter is_from_copy set default true
+        """,
+    ).block_rollback(),
+    db_rules.on_update("is_from_copy_never_changes", "slot", "new.is_from_copy = old.is_from_copy"),
+    db_rules.always(
+      "released_has_no_waiting_slot",
+      "routine",
+      """
+        released_at is null or not exists (
+          select 1 from slot_use
+          join slot on slot.cell_id = slot_use.cell_id
+            and slot.kind = slot_use.kind and slot.number = slot_use.number
+          where slot_use.routine_id = routine.id
+            and slot.is_from_copy and slot.confirmed_at is null)
+        """,
+    ),
   ]
 }

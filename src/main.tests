@@ -11,7 +11,7 @@ import server/scenarios { Call, Reply, TestClient, anonymous, as_user }
 import server/test_db
 import ./model { Action, Held, Model }
 import ./names { Name }
-import ./slots { Capacity, Definition, Kind, Millimeters, Number, Pose, Position, Slot }
+import ./slots { Capacity, Definition, Kind, Millimeters, Number, Pose, Position, Signal, Slot }
 import ./steps { Move, Pause, SelectTool, SetOutput, Step, WaitForInput }
 
 with scenarios
@@ -586,6 +586,12 @@ fn Factory.add_released_picking(self) -> Int {
   id
 }
 
+fn Factory.confirm_picking_equipment(self, cell: Int) {
+  expect @confirm_slot(cell, "tool/1", tool("ハンド", 3)).status() == 204
+  expect @confirm_slot(cell, "input/1", input("ワーク有り")).status() == 204
+  expect @confirm_slot(cell, "output/1", output("ハンド閉")).status() == 204
+}
+
 test "a copy isn't released until its new positions are confirmed in its own cell" {
   with_server(() => {
     factory = open_factory()
@@ -607,6 +613,7 @@ test "a copy isn't released until its new positions are confirmed in its own cel
 
     expect factory.confirm(b, 2, "418.5").status() == 204
     expect factory.review(id).json_at("needs_teaching") == "[]"
+    factory.confirm_picking_equipment(b)
     expect factory.release(id).int_at("released_by") == 2
     expect is_conflict(factory.release(id), "released")
   })
@@ -806,6 +813,92 @@ test "a copy that's deleted and made again isn't released with a tool and an out
   })
 }
 
+// The cell's waiting slots, each like "tool/2".
+fn Factory.waiting(self, cell: Int) -> List<Text> {
+  json.decode<List<cell_slots.OccupiedSlot>>(@slots(cell).json_at("items"))
+    .filter(row => row.is_waiting)
+    .map(row => "{row.kind}/{row.number}")
+}
+
+fn Factory.needs_confirming(self, routine: Int) -> Text {
+  @review(routine).json_at("needs_confirming")
+}
+
+test "a tool or a signal that a copy adds waits until it's confirmed in that cell" {
+  with_server(() => {
+    factory = open_factory(size_of_b: 20)
+    (original, b) = (factory.add_gripping(), factory.cell_b)
+    expect factory.needs_confirming(original) == "[]" and factory.release(original).status() == 200
+
+    first = factory.copy_to_b(original)
+    both = `[{"kind":"output","number":1},{"kind":"tool","number":2}]`
+    expect factory.review(first).json_at("needs_teaching") == "[]"
+    expect factory.needs_confirming(first) == both
+    expect is_conflict(factory.release(first), "unconfirmed_equipment")
+    expect factory.waiting(b) == ["output/1", "tool/2"]
+    expect factory.programmer.delete("/routines/{first}").status() == 204
+    id = factory.copy_to_b(original)
+    expect factory.needs_confirming(id) == both
+
+    expect factory.confirm_slot(b, "output/1", output("ﾊﾝﾄﾞ閉")).status() == 204
+    expect is_conflict(factory.confirm_slot(b, "output/1", input("ﾊﾝﾄﾞ閉")), "definition_differs")
+    expect is_conflict(factory.confirm_slot(b, "tool/2", hand(100)), "definition_differs")
+    expect factory.confirm_slot(b, "input/1", input("ﾊﾝﾄﾞ閉")).status() == 404
+    expect factory.needs_confirming(id) == `[{"kind":"tool","number":2}]`
+    expect is_conflict(factory.release(id), "unconfirmed_equipment")
+    expect factory.confirm_slot(b, "tool/2", hand(300)).status() == 204
+    expect factory.release(id).status() == 200
+
+    // A confirmation doesn't travel with a copy, or outlast its slot.
+    c = factory.supervisor.post("/cells", new_cell("C", 20)).int_at("id")
+    in_c = factory.try_copy(id, c).int_at("routine.id")
+    expect factory.needs_confirming(in_c)
+      == `[{"kind":"output","number":1},{"kind":"tool","number":1}]`
+    expect factory.confirm_slot(c, "output/1", output("ハンド閉")).status() == 204
+    expect factory.confirm_slot(c, "tool/1", hand(300)).status() == 204
+    expect factory.programmer.delete("/routines/{in_c}").status() == 204
+    expect factory.programmer.delete("/cells/{c}/slots/output/1").status() == 204
+    expect factory.needs_confirming(factory.try_copy(id, c).int_at("routine.id"))
+      == `[{"kind":"output","number":1}]`
+  })
+}
+
+test "a release is refused for its positions first, and then for its equipment" {
+  with_server(() => {
+    factory = open_factory(size_of_b: 20)
+    (a, b) = (factory.cell_a, factory.cell_b)
+    factory.define(a, 1, input("ワーク有り"))
+    factory.define(a, 1, position("原点", "0"))
+    steps = [Step.wait_for_input(WaitForInput { input: 1, is_on: true }), move_to(1)]
+    id = factory.copy_to_b(factory.add_routine(a, "R", steps))
+    expect factory.waiting(b) == ["input/1", "position/1"]
+    expect is_conflict(factory.release(id), "unconfirmed_positions")
+    expect factory.confirm(b, 1, "0").status() == 204
+    expect is_conflict(factory.release(id), "unconfirmed_equipment")
+    expect factory.confirm_slot(b, "input/1", input("ワーク有り")).status() == 204
+    expect factory.release(id).status() == 200
+  })
+}
+
+test "the database refuses a release with a waiting slot, or a wait that ends unconfirmed" {
+  with_server(() => {
+    factory = open_factory()
+    id = factory.copy_to_b(factory.add_gripping())
+    expect verdict_on("update routine set released_by = 2, released_at = now()")
+      .contains("released_has_no_waiting_slot")
+    expect verdict_on("update slot set is_from_copy = false").contains("is_from_copy_never_changes")
+    expect verdict_on("update slot set confirmed_by = 3, confirmed_at = now()")
+      .contains("only_a_supervisor_confirms")
+
+    expect verdict_on("update slot set confirmed_by = 2, confirmed_at = now()") == "accepted"
+    expect factory.release(id).status() == 200
+    expect verdict_on("""
+      update slot set confirmed_by = null, confirmed_at = null where kind = {each("tool", "output")}
+      """)
+      .contains("released_has_no_waiting_slot")
+  })
+}
+
 // ## Names
 
 // Gives the name to one of each thing that has one, and returns the statuses.
@@ -913,12 +1006,17 @@ fn outcome_of(reply: Reply) -> Text {
   }
 }
 
-fn held_in(cell: Int, slots_json: Str) -> List<Held> {
-  json.decode<List<cell_slots.OccupiedSlot>>(slots_json).map(row => Held {
-    cell,
-    slot: Slot { kind: row.kind, number: row.number },
-    definition: row.definition.value,
-    is_confirmed: row.confirmed_at is not none,
+// Each slot, and whether it's waiting.
+fn held_in(cell: Int, slots_json: Str) -> List<(Held, Bool)> {
+  json.decode<List<cell_slots.OccupiedSlot>>(slots_json).map(row => {
+    held = Held {
+      cell,
+      slot: Slot { kind: row.kind, number: row.number },
+      definition: row.definition.value,
+      is_confirmed: row.confirmed_at is not none,
+    }
+
+    (held, row.is_waiting)
   })
 }
 
@@ -926,14 +1024,16 @@ fn remapping_in(reply: Reply) -> List<copies.Remapping> {
   json.decode<copies.Origin>(reply.json_at("origin")).slots
 }
 
-fn in_listed_order(held: [Held]) -> List<Held> {
-  held.sorted_by(one => (one.slot.kind.name, Int(one.slot.number)))
+fn as_listed(expected: Model, is_listed: fn(Held) -> Bool) -> List<(Held, Bool)> {
+  expected.held.filter(is_listed)
+    .sorted_by(held => (held.slot.kind.name, Int(held.slot.number)))
+    .map(held => (copy held, expected.is_waiting(held)))
 }
 
 fn Ids.expect_cells(self, client: TestClient, expected: Model) {
   for cell, id in @cells {
     expect held_in(cell, client.get("/cells/{id}/slots").json_at("items"))
-      == in_listed_order(expected.held.filter(held => held.cell == cell))
+      == as_listed(expected, held => held.cell == cell)
 
     listed =
       json.decode<List<routines.Summary>>(client.get("/cells/{id}/routines").json_at("items"))
@@ -950,8 +1050,9 @@ fn Ids.expect_routine(self, client: TestClient, expected: Model, routine: model.
 
   review = client.get("{path}/review")
   expect review.json_at("needs_teaching") == json.encode(expected.needs_teaching(routine))
+  expect review.json_at("needs_confirming") == json.encode(expected.needs_confirming(routine))
   expect held_in(routine.cell, review.json_at("slots"))
-    == in_listed_order(expected.held.filter(held => routine.uses(held)))
+    == as_listed(expected, held => routine.uses(held))
   match routine.remapping {
     some(lines) => expect remapping_in(review) == lines
     none => expect not review.contains("origin")
@@ -1010,7 +1111,7 @@ test "the server agrees with a plain model, whatever is sent and by whom" (seed:
 }
 
 // Cell 1 has a match for routine 0's first position, which it doesn't use. Routine 1 is in cell 2,
-// and is ready for release.
+// and is ready for release. Cell 1's output 1 is waiting, and was left by a copy of routine 2.
 fn before_races() -> List<Action> {
   [
     :define(0, 1, place("原点")),
@@ -1020,26 +1121,35 @@ fn before_races() -> List<Action> {
     :define(2, 1, place("原点")),
     :confirm(2, 1, at(0)),
     :add_routine(2, "R1", [move_to(1)]),
+    :define(0, 1, clamp()),
+    :add_routine(0, "R2", [turn_on(1)]),
+    :copy_routine(2, 1, none),
+    :delete_routine(3),
   ]
 }
 
 // Each pair's replies show which of the two went first.
 fn races() -> List<(Action, Action)> {
   (copying, spare) = (Action.copy_routine(0, 1, none), Slot { kind: :position, number: 3 })
+  unwired = Slot { kind: :output, number: 1 }
   [
     (copying, :define(1, 1, place("ハンド"))),
     (copying, :free(1, spare)),
     (copying, :delete_routine(0)),
-    (:add_routine(1, "R2", [move_to(3)]), :free(1, spare)),
+    (:add_routine(1, "R3", [move_to(3)]), :free(1, spare)),
     (:confirm(1, 3, at(0)), :teach(1, 3, at(5))),
     (:release(1), :teach(2, 1, at(5))),
     (:release(1), :delete_routine(1)),
+    (:confirm_equipment(1, unwired, clamp()), :free(1, unwired)),
+    (:copy_routine(2, 1, none), :free(1, unwired)),
   ]
 }
 
 fn at(x: Millimeters) -> Pose { Pose { x, y: 0, z: 0, rx: 0, ry: 0, rz: 0 } }
 
 fn place(name: Name) -> Definition { :position(Position { name, pose: at(0) }) }
+
+fn clamp() -> Definition { :output(Signal { name: "clamp" }) }
 
 test "two requests that race end as if one had followed the other" {
   set_time_limit(5m)
@@ -1077,9 +1187,7 @@ fn set_up_team(name: Str) -> Customer {
   }
 
   original = factory.add_released_picking()
-  _ = factory.confirm_slot(factory.cell_a, "tool/1", tool("ハンド", 3))
-  _ = factory.confirm_slot(factory.cell_a, "input/1", input("ワーク有り"))
-  _ = factory.confirm_slot(factory.cell_a, "output/1", output("ハンド閉"))
+  factory.confirm_picking_equipment(factory.cell_a)
   _ = factory.review(factory.copy_to_b(original))
   _ = factory.teach(factory.cell_b, 1, "5")
   factory.define(factory.cell_b, 3, input("予備"))

@@ -132,6 +132,14 @@ pub fn Model.needs_teaching(self, routine: Routine) -> List<Int> {
   numbers
 }
 
+pub fn Model.is_waiting(self, held: Held) -> Bool {
+  if held.slot.kind == :position {
+    not held.is_confirmed
+  } else {
+    @waiting.has((held.cell, held.slot))
+  }
+}
+
 pub fn Model.needs_confirming(self, routine: Routine) -> List<Slot> {
   var slots = List<Slot>()
   for slot in routine.steps.filter_map(slot_of) {
@@ -364,7 +372,7 @@ fn Model.draw_for(self, edit rng: Rng, routine: Routine, name: Text) -> Action {
 // Mostly sends the slot's own definition, and otherwise one of any kind.
 fn Model.draw_confirm_equipment(self, edit rng: Rng, routine: Routine) -> Action {
   equipment = @held.filter(held => held.slot.kind != :position and routine.uses(held))
-  waiting = equipment.filter(held => @waiting.has((held.cell, held.slot)))
+  waiting = equipment.filter(held => @is_waiting(held))
   var slot = draw_slot_among(edit rng, if waiting.is_empty() { equipment } else { waiting })
   if slot.kind == :position { slot.kind = :tool }
   definition = match @find_slot(routine.cell, slot) {

@@ -8,8 +8,8 @@ import ./access { Employee, Login, Supervisor }
 import ./cell_slots { OccupiedSlot }
 import ./copies { Origin }
 import ./routines { Summary }
-import ./slots { Number }
-import ./steps { Step, used_slots }
+import ./slots { Number, Slot }
+import ./steps { Step, first_use, used_slots }
 
 pub fn add_routes(edit router: http.Router<Login>) {
   router.with(http.Options { cpu: 1s }, group => group.query("GET /routines/:id/review", review))
@@ -30,6 +30,20 @@ fn needs_teaching(steps: [Step], confirmed: Set<Number>) -> List<Number> {
     .map(slot => slot.number)
 }
 
+// The tools and signals that hold up a release.
+fn needs_confirming(steps: [Step], waiting: Set<Slot>) -> List<Slot> {
+  claim every slot: Slot {
+    result.has(slot) == (waiting.has(slot) and steps.any(step => step.slot() == slot))
+  }
+
+  // Each is listed once, in the order of first use.
+  claim every i in 0..result.size {
+    every j in 0..i { first_use(steps, result[j]) < first_use(steps, result[i]) }
+  }
+
+  used_slots(steps).filter(slot => waiting.has(slot))
+}
+
 fn confirmed_positions(edit tx: Tx, cell_id: Int) -> Set<Number> {
   Set.of(tx.all<Number>("""
     select number from {access.slots()}
@@ -41,14 +55,19 @@ fn confirmed_positions(edit tx: Tx, cell_id: Int) -> Set<Number> {
 data Review is Json {
   routine: Summary,
   needs_teaching: List<Number>,
+  needs_confirming: List<Slot>,
   slots: List<OccupiedSlot>,
   origin: Origin?,
 }
 
 fn review(_: Employee, edit tx: Tx, id: Int) -> Review {
-  // It lists what needs teaching for this routine's steps, in its own cell.
+  // It lists what needs teaching or confirming for this routine's steps, in its own cell.
   claim before routines.find(_, routine_id) { routine_id == id }
   claim before confirmed_positions(_, cell_id) {
+    last routines.find returned found and cell_id == found.summary.cell_id
+  }
+
+  claim before cell_slots.waiting_equipment(_, cell_id) {
     last routines.find returned found and cell_id == found.summary.cell_id
   }
 
@@ -56,31 +75,40 @@ fn review(_: Employee, edit tx: Tx, id: Int) -> Review {
     last routines.find returned found
       and last confirmed_positions returned numbers
       and result.needs_teaching == needs_teaching(found.steps.value, numbers)
+      and last cell_slots.waiting_equipment returned slots
+      and result.needs_confirming == needs_confirming(found.steps.value, slots)
   }
 
   routine = routines.find(edit tx, id)
   confirmed = confirmed_positions(edit tx, routine.summary.cell_id)
+  waiting = cell_slots.waiting_equipment(edit tx, routine.summary.cell_id)
   used = cell_slots.used_by(edit tx, id)
   origin = tx.one<AsText<Origin>>("select origin from {access.origins()} where routine_id = {id}")
   Review {
     routine: routine.summary,
     needs_teaching: needs_teaching(routine.steps.value, confirmed),
+    needs_confirming: needs_confirming(routine.steps.value, waiting),
     slots: used,
     origin: origin?.value,
   }
 }
 
 fn release(supervisor: Supervisor, edit tx: Tx, id: Int) -> Summary {
-  // The routine that's released is the one that was read, and its own cell has confirmed every
-  // position that it moves to.
+  // The routine that's released is the one that was read. Its own cell has confirmed every
+  // position that it moves to, and none of its tools and signals is waiting there.
   claim before routines.find(_, routine_id) { routine_id == id }
   claim before confirmed_positions(_, cell_id) {
     last routines.find returned found and cell_id == found.summary.cell_id
   }
 
+  claim before cell_slots.waiting_equipment(_, cell_id) {
+    last routines.find returned found and cell_id == found.summary.cell_id
+  }
+
   claim before mark_released(_, _, routine_id) { routine_id == id and is_found_ready() }
 
-  // Once they are, the release goes ahead, and it writes nothing else.
+  // Nothing else holds up the release, and it writes nothing else.
+  claim not is_found_taught() or cell_slots.waiting_equipment called
   claim not is_found_ready() or mark_released called
   claim never uses Db.write except [mark_released]
 
@@ -89,12 +117,20 @@ fn release(supervisor: Supervisor, edit tx: Tx, id: Int) -> Summary {
     fail error.conflict("the routine is already released", code: "released")
   }
 
-  waiting =
-    needs_teaching(routine.steps.value, confirmed_positions(edit tx, routine.summary.cell_id))
-  if waiting.first() is some(first) {
+  cell_id = routine.summary.cell_id
+  positions = needs_teaching(routine.steps.value, confirmed_positions(edit tx, cell_id))
+  if positions.first() is some(first) {
     fail error.conflict(
-      "position {first} is unconfirmed ({waiting.size} in all, which the review lists)",
+      "position {first} is unconfirmed ({positions.size} in all, which the review lists)",
       code: "unconfirmed_positions",
+    )
+  }
+
+  equipment = needs_confirming(routine.steps.value, cell_slots.waiting_equipment(edit tx, cell_id))
+  if equipment.first() is some(Slot { kind, number }) {
+    fail error.conflict(
+      "{kind} {number} is unconfirmed ({equipment.size} in all, which the review lists)",
+      code: "unconfirmed_equipment",
     )
   }
 
@@ -102,6 +138,13 @@ fn release(supervisor: Supervisor, edit tx: Tx, id: Int) -> Summary {
 }
 
 spec fn is_found_ready() -> Bool {
+  is_found_taught()
+    and last routines.find returned routine
+    and last cell_slots.waiting_equipment returned waiting
+    and every step in routine.steps.value { step.slot() is not some(slot) or not waiting.has(slot) }
+}
+
+spec fn is_found_taught() -> Bool {
   last routines.find returned routine
     and routine.summary.released_at is none
     and last confirmed_positions returned confirmed
