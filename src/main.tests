@@ -962,6 +962,27 @@ test "a routine and a signal that are stored with invisible names are still read
   })
 }
 
+test "a copy finds a signal whose name another computer converted from Shift_JIS" {
+  with_server(() => {
+    factory = open_factory(size_of_b: 20)
+    (d, e) = (factory.cell_a, factory.cell_b)
+    for index, name in ["SOL\u{2212}1", "1\u{301c}3", "A\u{2016}B", "ワーク"] {
+      factory.define(d, 1 + index, output(name))
+    }
+
+    for index, name in ["SOL\u{ff0d}1", "1\u{ff5e}3", "A\u{2225}B", "ワ\u{ff0d}ク"] {
+      factory.define(e, 12 + index, output(name))
+    }
+
+    id = factory.copy_to_b(factory.add_routine(d, "R", [1, 2, 3, 4].map(number => turn_on(number))))
+    expect factory.steps(id) == [12, 13, 14, 1].map(number => turn_on(number))
+    expect factory.waiting(e) == ["output/1"]
+    expect factory.slots(e).text_at("items.1.definition.name") == "SOL\u{ff0d}1"
+    expect is_conflict(factory.try_define(d, 5, output("sol-1")), "name_taken")
+    expect factory.try_define(d, 5, input("sol-1")).status() == 201
+  })
+}
+
 // ## Against a plain model
 
 // The server's ids for the model's cells and routines.
