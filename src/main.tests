@@ -24,6 +24,11 @@ with Keys, KeyChecks =
 
 fn with_server(scene: fn()) { test_db.run(main, database.Migrations.steps, scene) }
 
+// Starts on rows from before tools and signals waited, and before twin dashes matched.
+fn with_older_database(rows: Sql, scene: fn()) {
+  test_db.run(main, database.Migrations.steps[..20], inserts: [rows], scene)
+}
+
 fn with_token(name: Str, token: Str) -> TestClient {
   as_user(name).with_header("authorization", "Bearer {token}")
 }
@@ -1083,17 +1088,20 @@ fn Ids.expect_routine(self, client: TestClient, expected: Model, routine: model.
 // The server, beside the model that it should agree with.
 data Comparison { clients: List<TestClient>, ids: Ids, expected: Model }
 
+// The model's cells and its stored twins.
+const model_rows: Sql = """
+  insert into cell (name, name_key, positions, tools, inputs, outputs)
+  values ('0', '0', 5, 3, 4, 2), ('1', '1', 4, 2, 1, 3), ('2', '2', 6, 4, 2, 0);
+  insert into slot (cell_id, kind, number, name_key, definition) values
+    (1, 'input', 3, 'sol\u{2212}1', '\{"kind": "input", "name": "SOL\u{2212}1"}'),
+    (1, 'input', 4, 'sol-1', '\{"kind": "input", "name": "SOL\u{ff0d}1"}'),
+    (2, 'output', 2, 'sol-1', '\{"kind": "output", "name": "SOL\u{ff0d}1"}'),
+    (2, 'output', 3, 'sol\u{2212}1', '\{"kind": "output", "name": "SOL\u{2212}1"}')
+  """
+
 fn start_comparison() -> Comparison {
   (ito, sato) = (add_person("ito", :programmer), add_person("sato", :supervisor))
-  var ids = Ids {}
-  for cell, sizes in model.capacities {
-    [positions, tools, inputs, outputs] = sizes else panic("there are four kinds")
-    capacity = Capacity { positions, tools, inputs, outputs }
-    body = json.object().put("name", "{cell}").put("capacity", capacity).finish()
-    ids.cells.push(sato.post("/cells", body).int_at("id"))
-  }
-
-  Comparison { clients: [ito, sato, admin()], ids, expected: Model {} }
+  Comparison { clients: [ito, sato, admin()], ids: Ids { cells: [1, 2, 3] }, expected: Model {} }
 }
 
 fn Comparison.send(self, role: Role, action: Action) -> Reply {
@@ -1117,7 +1125,7 @@ fn Comparison.expect_everything(self) {
 
 test "the server agrees with a plain model, whatever is sent and by whom" (seed: model.Seed) {
   set_time_limit(5m)
-  with_server(() => {
+  with_older_database(model_rows, () => {
     var both = start_comparison()
     for (role, action) in model.draw_requests(seed) {
       both.follow(role, action, both.send(role, action))
@@ -1174,7 +1182,7 @@ fn clamp() -> Definition { :output(Signal { name: "clamp" }) }
 
 test "two requests that race end as if one had followed the other" {
   set_time_limit(5m)
-  with_server(() => {
+  with_older_database(model_rows, () => {
     var both = start_comparison()
     for action in before_races() {
       both.follow(:supervisor, action, both.send(:supervisor, action))

@@ -32,14 +32,14 @@ pub data Routine {
 }
 
 pub data Model {
-  held: List<Held> = [],
+  held: List<Held> = stored_twins(),
   waiting: Set<(Int, Slot)> = Set(),  // Tools and signals, each with its cell.
   routines: List<Routine> = [],
   routines_added: Int = 0,
 }
 
 // Each cell's number of positions, tools, inputs and outputs.
-pub const capacities: List<List<Int>> = [[5, 3, 4, 2], [4, 2, 1, 3], [6, 4, 2, 0]]
+const capacities: List<List<Int>> = [[5, 3, 4, 2], [4, 2, 1, 3], [6, 4, 2, 0]]
 
 // The spellings in each list are the same name.
 const spellings: List<List<Text>> = [
@@ -47,7 +47,19 @@ const spellings: List<List<Text>> = [
   ["はんど"],
   ["clamp", "ＣＬＡＭＰ　"],
   ["原点"],
+  ["SOL\u{2212}1", "SOL\u{ff0d}1", "sol-1"],
 ]
+
+// No request can give a cell two signals of one name, so these are in the database at the start.
+pub fn stored_twins() -> List<Held> {
+  (minus, hyphen) = (Signal { name: "SOL\u{2212}1" }, Signal { name: "SOL\u{ff0d}1" })
+  [
+    Held { cell: 0, slot: Slot { kind: :input, number: 3 }, definition: :input(minus) },
+    Held { cell: 0, slot: Slot { kind: :input, number: 4 }, definition: :input(hyphen) },
+    Held { cell: 1, slot: Slot { kind: :output, number: 2 }, definition: :output(hyphen) },
+    Held { cell: 1, slot: Slot { kind: :output, number: 3 }, definition: :output(minus) },
+  ]
+}
 
 fn is_same_name(a: Str, b: Str) -> Bool {
   a == b or spellings.any(names => names.has(a) and names.has(b))
@@ -226,6 +238,13 @@ fn Model.add(edit self, take new: Routine) {
 // Goes through the steps, and places each slot when it's first used.
 fn Model.copy_routine(edit self, original: Routine, cell: Int, name: Text?) {
   refuse_if(cell == original.cell, "same_cell")
+  signals = @held.filter(held => original.uses(held) and held.slot.kind is :input | :output)
+  for signal in signals {
+    twins = @held.filter(held => is_match(held.definition, signal.definition))
+    refuse_if(twins.count(held => held.cell == cell) > 1, "ambiguous_signal")
+    refuse_if(twins.count(held => original.uses(held)) > 1, "ambiguous_signal")
+  }
+
   before = copy self
   var steps = copy original.steps, lines = List<Remapping>()
   for edit step in steps {
@@ -353,7 +372,7 @@ fn Model.draw_for(self, edit rng: Rng, routine: Routine, name: Text) -> Action {
   id = if rng.below(5) == 0 { rng.below(@routines_added) } else { routine.id }
   positions = @held.filter(held => held.slot.kind == :position and routine.uses(held))
   unconfirmed = positions.filter(held => not held.is_confirmed)
-  choice = rng.below(17)
+  choice = rng.below(22)
   slot = draw_slot_among(edit rng, if choice < 4 { unconfirmed } else { positions })
   match choice {
     0..=3 => :confirm(routine.cell, slot.number, draw_pose(edit rng))
@@ -365,7 +384,17 @@ fn Model.draw_for(self, edit rng: Rng, routine: Routine, name: Text) -> Action {
     11 => :teach(routine.cell, slot.number, draw_pose(edit rng))
     12 => :delete_routine(id)
     13 => :withdraw(id)
-    else => @draw_confirm_equipment(edit rng, routine)
+    14..=16 => @draw_confirm_equipment(edit rng, routine)
+    else => @next_toward_release(routine)
+  }
+}
+
+fn Model.next_toward_release(self, routine: Routine) -> Action {
+  held = @held.first_where(each => routine.uses(each) and @is_waiting(each))
+    else return :release(routine.id)
+  match held.definition {
+    :position(position) => :confirm(held.cell, held.slot.number, position.pose)
+    else => :confirm_equipment(held.cell, held.slot, held.definition)
   }
 }
 
@@ -409,7 +438,7 @@ test "the drawn requests reach every outcome, and release copies that brought ea
     "add_routine: done name_taken slot_undefined",
     "confirm: 403 404 done pose_differs",
     "confirm_equipment: 403 404 definition_differs done",
-    "copy_routine: 404 done name_taken same_cell too_few_slots",
+    "copy_routine: 404 ambiguous_signal done name_taken same_cell too_few_slots",
     "define: beyond_capacity done name_taken slot_occupied",
     "delete_routine: 404 done released",
     "free: 404 done slot_in_use",

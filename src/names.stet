@@ -41,6 +41,30 @@ expect key("ハンド") != key("ハント")
 expect is_name("原点") and is_name("ワーク　有り") and is_name("点".repeat(100))
 expect not is_name(each("", "\u{3000}", "a\nb", "a\rb", "a\u{0}", "点".repeat(101)))
 
+// The characters in each group are one, since computers differ on which a Shift_JIS code means.
+test "twins are one character, whatever mark follows them" {
+  twins = each("-\u{2212}\u{ff0d}", "~\u{301c}\u{ff5e}", "\u{2016}\u{2225}").char_list()
+  for code in 0x20..0x370 {
+    next = Char.of(u32(code)) else continue
+    for twin in twins {
+      expect key("弁{twin}{next}{twin}") == key("弁{twins[0]}{next}{twins[0]}")
+    }
+  }
+}
+
+test "every character is its plain form, and only the twins' forms are the same as a twin" {
+  var alike = Map.of(["-", "~", "\u{2016}"], twin => (key(twin), Set<Text>()))
+  for code in 0..=0x10ffff {
+    char = Char.of(u32(code)) else continue
+    (plain, its_key) = (unicode.nfkc("{char}"), key("{char}"))
+    expect its_key == key(plain)
+    if edit alike.get(its_key) is some(forms) { forms.add(plain) }
+  }
+
+  expect alike.values()
+    == [Set.of(["-", "\u{2212}"]), Set.of(["~", "\u{301c}"]), Set.of(["\u{2016}", "\u{2225}"])]
+}
+
 // test/real_size.py fills its largest cells with this one, to try the most work for a copy.
 test "no character makes a longer key than U+FDFA" {
   longest = key("\u{fdfa}").size
