@@ -13,6 +13,7 @@
 7. A slot isn't freed while a routine uses it.
 8. No released routine uses a waiting tool or signal. One that a copy adds waits, even if other copies reuse it or that copy is deleted.
 9. Only a supervisor's confirmation of that very slot ends its wait. A confirmation never travels with a copy, or outlasts the freeing of its slot.
+10. A copy never adds a signal that has a match, and never guesses between two.
 
 ## Other rules that a user would notice
 - Names are compared without regard to case, outer spaces or width, so ﾊﾝﾄﾞ is ハンド. A circled or raised digit is the plain one, so 弁① is 弁1. Hiragana and katakana stay different, and a space inside a name counts, as does a variation selector.
@@ -21,6 +22,7 @@
 - Two positions, or two tools, match if the name and every number are the same. So a position that has been taught again no longer matches its original.
 - Inputs and outputs are numbered apart, so input 1 and output 1 are different slots.
 - A copy takes the lowest free numbers, in the order that its steps first use them. If several slots match, it reuses the lowest.
+- A copy gets `ambiguous_signal`, before free slots are counted, if its routine uses a signal that has two matches in the target, or uses two that match each other. The message is about the first such signal, and has the numbers of all that share its name.
 - Two identical positions, or tools, in one routine both go to the target's match if it has one. Otherwise each takes a free slot.
 - A tool or a signal that's defined by hand never waits, and nor does one that was stored before waits were kept. It can still be confirmed.
 - A waiting slot holds up any routine that uses it, even one that's written by hand. A release is refused first for being released, then for positions, and then for tools and signals.

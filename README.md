@@ -61,7 +61,7 @@ An account is a `programmer`, a `supervisor` or an `admin`. "Any" means any of t
 - A listed slot has `is_waiting`. That's true for an unconfirmed position, and for a tool or a signal that a copy added and that no supervisor has confirmed.
 - A step's `type` is `move` (`position`, `motion` of `joint` or `linear`, `speed_percent`), `select_tool` (`tool`), `set_output` (`output`, `is_on`), `wait_for_input` (`input`, `is_on`) or `pause` (`milliseconds`).
 - A list has `items`, and a `next` to pass as `?after=` if there are more.
-- A refusal has an `error` in words. A 409 also has a `code`: `too_few_slots`, `name_taken`, `same_cell`, `slot_occupied`, `beyond_capacity`, `slot_undefined`, `slot_in_use`, `pose_differs`, `definition_differs`, `unconfirmed_positions`, `unconfirmed_equipment`, `released` or `token_is_setting`.
+- A refusal has an `error` in words. A 409 also has a `code`: `too_few_slots`, `ambiguous_signal`, `name_taken`, `same_cell`, `slot_occupied`, `beyond_capacity`, `slot_undefined`, `slot_in_use`, `pose_differs`, `definition_differs`, `unconfirmed_positions`, `unconfirmed_equipment`, `released` or `token_is_setting`.
 - To retry a write safely, send it with the same `Idempotency-Key` header.
 
 ## What's proved, and what isn't
@@ -70,7 +70,8 @@ An account is a `programmer`, a `supervisor` or an `admin`. "Any" means any of t
 - It has the original's steps in their order, with only their slot numbers changed. Each step's slot holds a matching definition: a signal of the same name and direction, or a position or a tool of the same name and measurements.
 - It adds nothing that the target already has a match for, and reuses the lowest match.
 - It takes the lowest free numbers, in the order that the steps first use them.
-- It's refused if, and only if, some kind has fewer free slots than the routine has unmatched ones.
+- It's refused as ambiguous if, and only if, the routine uses a signal that has two matches in the target, or two signals that match each other. So a signal that it reuses is the only match.
+- Otherwise it's refused if, and only if, some kind has fewer free slots than the routine has unmatched ones.
 
 **Proved** of the routes:
 - A copy is planned from what was read for that routine, its own cell and the cell that was asked for. The plan's slots and steps go unaltered to the code that saves them in that cell, with the slots marked as a copy's. A copy that succeeds has called the code that saves its slots, its routine and its origin, and it writes in no other way.
@@ -95,6 +96,6 @@ An account is a `programmer`, a `supervisor` or an `admin`. "Any" means any of t
 - A slot's `is_waiting`, that a confirmation is refused unless the definition matches, and the order of a release's refusals.
 - Who is signed in, and which routes ask for a supervisor or an admin. A test that finds every route by itself checks that no request from a programmer or an admin confirms a slot, or changes a released routine or a slot that it uses.
 - That every route refuses a token that was revoked or replaced while the request was arriving.
-- Which names are accepted, the name that a copy gets, and the counts in a refusal for too few slots.
+- Which names are accepted, the name that a copy gets, and the codes and numbers in a copy's refusals.
 - That a copy is saved whole or not at all, through crashes, retries and races.
 - The real program. test/real_size.py races two servers, and runs the largest cell and routine, with the names that are slowest to compare. That copy takes about five seconds.

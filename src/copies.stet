@@ -8,7 +8,7 @@ import server/verbs { Verbs }
 import ./access { Employee, Login }
 import ./cell_slots
 import ./names { NewName }
-import ./remap { Plan, Shortage }
+import ./remap { AmbiguousSignal, Plan, Shortage, TooFewSlots }
 import ./routines { Summary }
 import ./slots { Kind, Number, Slot }
 import ./steps { Step, used_slots }
@@ -90,7 +90,12 @@ fn copy_routine(caller: Employee, edit tx: Tx, id: Int, new: NewCopy) -> Created
   target = cell_slots.layout(edit tx, new.cell_id)
   source = cell_slots.layout_used_by(edit tx, source_id, id)
   plan = remap.plan(original.steps.value, source, target) catch e {
-    fail error.conflict("too few free slots: {describe(e.shortages)}", code: "too_few_slots")
+    fail match e {
+      AmbiguousSignal(twins) => error.conflict(describe_twins(twins), code: "ambiguous_signal")
+      TooFewSlots(few) => {
+        error.conflict("too few free slots: {describe(few.shortages)}", code: "too_few_slots")
+      }
+    }
   }
 
   origin = Origin {
@@ -140,6 +145,16 @@ fn describe(shortages: [Shortage]) -> Sentence {
   }
 
   all
+}
+
+fn describe_twins(twins: AmbiguousSignal) -> Sentence {
+  var numbers: Sentence = ""
+  for index, number in twins.numbers {
+    numbers = if index == 0 { "{number}" } else { "{numbers}, {number}" }
+  }
+
+  whose: Sentence = if twins.is_in_target { "the target cell's" } else { "the routine's" }
+  "{whose} {twins.kind}s {numbers} have the same name, so nobody can tell which is wired"
 }
 
 // There's one line for each slot that the original's steps use. It has the number that the copy's

@@ -15,6 +15,9 @@ pub data Plan {
 pub data Shortage { kind: Kind, needed: Int, free: Int }
 pub data TooFewSlots { shortages: List<Shortage> }
 
+// Signals that match each other. They're the target's, or else ones that the routine uses.
+pub data AmbiguousSignal { kind: Kind, numbers: List<Number>, is_in_target: Bool }
+
 pub fn plan(steps: [Step], source: Layout, target: Layout) -> Plan {
   require steps.all(step => step.slot() is not some(slot) or source.definitions.has(slot))
 
@@ -79,10 +82,21 @@ pub fn plan(steps: [Step], source: Layout, target: Layout) -> Plan {
   // If several slots match, it reuses the lowest.
   claim if succeeds { skips_no_match(result.reused, source, target) }
 
-  // It's refused if, and only if, some kind has too few free slots.
-  claim fails == Kind.all.any(kind => {
-    count_needed(used_slots(steps), source, target, kind) > count_free(target, kind)
-  })
+  // It never guesses which signal to drive, since one that it reuses is the only match.
+  claim if succeeds {
+    every slot, number in result.reused {
+      slot.kind is :position | :tool or every other, held in target.definitions {
+        if matches(held, source.definitions[slot]) { other.number == number }
+      }
+    }
+  }
+
+  // It's refused for an ambiguous signal first, and otherwise only for too few free slots.
+  claim (fails AmbiguousSignal) == has_ambiguous(used_slots(steps), source, target)
+  claim fails
+    == (has_ambiguous(used_slots(steps), source, target) or Kind.all.any(kind => {
+      count_needed(used_slots(steps), source, target, kind) > count_free(target, kind)
+    }))
 
   used = used_slots(steps)
   reused = find_matches(used, source, target)
@@ -135,16 +149,26 @@ fn renumbered(step: Step, reused: Map<Slot, Number>, assigned: Map<Slot, Number>
 // Returns the target's number for each of the `used` slots that it has a match for.
 fn find_matches(used: [Slot], source: Layout, target: Layout) -> Map<Slot, Number> {
   require used.all(slot => source.definitions.has(slot))
-  claim every slot in used {
-    result.has(slot) == has_match(target, source.definitions[slot])
+  proved require every i in 0..used.size {
+    every j in 0..i { used[j] != used[i] }
   }
 
-  claim every slot, _ in result { used.has(slot) }
-  claim are_matches(result, source, target)
-  claim skips_no_match(result, source, target)
+  claim fails == has_ambiguous(used, source, target)
+  claim if succeeds {
+    every slot in used {
+      result.has(slot) == has_match(target, source.definitions[slot])
+    }
+  }
+
+  claim if succeeds {
+    every slot, _ in result { used.has(slot) }
+  }
+
+  claim if succeeds { are_matches(result, source, target) }
+  claim if succeeds { skips_no_match(result, source, target) }
 
   existing = by_identity(target)
-  var matched = Map<Slot, Number>()
+  var matched = Map<Slot, Number>(), signals = Set<Identity>()
   for index, slot in used {
     invariant are_matches(matched, source, target)
     invariant skips_no_match(matched, source, target)
@@ -152,14 +176,46 @@ fn find_matches(used: [Slot], source: Layout, target: Layout) -> Map<Slot, Numbe
       matched.has(done) or not has_match(target, source.definitions[done])
     }
 
+    invariant not has_ambiguous(used[..index], source, target)
+    invariant every done in used[..index] { identity(source.definitions[done]) returns _ }
+    invariant every key: Identity {
+      signals.has(key)
+        == (key.kind is :input | :output
+          and any done in used[..index] { identity(source.definitions[done]) == key })
+    }
+
     wanted = source.definitions[slot]
     key = identity(wanted)
     prove every _, held in target.definitions { matches(held, wanted) == (identity(held) == key) }
+    prove every done in used[..index] {
+      done != slot
+        and holds_match(source, done, wanted) == (identity(source.definitions[done]) == key)
+        and holds_match(source, slot, source.definitions[done]) == holds_match(source, done, wanted)
+    }
 
-    if existing.get(key) is some(number) { matched[slot] = number }
+    if slot.kind is :input | :output {
+      if existing.get(key) is some(span) and span.lowest < span.highest {
+        numbers = numbers_of(key, target.definitions.keys(), target)
+        fail AmbiguousSignal { kind: slot.kind, numbers, is_in_target: true }
+      }
+
+      if not signals.add(key) {
+        numbers = numbers_of(key, used, source)
+        fail AmbiguousSignal { kind: slot.kind, numbers, is_in_target: false }
+      }
+    }
+
+    if existing.get(key) is some(span) { matched[slot] = span.lowest }
   }
 
   matched
+}
+
+fn numbers_of(key: Identity, slots: [Slot], layout: Layout) -> List<Number> {
+  slots
+    .filter(slot => slot.kind == key.kind and identity(layout.definitions[slot]) == key)
+    .map(slot => slot.number)
+    .sorted()
 }
 
 // Gives each of the `unmatched` slots a free number in the target.
@@ -241,27 +297,34 @@ fn identity(definition: Definition) -> Identity {
   }
 }
 
-// If several slots hold the same thing, this has the lowest.
-fn by_identity(layout: Layout) -> Map<Identity, Number> {
+// The first and last of the slots that hold the same thing.
+data Span { lowest: Number, highest: Number }
+
+fn by_identity(layout: Layout) -> Map<Identity, Span> {
   claim every _, held in layout.definitions {
     identity(held) returns _ and result.has(identity(held))
   }
 
-  claim every key, number in result {
-    layout.definitions.get(Slot { kind: key.kind, number }) is some(held) and identity(held) == key
+  claim every key, span in result {
+    layout.definitions.get(Slot { kind: key.kind, number: span.lowest }) is some(first)
+      and identity(first) == key
+      and layout.definitions.get(Slot { kind: key.kind, number: span.highest }) is some(last)
+      and identity(last) == key
   }
 
   claim every slot, held in layout.definitions {
-    result.get(identity(held)) is some(number) and number <= slot.number
+    result.get(identity(held)) is some(span) and span.lowest <= slot.number <= span.highest
   }
 
-  var numbers = Map<Identity, Number>()
+  var spans = Map<Identity, Span>()
   for slot, definition in layout.definitions {
-    edit lowest = numbers.get_or_insert(identity(definition), slot.number)
-    lowest = min(lowest, slot.number)
+    alone = Span { lowest: slot.number, highest: slot.number }
+    edit span = spans.get_or_insert(identity(definition), alone)
+    span.lowest = min(span.lowest, slot.number)
+    span.highest = max(span.highest, slot.number)
   }
 
-  numbers
+  spans
 }
 
 // From the lowest up.
@@ -303,6 +366,23 @@ spec fn holds_match(cell: Layout, slot: Slot, wanted: Definition) -> Bool {
 
 spec fn has_match(cell: Layout, wanted: Definition) -> Bool {
   any _, held in cell.definitions { matches(held, wanted) }
+}
+
+// A signal that's used has two matches in the target, or matches another that's used.
+spec fn has_ambiguous(used: [Slot], source: Layout, target: Layout) -> Bool {
+  any slot in used {
+    slot.kind is :input | :output
+      and source.definitions.get(slot) is some(wanted)
+      and (has_two_matches(target, wanted)
+        or any other in used { other != slot and holds_match(source, other, wanted) })
+  }
+}
+
+spec fn has_two_matches(cell: Layout, wanted: Definition) -> Bool {
+  any one, first in cell.definitions {
+    matches(first, wanted)
+      and any other, second in cell.definitions { other != one and matches(second, wanted) }
+  }
 }
 
 spec fn are_matches(numbers: Map<Slot, Number>, source: Layout, target: Layout) -> Bool {

@@ -92,3 +92,30 @@ test "a refusal lists each kind that's short" {
     ],
   }
 }
+
+test "a signal with several matches is refused with their numbers, before slots are counted" {
+  var target = cell([(3, output("a")), (1, output("A")), (2, output("ａ"))])
+  target.capacity.tools = 0
+  expect numbers_after(
+    cell([(1, tool("hand", 0, 1)), (2, output("a"))]),
+    target,
+  ) fails AmbiguousSignal { kind: :output, numbers: [1, 2, 3], is_in_target: true }
+}
+
+test "a routine that uses two signals of one name is refused, whether or not they have a match" {
+  source = cell([(3, input("a")), (2, input("b")), (1, input("A"))])
+  expect numbers_after(source, each(cell([]), cell([(2, input("a"))]))) fails AmbiguousSignal {
+    kind: :input,
+    numbers: [1, 3],
+    is_in_target: false,
+  }
+}
+
+test "twins that a routine doesn't need, or that aren't signals, don't stop its copy" {
+  hands = cell([(1, tool("hand", 0, 1)), (2, tool("hand", 0, 1))])
+  twins = cell([(1, input("a")), (2, input("A"))])
+  expect numbers_after(cell([(1, output("a")), (1, input("b"))]), twins) == [1, 3]
+  expect numbers_after(hands, hands) == [1, 1]
+  expect plan([step_using(Slot { kind: :input, number: 2 })], twins, cell([])).added
+    == cell([(1, input("A"))]).definitions
+}
