@@ -1,7 +1,7 @@
 # Notes
 
 ## Open questions about the spec
-- **Which spellings are the same name?** Here 1〜3 isn't 1～3, and 弁−1 isn't 弁－1, so a copy adds a second signal.
+None.
 
 ## Rules that must always hold
 1. A copy never overwrites an occupied slot, or changes a routine that's already in the cell.
@@ -17,6 +17,8 @@
 
 ## Other rules that a user would notice
 - Names are compared without regard to case, outer spaces or width, so ﾊﾝﾄﾞ is ハンド. A circled or raised digit is the plain one, so 弁① is 弁1. Hiragana and katakana stay different, and a space inside a name counts, as does a variation selector.
+- Wherever names are compared, − (U+2212), － and - are one character. So are 〜 (U+301C), ～ and ~, and so are ‖ and ∥. The long vowel mark ー is no dash. A name is shown as it was written.
+- Stored cells, routines and signals whose names have come to count as one all stay. Nothing new can take such a name until the last of them has gone.
 - A new name can't have an invisible character, such as a zero-width space or a byte order mark. It may have a variation selector after a character. A stored name that has one is still shown and copied, and only matches a name that has the same one.
 - A cell's name is unique in the factory, a routine's in its cell, and a signal's among its cell's signals of that direction. Positions and tools may share a name.
 - Two positions, or two tools, match if the name and every number are the same. So a position that has been taught again no longer matches its original.

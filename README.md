@@ -96,6 +96,7 @@ An account is a `programmer`, a `supervisor` or an `admin`. "Any" means any of t
 - A slot's `is_waiting`, that a confirmation is refused unless the definition matches, and the order of a release's refusals.
 - Who is signed in, and which routes ask for a supervisor or an admin. A test that finds every route by itself checks that no request from a programmer or an admin confirms a slot, or changes a released routine or a slot that it uses.
 - That every route refuses a token that was revoked or replaced while the request was arriving.
+- That an upgrade keeps stored names, leaves stored tools and signals not waiting, and lets nothing new take a stored name's twin.
 - Which names are accepted, the name that a copy gets, and the codes and numbers in a copy's refusals.
 - That a copy is saved whole or not at all, through crashes, retries and races.
 - The real program. test/real_size.py races two servers, and runs the largest cell and routine, with the names that are slowest to compare. That copy takes about five seconds.

@@ -119,11 +119,12 @@ fn define_slot(_: Employee, edit tx: Tx, cell_id: Int, new: NewSlot) -> Created<
     fail error.conflict("{slot.kind} {slot.number} is occupied", code: "slot_occupied")
   }
 
-  // A copy finds a signal by its name and direction, so only one may have them.
+  // A copy finds a signal by its name and direction, so a new one can't share them.
   namesake = tx.one<Int>("""
     select number from {access.slots()}
     where cell_id = {cell_id} and kind = {slot.kind} and kind in ('input', 'output')
       and name_key = {names.key(new.definition.name())}
+    order by number limit 1
     """)
   if namesake is some(number) {
     fail error.conflict("{slot.kind} {number} has that name", code: "name_taken")

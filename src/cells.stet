@@ -27,13 +27,21 @@ data NewCell is Json { name: NewName, capacity: Capacity }
 
 fn add_cell(_: Supervisor, edit tx: Tx, new: NewCell) -> Created<Cell> {
   Capacity { positions, tools, inputs, outputs } = new.capacity
+  key = names.key(new.name)
+  taken = error.conflict("another cell has that name", code: "name_taken")
+
+  // The unique index misses a stored name that has a tiebreak.
+  if tx.one<Int>("select id from {access.cells()} where name_key = {key} limit 1") is not none {
+    fail taken
+  }
+
   Created(
     tx.execute_one<Cell>("""
       insert into {access.cells()} (name, name_key, positions, tools, inputs, outputs)
-      values ({new.name}, {names.key(new.name)}, {positions}, {tools}, {inputs}, {outputs})
-      on conflict (name_key) do nothing returning *
+      values ({new.name}, {key}, {positions}, {tools}, {inputs}, {outputs})
+      on conflict (name_key, tiebreak) do nothing returning *
       """)
-      else fail error.conflict("another cell has that name", code: "name_taken")
+      else fail taken
   )
 }
 

@@ -1,9 +1,17 @@
 // The tables. `stet test` checks every statement in the program against them.
+import sql
 import server/db
 import server/db_rules
 import server/idempotency_sql
 
 pub type Migrations {}
+
+// What names.key makes of a key from before twin dashes matched. It's part of migrations that have
+// landed, so never edit it.
+const twins_folded: Sql = """
+  replace(replace(replace(replace(name_key,
+    '\u{2212}', '-'), '\u{301c}', '~'), '\u{2225}', '\u{2016}'), '\u{2226}', '\u{2016}\u{338}')
+  """
 
 // At startup the server runs any of these that it hasn't run before. To change a table, add a step
 // at the end, and never edit one that has run. For a rule that spans rows, such as a total, add a
@@ -204,5 +212,39 @@ pub Migrations is db.Schema {
             and slot.is_from_copy and slot.confirmed_at is null)
         """,
     ),
+    // Names that differed may now share a key, and they all stay. So a row whose key changes gets a
+    // `tiebreak`. The unique indexes then miss a clash with that row, and the routes look for one.
+    db.step(
+      "fold_twins_in_cell",
+      """
+        alter table cell add tiebreak bigint not null default 0;
+        alter table cell drop constraint cell_name_key_key;
+        alter table cell add constraint cell_name_key_key unique (name_key, tiebreak);
+        update cell set name_key = {twins_folded}, tiebreak = id
+        where name_key <> {twins_folded}
+        """,
+    ).block_rollback(),
+    db.step(
+      "fold_twins_in_routine",
+      """
+        alter table routine add tiebreak bigint not null default 0;
+        alter table routine drop constraint routine_cell_id_name_key_key;
+        alter table routine
+          add constraint routine_cell_id_name_key_key unique (cell_id, name_key, tiebreak);
+        update routine set name_key = {twins_folded}, tiebreak = id
+        where name_key <> {twins_folded}
+        """,
+    ).block_rollback(),
+    db.step(
+      "fold_twins_in_slot",
+      """
+        alter table slot add tiebreak bigint not null default 0;
+        drop index signal_by_name;
+        create unique index signal_by_name on slot (cell_id, kind, name_key, tiebreak)
+          where kind in ('input', 'output');
+        update slot set name_key = {twins_folded}, tiebreak = number
+        where name_key <> {twins_folded}
+        """,
+    ).block_rollback(),
   ]
 }

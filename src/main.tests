@@ -988,6 +988,111 @@ test "a copy finds a signal whose name another computer converted from Shift_JIS
   })
 }
 
+// Cell 1 has twin outputs, and twin routines. The first is released, and the second uses both.
+const twin_rows: Sql = """
+  insert into account (name, role) values ('old', 'supervisor');
+  insert into cell (name, name_key, positions, tools, inputs, outputs)
+  values ('F', 'f', 20, 20, 20, 20);
+  insert into slot (cell_id, kind, number, name_key, definition) values
+    (1, 'output', 12, 'sol-1', '\{"kind": "output", "name": "SOL\u{ff0d}1"}'),
+    (1, 'output', 1, 'sol\u{2212}1', '\{"kind": "output", "name": "SOL\u{2212}1"}');
+  with uses as (
+    insert into slot_use values (1, 1, 'output', 1), (2, 1, 'output', 1), (2, 1, 'output', 12))
+  insert into routine (cell_id, name, name_key, steps, created_by) values
+    (1, '1\u{301c}3', '1\u{301c}3', '[\{"type": "set_output", "output": 1, "is_on": true}]', 2),
+    (1, '1\u{ff5e}3', '1~3', '[\{"type": "set_output", "output": 1, "is_on": true},
+      \{"type": "set_output", "output": 12, "is_on": true}]', 2);
+  update routine set released_by = 2, released_at = now() where id = 1
+  """
+
+test "stored twins stay as they were, and a copy never guesses between two signals" {
+  with_older_database(twin_rows, () => {
+    (factory, f) = (open_factory(size_of_b: 20), 1)
+    expect factory.slots(f).text_at("items.0.definition.name") == "SOL\u{2212}1"
+    expect factory.slots(f).text_at("items.1.definition.name") == "SOL\u{ff0d}1"
+    expect factory.waiting(f).is_empty()
+    listed = factory.programmer.get("/cells/{f}/routines")
+    expect listed.text_at("items.0.name") == "1\u{301c}3"
+      and listed.int_at("items.0.released_by") == 2
+    expect listed.text_at("items.1.name") == "1\u{ff5e}3"
+    expect is_conflict(factory.try_add_routine(f, "1~3", [turn_on(1)]), "name_taken")
+
+    expect factory.try_copy(1, factory.cell_b).status() == 201
+    uses_both = factory.try_copy(2, factory.cell_a)
+    expect is_conflict(uses_both, "ambiguous_signal")
+    expect uses_both.text_at("error").starts_with("the routine's outputs 1, 12 have the same name")
+
+    factory.define(factory.cell_a, 5, output("SOL-1"))
+    g = factory.add_routine(factory.cell_a, "G", [turn_on(5)])
+    before = all_rows()
+    has_two = factory.try_copy(g, f)
+    expect is_conflict(has_two, "ambiguous_signal") and all_rows() == before
+    expect has_two.text_at("error")
+      .starts_with("the target cell's outputs 1, 12 have the same name")
+
+    expect factory.programmer.delete("/routines/2").status() == 204
+    expect factory.programmer.delete("/cells/{f}/slots/output/12").status() == 204
+    expect factory.steps(factory.try_copy(g, f).int_at("routine.id")) == [turn_on(1)]
+
+    // The twins that are left still hold their names.
+    expect is_conflict(factory.try_add_routine(f, "1~3", [turn_on(1)]), "name_taken")
+    expect is_conflict(factory.try_define(f, 12, output("SOL-1")), "name_taken")
+  })
+}
+
+// Cell 1's routines and inputs have the same names as the cells. Each name is its own old key.
+const stored_name_rows: Sql = """
+  insert into cell (name, name_key, positions, tools, inputs, outputs)
+  select name, name, 20, 20, 20, 20 from unnest(array[
+    'a\u{2212}', 'b\u{301c}', 'c\u{2016}', 'd\u{2225}', 'e\u{2226}',
+    'f--', 'f-\u{2212}', 'f\u{2212}-', 'f\u{2212}\u{2212}']) name;
+  insert into routine (cell_id, name, name_key, steps, created_by)
+  select 1, name, name_key, '[\{"type": "pause", "milliseconds": 1}]', 1 from cell;
+  insert into slot (cell_id, kind, number, name_key, definition)
+  select 1, 'input', id, name_key, jsonb_build_object('kind', 'input', 'name', name) from cell
+  """
+
+test "every stored name gets its new key, and nothing new can take it" {
+  with_older_database(stored_name_rows, () => {
+    stored = test_db.rows("""
+      select name, name_key from cell union all select name, name_key from routine
+      union all select definition ->> 'name', name_key from slot
+      """)
+    expect stored.size == 27
+
+    factory = open_factory()
+    pause = [Step.pause(Pause { milliseconds: 1 })]
+    original = factory.add_routine(factory.cell_a, "R", pause)
+    for row in stored {
+      [some(name), some(key)] = row else panic("neither can be null")
+      expect key == names.key(name)
+      copying = json.object().put("cell_id", 1).put("name", key).finish()
+      expect is_conflict(factory.supervisor.post("/cells", new_cell(key)), "name_taken")
+      expect is_conflict(factory.try_define(1, 20, input(key)), "name_taken")
+      expect is_conflict(factory.try_add_routine(1, key, pause), "name_taken")
+      expect is_conflict(
+        factory.programmer.post("/routines/{original}/copies", copying),
+        "name_taken",
+      )
+    }
+  })
+}
+
+test "of two requests that race for twin names, one is told that it's taken" {
+  with_server(() => {
+    factory = open_factory()
+    (twins, thing) = (["1\u{301c}3", "1\u{ff5e}3"], each("cell", "routine", "signal"))
+    outcomes = simulate(only: [], () => tasks.map_index(2, i => outcome_of(match thing {
+      "cell" => factory.supervisor.post("/cells", new_cell(twins[i]))
+      "routine" =>
+        factory.try_add_routine(factory.cell_a, twins[i], [:pause(Pause { milliseconds: 1 })])
+      else => factory.try_define(factory.cell_a, 1 + i, input(twins[i]))
+    })))
+
+    expect outcomes.sorted() == ["done", "name_taken"]
+  })
+}
+
 // ## Against a plain model
 
 // The server's ids for the model's cells and routines.

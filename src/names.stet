@@ -30,7 +30,15 @@ pub fn is_visible(text: Str) -> Bool {
 
 // Two names are the same if their keys are. Teach pendants often write half-width katakana, and
 // Japanese keyboards full-width letters, so width is ignored, along with case and outer spaces.
-pub fn key(name: Str) -> Text { unicode.name_key(unicode.nfkc(name)) }
+// Computers also convert three of Shift_JIS's characters in two ways, and each pair counts as one.
+// Keys are stored, so a change here needs a migration.
+pub fn key(name: Str) -> Text {
+  unicode.name_key(unicode.nfkc(name))
+    .replace("\u{2212}", "-")
+    .replace("\u{301c}", "~")
+    .replace("\u{2225}", "\u{2016}")
+    .replace("\u{2226}", "\u{2016}\u{338}")  // NFKC makes this of U+2225 and a combining stroke.
+}
 
 expect key("ﾊﾝﾄﾞ開") == key("ハンド開")
 expect key("ＣＬＡＭＰ１　") == key("clamp1")
@@ -38,6 +46,7 @@ expect key("弁①") == key("弁1")
 expect key("ハンド") != key("はんど") and key("ワーク有り") != key("ワーク 有り")
 expect key("ハンド開") != key("ハンド閉")
 expect key("ハンド") != key("ハント")
+expect key("ワーク") != key("ワ－ク") and key("ﾜｰｸ") == key("ワーク")
 expect is_name("原点") and is_name("ワーク　有り") and is_name("点".repeat(100))
 expect not is_name(each("", "\u{3000}", "a\nb", "a\rb", "a\u{0}", "点".repeat(101)))
 

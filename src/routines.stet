@@ -53,12 +53,21 @@ pub fn insert(
   name: Str,
   steps: List<Step>,
 ) -> Summary {
+  key = names.key(name)
+  taken = error.conflict("the cell has a routine with that name", code: "name_taken")
+
+  // The unique index misses a stored name that has a tiebreak.
+  namesake = tx.one<Int>("""
+    select id from {access.routines()} where cell_id = {cell_id} and name_key = {key} limit 1
+    """)
+  if namesake is not none { fail taken }
+
   added = tx.execute_one<Summary>("""
     insert into {access.routines()} (cell_id, name, name_key, steps, created_by)
-    values ({cell_id}, {name}, {names.key(name)}, {AsText(steps)}, {caller.account_id})
-    on conflict (cell_id, name_key) do nothing returning *
+    values ({cell_id}, {name}, {key}, {AsText(steps)}, {caller.account_id})
+    on conflict (cell_id, name_key, tiebreak) do nothing returning *
     """)
-    else fail error.conflict("the cell has a routine with that name", code: "name_taken")
+    else fail taken
 
   uses = used_slots(steps).map(slot => Use { routine_id: added.id.value, cell_id, slot })
   _ = tx.insert_all(access.uses(), uses)
