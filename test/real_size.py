@@ -94,14 +94,35 @@ def race(token):
 
 
 def fill(cell, kinds, letter):
-    """Fills every slot of these kinds, with the costliest names. The routes would take minutes."""
+    """Fills every slot of these kinds, with the costliest names, as if copies had added them.
+    The routes would take minutes."""
     for kind in kinds:
         sql(f"""
-            insert into slot (cell_id, kind, number, name_key, definition)
-            select {cell}, '{kind}', number, name,
+            insert into slot (cell_id, kind, number, name_key, is_from_copy, definition)
+            select {cell}, '{kind}', number, name, true,
               '{json.dumps(definition(kind, ""))}'::jsonb || jsonb_build_object('name', name)
             from generate_series(1, {MOST_SLOTS}) number,
               lateral (select repeat('{COSTLIEST}', 95) || '{letter}' || number as name) named""")
+
+
+def equipment(token, source):
+    """Copies the most signals into a cell where every tool and signal then waits."""
+    target = add_cell(token, "unwired", MOST_SLOTS)
+    fill(target, ["tool", "input"], "い")
+    numbers = range(1, MOST_SLOTS + 1)
+    steps = [{"type": "set_output", "output": number, "is_on": True} for number in numbers]
+    original = add_routine(token, source, "every output", steps)
+    copy = call(token, "POST", f"/routines/{original}/copies", {"cell_id": target})["routine"]["id"]
+
+    review = call(token, "GET", f"/routines/{copy}/review")
+    assert review["needs_confirming"] == [{"kind": "output", "number": n} for n in numbers]
+    sql(f"""update slot set confirmed_by = 2, confirmed_at = now()
+            where cell_id = {target} and kind = 'output' and number > 1""")
+    refusal = call(token, "POST", f"/routines/{copy}/release", expect=[409])
+    assert refusal["code"] == "unconfirmed_equipment"
+    checked = review["slots"][0]["definition"]
+    call(token, "POST", f"/cells/{target}/slots/output/1/confirmation", checked)
+    call(token, "POST", f"/routines/{copy}/release")
 
 
 def largest(token):
@@ -132,6 +153,8 @@ def largest(token):
     call(token, "POST", f"/routines/{copy}/release")
     call(token, "DELETE", f"/routines/{copy}/release")
     call(token, "DELETE", f"/routines/{copy}")
+
+    equipment(token, source)
 
     # These characters grow the most when a name's key is made.
     call(token, "DELETE", f"/cells/{target}/slots/input/1")
