@@ -124,7 +124,7 @@ fn define_slot(_: Employee, edit tx: Tx, cell_id: Int, new: NewSlot) -> Created<
     select number from {access.slots()}
     where cell_id = {cell_id} and kind = {slot.kind} and kind in ('input', 'output')
       and name_key = {names.key(new.definition.name())}
-    order by number limit 1
+    order by tiebreak limit 1
     """)
   if namesake is some(number) {
     fail error.conflict("{slot.kind} {number} has that name", code: "name_taken")
