@@ -8,7 +8,7 @@ import server/verbs { Verbs }
 import ./access { Employee, Login }
 import ./cell_slots
 import ./names { NewName }
-import ./remap { AmbiguousSignal, Plan, Shortage, TooFewSlots }
+import ./remap { AmbiguousSignal, Plan, ReusedBy, Shortage, TooFewSlots }
 import ./routines { Summary }
 import ./slots { Kind, Number, Slot }
 import ./steps { Step, used_slots }
@@ -23,7 +23,13 @@ pub fn add_routes(edit router: http.Router<Login>) {
 }
 
 // `from` is a slot's number in the source, and `to` is its number in the copy.
-pub data Remapping { kind: Kind, from: Number, to: Number, is_new: Bool }
+pub data Remapping {
+  kind: Kind,
+  from: Number,
+  to: Number,
+  is_new: Bool,
+  reused_by: ReusedBy? = none,
+}
 
 // Where a copy came from. It's kept for the review, even if the original is deleted.
 pub data Origin { routine_id: Int, cell_id: Int, slots: List<Remapping> }
@@ -117,6 +123,19 @@ fn save_origin(edit tx: Tx, copy_id: Int, origin: Origin) {
     """)
 }
 
+// Returns none unless the routine is a copy.
+pub fn find_origin(edit tx: Tx, id: Int) -> Origin? {
+  stored = tx.one<AsText<Origin>>("select origin from {access.origins()} where routine_id = {id}")
+  var origin = (try stored).value
+
+  // Older copies didn't record why they reused a slot, and could only match.
+  for edit line in origin.slots {
+    if not line.is_new and line.reused_by is none { line.reused_by = :match }
+  }
+
+  origin
+}
+
 fn remappings(steps: [Step], plan: Plan) -> List<Remapping> {
   proved require plan.steps.size == steps.size and every i in 0..steps.size {
     if steps[i].slot() is some(from) {
@@ -134,6 +153,7 @@ fn remappings(steps: [Step], plan: Plan) -> List<Remapping> {
     from: slot.number,
     to: plan.reused.get(slot) else plan.assigned[slot],
     is_new: plan.assigned.has(slot),
+    reused_by: if plan.reused.has(slot) { :match } else { none },
   })
 }
 
@@ -168,6 +188,7 @@ spec fn describes(lines: [Remapping], original: [Step], plan: Plan) -> Bool {
           from: from.number,
           to: to.number,
           is_new: plan.added.has(to),
+          reused_by: if plan.reused.has(from) { :match } else { none },
         })
       }
     }

@@ -344,7 +344,8 @@ test "a copy reuses what matches, fills free slots, and leaves the rest alone" {
     expect factory.steps(copied.int_at("routine.id"))
       == picking(home: 7, part: 2, tool: 2, ready: 1, grip: 5)
     expect copied.json_at("origin.slots.0") == `{"kind":"tool","from":1,"to":2,"is_new":true}`
-    expect copied.json_at("origin.slots.1") == `{"kind":"position","from":1,"to":7,"is_new":false}`
+    expect copied.json_at("origin.slots.1")
+      == `{"kind":"position","from":1,"to":7,"is_new":false,"reused_by":"match"}`
 
     after = all_rows()
     expect before.all(row => after.has(row))
@@ -901,6 +902,53 @@ test "the database refuses a release with a waiting slot, or a wait that ends un
       update slot set confirmed_by = null, confirmed_at = null where kind = {each("tool", "output")}
       """)
       .contains("released_has_no_waiting_slot")
+  })
+}
+
+// ## Links
+
+// Each line is like "7→2 link", "8→3 new" or "output 3→1 match".
+fn lines_in(slots: json.Node) -> List<Text> {
+  slots.items().map(line => {
+    (kind, reused_by) = (line.at("kind").text(), line.at("reused_by").opt_text())
+    expect line.at("is_new").bool() == (reused_by is none)
+    numbers = "{line.at("from").int()}→{line.at("to").int()} {reused_by else "new"}"
+    if kind == "position" { numbers } else { "{kind} {numbers}" }
+  })
+}
+
+// For a copy's reply or its review.
+fn origin_of(reply: Reply) -> List<Text> {
+  lines_in(json.parse(reply.json_at("origin.slots")).root())
+}
+
+// Routine 2 is a copy of routine 1. It reused position 4, and added 1, which was then taught.
+const older_copy_rows: Sql = """
+  insert into cell (name, name_key, positions, tools, inputs, outputs)
+  values ('J', 'j', 20, 20, 20, 20), ('K', 'k', 20, 20, 20, 20);
+  insert into slot (cell_id, kind, number, name_key, definition)
+  select cell_id, 'position', number, name, jsonb_build_object('kind', 'position', 'name', name,
+    'pose', jsonb_build_object('x', x, 'y', 0, 'z', 0, 'rx', 0, 'ry', 0, 'rz', 0))
+  from (values (1, 1, 'home', 0), (1, 2, 'pick', 100), (2, 4, 'home', 0), (2, 1, 'pick', 105))
+    held (cell_id, number, name, x);
+  with uses as (
+    insert into slot_use values
+      (1, 1, 'position', 1), (1, 1, 'position', 2), (2, 2, 'position', 4), (2, 2, 'position', 1))
+  insert into routine (cell_id, name, name_key, steps, created_by) values
+    (1, 'r', 'r', '[\{"type": "move", "position": 1, "motion": "joint", "speed_percent": 5},
+      \{"type": "move", "position": 2, "motion": "joint", "speed_percent": 5}]', 1),
+    (2, 'old', 'old', '[\{"type": "move", "position": 4, "motion": "joint", "speed_percent": 5},
+      \{"type": "move", "position": 1, "motion": "joint", "speed_percent": 5}]', 1);
+  insert into routine_origin values (2, '\{"routine_id": 1, "cell_id": 1, "slots": [
+    \{"kind": "position", "from": 1, "to": 4, "is_new": false},
+    \{"kind": "position", "from": 2, "to": 1, "is_new": true}]}')
+  """
+
+test "an older copy shows what it reused as a match, and left no links" {
+  with_older_database(older_copy_rows, () => {
+    factory = open_factory()
+    expect origin_of(factory.review(2)) == ["1→4 match", "2→1 new"]
+    expect origin_of(factory.try_copy(1, 2)) == ["1→4 match", "2→2 new"]
   })
 }
 

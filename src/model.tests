@@ -4,6 +4,7 @@
 import random { Rng }
 import ./access { Role }
 import ./copies { Remapping }
+import ./remap { ReusedBy }
 import ./slots { Definition, Kind, Number, Pose, Position, Signal, Slot, Tool }
 import ./steps { Move, Pause, SelectTool, SetOutput, Step, WaitForInput }
 
@@ -258,7 +259,8 @@ fn Model.copy_routine(edit self, original: Routine, cell: Int, name: Text?) {
         if kind != :position { @waiting.add((cell, Slot { kind, number: to })) }
       }
 
-      lines.push(Remapping { kind, from, to, is_new: found is none })
+      reused_by = found.map(_ => ReusedBy.match)
+      lines.push(Remapping { kind, from, to, is_new: found is none, reused_by })
     }
 
     line = lines.first_where(each => each.kind == kind and each.from == from) else panic("placed")

@@ -1,6 +1,6 @@
 // The routes that review a routine, release it and withdraw it.
 import error
-import json { AsText, Json }
+import json { Json }
 import server/db { Db, Tx }
 import server/http
 import server/verbs { Verbs }
@@ -83,13 +83,12 @@ fn review(_: Employee, edit tx: Tx, id: Int) -> Review {
   confirmed = confirmed_positions(edit tx, routine.summary.cell_id)
   waiting = cell_slots.waiting_equipment(edit tx, routine.summary.cell_id)
   used = cell_slots.used_by(edit tx, id)
-  origin = tx.one<AsText<Origin>>("select origin from {access.origins()} where routine_id = {id}")
   Review {
     routine: routine.summary,
     needs_teaching: needs_teaching(routine.steps.value, confirmed),
     needs_confirming: needs_confirming(routine.steps.value, waiting),
     slots: used,
-    origin: origin?.value,
+    origin: copies.find_origin(edit tx, id),
   }
 }
 

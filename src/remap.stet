@@ -12,6 +12,9 @@ pub data Plan {
   added: Map<Slot, Definition>,
 }
 
+// Why a copy takes a slot that the target already has.
+pub type ReusedBy = choice | link | match
+
 pub data Shortage { kind: Kind, needed: Int, free: Int }
 pub data TooFewSlots { shortages: List<Shortage> }
 
