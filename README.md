@@ -50,6 +50,7 @@ An account is a `programmer`, a `supervisor` or an `admin`. "Any" means any of t
 | `POST`, `GET /cells/:id/routines` | Any | Adds a routine of up to 10,000 steps, or lists the cell's |
 | `GET`, `DELETE /routines/:id` | Any | Shows a routine with its steps, or deletes it |
 | `POST /routines/:id/copies` | Any | Copies it to `cell_id`, under a new `name` if that's given |
+| `POST /routines/:id/copy-preview` | Any | Takes a copy's body, and shows the `slots`, `needs_teaching` and `needs_confirming` that the copy would have, or its refusal. A new position's `namesakes` are the lowest five of the target's positions with that name |
 | `GET /routines/:id/review` | Any | Shows its slots, the positions in `needs_teaching`, the waiting tools and signals in `needs_confirming`, and how a copy was remapped |
 | `PUT /cells/:id/slots/position/:number/pose` | Any | Records the pose that was taught on the robot |
 | `POST /cells/:id/slots/position/:number/confirmation` | Supervisor | Confirms the position, if it has the pose that's sent |

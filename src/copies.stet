@@ -10,16 +10,17 @@ import ./cell_slots
 import ./names { NewName }
 import ./remap { AmbiguousSignal, Plan, ReusedBy, Shortage, TooFewSlots }
 import ./routines { Summary }
-import ./slots { Kind, Number, Slot }
+import ./slots { Kind, Layout, Number, Slot }
 import ./steps { Step, used_slots }
 
 // Comparing the costliest names in the largest cell takes 3 to 7 s. This allows for a slow machine.
 pub const max_planning_time = 20s
 
+// A preview has the same ones.
+pub const limits = http.Options { cpu: max_planning_time }
+
 pub fn add_routes(edit router: http.Router<Login>) {
-  router.with(http.Options { cpu: max_planning_time }, group => {
-    group.change("POST /routines/:id/copies", copy_routine)
-  })
+  router.with(limits, group => group.change("POST /routines/:id/copies", copy_routine))
 }
 
 // `from` is a slot's number in the source, and `to` is its number in the copy.
@@ -35,10 +36,13 @@ pub data Remapping {
 pub data Origin { routine_id: Int, cell_id: Int, slots: List<Remapping> }
 pub Origin is Json { is_saved = true }
 
-data NewCopy is Json { cell_id: Int, name: NewName? = none }
-data Copied is Json { routine: Summary, origin: Origin }
+pub data NewCopy is Json { cell_id: Int, name: NewName? = none }
 
-fn copy_routine(caller: Employee, edit tx: Tx, id: Int, new: NewCopy) -> Created<Copied> {
+// A copy that nothing stands in the way of, and the cells that it was planned from.
+pub data Draft { name: Text, plan: Plan, origin: Origin, source: Layout, target: Layout }
+
+// Works out a copy without saving it. Every refusal is here, so that a preview gets them too.
+pub fn prepare(edit tx: Tx, id: Int, new: NewCopy) -> Draft {
   // The plan is for this routine's steps, from its own cell to the one that was asked for.
   claim before routines.find(_, routine_id) { routine_id == id }
   claim before cell_slots.layout(_, cell_id) { cell_id == new.cell_id }
@@ -58,34 +62,14 @@ fn copy_routine(caller: Employee, edit tx: Tx, id: Int, new: NewCopy) -> Created
 
   claim remap.plan.calls.size <= 1
 
-  // What's saved is what was planned, so the plan's claims hold of it.
-  claim before cell_slots.fill(_, cell_id, definitions, _) {
-    cell_id == new.cell_id and any remap.plan(_, _, _) returned made { made.added == definitions }
-  }
-
-  claim before routines.insert(_, _, cell_id, _, steps) {
-    cell_id == new.cell_id and any remap.plan(_, _, _) returned made { made.steps == steps }
-  }
-
-  // Each slot that it adds is marked as a copy's, which makes it wait.
-  claim before cell_slots.fill(_, _, _, is_from_copy) { is_from_copy }
-
-  // The remapping that's kept for the review is the one between the two routines' steps.
-  claim before save_origin(_, copy_id, origin) {
-    origin.routine_id == id
-      and any routines.find(_, _) returned found { origin.cell_id == found.summary.cell_id }
-      and any routines.insert(_, _, _, _, _) returned copied { copy_id == copied.id.value }
-      and any remap.plan(steps, _, _) returned made { describes(origin.slots, steps, made) }
-  }
-
-  // A success has saved all three parts, and replies with what it saved.
+  // The draft has that plan, and its remapping is the one between the two routines' steps.
   claim if succeeds {
-    cell_slots.fill returned _
-      and routines.insert(_, _, _, _, _) returned result.value.routine
-      and save_origin(_, _, result.value.origin) returned _
+    result.origin.routine_id == id
+      and any routines.find(_, _) returned found { result.origin.cell_id == found.summary.cell_id }
+      and any remap.plan(steps, _, _) returned made {
+        result.plan == made and describes(result.origin.slots, steps, made)
+      }
   }
-
-  claim never uses Db.write except [cell_slots.fill, routines.insert, save_origin]
 
   original = routines.find(edit tx, id)
   source_id = original.summary.cell_id
@@ -110,11 +94,50 @@ fn copy_routine(caller: Employee, edit tx: Tx, id: Int, new: NewCopy) -> Created
     slots: remappings(original.steps.value, plan),
   }
 
-  cell_slots.fill(edit tx, new.cell_id, plan.added, is_from_copy: true)
   name = new.name else original.summary.name
-  routine = routines.insert(edit tx, caller, new.cell_id, name, plan.steps)
-  save_origin(edit tx, routine.id.value, origin)
-  Created(Copied { routine, origin })
+  routines.check_name_is_free(edit tx, new.cell_id, name)
+  Draft { name, plan, origin, source, target }
+}
+
+data Copied is Json { routine: Summary, origin: Origin }
+
+fn copy_routine(caller: Employee, edit tx: Tx, id: Int, new: NewCopy) -> Created<Copied> {
+  claim before prepare(_, routine_id, request) { routine_id == id and request == new }
+  claim prepare.calls.size <= 1
+
+  // What's saved is what was planned, so the plan's claims hold of it.
+  claim before cell_slots.fill(_, cell_id, definitions, _) {
+    cell_id == new.cell_id and last prepare returned made and made.plan.added == definitions
+  }
+
+  claim before routines.insert(_, _, cell_id, _, steps) {
+    cell_id == new.cell_id and last prepare returned made and made.plan.steps == steps
+  }
+
+  // Each slot that it adds is marked as a copy's, which makes it wait.
+  claim before cell_slots.fill(_, _, _, is_from_copy) { is_from_copy }
+
+  // The draft's origin is kept for the copy's review.
+  claim before save_origin(_, copy_id, origin) {
+    last prepare returned made
+      and origin == made.origin
+      and any routines.insert(_, _, _, _, _) returned copied { copy_id == copied.id.value }
+  }
+
+  // A success has saved all three parts, and replies with what it saved.
+  claim if succeeds {
+    cell_slots.fill returned _
+      and routines.insert(_, _, _, _, _) returned result.value.routine
+      and save_origin(_, _, result.value.origin) returned _
+  }
+
+  claim never uses Db.write except [cell_slots.fill, routines.insert, save_origin]
+
+  draft = prepare(edit tx, id, new)
+  cell_slots.fill(edit tx, new.cell_id, draft.plan.added, is_from_copy: true)
+  routine = routines.insert(edit tx, caller, new.cell_id, draft.name, draft.plan.steps)
+  save_origin(edit tx, routine.id.value, draft.origin)
+  Created(Copied { routine, origin: draft.origin })
 }
 
 fn save_origin(edit tx: Tx, copy_id: Int, origin: Origin) {

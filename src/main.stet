@@ -14,6 +14,7 @@ import ./cell_slots
 import ./cells
 import ./copies
 import ./database
+import ./previews
 import ./releases
 import ./routines
 import ./teaching
@@ -27,6 +28,7 @@ fn add_routes(edit router: http.Router<Login>) {
   cell_slots.add_routes(edit router)
   routines.add_routes(edit router)
   copies.add_routes(edit router)
+  previews.add_routes(edit router)
   teaching.add_routes(edit router)
   releases.add_routes(edit router)
   router.health("/healthz", () => true)

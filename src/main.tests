@@ -1,4 +1,5 @@
 // These tests run the real server beside an empty database, on a simulated network and clock.
+import format
 import json
 import keys { FakeKeys }
 import sql
@@ -905,21 +906,94 @@ test "the database refuses a release with a waiting slot, or a wait that ends un
   })
 }
 
-// ## Links
+// ## Previews, links and choices
 
-// Each line is like "7→2 link", "8→3 new" or "output 3→1 match".
+// Each line is like "7→2 link" or "output 3→1 match", or with its namesakes, "8→3 new [2,5]".
 fn lines_in(slots: json.Node) -> List<Text> {
   slots.items().map(line => {
     (kind, reused_by) = (line.at("kind").text(), line.at("reused_by").opt_text())
     expect line.at("is_new").bool() == (reused_by is none)
-    numbers = "{line.at("from").int()}→{line.at("to").int()} {reused_by else "new"}"
-    if kind == "position" { numbers } else { "{kind} {numbers}" }
+    var text = "{line.at("from").int()}→{line.at("to").int()} {reused_by else "new"}"
+    if line.get("namesakes") is some(namesakes) { text += " {namesakes.json()}" }
+    if kind == "position" { text } else { "{kind} {text}" }
   })
 }
 
 // For a copy's reply or its review.
 fn origin_of(reply: Reply) -> List<Text> {
   lines_in(json.parse(reply.json_at("origin.slots")).root())
+}
+
+fn shown_by(preview: Reply) -> List<Text> {
+  expect preview.status() == 200
+  lines_in(json.parse(preview.json_at("slots")).root())
+}
+
+// The body of a copy whose name is free.
+fn into(cell: Int) -> json.Writer {
+  name = "copy {test_db.rows("select max(id) from routine")[0][0] else ""}"
+  json.object().put("cell_id", cell).put("name", name)
+}
+
+fn Factory.preview(self, routine: Int, take body: json.Writer) -> Reply {
+  before = all_rows()
+  reply = @programmer.post("/routines/{routine}/copy-preview", body.finish())
+  expect all_rows() == before
+  reply
+}
+
+test "any account can preview a copy, and sees what its review would" {
+  with_server(() => {
+    var factory = open_factory()
+    (original, b) = (factory.add_picking(), factory.cell_b)
+    factory.define(b, 7, position("原点", "0"))
+    expect factory.confirm(b, 7, "0").status() == 204
+    factory.define(b, 5, output("ﾊﾝﾄﾞ閉"))
+
+    factory.programmer = each(factory.programmer, factory.supervisor, admin())
+    preview = factory.preview(original, into(b))
+    expect shown_by(preview)
+      == ["tool 1→1 new", "1→7 match", "input 1→1 new", "2→1 new []", "output 1→5 match"]
+    expect preview.json_at("needs_teaching") == "[1]"
+
+    review = factory.review(factory.copy_to_b(original))
+    expect preview.json_at("slots").replace(`,"namesakes":[]`, "") == review.json_at("origin.slots")
+    for list in ["needs_teaching", "needs_confirming"] {
+      expect preview.json_at(list) == review.json_at(list)
+    }
+  })
+}
+
+test "a new position's namesakes are the lowest five positions of its name, however it's spelled" {
+  with_server(() => {
+    factory = open_factory()
+    (a, b) = (factory.cell_a, factory.cell_b)
+    factory.define(a, 1, position("ハンド", "0"))
+    factory.define(b, 1, tool("ハンド", 3))
+    factory.define(b, 2, position("はんど", "0"))
+    for number in [10, 9, 4, 8, 3, 6] {
+      factory.define(b, number, position(if number < 5 { "ﾊﾝﾄﾞ" } else { "ハンド" }, "{number}"))
+    }
+
+    expect shown_by(factory.preview(factory.add_routine(a, "R", [move_to(1)]), into(b)))
+      == ["1→1 new [3,4,6,8,9]"]
+  })
+}
+
+test "a preview neither uses up an idempotency key, nor repeats what it showed under one" {
+  with_server(() => {
+    var factory = open_factory()
+    (original, b) = (factory.add_moves(1)[0], factory.cell_b)
+    keyed = Factory {
+      ..copy factory,
+      programmer: factory.programmer.with_header("idempotency-key", "k"),
+    }
+
+    expect shown_by(keyed.preview(original, into(b))) == ["1→1 new []"]
+    factory.define(b, 4, position("P1", "1"))
+    expect shown_by(keyed.preview(original, into(b))) == ["1→4 match"]
+    expect origin_of(keyed.try_copy(original, b)) == ["1→4 match"]
+  })
 }
 
 // Routine 2 is a copy of routine 1. It reused position 4, and added 1, which was then taught.
@@ -1146,7 +1220,7 @@ test "of two requests that race for twin names, one is told that it's taken" {
 // The server's ids for the model's cells and routines.
 data Ids { cells: List<Int> = [], routines: List<Int> = [] }
 
-fn Ids.send(self, client: TestClient, action: Action) -> Reply {
+fn Ids.send(self, client: TestClient, action: Action, copy_route: Str = "copies") -> Reply {
   match action {
     :define(cell, number, definition) => {
       body = json.object().put("number", number).put("definition", definition).finish()
@@ -1160,7 +1234,7 @@ fn Ids.send(self, client: TestClient, action: Action) -> Reply {
     :delete_routine(id) => client.delete("/routines/{@routines[id]}")
     :copy_routine(id, cell, name) => {
       body = json.object().put("cell_id", @cells[cell]).put("name", name).finish()
-      client.post("/routines/{@routines[id]}/copies", body)
+      client.post("/routines/{@routines[id]}/{copy_route}", body)
     }
     :teach(cell, number, pose) => {
       client.put("/cells/{@cells[cell]}/slots/position/{number}/pose", json.encode(pose))
@@ -1271,6 +1345,35 @@ fn Comparison.follow(edit self, role: Role, action: Action, reply: Reply) {
   if added.remapping is some(lines) { expect remapping_in(reply) == lines }
 }
 
+// Previews a copy, which has to show what the model would do, and change nothing.
+fn Comparison.expect_preview(self, role: Role, action: Action) {
+  :copy_routine(id, cell, _) = action else return
+  before = all_rows()
+  preview = @ids.send(@clients[Int(role)], action, copy_route: "copy-preview")
+  expect all_rows() == before
+
+  var after = copy @expected
+  expect (action, outcome_of(preview)) == (action, after.request(role, action))
+  if preview.status() != 200 { return }
+
+  original = after.routines.first_where(routine => routine.id == id) else panic("it was copied")
+  copied = after.routines.last() else panic("one was just added")
+  shown = json.decode<List<ShownLine>>(preview.json_at("slots"))
+  expect copied.remapping == shown.map(each => each.line.value)
+  expect preview.json_at("needs_teaching") == json.encode(after.needs_teaching(copied))
+  expect preview.json_at("needs_confirming") == json.encode(after.needs_confirming(copied))
+  for one in shown {
+    slot = Slot { kind: one.line.value.kind, number: one.line.value.from }
+    if slot.kind == :position and one.line.value.is_new {
+      expect one.namesakes == @expected.namesakes(original.cell, slot, cell)
+    } else {
+      expect one.namesakes is none
+    }
+  }
+}
+
+data ShownLine is json.Json { line: format.Flat<copies.Remapping>, namesakes: List<Number>? }
+
 fn Comparison.expect_everything(self) {
   @ids.expect_cells(@clients[0], @expected)
   for routine in @expected.routines { @ids.expect_routine(@clients[0], @expected, routine) }
@@ -1281,6 +1384,7 @@ test "the server agrees with a plain model, whatever is sent and by whom" (seed:
   with_older_database(model_rows, () => {
     var both = start_comparison()
     for (role, action) in model.draw_requests(seed) {
+      both.expect_preview(role, action)
       both.follow(role, action, both.send(role, action))
       both.ids.expect_cells(both.clients[0], both.expected)
       if both.expected.routines.last() is some(newest) {
@@ -1370,6 +1474,10 @@ fn set_up_team(name: Str) -> Customer {
 
   original = factory.add_released_picking()
   factory.confirm_picking_equipment(factory.cell_a)
+  _ = factory.programmer.post(
+    "/routines/{original}/copy-preview",
+    json.object().put("cell_id", factory.cell_b).finish(),
+  )
   _ = factory.review(factory.copy_to_b(original))
   _ = factory.teach(factory.cell_b, 1, "5")
   factory.define(factory.cell_b, 3, input("予備"))

@@ -162,6 +162,16 @@ pub fn Model.needs_confirming(self, routine: Routine) -> List<Slot> {
   slots
 }
 
+// The lowest five positions that a cell has with the name of the slot's own.
+pub fn Model.namesakes(self, from_cell: Int, slot: Slot, cell: Int) -> List<Number> {
+  :position(wanted) = @held[@slot_at(from_cell, slot)].definition else panic("it's a position")
+  numbers = @held
+    .filter(held => held.cell == cell)
+    .filter(held => held.definition is :position(other) and is_same_name(other.name, wanted.name))
+    .map(held => held.slot.number)
+  copy numbers.sorted().first_items(5)
+}
+
 // Returns "done", or how it was refused, in which case nothing has changed.
 pub fn Model.request(edit self, role: Role, action: Action) -> Text {
   needs_supervisor =

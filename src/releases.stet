@@ -18,7 +18,7 @@ pub fn add_routes(edit router: http.Router<Login>) {
 }
 
 // The positions that hold up a release, in the order in which the robot reaches them.
-fn needs_teaching(steps: [Step], confirmed: Set<Number>) -> List<Number> {
+pub fn needs_teaching(steps: [Step], confirmed: Set<Number>) -> List<Number> {
   claim every number: Number {
     result.has(number)
       == (not confirmed.has(number)
@@ -31,7 +31,7 @@ fn needs_teaching(steps: [Step], confirmed: Set<Number>) -> List<Number> {
 }
 
 // The tools and signals that hold up a release.
-fn needs_confirming(steps: [Step], waiting: Set<Slot>) -> List<Slot> {
+pub fn needs_confirming(steps: [Step], waiting: Set<Slot>) -> List<Slot> {
   claim every slot: Slot {
     result.has(slot) == (waiting.has(slot) and steps.any(step => step.slot() == slot))
   }
@@ -44,7 +44,7 @@ fn needs_confirming(steps: [Step], waiting: Set<Slot>) -> List<Slot> {
   used_slots(steps).filter(slot => waiting.has(slot))
 }
 
-fn confirmed_positions(edit tx: Tx, cell_id: Int) -> Set<Number> {
+pub fn confirmed_positions(edit tx: Tx, cell_id: Int) -> Set<Number> {
   Set.of(tx.all<Number>("""
     select number from {access.slots()}
     where cell_id = {cell_id} and kind = 'position' and confirmed_at is not null

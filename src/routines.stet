@@ -43,6 +43,18 @@ pub fn find(edit tx: Tx, id: Int) -> Routine {
   tx.find<Routine>(access.routines(), id) else fail error.not_found("there's no such routine")
 }
 
+fn name_taken() -> error.Error {
+  error.conflict("the cell has a routine with that name", code: "name_taken")
+}
+
+pub fn check_name_is_free(edit tx: Tx, cell_id: Int, name: Str) {
+  namesake = tx.one<Int>("""
+    select id from {access.routines()}
+    where cell_id = {cell_id} and name_key = {names.key(name)} limit 1
+    """)
+  if namesake is not none { fail name_taken() }
+}
+
 data Use is Row { routine_id: Int, cell_id: Int, slot: Slot }
 
 // Also records the slots that the routine uses, which the database's rules go by.
@@ -53,21 +65,14 @@ pub fn insert(
   name: Str,
   steps: List<Step>,
 ) -> Summary {
-  key = names.key(name)
-  taken = error.conflict("the cell has a routine with that name", code: "name_taken")
-
   // The unique index misses a stored name that has a tiebreak.
-  namesake = tx.one<Int>("""
-    select id from {access.routines()} where cell_id = {cell_id} and name_key = {key} limit 1
-    """)
-  if namesake is not none { fail taken }
-
+  check_name_is_free(edit tx, cell_id, name)
   added = tx.execute_one<Summary>("""
     insert into {access.routines()} (cell_id, name, name_key, steps, created_by)
-    values ({cell_id}, {name}, {key}, {AsText(steps)}, {caller.account_id})
+    values ({cell_id}, {name}, {names.key(name)}, {AsText(steps)}, {caller.account_id})
     on conflict (cell_id, name_key, tiebreak) do nothing returning *
     """)
-    else fail taken
+    else fail name_taken()
 
   uses = used_slots(steps).map(slot => Use { routine_id: added.id.value, cell_id, slot })
   _ = tx.insert_all(access.uses(), uses)
