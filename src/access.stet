@@ -153,3 +153,9 @@ pub type Origins {}
 Origins is tables.Shared { name = "routine_origin" }
 
 pub fn origins() -> sql.Writable<Origins, sql.Everyone> { Origins.rows() }
+
+// Where copies have put each position, in each other cell.
+pub type Links {}
+Links is tables.Shared { name = "position_link" }
+
+pub fn links() -> sql.Writable<Links, sql.Everyone> { Links.rows() }

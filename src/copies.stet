@@ -7,8 +7,9 @@ import server/http { Created }
 import server/verbs { Verbs }
 import ./access { Employee, Login }
 import ./cell_slots
+import ./links { Link }
 import ./names { NewName }
-import ./remap { AmbiguousSignal, Plan, ReusedBy, Shortage, TooFewSlots }
+import ./remap { AmbiguousSignal, Guide, Plan, PositionsMerged, ReusedBy, Shortage, TooFewSlots }
 import ./routines { Summary }
 import ./slots { Kind, Layout, Number, Slot }
 import ./steps { Step, used_slots }
@@ -50,7 +51,13 @@ pub fn prepare(edit tx: Tx, id: Int, new: NewCopy) -> Draft {
     routine_id == id and last routines.find returned found and cell_id == found.summary.cell_id
   }
 
-  claim before remap.plan(steps, source, target) {
+  claim before links.between(_, source_id, target_id) {
+    target_id == new.cell_id
+      and last routines.find returned found
+      and source_id == found.summary.cell_id
+  }
+
+  claim before remap.plan(steps, source, target, guide) {
     last routines.find returned found
       and steps == found.steps.value
       and found.summary.cell_id != new.cell_id
@@ -58,6 +65,8 @@ pub fn prepare(edit tx: Tx, id: Int, new: NewCopy) -> Draft {
       and identical(used, source)
       and last cell_slots.layout returned whole
       and identical(whole, target)
+      and last links.between returned linked
+      and identical(linked, guide.links)
   }
 
   claim remap.plan.calls.size <= 1
@@ -66,7 +75,7 @@ pub fn prepare(edit tx: Tx, id: Int, new: NewCopy) -> Draft {
   claim if succeeds {
     result.origin.routine_id == id
       and any routines.find(_, _) returned found { result.origin.cell_id == found.summary.cell_id }
-      and any remap.plan(steps, _, _) returned made {
+      and any remap.plan(steps, _, _, _) returned made {
         result.plan == made and describes(result.origin.slots, steps, made)
       }
   }
@@ -79,9 +88,11 @@ pub fn prepare(edit tx: Tx, id: Int, new: NewCopy) -> Draft {
 
   target = cell_slots.layout(edit tx, new.cell_id)
   source = cell_slots.layout_used_by(edit tx, source_id, id)
-  plan = remap.plan(original.steps.value, source, target) catch e {
+  guide = Guide { links: links.between(edit tx, source_id, new.cell_id) }
+  plan = remap.plan(original.steps.value, source, target, guide) catch e {
     fail match e {
       AmbiguousSignal(twins) => error.conflict(describe_twins(twins), code: "ambiguous_signal")
+      PositionsMerged(merged) => error.conflict(describe_merged(merged), code: "positions_merged")
       TooFewSlots(few) => {
         error.conflict("too few free slots: {describe(few.shortages)}", code: "too_few_slots")
       }
@@ -124,20 +135,36 @@ fn copy_routine(caller: Employee, edit tx: Tx, id: Int, new: NewCopy) -> Created
       and any routines.insert(_, _, _, _, _) returned copied { copy_id == copied.id.value }
   }
 
-  // A success has saved all three parts, and replies with what it saved.
+  claim before links.save(_, saved) {
+    last prepare returned made and saved == new_links(made.origin, new)
+  }
+
+  // A success has saved all four parts, and replies with what it saved.
   claim if succeeds {
     cell_slots.fill returned _
       and routines.insert(_, _, _, _, _) returned result.value.routine
       and save_origin(_, _, result.value.origin) returned _
+      and links.save returned _
   }
 
-  claim never uses Db.write except [cell_slots.fill, routines.insert, save_origin]
+  claim never uses Db.write except [cell_slots.fill, routines.insert, save_origin, links.save]
 
   draft = prepare(edit tx, id, new)
   cell_slots.fill(edit tx, new.cell_id, draft.plan.added, is_from_copy: true)
   routine = routines.insert(edit tx, caller, new.cell_id, draft.name, draft.plan.steps)
   save_origin(edit tx, routine.id.value, draft.origin)
+  links.save(edit tx, new_links(draft.origin, new))
   Created(Copied { routine, origin: draft.origin })
+}
+
+// A link that the copy followed is already as it should be.
+fn new_links(origin: Origin, new: NewCopy) -> List<Link> {
+  origin.slots.filter(line => line.kind == :position and line.reused_by != :link).map(line => Link {
+    source_cell_id: origin.cell_id,
+    source_number: line.from,
+    target_cell_id: new.cell_id,
+    target_number: line.to,
+  })
 }
 
 fn save_origin(edit tx: Tx, copy_id: Int, origin: Origin) {
@@ -164,7 +191,7 @@ fn remappings(steps: [Step], plan: Plan) -> List<Remapping> {
     if steps[i].slot() is some(from) {
       plan.steps[i].slot() is some(to)
         and to.kind == from.kind
-        and to.number == (plan.reused.get(from) else plan.assigned.get(from))
+        and to.number == (plan.reused.get(from)?.number else plan.assigned.get(from))
         and plan.added.has(to) == plan.assigned.has(from)
     }
   }
@@ -174,9 +201,9 @@ fn remappings(steps: [Step], plan: Plan) -> List<Remapping> {
   used_slots(steps).map(slot => Remapping {
     kind: slot.kind,
     from: slot.number,
-    to: plan.reused.get(slot) else plan.assigned[slot],
+    to: plan.reused.get(slot)?.number else plan.assigned[slot],
     is_new: plan.assigned.has(slot),
-    reused_by: if plan.reused.has(slot) { :match } else { none },
+    reused_by: plan.reused.get(slot)?.by,
   })
 }
 
@@ -200,8 +227,13 @@ fn describe_twins(twins: AmbiguousSignal) -> Sentence {
   "{whose} {twins.kind}s {numbers} have the same name, so nobody can tell which is wired"
 }
 
+fn describe_merged(merged: PositionsMerged) -> Sentence {
+  PositionsMerged { first, second, to } = merged
+  "positions {first} and {second} don't match, but would share the target cell's position {to}"
+}
+
 // There's one line for each slot that the original's steps use. It has the number that the copy's
-// steps have in its place, and is new only if the copy fills that slot.
+// steps have in its place, and is new only if the copy fills that slot. Otherwise it says why not.
 spec fn describes(lines: [Remapping], original: [Step], plan: Plan) -> Bool {
   plan.steps.size == original.size
     and every i in 0..original.size {
@@ -211,7 +243,7 @@ spec fn describes(lines: [Remapping], original: [Step], plan: Plan) -> Bool {
           from: from.number,
           to: to.number,
           is_new: plan.added.has(to),
-          reused_by: if plan.reused.has(from) { :match } else { none },
+          reused_by: plan.reused.get(from)?.by,
         })
       }
     }

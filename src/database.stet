@@ -246,5 +246,30 @@ pub Migrations is db.Schema {
         where name_key <> {twins_folded}
         """,
     ).block_rollback(),
+    // A link goes with either of its slots, or when its source is taught. The trigger fires for any
+    // update that sets the definition, even to what it was, which a rule on the row couldn't see.
+    db.step(
+      "create_position_link",
+      """
+        create table position_link (
+          source_cell_id bigint not null,
+          source_number integer not null,
+          target_cell_id bigint not null check (target_cell_id <> source_cell_id),
+          target_number integer not null,
+          kind text not null default 'position' check (kind = 'position'),
+          primary key (source_cell_id, source_number, target_cell_id),
+          foreign key (source_cell_id, kind, source_number) references slot on delete cascade,
+          foreign key (target_cell_id, kind, target_number) references slot on delete cascade);
+        create index position_link_by_target on position_link (target_cell_id, target_number);
+        create function end_links() returns trigger language plpgsql as $$
+          begin
+            delete from position_link
+            where source_cell_id = old.cell_id and kind = old.kind and source_number = old.number;
+            return null;
+          end $$;
+        create trigger teaching_ends_links after update of definition on slot
+          for each row execute function end_links()
+        """,
+    ),
   ]
 }

@@ -324,7 +324,8 @@ fn all_rows() -> List<List<Text?>> {
   test_db.rows("""
     select slot::text from slot union all select routine::text from routine
     union all select slot_use::text from slot_use
-    union all select routine_origin::text from routine_origin order by 1
+    union all select routine_origin::text from routine_origin
+    union all select position_link::text from position_link order by 1
     """)
 }
 
@@ -442,6 +443,7 @@ test "a copy is whole or absent whatever fails, and a retry doesn't make two" {
     made = factory.programmer.get(routines).int_at("items.size")
     expect factory.slots(factory.cell_b).int_at("items.size") == 5 * made
     expect test_db.rows("select routine_id from routine_origin").size == made
+    expect test_db.rows("select source_number from position_link").size == 2 * made
 
     expect factory.try_copy(original, factory.cell_b).status() == 201
     expect factory.programmer.get(routines).int_at("items.size") == 1
@@ -996,6 +998,92 @@ test "a preview neither uses up an idempotency key, nor repeats what it showed u
   })
 }
 
+// Each is like "1/7→2/3", from cell 1's position 7 to cell 2's position 3.
+fn stored_links() -> List<Text> {
+  test_db.rows("""
+    select concat(source_cell_id, '/', source_number, '→', target_cell_id, '/', target_number)
+    from position_link
+    """)
+    .filter_map(row => row[0])
+    .sorted()
+}
+
+test "a position's link leads to one cell, and never on through it" {
+  with_server(() => {
+    factory = open_factory()
+    (original, b) = (factory.add_moves(1)[0], factory.cell_b)
+    c = factory.supervisor.post("/cells", new_cell("C")).int_at("id")
+    expect origin_of(factory.try_copy(factory.copy_to_b(original), c)) == ["1→1 new"]
+    expect factory.teach(c, 1, "5").status() == 204
+    expect shown_by(factory.preview(original, into(c))) == ["1→2 new [1]"]
+    expect shown_by(factory.preview(original, into(b))) == ["1→1 link"]
+  })
+}
+
+test "a link outlasts a refused teaching, a confirmation, and the freeing of another kind of slot" {
+  with_server(() => {
+    factory = open_factory()
+    (original, a, b) = (factory.add_moves(1)[0], factory.cell_a, factory.cell_b)
+    _ = factory.copy_to_b(original)
+    expect factory.confirm(a, 1, "1").status() == 204 and factory.release(original).status() == 200
+    expect is_conflict(factory.teach(a, 1, "2"), "released")
+    for cell in [a, b] {
+      factory.define(cell, 1, tool("ハンド", 3))
+      expect factory.programmer.delete("/cells/{cell}/slots/tool/1").status() == 204
+    }
+
+    expect shown_by(factory.preview(original, into(b))) == ["1→1 link"]
+  })
+}
+
+test "the database ends a link when either slot is freed, or its source is given any pose" {
+  with_server(() => {
+    factory = open_factory()
+    _ = factory.copy_to_b(factory.add_moves(1)[0])
+    expect verdict_on("delete from routine") == "accepted" and stored_links() == ["1/1→2/1"]
+    expect verdict_on("update position_link set target_number = 2").contains("target_number_fkey")
+
+    verdict = match each(0, 1, 2) {
+      0 => verdict_on("update slot set definition = definition where cell_id = 1")
+      cell => verdict_on("delete from slot where cell_id = {cell}")
+    }
+
+    expect verdict == "accepted" and stored_links().is_empty()
+  })
+}
+
+test "a copy that races with the teaching of its source is only linked if it has the new pose" {
+  with_server(() => {
+    factory = open_factory()
+    (original, copying) = (factory.add_moves(1)[0], each(0, 1))
+    statuses = simulate(only: [], () => tasks.map_index(2, i => {
+      if i == copying { return factory.try_copy(original, factory.cell_b).status() }
+      factory.teach(factory.cell_a, 1, "2").status()
+    }))
+
+    expect statuses.sorted() == [201, 204]
+    has_new_pose = factory.slots(factory.cell_b).json_at("items.0.definition.pose.x") == "2.000"
+    expect shown_by(factory.preview(original, into(factory.cell_b)))
+      == [if has_new_pose { "1→1 link" } else { "1→2 new [1]" }]
+  })
+}
+
+test "a position that's taught to match another doesn't merge the two" {
+  with_server(() => {
+    factory = open_factory()
+    (a, b) = (factory.cell_a, factory.cell_b)
+    factory.define(a, 3, position("P", "0"))
+    factory.define(a, 4, position("P", "9"))
+    _ = factory.copy_to_b(factory.add_routine(a, "R", [move_to(3)]))
+    expect factory.teach(b, 1, "9").status() == 204
+
+    refused = factory.try_copy(factory.add_routine(a, "S", [move_to(3), move_to(4)]), b)
+    expect is_conflict(refused, "positions_merged")
+    expect refused.text_at("error")
+      == "positions 3 and 4 don't match, but would share the target cell's position 1"
+  })
+}
+
 // Routine 2 is a copy of routine 1. It reused position 4, and added 1, which was then taught.
 const older_copy_rows: Sql = """
   insert into cell (name, name_key, positions, tools, inputs, outputs)
@@ -1295,6 +1383,11 @@ fn Ids.expect_cells(self, client: TestClient, expected: Model) {
         .filter(routine => routine.cell == cell)
         .map(routine => (@routines[routine.id], routine.name, routine.is_released))
   }
+
+  expect stored_links()
+    == expected.links
+      .map(link => "{@cells[link.from_cell]}/{link.from}→{@cells[link.cell]}/{link.to}")
+      .sorted()
 }
 
 fn Ids.expect_routine(self, client: TestClient, expected: Model, routine: model.Routine) {
@@ -1379,11 +1472,10 @@ fn Comparison.expect_everything(self) {
   for routine in @expected.routines { @ids.expect_routine(@clients[0], @expected, routine) }
 }
 
-test "the server agrees with a plain model, whatever is sent and by whom" (seed: model.Seed) {
-  set_time_limit(5m)
+fn expect_agreement(requests: [(Role, Action)]) {
   with_older_database(model_rows, () => {
     var both = start_comparison()
-    for (role, action) in model.draw_requests(seed) {
+    for (role, action) in requests {
       both.expect_preview(role, action)
       both.follow(role, action, both.send(role, action))
       both.ids.expect_cells(both.clients[0], both.expected)
@@ -1394,6 +1486,16 @@ test "the server agrees with a plain model, whatever is sent and by whom" (seed:
 
     both.expect_everything()
   })
+}
+
+test "the server agrees with a plain model, whatever is sent and by whom" (seed: model.Seed) {
+  set_time_limit(5m)
+  expect_agreement(model.draw_requests(seed))
+}
+
+test "the server agrees with the model on where positions go" (seed: model.PositionSeed) {
+  set_time_limit(5m)
+  expect_agreement(model.draw_position_requests(seed))
 }
 
 // Cell 1 has a match for routine 0's first position, which it doesn't use. Routine 1 is in cell 2,

@@ -32,9 +32,12 @@ pub data Routine {
   is_released: Bool = false,
 }
 
+pub data Link { from_cell: Int, from: Number, cell: Int, to: Number }
+
 pub data Model {
   held: List<Held> = stored_twins(),
   waiting: Set<(Int, Slot)> = Set(),  // Tools and signals, each with its cell.
+  links: List<Link> = [],
   routines: List<Routine> = [],
   routines_added: Int = 0,
 }
@@ -198,6 +201,11 @@ fn Model.apply(edit self, action: Action) {
       at = @slot_at(cell, slot)
       refuse_if(@routines.any(routine => routine.uses(@held[at])), "slot_in_use")
       @held.remove(at)
+      if slot.kind == :position {
+        @links.retain(link => (link.from_cell, link.from) != (cell, slot.number))
+        @links.retain(link => (link.cell, link.to) != (cell, slot.number))
+      }
+
       @waiting.swap_remove((cell, slot))
     }
     :add_routine(cell, name, steps) => {
@@ -215,6 +223,7 @@ fn Model.apply(edit self, action: Action) {
       refuse_if(@routines.any(each => each.is_released and each.uses(@held[at])), "released")
       if edit @held[at].definition is :position(position) { position.pose = pose }
       @held[at].is_confirmed = false
+      @links.retain(link => (link.from_cell, link.from) != (cell, number))
     }
     :confirm(cell, number, pose) => {
       edit held = @held[@slot_at(cell, Slot { kind: :position, number })]
@@ -246,6 +255,19 @@ fn Model.add(edit self, take new: Routine) {
   @routines_added += 1
 }
 
+// The slot that's already in the cell, if any, that a copy there would use for this one.
+fn Model.reuse(self, held: Held, cell: Int) -> (Number, ReusedBy)? {
+  for link in @links {
+    if held.slot == Slot { kind: :position, number: link.from }
+        and link.from_cell == held.cell
+        and link.cell == cell {
+      return (link.to, :link)
+    }
+  }
+
+  (try @lowest_match(cell, held.definition), :match)
+}
+
 // Goes through the steps, and places each slot when it's first used.
 fn Model.copy_routine(edit self, original: Routine, cell: Int, name: Text?) {
   refuse_if(cell == original.cell, "same_cell")
@@ -256,20 +278,34 @@ fn Model.copy_routine(edit self, original: Routine, cell: Int, name: Text?) {
     refuse_if(twins.count(held => original.uses(held)) > 1, "ambiguous_signal")
   }
 
+  positions = @held.filter(held => original.uses(held) and held.slot.kind == :position)
+  for a in positions {
+    for b in positions {
+      is_shared =
+        @reuse(a, cell) is some((to, _)) and @reuse(b, cell) is some((other, _)) and to == other
+      refuse_if(is_shared and not is_match(a.definition, b.definition), "positions_merged")
+    }
+  }
+
   before = copy self
   var steps = copy original.steps, lines = List<Remapping>()
   for edit step in steps {
     Slot { kind, number: from } = slot_of(step) else continue
     if not lines.any(line => line.kind == kind and line.from == from) {
-      definition = before.held[@slot_at(original.cell, Slot { kind, number: from })].definition
-      found = before.lowest_match(cell, definition)
-      to = found else @lowest_free(cell, kind)
+      held = before.held[@slot_at(original.cell, Slot { kind, number: from })]
+      found = before.reuse(held, cell)
+      to = found.map(reuse => reuse.0) else @lowest_free(cell, kind)
       if found is none {
-        @held.push(Held { cell, slot: Slot { kind, number: to }, definition })
+        @held.push(Held { cell, slot: Slot { kind, number: to }, definition: held.definition })
         if kind != :position { @waiting.add((cell, Slot { kind, number: to })) }
       }
 
-      reused_by = found.map(_ => ReusedBy.match)
+      if kind == :position {
+        @links.retain(link => (link.from_cell, link.from, link.cell) != (original.cell, from, cell))
+        @links.push(Link { from_cell: original.cell, from, cell, to })
+      }
+
+      reused_by = found.map(reuse => reuse.1)
       lines.push(Remapping { kind, from, to, is_new: found is none, reused_by })
     }
 
@@ -422,6 +458,69 @@ fn Model.draw_confirm_equipment(self, edit rng: Rng, routine: Routine) -> Action
   }
 
   :confirm_equipment(routine.cell, slot, definition)
+}
+
+// These only copy, teach and free a few positions, so that links are often followed and ended.
+const position_seed_count = 8
+
+pub type PositionSeed = Int where 0 <= it < position_seed_count
+
+pub fn draw_position_requests(seed: PositionSeed) -> List<(Role, Action)> {
+  var rng = random.new(seed), model = Model {}, requests = List<(Role, Action)>()
+  for _ in 0..160 {
+    action = model.draw_for_positions(edit rng)
+    _ = model.request(:programmer, action)
+    requests.push((:programmer, action))
+  }
+
+  requests
+}
+
+fn Model.draw_for_positions(self, edit rng: Rng) -> Action {
+  (cell, name) = (pick(edit rng, [0, 0, 1, 2]), "R{@routines_added}")
+  positions = @held.filter(held => held.cell == cell and held.slot.kind == :position)
+  if positions.size < 2 or rng.below(10) == 0 {
+    position = Position { name: pick(edit rng, spellings[0]), pose: draw_pose(edit rng) }
+    return :define(cell, 1 + rng.below(4), :position(position))
+  }
+
+  slot = pick(edit rng, positions).slot
+  match rng.below(if @routines.is_empty() { 2 } else { 16 }) {
+    0..=1 => :add_routine(cell, name, List.filled_by(3, _ => draw_step(edit rng, positions)))
+    2..=3 => :free(cell, slot)
+    4..=6 => :teach(cell, slot.number, draw_pose(edit rng))
+    7..=10 => :delete_routine(pick(edit rng, @routines).id)
+    else => {
+      routine = pick(edit rng, @routines)
+      :copy_routine(routine.id, (routine.cell + 1 + rng.below(2)) % capacities.size, name)
+    }
+  }
+}
+
+test "the drawn requests for positions follow links, end them in each way, and merge positions" {
+  var seen = Set<Text>()
+  for seed in 0..position_seed_count {
+    var model = Model {}
+    for (role, action) in draw_position_requests(seed) {
+      before = copy model.links
+      outcome = model.request(role, action)
+      for link in before.filter(each => not model.links.has(each)) {
+        seen.add(match action {
+          :free(cell, _) => if cell == link.cell { "target freed" } else { "source freed" }
+          :teach(_, _, _) => "source taught"
+          else => "replaced"
+        })
+      }
+
+      if action is :copy_routine(_, _, _) { seen.add(outcome) }
+      for line in model.routines.last()?.remapping else [] {
+        if line.reused_by is some(reason) { seen.add(reason.name) }
+      }
+    }
+  }
+
+  expect seen.keys().sorted().join(", ")
+    == "done, link, match, positions_merged, source freed, source taught, target freed, too_few_slots"
 }
 
 // Otherwise a change to the drawing could leave the server's comparison with little to compare.

@@ -7,13 +7,17 @@ import ./steps { Step, first_use, used_slots }
 // the target. `added` has the target's slots that the copy fills.
 pub data Plan {
   steps: List<Step>,
-  reused: Map<Slot, Number>,
+  reused: Map<Slot, Reuse>,
   assigned: Map<Slot, Number>,
   added: Map<Slot, Definition>,
 }
 
 // Why a copy takes a slot that the target already has.
 pub type ReusedBy = choice | link | match
+pub data Reuse { number: Number, by: ReusedBy }
+
+// What comes before a match, for the source's positions. A link has the target's number.
+pub data Guide { links: Map<Number, Number> = Map() }
 
 pub data Shortage { kind: Kind, needed: Int, free: Int }
 pub data TooFewSlots { shortages: List<Shortage> }
@@ -21,18 +25,38 @@ pub data TooFewSlots { shortages: List<Shortage> }
 // Signals that match each other. They're the target's, or else ones that the routine uses.
 pub data AmbiguousSignal { kind: Kind, numbers: List<Number>, is_in_target: Bool }
 
-pub fn plan(steps: [Step], source: Layout, target: Layout) -> Plan {
+// Two of the routine's positions that don't match, and the target's that both would go to.
+pub data PositionsMerged { first: Number, second: Number, to: Number }
+
+pub fn plan(steps: [Step], source: Layout, target: Layout, guide: Guide) -> Plan {
   require steps.all(step => step.slot() is not some(slot) or source.definitions.has(slot))
+  require guide.links.all((_, to) => target.definitions.has(Slot { kind: :position, number: to }))
 
   // A copy only fills slots that the cell has, and that are free.
   claim if succeeds {
     every slot, _ in result.added { is_free(target, slot) }
   }
 
-  // It has the same steps in the same order, and each has a slot that matches the original's.
+  // It has the same steps in the same order. Each has a slot that matches the original's, or else
+  // one of the target's that the guide names for it.
   claim if succeeds {
     result.steps.size == steps.size and every i in 0..steps.size {
-      does_the_same(steps[i], source, result.steps[i], target, result.added)
+      does_the_same(steps[i], source, result.steps[i], target, result.added, guide)
+    }
+  }
+
+  // The robot never goes to one place where the original went to two different ones.
+  claim if succeeds {
+    every i in 0..steps.size {
+      every j in 0..steps.size {
+        if result.steps[i] is :move(a)
+            and result.steps[j] is :move(b)
+            and a.position == b.position {
+          steps[i].slot() is some(one)
+            and steps[j].slot() is some(other)
+            and matches(source.definitions[one], source.definitions[other])
+        }
+      }
     }
   }
 
@@ -55,8 +79,18 @@ pub fn plan(steps: [Step], source: Layout, target: Layout) -> Plan {
     every i in 0..steps.size { is_remapped(steps[i], result.steps[i], result) }
   }
 
-  // A reused slot was in the target already, and an assigned one gets the source's definition.
-  claim if succeeds { are_matches(result.reused, source, target) }
+  // A slot goes by its link, or else the lowest match, and is only assigned if it has neither.
+  claim if succeeds {
+    every slot, reuse in result.reused {
+      goes_to(slot, reuse.number, source, target, guide) and reuse.by == reason_for(slot, guide)
+    }
+  }
+
+  claim if succeeds {
+    every slot, _ in result.assigned { needs_slot(slot, source, target, guide) }
+  }
+
+  // An assigned slot gets the source's definition.
   claim if succeeds {
     every from, number in result.assigned {
       source.definitions.get(from) is some(wanted)
@@ -82,35 +116,37 @@ pub fn plan(steps: [Step], source: Layout, target: Layout) -> Plan {
     }
   }
 
-  // If several slots match, it reuses the lowest.
-  claim if succeeds { skips_no_match(result.reused, source, target) }
-
   // It never guesses which signal to drive, since one that it reuses is the only match.
   claim if succeeds {
-    every slot, number in result.reused {
+    every slot, reuse in result.reused {
       slot.kind is :position | :tool or every other, held in target.definitions {
-        if matches(held, source.definitions[slot]) { other.number == number }
+        if matches(held, source.definitions[slot]) { other.number == reuse.number }
       }
     }
   }
 
-  // It's refused for an ambiguous signal first, and otherwise only for too few free slots.
-  claim (fails AmbiguousSignal) == has_ambiguous(used_slots(steps), source, target)
-  claim fails
-    == (has_ambiguous(used_slots(steps), source, target) or Kind.all.any(kind => {
-      count_needed(used_slots(steps), source, target, kind) > count_free(target, kind)
-    }))
+  // It's refused for the first of these that applies, and for nothing else.
+  spec is_ambiguous = has_ambiguous(used_slots(steps), source, target)
+  spec is_merged = has_merged(used_slots(steps), source, target, guide)
+  spec is_short = Kind.all.any(kind => {
+    count_needed(used_slots(steps), source, target, guide, kind) > count_free(target, kind)
+  })
+
+  claim (fails AmbiguousSignal) == is_ambiguous
+  claim (fails PositionsMerged) == (not is_ambiguous and is_merged)
+  claim fails == (is_ambiguous or is_merged or is_short)
 
   used = used_slots(steps)
-  reused = find_matches(used, source, target)
+  reused = find_reused(used, source, target, guide)
+  check_apart(reused, source)
   unmatched = used.filter(slot => not reused.has(slot))
   prove every kind: Kind {
-    unmatched.count(slot => slot.kind == kind) == count_needed(used, source, target, kind)
+    unmatched.count(slot => slot.kind == kind) == count_needed(used, source, target, guide, kind)
   } by {
     count_same(
       used,
       slot => slot.kind == kind and not reused.has(slot),
-      slot => is_needed(slot, source, target, kind),
+      slot => slot.kind == kind and needs_slot(slot, source, target, guide),
     )
   }
 
@@ -144,9 +180,40 @@ pub fn plan(steps: [Step], source: Layout, target: Layout) -> Plan {
   Plan { steps: steps.map(step => renumbered(step, reused, assigned)), reused, assigned, added }
 }
 
-fn renumbered(step: Step, reused: Map<Slot, Number>, assigned: Map<Slot, Number>) -> Step {
+fn renumbered(step: Step, reused: Map<Slot, Reuse>, assigned: Map<Slot, Number>) -> Step {
   slot = step.slot() else return step
-  step.with_number(reused.get(slot) else assigned[slot])
+  step.with_number(reused.get(slot)?.number else assigned[slot])
+}
+
+// Returns where each of the `used` slots goes, unless it needs a new one.
+fn find_reused(used: [Slot], source: Layout, target: Layout, guide: Guide) -> Map<Slot, Reuse> {
+  matched = find_matches(used, source, target)
+  var reused = Map<Slot, Reuse>()
+  for slot in used {
+    if guide.reuse_for(slot, matched.get(slot)) is some(reuse) { reused[slot] = reuse }
+  }
+
+  reused
+}
+
+fn Guide.reuse_for(self, slot: Slot, lowest_match: Number?) -> Reuse? {
+  if slot.kind == :position {
+    if @links.get(slot.number) is some(number) { return Reuse { number, by: :link } }
+  }
+
+  Reuse { number: try lowest_match, by: :match }
+}
+
+// Fails if two positions that don't match would share a slot.
+fn check_apart(reused: Map<Slot, Reuse>, source: Layout) {
+  var first_in = Map<Number, Slot>()
+  for slot, reuse in reused {
+    if slot.kind != :position { continue }
+    first = first_in.get_or_insert(reuse.number, slot)
+    if first != slot and not is_match(source.definitions[first], source.definitions[slot]) {
+      fail PositionsMerged { first: first.number, second: slot.number, to: reuse.number }
+    }
+  }
 }
 
 // Returns the target's number for each of the `used` slots that it has a match for.
@@ -405,14 +472,69 @@ spec fn count_free(cell: Layout, kind: Kind) -> Int {
   })
 }
 
-spec fn is_needed(slot: Slot, source: Layout, target: Layout, kind: Kind) -> Bool {
-  slot.kind == kind
+spec fn link_of(slot: Slot, guide: Guide) -> Number? {
+  if slot.kind == :position { guide.links.get(slot.number) } else { none }
+}
+
+spec fn reason_for(slot: Slot, guide: Guide) -> ReusedBy {
+  if link_of(slot, guide) is not none { :link } else { :match }
+}
+
+// Whether the guide sends this slot of the source's to that number in the target.
+spec fn is_guided_to(slot: Slot, number: Number, guide: Guide) -> Bool {
+  link_of(slot, guide) == number
+}
+
+spec fn is_lowest_match(slot: Slot, number: Number, source: Layout, target: Layout) -> Bool {
+  source.definitions.get(slot) is some(wanted)
+    and holds_match(target, Slot { kind: slot.kind, number }, wanted)
+    and every other, held in target.definitions {
+      if matches(held, wanted) { number <= other.number }
+    }
+}
+
+// Whether the slot should reuse the one that the target has at that number.
+spec fn goes_to(slot: Slot, number: Number, source: Layout, target: Layout, guide: Guide) -> Bool {
+  if reason_for(slot, guide) == :match {
+    is_lowest_match(slot, number, source, target)
+  } else {
+    is_guided_to(slot, number, guide)
+  }
+}
+
+spec fn needs_slot(slot: Slot, source: Layout, target: Layout, guide: Guide) -> Bool {
+  link_of(slot, guide) is none
     and source.definitions.get(slot) is some(wanted)
     and not has_match(target, wanted)
 }
 
-spec fn count_needed(used: [Slot], source: Layout, target: Layout, kind: Kind) -> Int {
-  used.count(slot => is_needed(slot, source, target, kind))
+spec fn count_needed(
+  used: [Slot],
+  source: Layout,
+  target: Layout,
+  guide: Guide,
+  kind: Kind,
+) -> Int {
+  used.count(slot => slot.kind == kind and needs_slot(slot, source, target, guide))
+}
+
+// Two positions that are used, and that don't match, go to the same one in the target.
+spec fn has_merged(used: [Slot], source: Layout, target: Layout, guide: Guide) -> Bool {
+  any a in used {
+    any b in used {
+      are_different_positions(a, b, source) and any number: Number {
+        goes_to(a, number, source, target, guide) and goes_to(b, number, source, target, guide)
+      }
+    }
+  }
+}
+
+spec fn are_different_positions(a: Slot, b: Slot, cell: Layout) -> Bool {
+  a.kind == :position
+    and b.kind == :position
+    and cell.definitions.get(a) is some(one)
+    and cell.definitions.get(b) is some(other)
+    and not matches(one, other)
 }
 
 spec fn are_free_and_apart(assigned: Map<Slot, Number>, target: Layout) -> Bool {
@@ -458,18 +580,21 @@ spec fn does_the_same(
   copied: Step,
   target: Layout,
   added: Map<Slot, Definition>,
+  guide: Guide,
 ) -> Bool {
   if not differ_only_in_number(original, copied) { return false }
   from = original.slot() else return true
   to = copied.slot() else return false
   wanted = source.definitions.get(from) else return false
-  holds_match(target, to, wanted) or added.get(to) == wanted
+  holds_match(target, to, wanted)
+    or added.get(to) == wanted
+    or (is_guided_to(from, to.number, guide) and target.definitions.has(to))
 }
 
 spec fn is_remapped(original: Step, copied: Step, plan: Plan) -> Bool {
   from = original.slot() else return true
   to = copied.slot() else return false
-  plan.reused.get(from) == to.number or plan.assigned.get(from) == to.number
+  plan.reused.get(from)?.number == to.number or plan.assigned.get(from) == to.number
 }
 
 spec fn differ_only_in_number(a: Step, b: Step) -> Bool {

@@ -32,8 +32,8 @@ fn step_using(slot: Slot) -> Step {
 }
 
 // Copies a routine that has a step for each of the source's slots, and returns the steps' numbers.
-fn numbers_after(source: Layout, target: Layout) -> List<Int> {
-  copied = plan(source.definitions.keys().map(step_using), source, target)
+fn numbers_after(source: Layout, target: Layout, guide: Guide = Guide {}) -> List<Int> {
+  copied = plan(source.definitions.keys().map(step_using), source, target, guide)
   copied.steps.filter_map(step => step.slot().map(slot => Int(slot.number)))
 }
 
@@ -71,7 +71,7 @@ test "new slots fill the gaps from the lowest up, and the lowest match is reused
 test "a copy takes one slot for each that the routine uses, however often it does" {
   source = cell([(2, input("used")), (3, input("unused"))])
   wait = step_using(Slot { kind: :input, number: 2 })
-  copied = plan([wait, :pause(Pause { milliseconds: 5 }), wait], source, cell([]))
+  copied = plan([wait, :pause(Pause { milliseconds: 5 }), wait], source, cell([]), Guide {})
   expect copied.added == cell([(1, input("used"))]).definitions
   expect copied.steps[1] == :pause(Pause { milliseconds: 5 })
 }
@@ -116,6 +116,34 @@ test "twins that a routine doesn't need, or that aren't signals, don't stop its 
   twins = cell([(1, input("a")), (2, input("A"))])
   expect numbers_after(cell([(1, output("a")), (1, input("b"))]), twins) == [1, 3]
   expect numbers_after(hands, hands) == [1, 1]
-  expect plan([step_using(Slot { kind: :input, number: 2 })], twins, cell([])).added
+  expect plan([step_using(Slot { kind: :input, number: 2 })], twins, cell([]), Guide {}).added
     == cell([(1, input("A"))]).definitions
+}
+
+fn linking(links: [(Number, Number)]) -> Guide { Guide { links: Map.of_pairs(links) } }
+
+test "a link comes before a match, and only guides a position" {
+  source = cell([(1, position("home", 0)), (1, tool("hand", 0, 1)), (1, input("a"))])
+  target = cell([(1, position("home", 0)), (3, position("home", 5)), (3, tool("claw", 0, 1))])
+  expect numbers_after(source, target, linking([(1, 3)])) == [3, 1, 1]
+}
+
+test "positions only share a slot if they match each other, and that's checked before free slots" {
+  var target = cell([(2, position("pick", 5))])
+  twins = cell([(1, position("home", 0)), (3, position("HOME", 0))])
+  expect numbers_after(twins, target, linking([(1, 2), (3, 2)])) == [2, 2]
+
+  target.capacity.tools = 0
+  source = cell([(1, tool("hand", 0, 1)), (3, position("pick", 0)), (1, position("pick", 5))])
+  guide = each(linking([(3, 2)]), linking([(3, 2), (1, 2)]))
+  expect numbers_after(source, target, guide) fails PositionsMerged { first: 3, second: 1, to: 2 }
+}
+
+test "an ambiguous signal is refused before merged positions are" {
+  source = cell([(1, position("a", 0)), (2, position("b", 0)), (1, input("a")), (2, input("A"))])
+  expect numbers_after(
+    source,
+    cell([(3, position("a", 0))]),
+    linking([(2, 3)]),
+  ) fails AmbiguousSignal { .. }
 }

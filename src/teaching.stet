@@ -23,7 +23,8 @@ fn find_position(edit tx: Tx, cell_id: Int, slot: Slot) -> Position {
   position
 }
 
-// The position is unconfirmed afterward, even if its pose is the same.
+// The position is unconfirmed afterward, and the database ends the links from it, even if its pose
+// is the same.
 fn teach(_: Employee, edit tx: Tx, cell_id: Int, number: Number, pose: Pose) {
   slot = Slot { kind: :position, number }
   taught = Definition.position(Position { ..find_position(edit tx, cell_id, slot), pose })
