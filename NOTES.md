@@ -28,7 +28,7 @@ None.
 - A position goes by its choice, or else its link, or else the lowest match, or else takes a new slot. One that's reused keeps its name, pose and confirmation. Tools and signals have no choices or links.
 - A copy links each position that it uses to the slot that it got, whether new or reused. One that's kept separate gets no link, and keeps any that it had. A position has at most one link for each target cell, which the latest copy sets. Links run one way, and never chain through a third cell.
 - A link ends for good when either slot is freed, or when any pose is recorded for its source, even the same one. Teaching its target and deleting routines leave it, and so does a request that's refused. Copies from before links were kept left none, and show each slot that they reused as a `match`.
-- A copy that names one position twice in its choices gets 400, even if the two agree. Its 409s come in this order: `same_cell`, `position_unused`, `slot_undefined`, `ambiguous_signal`, `positions_merged`, `too_few_slots`, `name_taken`.
+- A copy that names one position twice in its choices gets 400, even if the two agree, and so does one whose `reuse` or `separate` is null. Its 409s come in this order: `same_cell`, `position_unused`, `slot_undefined`, `ambiguous_signal`, `positions_merged`, `too_few_slots`, `name_taken`.
 - `positions_merged` is about the first position, in order of use, that would share a slot with an earlier one that it doesn't match. Separate copies may still put two such positions in one slot.
 - A preview ignores an `Idempotency-Key`, so it always shows the cells as they are now. A new position's `namesakes` are the lowest five of the target's positions with its name, whatever their poses, and don't include those that the same copy adds.
 - Inputs and outputs are numbered apart, so input 1 and output 1 are different slots.

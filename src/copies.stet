@@ -9,7 +9,9 @@ import ./access { Employee, Login }
 import ./cell_slots
 import ./links { Link }
 import ./names { NewName }
-import ./remap { AmbiguousSignal, Guide, Plan, PositionsMerged, ReusedBy, Shortage, TooFewSlots }
+import ./remap {
+  AmbiguousSignal, BadChoice, Choice, Guide, Plan, PositionsMerged, ReusedBy, Shortage, TooFewSlots,
+}
 import ./routines { Summary }
 import ./slots { Kind, Layout, Number, Slot }
 import ./steps { Step, used_slots }
@@ -17,8 +19,8 @@ import ./steps { Step, used_slots }
 // Comparing the costliest names in the largest cell takes 3 to 7 s. This allows for a slow machine.
 pub const max_planning_time = 20s
 
-// A preview has the same ones.
-pub const limits = http.Options { cpu: max_planning_time }
+// A preview has the same ones. The body has room for a choice for every position.
+pub const limits = http.Options { cpu: max_planning_time, max_body: 2_000_000 }
 
 pub fn add_routes(edit router: http.Router<Login>) {
   router.with(limits, group => group.change("POST /routines/:id/copies", copy_routine))
@@ -37,7 +39,31 @@ pub data Remapping {
 pub data Origin { routine_id: Int, cell_id: Int, slots: List<Remapping> }
 pub Origin is Json { is_saved = true }
 
-pub data NewCopy is Json { cell_id: Int, name: NewName? = none }
+pub data ChosenSlot { from: Number, to: Number }
+
+pub data NewCopy is Json {
+  cell_id: Int,
+  name: NewName? = none,
+  reuse: List<ChosenSlot> = [],
+  separate: List<Number> = [],
+}
+
+fn NewCopy.choices(self) -> Map<Number, Choice> {
+  claim if succeeds { are_choices_in(self, result) }
+
+  var choices = Map<Number, Choice>()
+  for chosen in @reuse { choose(edit choices, chosen.from, :reuse(chosen.to)) }
+  for from in @separate { choose(edit choices, from, :separate) }
+  choices
+}
+
+fn choose(edit choices: Map<Number, Choice>, from: Number, choice: Choice) {
+  if choices.has(from) {
+    fail error.bad_request("position {from} has more than one choice")
+  }
+
+  choices[from] = choice
+}
 
 // A copy that nothing stands in the way of, and the cells that it was planned from.
 pub data Draft { name: Text, plan: Plan, origin: Origin, source: Layout, target: Layout }
@@ -67,6 +93,7 @@ pub fn prepare(edit tx: Tx, id: Int, new: NewCopy) -> Draft {
       and identical(whole, target)
       and last links.between returned linked
       and identical(linked, guide.links)
+      and are_choices_in(new, guide.choices)
   }
 
   claim remap.plan.calls.size <= 1
@@ -80,6 +107,7 @@ pub fn prepare(edit tx: Tx, id: Int, new: NewCopy) -> Draft {
       }
   }
 
+  choices = new.choices()
   original = routines.find(edit tx, id)
   source_id = original.summary.cell_id
   if new.cell_id == source_id {
@@ -88,9 +116,15 @@ pub fn prepare(edit tx: Tx, id: Int, new: NewCopy) -> Draft {
 
   target = cell_slots.layout(edit tx, new.cell_id)
   source = cell_slots.layout_used_by(edit tx, source_id, id)
-  guide = Guide { links: links.between(edit tx, source_id, new.cell_id) }
+  guide = Guide { choices, links: links.between(edit tx, source_id, new.cell_id) }
   plan = remap.plan(original.steps.value, source, target, guide) catch e {
     fail match e {
+      BadChoice(:unused(from)) => {
+        error.conflict("the routine doesn't use position {from}", code: "position_unused")
+      }
+      BadChoice(:undefined(to)) => {
+        error.conflict("the target cell has no position {to}", code: "slot_undefined")
+      }
       AmbiguousSignal(twins) => error.conflict(describe_twins(twins), code: "ambiguous_signal")
       PositionsMerged(merged) => error.conflict(describe_merged(merged), code: "positions_merged")
       TooFewSlots(few) => {
@@ -157,14 +191,19 @@ fn copy_routine(caller: Employee, edit tx: Tx, id: Int, new: NewCopy) -> Created
   Created(Copied { routine, origin: draft.origin })
 }
 
-// A link that the copy followed is already as it should be.
+// A link that the copy followed is already as it should be, and a separate position gets none.
 fn new_links(origin: Origin, new: NewCopy) -> List<Link> {
-  origin.slots.filter(line => line.kind == :position and line.reused_by != :link).map(line => Link {
-    source_cell_id: origin.cell_id,
-    source_number: line.from,
-    target_cell_id: new.cell_id,
-    target_number: line.to,
-  })
+  separate = Set.of(new.separate)
+  origin.slots
+    .filter(
+      line => line.kind == :position and line.reused_by != :link and not separate.has(line.from)
+    )
+    .map(line => Link {
+      source_cell_id: origin.cell_id,
+      source_number: line.from,
+      target_cell_id: new.cell_id,
+      target_number: line.to,
+    })
 }
 
 fn save_origin(edit tx: Tx, copy_id: Int, origin: Origin) {
@@ -230,6 +269,15 @@ fn describe_twins(twins: AmbiguousSignal) -> Sentence {
 fn describe_merged(merged: PositionsMerged) -> Sentence {
   PositionsMerged { first, second, to } = merged
   "positions {first} and {second} don't match, but would share the target cell's position {to}"
+}
+
+// They're just the choices that the request lists.
+spec fn are_choices_in(new: NewCopy, choices: Map<Number, Choice>) -> Bool {
+  every chosen in new.reuse { choices.get(chosen.from) == Choice.reuse(chosen.to) }
+    and every from in new.separate { choices.get(from) == Choice.separate }
+    and every from, _ in choices {
+      new.separate.has(from) or any chosen in new.reuse { chosen.from == from }
+    }
 }
 
 // There's one line for each slot that the original's steps use. It has the number that the copy's

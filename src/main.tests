@@ -10,7 +10,7 @@ import server/db { Schema }
 import server/request_search
 import server/scenarios { Call, Reply, TestClient, anonymous, as_user }
 import server/test_db
-import ./model { Action, Held, Model }
+import ./model { Action, Choices, Held, Model }
 import ./names { Name }
 import ./slots { Capacity, Definition, Kind, Millimeters, Number, Pose, Position, Signal, Slot }
 import ./steps { Move, Pause, SelectTool, SetOutput, Step, WaitForInput }
@@ -937,6 +937,16 @@ fn into(cell: Int) -> json.Writer {
   json.object().put("cell_id", cell).put("name", name)
 }
 
+// Adds a `reuse` for each `from` and `to`.
+fn reusing(take body: json.Writer, pairs: [(Number, Number)]) -> json.Writer {
+  listed = pairs.map(((from, to)) => json.object().put("from", from).put("to", to).finish())
+  body.raw("reuse", "[{listed.join(",")}]")
+}
+
+fn Factory.copy_with(self, routine: Int, take body: json.Writer) -> Reply {
+  @programmer.post("/routines/{routine}/copies", body.finish())
+}
+
 fn Factory.preview(self, routine: Int, take body: json.Writer) -> Reply {
   before = all_rows()
   reply = @programmer.post("/routines/{routine}/copy-preview", body.finish())
@@ -1081,6 +1091,56 @@ test "a position that's taught to match another doesn't merge the two" {
     expect is_conflict(refused, "positions_merged")
     expect refused.text_at("error")
       == "positions 3 and 4 don't match, but would share the target cell's position 1"
+  })
+}
+
+// The copy and its preview get the same refusal, and change nothing.
+fn Factory.refusal(self, routine: Int, take body: json.Writer) -> Text {
+  before = all_rows()
+  (preview, copied) = (@preview(routine, copy body), @copy_with(routine, body))
+  expect (preview.status(), preview.body) == (copied.status(), copied.body) and all_rows() == before
+  outcome_of(copied)
+}
+
+test "a position can't be named twice, and that's refused before anything else" {
+  with_server(() => {
+    factory = open_factory()
+    (original, a) = (factory.add_moves(1)[0], factory.cell_a)
+    body = each(
+      reusing(into(a), [(1, 1), (1, 1)]),
+      reusing(into(a), [(1, 1), (1, 2)]),
+      into(a).raw("separate", "[1, 1]"),
+      reusing(into(a), [(1, 1)]).raw("separate", "[1]"),
+    )
+    expect factory.refusal(original, body) == "400"
+    expect factory.refusal(original, reusing(into(a), [(2, 2)])) == "same_cell"
+  })
+}
+
+test "a list of choices may be empty, but not null" {
+  with_server(() => {
+    factory = open_factory()
+    (original, list) = (factory.add_moves(1)[0], each("reuse", "separate"))
+    expect factory.refusal(original, into(factory.cell_b).raw(list, "null")) == "400"
+    expect origin_of(factory.copy_with(original, into(factory.cell_b).raw(list, "[]")))
+      == ["1→1 new"]
+  })
+}
+
+test "a chosen position is left as it was, and holds up a release only if it's unconfirmed" {
+  with_server(() => {
+    factory = open_factory()
+    (original, b) = (factory.add_moves(1)[0], factory.cell_b)
+    for number in [4, 5] { factory.define(b, number, position("HOME", "50")) }
+    expect factory.confirm(b, 4, "50").status() == 204
+    before = factory.slots(b).body
+
+    for (to, outcome) in [(4, "done"), (5, "unconfirmed_positions")] {
+      id = factory.copy_with(original, reusing(into(b), [(1, to)])).int_at("routine.id")
+      expect origin_of(factory.review(id)) == ["1→{to} choice"]
+      expect factory.steps(id) == [move_to(to)] and factory.slots(b).body == before
+      expect outcome_of(factory.release(id)) == outcome
+    }
   })
 }
 
@@ -1320,9 +1380,14 @@ fn Ids.send(self, client: TestClient, action: Action, copy_route: Str = "copies"
       client.post("/cells/{@cells[cell]}/routines", body)
     }
     :delete_routine(id) => client.delete("/routines/{@routines[id]}")
-    :copy_routine(id, cell, name) => {
-      body = json.object().put("cell_id", @cells[cell]).put("name", name).finish()
-      client.post("/routines/{@routines[id]}/{copy_route}", body)
+    :copy_routine(id, cell, name, choices) => {
+      var body = json.object().put("cell_id", @cells[cell]).put("name", name)
+      if not choices.reuse.is_empty() {
+        body = reusing(body, choices.reuse.map(it => (it.from, it.to)))
+      }
+
+      if not choices.separate.is_empty() { body = body.put("separate", choices.separate) }
+      client.post("/routines/{@routines[id]}/{copy_route}", body.finish())
     }
     :teach(cell, number, pose) => {
       client.put("/cells/{@cells[cell]}/slots/position/{number}/pose", json.encode(pose))
@@ -1440,7 +1505,7 @@ fn Comparison.follow(edit self, role: Role, action: Action, reply: Reply) {
 
 // Previews a copy, which has to show what the model would do, and change nothing.
 fn Comparison.expect_preview(self, role: Role, action: Action) {
-  :copy_routine(id, cell, _) = action else return
+  :copy_routine(id, cell, _, _) = action else return
   before = all_rows()
   preview = @ids.send(@clients[Int(role)], action, copy_route: "copy-preview")
   expect all_rows() == before
@@ -1511,14 +1576,15 @@ fn before_races() -> List<Action> {
     :add_routine(2, "R1", [move_to(1)]),
     :define(0, 1, clamp()),
     :add_routine(0, "R2", [turn_on(1)]),
-    :copy_routine(2, 1, none),
+    :copy_routine(2, 1, none, Choices {}),
     :delete_routine(3),
   ]
 }
 
 // Each pair's replies show which of the two went first.
 fn races() -> List<(Action, Action)> {
-  (copying, spare) = (Action.copy_routine(0, 1, none), Slot { kind: :position, number: 3 })
+  (copying, spare) =
+    (Action.copy_routine(0, 1, none, Choices {}), Slot { kind: :position, number: 3 })
   unwired = Slot { kind: :output, number: 1 }
   [
     (copying, :define(1, 1, place("ハンド"))),
@@ -1529,7 +1595,14 @@ fn races() -> List<(Action, Action)> {
     (:release(1), :teach(2, 1, at(5))),
     (:release(1), :delete_routine(1)),
     (:confirm_equipment(1, unwired, clamp()), :free(1, unwired)),
-    (:copy_routine(2, 1, none), :free(1, unwired)),
+    (:copy_routine(2, 1, none, Choices {}), :free(1, unwired)),
+    (
+      :copy_routine(0, 1, none, Choices {
+        reuse: [copies.ChosenSlot { from: 2, to: 3 }],
+        separate: [1],
+      }),
+      :free(1, spare),
+    ),
   ]
 }
 
@@ -1576,11 +1649,19 @@ fn set_up_team(name: Str) -> Customer {
 
   original = factory.add_released_picking()
   factory.confirm_picking_equipment(factory.cell_a)
-  _ = factory.programmer.post(
-    "/routines/{original}/copy-preview",
-    json.object().put("cell_id", factory.cell_b).finish(),
+  for route in ["copy-preview", "copies"] {
+    body = json.object().put("cell_id", factory.cell_b).raw("separate", "[1,2]")
+    _ = factory.programmer.post("/routines/{original}/{route}", body.finish())
+  }
+
+  for route in ["copy-preview", "copies"] {
+    body = reusing(json.object().put("cell_id", factory.cell_b).put("name", name), [(1, 1), (2, 2)])
+    _ = factory.programmer.post("/routines/{original}/{route}", body.finish())
+  }
+
+  _ = factory.review(
+    factory.programmer.get("/cells/{factory.cell_b}/routines").int_at("items.0.id")
   )
-  _ = factory.review(factory.copy_to_b(original))
   _ = factory.teach(factory.cell_b, 1, "5")
   factory.define(factory.cell_b, 3, input("予備"))
   _ = factory.programmer.delete("/cells/{factory.cell_b}/slots/input/3")

@@ -3,7 +3,7 @@
 // but none of its functions.
 import random { Rng }
 import ./access { Role }
-import ./copies { Remapping }
+import ./copies { ChosenSlot, Remapping }
 import ./remap { ReusedBy }
 import ./slots { Definition, Kind, Number, Pose, Position, Signal, Slot, Tool }
 import ./steps { Move, Pause, SelectTool, SetOutput, Step, WaitForInput }
@@ -14,12 +14,14 @@ pub type Action =
   | free(cell: Int, slot: Slot)
   | add_routine(cell: Int, name: Text, steps: List<Step>)
   | delete_routine(routine: Int)
-  | copy_routine(routine: Int, cell: Int, name: Text?)
+  | copy_routine(routine: Int, cell: Int, name: Text?, choices: Choices)
   | teach(cell: Int, number: Number, pose: Pose)
   | confirm(cell: Int, number: Number, pose: Pose)
   | confirm_equipment(cell: Int, slot: Slot, definition: Definition)
   | release(routine: Int)
   | withdraw(routine: Int)
+
+pub data Choices { reuse: List<ChosenSlot> = [], separate: List<Number> = [] }
 
 pub data Held { cell: Int, slot: Slot, definition: Definition, is_confirmed: Bool = false }
 
@@ -217,7 +219,10 @@ fn Model.apply(edit self, action: Action) {
       refuse_if(@routines[@routine_at(id)].is_released, "released")
       @routines.remove(@routine_at(id))
     }
-    :copy_routine(id, cell, name) => @copy_routine(@routines[@routine_at(id)], cell, name)
+    :copy_routine(id, cell, name, choices) => {
+      refuse_if(choices.named().any(from => choices.named().count(it => it == from) > 1), "400")
+      @copy_routine(@routines[@routine_at(id)], cell, name, choices)
+    }
     :teach(cell, number, pose) => {
       at = @slot_at(cell, Slot { kind: :position, number })
       refuse_if(@routines.any(each => each.is_released and each.uses(@held[at])), "released")
@@ -255,8 +260,17 @@ fn Model.add(edit self, take new: Routine) {
   @routines_added += 1
 }
 
+fn Choices.named(self) -> List<Number> { @reuse.map(chosen => chosen.from) + @separate }
+
 // The slot that's already in the cell, if any, that a copy there would use for this one.
-fn Model.reuse(self, held: Held, cell: Int) -> (Number, ReusedBy)? {
+fn Model.reuse(self, held: Held, cell: Int, choices: Choices) -> (Number, ReusedBy)? {
+  if held.slot.kind == :position {
+    if choices.separate.has(held.slot.number) { return none }
+    for chosen in choices.reuse {
+      if chosen.from == held.slot.number { return (chosen.to, :choice) }
+    }
+  }
+
   for link in @links {
     if held.slot == Slot { kind: :position, number: link.from }
         and link.from_cell == held.cell
@@ -269,8 +283,22 @@ fn Model.reuse(self, held: Held, cell: Int) -> (Number, ReusedBy)? {
 }
 
 // Goes through the steps, and places each slot when it's first used.
-fn Model.copy_routine(edit self, original: Routine, cell: Int, name: Text?) {
+fn Model.copy_routine(edit self, original: Routine, cell: Int, name: Text?, choices: Choices) {
   refuse_if(cell == original.cell, "same_cell")
+  for from in choices.named() {
+    refuse_if(
+      not original.steps.any(step => step is :move(to) and to.position == from),
+      "position_unused",
+    )
+  }
+
+  for chosen in choices.reuse {
+    refuse_if(
+      @find_slot(cell, Slot { kind: :position, number: chosen.to }) is none,
+      "slot_undefined",
+    )
+  }
+
   signals = @held.filter(held => original.uses(held) and held.slot.kind is :input | :output)
   for signal in signals {
     twins = @held.filter(held => is_match(held.definition, signal.definition))
@@ -281,8 +309,9 @@ fn Model.copy_routine(edit self, original: Routine, cell: Int, name: Text?) {
   positions = @held.filter(held => original.uses(held) and held.slot.kind == :position)
   for a in positions {
     for b in positions {
-      is_shared =
-        @reuse(a, cell) is some((to, _)) and @reuse(b, cell) is some((other, _)) and to == other
+      is_shared = @reuse(a, cell, choices) is some((to, _))
+        and @reuse(b, cell, choices) is some((other, _))
+        and to == other
       refuse_if(is_shared and not is_match(a.definition, b.definition), "positions_merged")
     }
   }
@@ -293,14 +322,14 @@ fn Model.copy_routine(edit self, original: Routine, cell: Int, name: Text?) {
     Slot { kind, number: from } = slot_of(step) else continue
     if not lines.any(line => line.kind == kind and line.from == from) {
       held = before.held[@slot_at(original.cell, Slot { kind, number: from })]
-      found = before.reuse(held, cell)
+      found = before.reuse(held, cell, choices)
       to = found.map(reuse => reuse.0) else @lowest_free(cell, kind)
       if found is none {
         @held.push(Held { cell, slot: Slot { kind, number: to }, definition: held.definition })
         if kind != :position { @waiting.add((cell, Slot { kind, number: to })) }
       }
 
-      if kind == :position {
+      if kind == :position and not choices.separate.has(from) {
         @links.retain(link => (link.from_cell, link.from, link.cell) != (original.cell, from, cell))
         @links.push(Link { from_cell: original.cell, from, cell, to })
       }
@@ -426,7 +455,7 @@ fn Model.draw_for(self, edit rng: Rng, routine: Routine, name: Text) -> Action {
     0..=3 => :confirm(routine.cell, slot.number, draw_pose(edit rng))
     4..=7 => {
       cell = (routine.cell + pick(edit rng, [0, 1, 1, 1, 2, 2, 2])) % capacities.size
-      :copy_routine(id, cell, if rng.below(4) == 0 { none } else { name })
+      :copy_routine(id, cell, if rng.below(4) == 0 { none } else { name }, Choices {})
     }
     8..=10 => :release(id)
     11 => :teach(routine.cell, slot.number, draw_pose(edit rng))
@@ -492,12 +521,32 @@ fn Model.draw_for_positions(self, edit rng: Rng) -> Action {
     7..=10 => :delete_routine(pick(edit rng, @routines).id)
     else => {
       routine = pick(edit rng, @routines)
-      :copy_routine(routine.id, (routine.cell + 1 + rng.below(2)) % capacities.size, name)
+      :copy_routine(
+        routine.id,
+        (routine.cell + 1 + rng.below(2)) % capacities.size,
+        name,
+        draw_choices(edit rng, routine),
+      )
     }
   }
 }
 
-test "the drawn requests for positions follow links, end them in each way, and merge positions" {
+// Mostly names positions that the routine uses.
+fn draw_choices(edit rng: Rng, routine: Routine) -> Choices {
+  var choices = Choices {}
+  for slot in routine.steps.filter_map(slot_of) {
+    from = if rng.below(8) == 0 { draw_slot(edit rng).number } else { slot.number }
+    match rng.below(8) {
+      0 => choices.separate.push(from)
+      1..=2 => choices.reuse.push(ChosenSlot { from, to: 1 + rng.below(4) })
+      else => {}
+    }
+  }
+
+  choices
+}
+
+test "the drawn requests for positions reach each way to reuse one, end a link or refuse a copy" {
   var seen = Set<Text>()
   for seed in 0..position_seed_count {
     var model = Model {}
@@ -512,7 +561,7 @@ test "the drawn requests for positions follow links, end them in each way, and m
         })
       }
 
-      if action is :copy_routine(_, _, _) { seen.add(outcome) }
+      if action is :copy_routine(_, _, _, _) { seen.add(outcome) }
       for line in model.routines.last()?.remapping else [] {
         if line.reused_by is some(reason) { seen.add(reason.name) }
       }
@@ -520,7 +569,8 @@ test "the drawn requests for positions follow links, end them in each way, and m
   }
 
   expect seen.keys().sorted().join(", ")
-    == "done, link, match, positions_merged, source freed, source taught, target freed, too_few_slots"
+    == "400, choice, done, link, match, position_unused, positions_merged, replaced, "
+      + "slot_undefined, source freed, source taught, target freed, too_few_slots"
 }
 
 // Otherwise a change to the drawing could leave the server's comparison with little to compare.

@@ -16,8 +16,14 @@ pub data Plan {
 pub type ReusedBy = choice | link | match
 pub data Reuse { number: Number, by: ReusedBy }
 
+// A programmer may name the target's position to use, or ask for a new one.
+pub type Choice = reuse(Number) | separate
+
 // What comes before a match, for the source's positions. A link has the target's number.
-pub data Guide { links: Map<Number, Number> = Map() }
+pub data Guide { choices: Map<Number, Choice> = Map(), links: Map<Number, Number> = Map() }
+
+// A choice for a position that the routine doesn't use, or of one that the target doesn't have.
+pub type BadChoice = unused(Number) | undefined(Number)
 
 pub data Shortage { kind: Kind, needed: Int, free: Int }
 pub data TooFewSlots { shortages: List<Shortage> }
@@ -60,9 +66,11 @@ pub fn plan(steps: [Step], source: Layout, target: Layout, guide: Guide) -> Plan
     }
   }
 
-  // It adds nothing that the cell has already.
+  // It adds nothing that the cell has already, unless that's to be kept separate.
   claim if succeeds {
-    every _, definition in result.added { not has_match(target, definition) }
+    every to, definition in result.added {
+      not has_match(target, definition) or is_separate_slot(to, result.assigned, guide)
+    }
   }
 
   // Each slot that the steps use is either reused or assigned, and no other is.
@@ -79,7 +87,7 @@ pub fn plan(steps: [Step], source: Layout, target: Layout, guide: Guide) -> Plan
     every i in 0..steps.size { is_remapped(steps[i], result.steps[i], result) }
   }
 
-  // A slot goes by its link, or else the lowest match, and is only assigned if it has neither.
+  // A slot goes by its choice, or else its link, or else the lowest match, or else is assigned.
   claim if succeeds {
     every slot, reuse in result.reused {
       goes_to(slot, reuse.number, source, target, guide) and reuse.by == reason_for(slot, guide)
@@ -126,17 +134,22 @@ pub fn plan(steps: [Step], source: Layout, target: Layout, guide: Guide) -> Plan
   }
 
   // It's refused for the first of these that applies, and for nothing else.
+  spec is_unused = has_unused_choice(used_slots(steps), guide)
+  spec is_badly_chosen = is_unused or has_undefined_choice(target, guide)
   spec is_ambiguous = has_ambiguous(used_slots(steps), source, target)
   spec is_merged = has_merged(used_slots(steps), source, target, guide)
   spec is_short = Kind.all.any(kind => {
     count_needed(used_slots(steps), source, target, guide, kind) > count_free(target, kind)
   })
 
-  claim (fails AmbiguousSignal) == is_ambiguous
-  claim (fails PositionsMerged) == (not is_ambiguous and is_merged)
-  claim fails == (is_ambiguous or is_merged or is_short)
+  claim (fails BadChoice.unused(_)) == is_unused
+  claim (fails BadChoice) == is_badly_chosen
+  claim (fails AmbiguousSignal) == (not is_badly_chosen and is_ambiguous)
+  claim (fails PositionsMerged) == (not is_badly_chosen and not is_ambiguous and is_merged)
+  claim fails == (is_badly_chosen or is_ambiguous or is_merged or is_short)
 
   used = used_slots(steps)
+  check_choices(used, target, guide)
   reused = find_reused(used, source, target, guide)
   check_apart(reused, source)
   unmatched = used.filter(slot => not reused.has(slot))
@@ -162,7 +175,8 @@ pub fn plan(steps: [Step], source: Layout, target: Layout, guide: Guide) -> Plan
   var added = Map<Slot, Definition>()
   for slot, number in assigned {
     invariant every to, definition in added {
-      is_free(target, to) and not has_match(target, definition)
+      is_free(target, to)
+        and (not has_match(target, definition) or is_separate_slot(to, assigned, guide))
     }
 
     invariant every from, to in assigned {
@@ -185,6 +199,19 @@ fn renumbered(step: Step, reused: Map<Slot, Reuse>, assigned: Map<Slot, Number>)
   step.with_number(reused.get(slot)?.number else assigned[slot])
 }
 
+fn check_choices(used: [Slot], target: Layout, guide: Guide) {
+  in_use = Set.of(used)
+  for from, _ in guide.choices {
+    if not in_use.has(Slot { kind: :position, number: from }) { fail BadChoice.unused(from) }
+  }
+
+  for _, choice in guide.choices {
+    if choice is :reuse(to) and not target.definitions.has(Slot { kind: :position, number: to }) {
+      fail BadChoice.undefined(to)
+    }
+  }
+}
+
 // Returns where each of the `used` slots goes, unless it needs a new one.
 fn find_reused(used: [Slot], source: Layout, target: Layout, guide: Guide) -> Map<Slot, Reuse> {
   matched = find_matches(used, source, target)
@@ -198,7 +225,11 @@ fn find_reused(used: [Slot], source: Layout, target: Layout, guide: Guide) -> Ma
 
 fn Guide.reuse_for(self, slot: Slot, lowest_match: Number?) -> Reuse? {
   if slot.kind == :position {
-    if @links.get(slot.number) is some(number) { return Reuse { number, by: :link } }
+    match @choices.get(slot.number) {
+      some(:reuse(number)) => return Reuse { number, by: :choice }
+      some(:separate) => return none
+      none => if @links.get(slot.number) is some(number) { return Reuse { number, by: :link } }
+    }
   }
 
   Reuse { number: try lowest_match, by: :match }
@@ -472,17 +503,33 @@ spec fn count_free(cell: Layout, kind: Kind) -> Int {
   })
 }
 
+spec fn has_unused_choice(used: [Slot], guide: Guide) -> Bool {
+  any number, _ in guide.choices { not used.has(Slot { kind: :position, number }) }
+}
+
+spec fn has_undefined_choice(target: Layout, guide: Guide) -> Bool {
+  any _, choice in guide.choices {
+    choice is :reuse(number) and not target.definitions.has(Slot { kind: :position, number })
+  }
+}
+
+spec fn choice_of(slot: Slot, guide: Guide) -> Choice? {
+  if slot.kind == :position { guide.choices.get(slot.number) } else { none }
+}
+
 spec fn link_of(slot: Slot, guide: Guide) -> Number? {
   if slot.kind == :position { guide.links.get(slot.number) } else { none }
 }
 
 spec fn reason_for(slot: Slot, guide: Guide) -> ReusedBy {
+  if choice_of(slot, guide) is not none { return :choice }
   if link_of(slot, guide) is not none { :link } else { :match }
 }
 
 // Whether the guide sends this slot of the source's to that number in the target.
 spec fn is_guided_to(slot: Slot, number: Number, guide: Guide) -> Bool {
-  link_of(slot, guide) == number
+  choice = choice_of(slot, guide) else return link_of(slot, guide) == number
+  choice == :reuse(number)
 }
 
 spec fn is_lowest_match(slot: Slot, number: Number, source: Layout, target: Layout) -> Bool {
@@ -503,9 +550,17 @@ spec fn goes_to(slot: Slot, number: Number, source: Layout, target: Layout, guid
 }
 
 spec fn needs_slot(slot: Slot, source: Layout, target: Layout, guide: Guide) -> Bool {
+  if choice_of(slot, guide) is some(choice) { return choice == :separate }
   link_of(slot, guide) is none
     and source.definitions.get(slot) is some(wanted)
     and not has_match(target, wanted)
+}
+
+// Whether the target's slot was assigned to a position that's to be kept separate.
+spec fn is_separate_slot(to: Slot, assigned: Map<Slot, Number>, guide: Guide) -> Bool {
+  any from, number in assigned {
+    to == Slot { kind: from.kind, number } and choice_of(from, guide) == Choice.separate
+  }
 }
 
 spec fn count_needed(

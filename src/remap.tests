@@ -147,3 +147,23 @@ test "an ambiguous signal is refused before merged positions are" {
     linking([(2, 3)]),
   ) fails AmbiguousSignal { .. }
 }
+
+fn choosing(choices: [(Number, Choice)]) -> Guide { Guide { choices: Map.of_pairs(choices) } }
+
+test "a choice comes before a link and a match, and only guides a position" {
+  source = cell([(1, position("home", 0)), (1, tool("hand", 0, 1))])
+  target = cell([(1, position("home", 0)), (2, position("wait", 5)), (3, tool("hand", 0, 1))])
+  links = each(linking([]), linking([(1, 1)])).links
+  expect numbers_after(source, target, Guide { ..choosing([(1, :reuse(2))]), links }) == [2, 3]
+  expect numbers_after(source, target, Guide { ..choosing([(1, :separate)]), links }) == [3, 3]
+}
+
+test "a choice is refused as unused first, then as undefined, and both before an ambiguous signal" {
+  source = cell([(1, position("a", 0)), (2, input("a")), (3, input("A"))])
+  target = cell([(1, tool("hand", 0, 1))])
+  unused = choosing([(1, :reuse(1)), (2, each(Choice.separate, Choice.reuse(1)))])
+  expect numbers_after(source, target, unused) fails BadChoice.unused(2)
+
+  // The copy would fill position 1, but it can't be chosen until then.
+  expect numbers_after(source, target, choosing([(1, :reuse(1))])) fails BadChoice.undefined(1)
+}
