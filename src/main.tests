@@ -1022,7 +1022,7 @@ test "a position's link leads to one cell, and never on through it" {
   with_server(() => {
     factory = open_factory()
     (original, b) = (factory.add_moves(1)[0], factory.cell_b)
-    c = factory.supervisor.post("/cells", new_cell("C")).int_at("id")
+    c = factory.add_cell("C")
     expect origin_of(factory.try_copy(factory.copy_to_b(original), c)) == ["1→1 new"]
     expect factory.teach(c, 1, "5").status() == 204
     expect shown_by(factory.preview(original, into(c))) == ["1→2 new [1]"]
@@ -1141,6 +1141,144 @@ test "a chosen position is left as it was, and holds up a release only if it's u
       expect factory.steps(id) == [move_to(to)] and factory.slots(b).body == before
       expect outcome_of(factory.release(id)) == outcome
     }
+  })
+}
+
+fn Factory.add_cell(self, name: Str, size: Int = 20) -> Int {
+  @supervisor.post("/cells", new_cell(name, size)).int_at("id")
+}
+
+// Adds positions, each with its number, name and x.
+fn Factory.define_all(self, cell: Int, positions: [(Number, Str, Str)]) {
+  for (number, name, x) in positions { @define(cell, number, position(name, x)) }
+}
+
+fn Factory.delete(self, path: Str) { expect @programmer.delete(path).status() == 204 }
+
+// Copies two routines that share positions into B, and teaches them once. Returns both originals.
+fn Factory.expect_taught_once(self, a: Int, b: Int) -> (Int, Int) {
+  @define_all(a, [(1, "原点", "0"), (7, "取る", "100"), (8, "置く", "200")])
+  r = @add_routine(a, "R", [move_to(1), move_to(7)])
+  s = @add_routine(a, "S", [move_to(8), move_to(7), move_to(1)])
+  first = @try_copy(r, b)
+  expect origin_of(first) == ["1→1 new", "7→2 new"]
+  for (number, x) in [(1, "5"), (2, "105")] {
+    expect @teach(b, number, x).status() == 204 and @confirm(b, number, x).status() == 204
+  }
+
+  r_in_b = first.int_at("routine.id")
+  expect @release(r_in_b).status() == 200
+  taught = @slots(b)
+
+  second = @try_copy(s, b)
+  expect origin_of(second) == ["8→3 new", "7→2 link", "1→1 link"]
+  expect @review(second.int_at("routine.id")).json_at("needs_teaching") == "[3]"
+  expect @slots(b).int_at("items.size") == 3 and @review(r_in_b).contains("released_at")
+  for item in ["items.0", "items.1"] { expect @slots(b).json_at(item) == taught.json_at(item) }
+  expect shown_by(@preview(r_in_b, into(a))) == ["1→2 new [1]", "2→3 new [7]"]
+  (r, s)
+}
+
+fn Factory.expect_teaching_ends_link(self, s: Int, a: Int, b: Int) {
+  expect @teach(a, 7, "100").status() == 204
+  preview = @preview(s, into(b))
+  expect shown_by(preview) == ["8→3 link", "7→4 new [2]", "1→1 link"]
+  expect preview.json_at("needs_teaching") == "[3,4]"
+    and preview.json_at("needs_confirming") == "[]"
+  expect @slots(b).int_at("items.size") == 3
+  expect @programmer.get("/cells/{b}/routines").int_at("items.size") == 2
+  expect @refusal(s, json.object().put("cell_id", b)) == "name_taken"
+  expect origin_of(@copy_with(s, into(b))) == ["8→3 link", "7→4 new", "1→1 link"]
+}
+
+fn Factory.expect_only_reuse_links(self, r: Int, b: Int) {
+  chosen = @copy_with(r, reusing(into(b), [(7, 2)]))
+  expect origin_of(chosen) == ["1→1 link", "7→2 choice"]
+  expect @review(chosen.int_at("routine.id")).json_at("needs_teaching") == "[]"
+  @delete("/routines/{chosen.int_at("routine.id")}")
+  expect origin_of(@copy_with(r, into(b).raw("separate", "[1]"))) == ["1→5 new", "7→2 link"]
+  expect shown_by(@preview(r, into(b))) == ["1→1 link", "7→2 link"]
+}
+
+// Returns R, which it has deleted and added again.
+fn Factory.expect_freeing_ends_links(self, r: Int, s: Int, a: Int) -> Int {
+  c = @add_cell("C")
+  @delete("/routines/{@try_copy(r, c).int_at("routine.id")}")
+  @delete("/cells/{c}/slots/position/2")
+  @define(c, 2, position("退避", "900"))
+  expect origin_of(@try_copy(r, c)) == ["1→1 link", "7→3 new"]
+
+  expect @teach(c, 1, "6").status() == 204
+  for id in [r, s] { @delete("/routines/{id}") }
+  @delete("/cells/{a}/slots/position/1")
+  @define(a, 1, position("原点", "0"))
+  again = @add_routine(a, "R", [move_to(1), move_to(7)])
+  expect shown_by(@preview(again, into(c))) == ["1→4 new [1]", "7→3 link"]
+  again
+}
+
+fn Factory.expect_refusals_leave_no_link(self, r: Int) {
+  d = @add_cell("D", 2)
+  @define_all(d, [(1, "HOME", "50"), (2, "取る", "100")])
+  expect @refusal(r, reusing(into(d), [(1, 1)]).raw("separate", "[1]")) == "400"
+  expect @refusal(r, reusing(into(d), [(8, 1)])) == "position_unused"
+  expect @refusal(r, reusing(into(d), [(1, 3)])) == "slot_undefined"
+  expect @refusal(r, reusing(into(d), [(1, 2)])) == "positions_merged"
+  expect @refusal(r, reusing(into(d), [(1, 1)]).raw("separate", "[7]")) == "too_few_slots"
+  expect @refusal(r, into(d)) == "too_few_slots"
+
+  expect origin_of(@copy_with(r, reusing(into(d), [(1, 1)]))) == ["1→1 choice", "7→2 match"]
+  expect @teach(d, 2, "101").status() == 204
+  expect shown_by(@preview(r, into(d))) == ["1→1 link", "7→2 link"]
+}
+
+test "routines that share positions are taught once, for as long as the links last" {
+  with_server(() => {
+    factory = open_factory(size_of_b: 20)
+    (a, b) = (factory.cell_a, factory.cell_b)
+    (r, s) = factory.expect_taught_once(a, b)
+    factory.expect_teaching_ends_link(s, a, b)
+    factory.expect_only_reuse_links(r, b)
+    factory.expect_refusals_leave_no_link(factory.expect_freeing_ends_links(r, s, a))
+  })
+}
+
+test "identical positions share a match, unless one is kept separate or they're linked apart" {
+  with_server(() => {
+    factory = open_factory()
+    (e, f, g) = (factory.add_cell("E"), factory.add_cell("F"), factory.add_cell("G"))
+    factory.define_all(e, [(1, "待機", "0"), (2, "待機", "0")])
+    factory.define(e, 3, output("ハンド閉"))
+    factory.define(f, 9, position("待機", "0"))
+    id = factory.add_routine(e, "R", [move_to(1), move_to(2), turn_on(3)])
+
+    preview = factory.preview(id, into(f))
+    expect shown_by(preview) == ["1→9 match", "2→9 match", "output 3→1 new"]
+    expect preview.json_at("needs_teaching") == "[9]"
+    expect preview.json_at("needs_confirming") == `[{"kind":"output","number":1}]`
+    expect shown_by(factory.preview(id, into(f).raw("separate", "[2]")))
+      == ["1→9 match", "2→1 new [9]", "output 3→1 new"]
+
+    expect factory.copy_with(id, into(g)).status() == 201
+    expect origin_of(factory.copy_with(id, into(g))) == ["1→1 link", "2→2 link", "output 3→1 match"]
+  })
+}
+
+test "two positions may be linked to one slot, but no one copy puts both there" {
+  with_server(() => {
+    factory = open_factory()
+    (h, i) = (factory.add_cell("H"), factory.add_cell("I"))
+    factory.define_all(h, [(1, "上", "1"), (2, "下", "2")])
+    factory.define(i, 6, position("中", "3"))
+    for from in 1..=2 {
+      one = factory.add_routine(h, "R{from}", [move_to(from)])
+      expect origin_of(factory.copy_with(one, reusing(into(i), [(from, 6)]))) == ["{from}→6 choice"]
+    }
+
+    both = factory.add_routine(h, "both", [move_to(1), move_to(2)])
+    expect factory.refusal(both, into(i)) == "positions_merged"
+    expect origin_of(factory.copy_with(both, into(i).raw("separate", "[2]")))
+      == ["1→6 link", "2→1 new"]
   })
 }
 
