@@ -125,6 +125,61 @@ def equipment(token, source):
     call(token, "POST", f"/routines/{copy}/release")
 
 
+def fill_positions(cell, name, x):
+    """Gives every position the same name. `x` is SQL, which may use the position's number."""
+    sql(f"""
+        insert into slot (cell_id, kind, number, name_key, is_from_copy, definition)
+        select {cell}, 'position', number, lower('{name}'), false, jsonb_set(
+          '{json.dumps(definition("position", name))}', '{{pose,x}}', to_jsonb({x}))
+        from generate_series(1, {MOST_SLOTS}) number""")
+
+
+def lines_of(token, routine, route, body):
+    """Sends a copy or a preview, and returns its lines and how many seconds it took."""
+    began = time.monotonic()
+    answer = call(token, "POST", f"/routines/{routine}/{route}", body)
+    return answer.get("origin", answer)["slots"], time.monotonic() - began
+
+
+def most_choices(token):
+    """Chooses a slot for every position, and then follows every link."""
+    source, target = add_cell(token, "all P", MOST_SLOTS), add_cell(token, "all P too", MOST_SLOTS)
+    fill_positions(source, "P", "number")
+    fill_positions(target, "P", "-number")
+    numbers = range(1, MOST_SLOTS + 1)
+    original = add_routine(token, source, "every position", [move(n) for n in numbers])
+    choices = {"reuse": [{"from": n, "to": n} for n in numbers]}
+    for route, body, reason in [
+        ("copies", choices, "choice"),
+        ("copy-preview", {"name": "linked"}, "link"),
+        ("copies", {"name": "linked"}, "link"),
+        ("copies", {"name": "chosen again", **choices}, "choice"),
+    ]:
+        lines, seconds = lines_of(token, original, route, {"cell_id": target, **body})
+        assert [(line["from"], line["to"], line["reused_by"]) for line in lines] == [
+            (n, n, reason) for n in numbers]
+        assert seconds < 10, (route, reason, seconds)
+
+    # Each new position has thousands of namesakes.
+    sql(f"delete from routine where cell_id = {target}")
+    sql(f"delete from slot where cell_id = {target} and number > 5000")
+    body = {"cell_id": target, "separate": list(range(1, 5000))}
+    half = add_routine(token, source, "half", [move(n) for n in body["separate"]])
+    lines, _ = lines_of(token, half, "copy-preview", body)
+    assert [line["namesakes"] for line in lines] == [[1, 2, 3, 4, 5]] * 4999
+
+
+def most_shared(token, target):
+    """Sends every position to one slot, so each is compared with the first, by the costliest name."""
+    source = add_cell(token, "all alike", MOST_SLOTS)
+    fill_positions(source, COSTLIEST * 100, "0")
+    numbers = range(1, MOST_SLOTS + 1)
+    original = add_routine(token, source, "alike", [move(n) for n in numbers])
+    body = {"cell_id": target, "reuse": [{"from": n, "to": 1} for n in numbers]}
+    for route in ["copy-preview", "copies"]:
+        assert [line["to"] for line in lines_of(token, original, route, body)[0]] == [1] * MOST_SLOTS
+
+
 def largest(token):
     source, target = add_cell(token, "from", MOST_SLOTS), add_cell(token, "to", MOST_SLOTS)
     fill(source, KINDS, "あ")
@@ -134,11 +189,14 @@ def largest(token):
     too_long = {"name": "too long", "steps": steps + steps[:1]}
     call(token, "POST", f"/cells/{source}/routines", too_long, expect=[400])
 
+    shown = call(token, "POST", f"/routines/{original}/copy-preview", {"cell_id": target})
+    assert shown["needs_teaching"] == list(range(1, MOST_SLOTS + 1))
     copy = call(token, "POST", f"/routines/{original}/copies", {"cell_id": target})["routine"]["id"]
     copied_steps = call(token, "GET", f"/routines/{copy}")["steps"]
     assert copied_steps == [move(i % MOST_SLOTS + 1) for i in range(MOST_STEPS)]
+    sql(f"delete from position_link where target_cell_id = {target}")  # So each has to be matched.
     again = call(token, "POST", f"/routines/{original}/copies", {"cell_id": target, "name": "again"})
-    assert not any(slot["is_new"] for slot in again["origin"]["slots"])
+    assert all(not slot["is_new"] and slot["reused_by"] == "match" for slot in again["origin"]["slots"])
     short = add_routine(token, source, "one step", [move(1)])
     copied = call(token, "POST", f"/routines/{short}/copies", {"cell_id": target})
     assert copied["origin"]["slots"][0]["to"] == MOST_SLOTS
@@ -155,6 +213,7 @@ def largest(token):
     call(token, "DELETE", f"/routines/{copy}")
 
     equipment(token, source)
+    most_shared(token, target)
 
     # These characters grow the most when a name's key is made.
     call(token, "DELETE", f"/cells/{target}/slots/input/1")
@@ -171,6 +230,7 @@ def main():
         id = call(ADMIN, "POST", "/accounts", {"name": "sato", "role": "supervisor"})["id"]
         token = call(ADMIN, "POST", f"/accounts/{id}/token")["token"]
         race(token)
+        most_choices(token)
         largest(token)
     finally:
         for server in servers:
