@@ -193,6 +193,19 @@ fn copy_routine(caller: Employee, edit tx: Tx, id: Int, new: NewCopy) -> Created
 
 // A link that the copy followed is already as it should be, and a separate position gets none.
 fn new_links(origin: Origin, new: NewCopy) -> List<Link> {
+  claim every link: Link {
+    result.has(link)
+      == (link.source_cell_id == origin.cell_id
+        and link.target_cell_id == new.cell_id
+        and not new.separate.has(link.source_number)
+        and any line in origin.slots {
+          line.kind == :position
+            and line.from == link.source_number
+            and line.to == link.target_number
+            and line.reused_by != :link
+        })
+  }
+
   separate = Set.of(new.separate)
   origin.slots
     .filter(

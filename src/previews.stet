@@ -34,6 +34,25 @@ fn preview(_: Employee, edit tx: Tx, id: Int, new: NewCopy) -> Preview {
       and result.slots.map(line => line.remapping.value) == prepared.origin.slots
   }
 
+  // It lists what a review would for the copied steps, in the target cell.
+  claim before releases.confirmed_positions(_, cell_id) { cell_id == new.cell_id }
+  claim before cell_slots.waiting_equipment(_, cell_id) { cell_id == new.cell_id }
+  claim if succeeds {
+    last copies.prepare returned prepared
+      and last releases.confirmed_positions returned numbers
+      and result.needs_teaching == releases.needs_teaching(prepared.plan.steps, numbers)
+  }
+
+  claim if succeeds {
+    last copies.prepare returned prepared
+      and last cell_slots.waiting_equipment returned slots
+      and every slot: Slot {
+        result.needs_confirming.has(slot)
+          == (prepared.plan.steps.any(step => step.slot() == slot)
+            and (slots.has(slot) or (slot.kind != :position and prepared.plan.added.has(slot))))
+      }
+  }
+
   draft = copies.prepare(edit tx, id, new)
   confirmed = releases.confirmed_positions(edit tx, new.cell_id)
 

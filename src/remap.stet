@@ -60,7 +60,7 @@ pub fn plan(steps: [Step], source: Layout, target: Layout, guide: Guide) -> Plan
             and a.position == b.position {
           steps[i].slot() is some(one)
             and steps[j].slot() is some(other)
-            and matches(source.definitions[one], source.definitions[other])
+            and (one == other or matches(source.definitions[one], source.definitions[other]))
         }
       }
     }
@@ -151,7 +151,17 @@ pub fn plan(steps: [Step], source: Layout, target: Layout, guide: Guide) -> Plan
   used = used_slots(steps)
   check_choices(used, target, guide)
   reused = find_reused(used, source, target, guide)
+  proof merged_unless_apart(used, reused, source, target, guide)
   check_apart(reused, source)
+  prove every slot, reuse in reused {
+    target.definitions.has(Slot { kind: slot.kind, number: reuse.number })
+  }
+
+  prove every slot, reuse in reused {
+    holds_match(target, Slot { kind: slot.kind, number: reuse.number }, source.definitions[slot])
+      or is_guided_to(slot, reuse.number, guide)
+  }
+
   unmatched = used.filter(slot => not reused.has(slot))
   prove every kind: Kind {
     unmatched.count(slot => slot.kind == kind) == count_needed(used, source, target, guide, kind)
@@ -172,13 +182,67 @@ pub fn plan(steps: [Step], source: Layout, target: Layout, guide: Guide) -> Plan
 
   assigned = assign_free(unmatched, target)
 
+  added = definitions_for(assigned, source)
+  copied = steps.map(step => renumbered(step, reused, assigned))
+  prove every i in 0..steps.size {
+    differ_only_in_number(steps[i], copied[i])
+      and if steps[i].slot() is some(from) {
+        copied[i].slot() is some(to)
+          and to.kind == from.kind
+          and if reused.get(from) is some(reuse) {
+            to.number == reuse.number and target.definitions.has(to)
+          } else {
+            assigned.get(from) == to.number
+              and added.get(to) == source.definitions.get(from)
+              and not target.definitions.has(to)
+          }
+      } else {
+        copied[i].slot() is none
+      }
+  }
+
+  prove every a, one in reused {
+    every b, other in reused {
+      if a != b and a.kind == :position and b.kind == :position and one.number == other.number {
+        not are_different_positions(a, b, source)
+          and matches(source.definitions[a], source.definitions[b])
+      }
+    }
+  }
+
+  prove every i in 0..steps.size {
+    if copied[i] is :move(to) {
+      steps[i].slot() is some(from)
+        and from.kind == :position
+        and if target.definitions.has(Slot { kind: :position, number: to.position }) {
+          reused.get(from)?.number == to.position
+        } else {
+          assigned.get(from) == to.position
+        }
+    }
+  }
+
+  Plan { steps: copied, reused, assigned, added }
+}
+
+// What each newly assigned slot of the target's is filled with.
+fn definitions_for(assigned: Map<Slot, Number>, source: Layout) -> Map<Slot, Definition> {
+  proved require every slot, number in assigned {
+    source.definitions.has(slot) and every other, its_number in assigned {
+      other == slot or other.kind != slot.kind or its_number != number
+    }
+  }
+
+  claim every from, number in assigned {
+    result.get(Slot { kind: from.kind, number }) == source.definitions.get(from)
+  }
+
+  claim every to, _ in result {
+    any from, number in assigned { to == Slot { kind: from.kind, number } }
+  }
+
   var added = Map<Slot, Definition>()
   for slot, number in assigned {
-    invariant every to, definition in added {
-      is_free(target, to)
-        and (not has_match(target, definition) or is_separate_slot(to, assigned, guide))
-    }
-
     invariant every from, to in assigned {
       _rest.has(from)
         or added.get(Slot { kind: from.kind, number: to }) == source.definitions.get(from)
@@ -191,7 +255,7 @@ pub fn plan(steps: [Step], source: Layout, target: Layout, guide: Guide) -> Plan
     added[Slot { kind: slot.kind, number }] = source.definitions[slot]
   }
 
-  Plan { steps: steps.map(step => renumbered(step, reused, assigned)), reused, assigned, added }
+  added
 }
 
 fn renumbered(step: Step, reused: Map<Slot, Reuse>, assigned: Map<Slot, Number>) -> Step {
@@ -200,6 +264,9 @@ fn renumbered(step: Step, reused: Map<Slot, Reuse>, assigned: Map<Slot, Number>)
 }
 
 fn check_choices(used: [Slot], target: Layout, guide: Guide) {
+  claim (fails BadChoice.unused(_)) == has_unused_choice(used, guide)
+  claim fails == (has_unused_choice(used, guide) or has_undefined_choice(target, guide))
+
   in_use = Set.of(used)
   for from, _ in guide.choices {
     if not in_use.has(Slot { kind: :position, number: from }) { fail BadChoice.unused(from) }
@@ -214,9 +281,33 @@ fn check_choices(used: [Slot], target: Layout, guide: Guide) {
 
 // Returns where each of the `used` slots goes, unless it needs a new one.
 fn find_reused(used: [Slot], source: Layout, target: Layout, guide: Guide) -> Map<Slot, Reuse> {
+  require used.all(slot => source.definitions.has(slot))
+  proved require every i in 0..used.size {
+    every j in 0..i { used[j] != used[i] }
+  }
+
+  claim fails == has_ambiguous(used, source, target)
+  claim if succeeds {
+    every slot in used { result.has(slot) != needs_slot(slot, source, target, guide) }
+  }
+
+  claim if succeeds {
+    every slot, reuse in result {
+      used.has(slot)
+        and goes_to(slot, reuse.number, source, target, guide)
+        and reuse.by == reason_for(slot, guide)
+    }
+  }
+
   matched = find_matches(used, source, target)
   var reused = Map<Slot, Reuse>()
-  for slot in used {
+  for index, slot in used {
+    invariant every done in used[..index] {
+      reused.get(done) == guide.reuse_for(done, matched.get(done))
+    }
+
+    invariant every done, _ in reused { used[..index].has(done) }
+
     if guide.reuse_for(slot, matched.get(slot)) is some(reuse) { reused[slot] = reuse }
   }
 
@@ -237,8 +328,22 @@ fn Guide.reuse_for(self, slot: Slot, lowest_match: Number?) -> Reuse? {
 
 // Fails if two positions that don't match would share a slot.
 fn check_apart(reused: Map<Slot, Reuse>, source: Layout) {
+  require reused.all((slot, _) => source.definitions.has(slot))
+  claim succeeds == are_apart(reused, source)
+
   var first_in = Map<Number, Slot>()
   for slot, reuse in reused {
+    invariant every number, first in first_in {
+      first.kind == :position and reused.get(first)?.number == number
+    }
+
+    invariant every done, its in reused {
+      _rest.has(done)
+        or done.kind != :position
+        or (first_in.get(its.number) is some(first)
+          and (first == done or matches(source.definitions[first], source.definitions[done])))
+    }
+
     if slot.kind != :position { continue }
     first = first_in.get_or_insert(reuse.number, slot)
     if first != slot and not is_match(source.definitions[first], source.definitions[slot]) {
@@ -542,6 +647,7 @@ spec fn is_lowest_match(slot: Slot, number: Number, source: Layout, target: Layo
 
 // Whether the slot should reuse the one that the target has at that number.
 spec fn goes_to(slot: Slot, number: Number, source: Layout, target: Layout, guide: Guide) -> Bool {
+  opaque
   if reason_for(slot, guide) == :match {
     is_lowest_match(slot, number, source, target)
   } else {
@@ -575,6 +681,7 @@ spec fn count_needed(
 
 // Two positions that are used, and that don't match, go to the same one in the target.
 spec fn has_merged(used: [Slot], source: Layout, target: Layout, guide: Guide) -> Bool {
+  opaque
   any a in used {
     any b in used {
       are_different_positions(a, b, source) and any number: Number {
@@ -584,8 +691,18 @@ spec fn has_merged(used: [Slot], source: Layout, target: Layout, guide: Guide) -
   }
 }
 
+spec fn are_apart(reused: Map<Slot, Reuse>, source: Layout) -> Bool {
+  every a, one in reused {
+    every b, other in reused {
+      one.number != other.number or not are_different_positions(a, b, source)
+    }
+  }
+}
+
 spec fn are_different_positions(a: Slot, b: Slot, cell: Layout) -> Bool {
-  a.kind == :position
+  opaque
+  a != b
+    and a.kind == :position
     and b.kind == :position
     and cell.definitions.get(a) is some(one)
     and cell.definitions.get(b) is some(other)
@@ -660,5 +777,26 @@ spec fn differ_only_in_number(a: Step, b: Step) -> Bool {
     (:wait_for_input(x), :wait_for_input(y)) => x.is_on == y.is_on
     (:pause(x), :pause(y)) => x == y
     else => false
+  }
+}
+
+proof fn merged_unless_apart(
+  used: [Slot],
+  reused: Map<Slot, Reuse>,
+  source: Layout,
+  target: Layout,
+  guide: Guide,
+) {
+  require every slot in used { reused.has(slot) != needs_slot(slot, source, target, guide) }
+  require every slot, reuse in reused {
+    used.has(slot) and goes_to(slot, reuse.number, source, target, guide)
+  }
+
+  claim are_apart(reused, source) == not has_merged(used, source, target, guide)
+
+  prove every slot in used {
+    every number: Number {
+      goes_to(slot, number, source, target, guide) == (reused.get(slot)?.number == number)
+    }
   }
 }
