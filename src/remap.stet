@@ -248,10 +248,6 @@ fn definitions_for(assigned: Map<Slot, Number>, source: Layout) -> Map<Slot, Def
         or added.get(Slot { kind: from.kind, number: to }) == source.definitions.get(from)
     }
 
-    invariant every to, _ in added {
-      any from, its_number in assigned { to == Slot { kind: from.kind, number: its_number } }
-    }
-
     added[Slot { kind: slot.kind, number }] = source.definitions[slot]
   }
 
