@@ -1,6 +1,6 @@
 # Copying robot cell programs
 
-An HTTP service, on Postgres, that copies a robot routine from one work cell to another. It reuses the positions, tools and signals that the target cell already has, puts the rest in free slots, and rewrites the routine's steps. A supervisor releases the copy once each position that it uses is confirmed in that cell, and so is each of its tools and signals that a copy put there. NOTES.md has the rules.
+An HTTP service, on Postgres, that copies a robot routine from one work cell to another. It reuses the positions, tools and signals that the target cell already has, puts the rest in free slots, and rewrites the routine's steps. It remembers where each position went, so one that has been taught is reused by later copies. A programmer can choose otherwise, and preview a copy first. A supervisor releases the copy once each position that it uses is confirmed in that cell, and so is each of its tools and signals that a copy put there. NOTES.md has the rules.
 
 ## Running it
 Postgres 14 or later has to be installed.
@@ -49,7 +49,7 @@ An account is a `programmer`, a `supervisor` or an `admin`. "Any" means any of t
 | `DELETE /cells/:id/slots/:kind/:number` | Any | Frees a slot that no routine uses |
 | `POST`, `GET /cells/:id/routines` | Any | Adds a routine of up to 10,000 steps, or lists the cell's |
 | `GET`, `DELETE /routines/:id` | Any | Shows a routine with its steps, or deletes it |
-| `POST /routines/:id/copies` | Any | Copies it to `cell_id`, under a new `name` if that's given |
+| `POST /routines/:id/copies` | Any | Copies it to `cell_id`, under a new `name` if that's given, and with any choices in `reuse` and `separate` |
 | `POST /routines/:id/copy-preview` | Any | Takes a copy's body, and shows the `slots`, `needs_teaching` and `needs_confirming` that the copy would have, or its refusal. A new position's `namesakes` are the lowest five of the target's positions with that name |
 | `GET /routines/:id/review` | Any | Shows its slots, the positions in `needs_teaching`, the waiting tools and signals in `needs_confirming`, and how a copy was remapped |
 | `PUT /cells/:id/slots/position/:number/pose` | Any | Records the pose that was taught on the robot |
@@ -61,22 +61,30 @@ An account is a `programmer`, a `supervisor` or an `admin`. "Any" means any of t
 - A definition has a `kind` and a `name`. A `position` also has a `pose`, and a `tool` has an `offset`, which is a pose, and a `payload_kg`. A signal's kind is `input` or `output`. A pose is in millimeters and degrees, with up to three decimal places.
 - A listed slot has `is_waiting`. That's true for an unconfirmed position, and for a tool or a signal that a copy added and that no supervisor has confirmed.
 - A step's `type` is `move` (`position`, `motion` of `joint` or `linear`, `speed_percent`), `select_tool` (`tool`), `set_output` (`output`, `is_on`), `wait_for_input` (`input`, `is_on`) or `pause` (`milliseconds`).
+- In a copy's body, `"reuse": [{"from": 7, "to": 12}]` uses the target's position 12 for the source's 7, and `"separate": [8]` gives the source's 8 a new slot. Any other position follows its link from an earlier copy, or else takes the lowest match, or else a new slot. Each line of `origin.slots` that isn't new says which in `reused_by`: `choice`, `link` or `match`.
 - A list has `items`, and a `next` to pass as `?after=` if there are more.
-- A refusal has an `error` in words. A 409 also has a `code`: `too_few_slots`, `ambiguous_signal`, `name_taken`, `same_cell`, `slot_occupied`, `beyond_capacity`, `slot_undefined`, `slot_in_use`, `pose_differs`, `definition_differs`, `unconfirmed_positions`, `unconfirmed_equipment`, `released` or `token_is_setting`.
+- A refusal has an `error` in words. A 409 also has a `code`: `too_few_slots`, `ambiguous_signal`, `positions_merged`, `position_unused`, `name_taken`, `same_cell`, `slot_occupied`, `beyond_capacity`, `slot_undefined`, `slot_in_use`, `pose_differs`, `definition_differs`, `unconfirmed_positions`, `unconfirmed_equipment`, `released` or `token_is_setting`.
 - To retry a write safely, send it with the same `Idempotency-Key` header.
 
 ## What's proved, and what isn't
-**Proved,** for any routine and cells, of the plan that a copy works out:
+**Proved,** for any routine, cells, choices and links, of the plan that a copy works out:
 - It only fills slots that the target cell has, that are free and that the copied steps use. No two of the original's slots share a new one.
-- It has the original's steps in their order, with only their slot numbers changed. Each step's slot holds a matching definition: a signal of the same name and direction, or a position or a tool of the same name and measurements.
-- It adds nothing that the target already has a match for, and reuses the lowest match.
+- It has the original's steps in their order, with only their slot numbers changed. Each step's slot holds a matching definition: a signal of the same name and direction, or a position or a tool of the same name and measurements. The only exception is a position that goes to the existing one that its choice or its link names.
+- A position goes by its choice, or else its link, or else the lowest match, or else takes a new slot. A tool or a signal takes the lowest match, or else a new slot. So it adds nothing that the target has a match for, except a position that's kept separate.
+- Two positions that don't match each other never share a slot.
 - It takes the lowest free numbers, in the order that the steps first use them.
-- It's refused as ambiguous if, and only if, the routine uses a signal that has two matches in the target, or two signals that match each other. So a signal that it reuses is the only match.
-- Otherwise it's refused if, and only if, some kind has fewer free slots than the routine has unmatched ones.
+- It's refused for the first of these that applies, and for nothing else:
+  1. A choice is for a position that the routine doesn't use.
+  2. A choice is of a position that the target doesn't have.
+  3. The routine uses a signal that has two matches in the target, or two signals that match each other. So a signal that it reuses is the only match.
+  4. Two positions that don't match would go to one slot.
+  5. Some kind has fewer free slots than the routine needs new ones.
 
 **Proved** of the routes:
-- A copy is planned from what was read for that routine, its own cell and the cell that was asked for. The plan's slots and steps go unaltered to the code that saves them in that cell, with the slots marked as a copy's. A copy that succeeds has called the code that saves its slots, its routine and its origin, and it writes in no other way.
-- The remapping that a copy saves and replies with has one line for each slot that the original uses. That has the number that the copied steps use in its place, and says that it's new just when the copy fills it.
+- A copy is planned from what was read for that routine, its own cell, the cell that was asked for and the links from the one to the other, with just the choices that were sent. The plan's slots and steps go unaltered to the code that saves them in that cell, with the slots marked as a copy's. A copy that succeeds has called the code that saves its slots, its routine, its origin and its links, and it writes in no other way.
+- The remapping that a copy saves and replies with has one line for each slot that the original uses. That has the number that the copied steps use in its place, says that it's new just when the copy fills it, and otherwise gives the plan's reason for reusing it.
+- The links that a copy passes to be saved are those from each of its positions to the slot that it got, apart from any that was kept separate or that followed its link.
+- A preview is planned by the same function as a copy, and only succeeds if that does. It shows that plan's remapping. Its `needs_teaching` is worked out as a review's is, and its `needs_confirming` has the tools and signals that the copy would use and that it would add or that were read as waiting. The compiler checks that it saves nothing.
 - A release reads the routine, and its own cell's confirmed positions and waiting tools and signals. If those reads succeed, it goes ahead if, and only if, the routine is unreleased, every position that it moves to was read as confirmed, and no slot that it uses was read as waiting. No other route calls the code that releases.
 - A review's `needs_teaching` is exactly the positions that the routine moves to, and that aren't among those read as confirmed in its cell. Its `needs_confirming` is exactly the slots that it uses and that were read as waiting there, once each, in order of first use.
 - A route that asks for a supervisor lets in that role, and no other, once their token has been checked.
@@ -85,6 +93,7 @@ An account is a `programmer`, a `supervisor` or an `admin`. "Any" means any of t
 
 **Checked by the database on every write,** whichever route makes it:
 - A slot has one definition, and can't be freed and refilled in one transaction. Only a position's pose can be changed, and that ends its confirmation.
+- A link joins two positions that exist, and a position has at most one for each other cell. It's deleted when either slot is freed, or when its source's pose is recorded, even the same pose.
 - A routine's steps and cell never change, and a released one isn't deleted.
 - The table of the slots that each routine uses lists exactly those in its steps. Going by that table, a slot isn't freed while a routine uses it, and no released routine uses an unconfirmed position or a waiting tool or signal.
 - A slot's mark that a copy added it never changes, so only a confirmation of that slot ends its wait.
@@ -93,11 +102,12 @@ An account is a `programmer`, a `supervisor` or an `admin`. "Any" means any of t
 - The account that's recorded as confirming or releasing is a supervisor's. That it's the caller's is only tested.
 
 **Only tested:**
-- The SQL that reads and saves, and the routes' other refusals. The server has to agree with a plain model (src/model.tests) over 24 drawn sequences of 160 requests, and over nine pairs of requests that race.
+- The SQL that reads and saves, and the routes' other refusals. The server has to agree with a plain model (src/model.tests) over 32 drawn sequences of 160 requests, and over ten pairs of requests that race. In those sequences each copy is previewed first, and the stored links are compared after every request.
+- A preview's `namesakes`, and the order of its `needs_confirming`. That a position can't be named twice, and where `same_cell` and `name_taken` come among the refusals.
 - A slot's `is_waiting`, that a confirmation is refused unless the definition matches, and the order of a release's refusals.
 - Who is signed in, and which routes ask for a supervisor or an admin. A test that finds every route by itself checks that no request from a programmer or an admin confirms a slot, or changes a released routine or a slot that it uses.
 - That every route refuses a token that was revoked or replaced while the request was arriving.
-- That an upgrade keeps stored names, leaves stored tools and signals not waiting, and lets nothing new take a stored name's twin.
+- That an upgrade keeps stored names, leaves stored tools and signals not waiting, shows what older copies reused as `match`, and lets nothing new take a stored name's twin.
 - Which names are accepted, the name that a copy gets, and the codes and numbers in a copy's refusals.
 - That a copy is saved whole or not at all, through crashes, retries and races.
-- The real program. test/real_size.py races two servers, and runs the largest cell and routine, with the names that are slowest to compare. That copy takes about five seconds.
+- The real program. test/real_size.py races two servers, and runs the largest cell and routine, with the names that are slowest to compare. That copy takes about five seconds. One with 9,999 choices or links, and short names, takes about one.

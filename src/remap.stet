@@ -181,9 +181,10 @@ pub fn plan(steps: [Step], source: Layout, target: Layout, guide: Guide) -> Plan
   }
 
   assigned = assign_free(unmatched, target)
-
   added = definitions_for(assigned, source)
   copied = steps.map(step => renumbered(step, reused, assigned))
+
+  // Each copied step has either a slot that the target had, or a new one that it didn't.
   prove every i in 0..steps.size {
     differ_only_in_number(steps[i], copied[i])
       and if steps[i].slot() is some(from) {
@@ -201,6 +202,7 @@ pub fn plan(steps: [Step], source: Layout, target: Layout, guide: Guide) -> Plan
       }
   }
 
+  // So two positions can only share a slot if both were reused, and then they match.
   prove every a, one in reused {
     every b, other in reused {
       if a != b and a.kind == :position and b.kind == :position and one.number == other.number {
