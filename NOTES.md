@@ -1,7 +1,7 @@
 # Notes
 
 ## Open questions about the spec
-None.
+- Should a shift be able to move a position that a released routine uses? The ticket on shifts doesn't mention releases, confirmations or links. Rule 5 forbids it, so such a shift gets 409 `released`, and a supervisor has to withdraw the routine first. A shift counts as teaching each position that it moves, so those have to be confirmed again, and the links from them end.
 
 ## Rules that must always hold
 1. A copy never overwrites an occupied slot, or changes a routine that's already in the cell.
@@ -14,9 +14,11 @@ None.
 8. No released routine uses a waiting tool or signal. One that a copy adds waits, even if other copies reuse it or that copy is deleted.
 9. Only a supervisor's confirmation of that very slot ends its wait. A confirmation never travels with a copy, or outlasts the freeing of its slot.
 10. A copy never adds a signal that has a match, and never guesses between two.
-11. A link never outlasts the freeing of either slot, or the teaching of its source.
+11. A link never outlasts the freeing of either slot, or the teaching or shifting of its source.
 12. Two positions that don't match each other never share a slot in a copy.
 13. A preview changes nothing, and a copy made straight after it does just what it showed.
+14. A shift moves all of its positions by exactly the offset, or moves none.
+15. A shift never moves a position that's in `except`, or one that the routine doesn't use.
 
 ## Other rules that a user would notice
 - Names are compared without regard to case, outer spaces or width, so ﾊﾝﾄﾞ is ハンド. A circled or raised digit is the plain one, so 弁① is 弁1. Hiragana and katakana stay different, and a space inside a name counts, as does a variation selector.
@@ -41,6 +43,9 @@ None.
 - A routine's steps, a tool, a signal and a cell can't be edited. To change a routine, delete it and add another. A routine can't call another.
 - Deleting a routine leaves its slots defined, even those that its copy added. A released routine can't be deleted.
 - Recording a pose makes the position unconfirmed, even if the pose is the same. It changes the position for every unreleased routine in the cell that uses it, and is refused if a released one does.
+- A shift records a pose for each position that it moves, with all that follows from that. The positions that it leaves keep their confirmations and links. So a released routine only stands in its way by using a position that would move, and one that moves nothing succeeds even for a released routine.
+- A shift's 400 comes before its 404, and its 409s come in this order: `position_unused`, `out_of_range`, `released`. `position_unused` is about the first such position in `except`. `released` is about the first in order of use, and the released routine with the lowest id that uses it.
+- A shift gets 400 if its `except` is null, or has a number that no slot can have, such as 0.
 - A position is confirmed for all tools, so a copy that brings a new tool leaves it confirmed.
 - A position that's defined by hand also starts unconfirmed.
 - Withdrawing a routine that isn't released does nothing. Only the latest confirmation and release are kept.
