@@ -669,6 +669,19 @@ test "a released routine is left alone until a supervisor withdraws it" {
   })
 }
 
+test "a teaching that's refused names the first released routine that uses the position" {
+  with_server(() => {
+    factory = open_factory()
+    a = factory.cell_a
+    _ = factory.add_moves(1)
+    others = ["S", "T"].map(name => factory.add_routine(a, name, [move_to(1)]))
+    expect factory.confirm(a, 1, "1").status() == 204
+    for id in reverse others { expect factory.release(id).status() == 200 }
+    expect factory.teach(a, 1, "2").text_at("error")
+      == "routine {others[0]} is released and uses that position"
+  })
+}
+
 test "the database refuses to replace a slot, reorder steps or delete what's released" {
   with_server(() => {
     factory = open_factory()

@@ -2,6 +2,7 @@
 // position, a tool or a signal.
 import error
 import json { AsText }
+import sql { Row }
 import server/db { Tx }
 import server/http
 import server/verbs { Verbs }
@@ -23,25 +24,42 @@ fn find_position(edit tx: Tx, cell_id: Int, slot: Slot) -> Position {
   position
 }
 
-// The position is unconfirmed afterward, and the database ends the links from it, even if its pose
-// is the same.
 fn teach(_: Employee, edit tx: Tx, cell_id: Int, number: Number, pose: Pose) {
-  slot = Slot { kind: :position, number }
-  taught = Definition.position(Position { ..find_position(edit tx, cell_id, slot), pose })
-  released = tx.one<Int>("""
-    select id from {access.routines()}
-    where released_at is not null
-      and id in (select routine_id from {access.uses()} where {is_slot(cell_id, slot)})
-    order by id limit 1
+  _ = find_position(edit tx, cell_id, Slot { kind: :position, number })
+  record_poses(edit tx, cell_id, [NewPose { number, pose }]) catch ReleasedUse(used) {
+    fail error.conflict(
+      "routine {used.routine_id} is released and uses that position",
+      code: "released",
+    )
+  }
+}
+
+pub data NewPose { number: Number, pose: Pose }
+pub data ReleasedUse is Row { routine_id: Int, number: Number }
+
+// Each position is unconfirmed afterward, and the database ends the links from it, even if its pose
+// is the same. If released routines use any of them, it fails with the first, and records none.
+pub fn record_poses(edit tx: Tx, cell_id: Int, poses: [NewPose]) {
+  if poses.is_empty() { return }
+
+  numbers = poses.map(new => Int(new.number))
+  released = tx.all<ReleasedUse>("""
+    select min(routine_id) as routine_id, number from {access.uses()}
+    where cell_id = {cell_id} and kind = 'position' and number = any({numbers})
+      and routine_id in (select id from {access.routines()} where released_at is not null)
+    group by number
     """)
-  if released is some(id) {
-    fail error.conflict("routine {id} is released and uses that position", code: "released")
+  uses = Map.of(released, use => (use.number, use))
+  for new in poses {
+    if uses.get(new.number) is some(use) { fail use }
   }
 
+  by_number = Map.of(poses, new => ("{new.number}", new.pose))
   tx.must_change("""
     update {access.slots()}
-    set definition = {AsText(taught)}, confirmed_by = null, confirmed_at = null
-    where {is_slot(cell_id, slot)}
+    set definition = jsonb_set(definition, '\{pose}', {AsText(by_number)}::jsonb -> number::text),
+      confirmed_by = null, confirmed_at = null
+    where cell_id = {cell_id} and kind = 'position' and number = any({numbers})
     """)
 }
 
