@@ -17,6 +17,7 @@ import ./database
 import ./previews
 import ./releases
 import ./routines
+import ./shifts
 import ./teaching
 
 // A routine is only released by the route whose claims say when it may be.
@@ -30,6 +31,7 @@ fn add_routes(edit router: http.Router<Login>) {
   copies.add_routes(edit router)
   previews.add_routes(edit router)
   teaching.add_routes(edit router)
+  shifts.add_routes(edit router)
   releases.add_routes(edit router)
   router.health("/healthz", () => true)
 }

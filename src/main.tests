@@ -1325,6 +1325,198 @@ test "an older copy shows what it reused as a match, and left no links" {
   })
 }
 
+// ## Shifts
+
+fn point(x: Millimeters, y: Millimeters, z: Millimeters) -> Pose {
+  Pose { x, y, z, rx: 180, ry: 0, rz: -90 }
+}
+
+fn Factory.define_points(self, cell: Int, points: [(Number, Str, Pose)]) {
+  for (number, name, at) in points {
+    @define(cell, number, named("position", name).put("pose", at))
+  }
+}
+
+// The poses of the cell's positions, from the lowest number up.
+fn Factory.poses(self, cell: Int) -> List<Pose> {
+  listed = json.parse(@programmer.get("/cells/{cell}/slots?kind=position").json_at("items"))
+  listed.root().items().map(item => item.at("definition").at("pose").decode<Pose>())
+}
+
+fn Factory.shift(self, routine: Int, body: Str) -> Reply {
+  @programmer.post("/routines/{routine}/shift", body)
+}
+
+// Returns the status of a shift that changes nothing, or a 409's code and message.
+fn Factory.refused_shift(self, routine: Int, body: Str) -> Text {
+  before = all_rows()
+  reply = @shift(routine, body)
+  expect all_rows() == before
+  if reply.status() != 409 { return "{reply.status()}" }
+  "{reply.text_at("code")}: {reply.text_at("error")}"
+}
+
+// Shifts a routine there and back, but leaves position 1 shifted. Returns the routine.
+fn Factory.expect_shifts(self, a: Int) -> Int {
+  @define_points(a, [
+    (1, "原点", point(0, 0, 500)),
+    (7, "取る", point(100, 20, 250.5)),
+    (8, "置く", point(200, -20, 250.5)),
+    (9, "退避", point(900, 0, 0)),
+  ])
+  @define(a, 1, named("tool", "ハンド").put("offset", point(0, 0, 300)).put("payload_kg", 2))
+  steps = [:select_tool(SelectTool { tool: 1 }), move_to(8), move_to(7), move_to(1), move_to(7)]
+  r = @add_routine(a, "R", steps)
+  defined = @slots(a)
+
+  shifted = @shift(r, `{"x":15,"y":-2.5,"z":0.001}`)
+  expect shifted.status() == 200 and shifted.body == `{"shifted":[8,7,1]}`
+  expect @poses(a) == [
+    point(15, -2.5, 500.001),
+    point(115, 17.5, 250.501),
+    point(215, -22.5, 250.501),
+    point(900, 0, 0),
+  ]
+  expect @slots(a).json_at("items.4") == defined.json_at("items.4") and @steps(r) == steps
+  for index, name in ["原点", "取る", "置く", "退避"] {
+    expect @slots(a).text_at("items.{index}.definition.name") == name
+  }
+
+  expect @shift(r, `{"x":-15,"y":2.5,"z":-0.001,"except":[1]}`).json_at("shifted") == "[8,7]"
+  for item in ["items.1", "items.2"] { expect @slots(a).json_at(item) == defined.json_at(item) }
+  expect @poses(a)[0] == point(15, -2.5, 500.001)
+  r
+}
+
+fn Factory.expect_empty_shifts(self, r: Int, a: Int) {
+  pausing = @add_routine(a, "待つ", [:pause(Pause { milliseconds: 1 })])
+  before = all_rows()
+  expect @shift(r, `{"x":1,"y":0,"z":0,"except":[1,7,8]}`).body == `{"shifted":[]}`
+  expect @shift(pausing, `{"x":1,"y":0,"z":0}`).body == `{"shifted":[]}`
+  expect all_rows() == before
+}
+
+fn Factory.expect_refused_shifts(self, r: Int) {
+  for body in [
+    `{"x":0,"y":0,"z":0}`,
+    `{"x":-0.000,"y":0,"z":0}`,
+    `{"x":1,"y":0}`,
+    `{"x":0.0001,"y":0,"z":0}`,
+    `{"x":1000000.001,"y":0,"z":0}`,
+    `{"x":1,"y":0,"z":0,"rx":0}`,
+    `{"x":1,"y":0,"z":0,"except":[7,7]}`,
+    `{"x":1,"y":0,"z":0,"except":[9,1,9]}`,
+    `{"x":1,"y":0,"z":0,"except":[0]}`,
+    `{"x":1,"y":0,"z":0,"except":null}`,
+  ] {
+    expect (body, @refused_shift(r, body), @refused_shift(99, body)) == (body, "400", "400")
+  }
+
+  expect @refused_shift(r, `{"x":1,"y":0,"z":0,"except":[9]}`)
+    == "position_unused: the routine doesn't use position 9"
+  expect @refused_shift(99, `{"x":1,"y":0,"z":0}`) == "404"
+  stranger = Factory { ..copy self, programmer: anonymous() }
+  expect stranger.refused_shift(r, `{"x":1,"y":0,"z":0}`) == "401"
+}
+
+test "any account shifts each of a routine's positions once, and only in its own cell" {
+  with_server(() => {
+    var factory = open_factory(size_of_b: 20)
+    factory.programmer = each(factory.programmer, factory.supervisor, admin())
+    (a, b) = (factory.cell_a, factory.cell_b)
+    r = factory.expect_shifts(a)
+    factory.expect_empty_shifts(r, a)
+    factory.expect_refused_shifts(r)
+
+    in_a = factory.slots(a).body
+    expect factory.shift(factory.copy_to_b(r), `{"x":0,"y":40,"z":0}`).json_at("shifted")
+      == "[1,2,3]"
+    expect factory.poses(b)
+      == [point(200, 20, 250.5), point(100, 60, 250.5), point(15, 37.5, 500.001)]
+    expect factory.slots(a).body == in_a
+  })
+}
+
+test "a shift that would take one position out of range moves none" {
+  with_server(() => {
+    factory = open_factory()
+    c = factory.add_cell("C")
+    factory.define_points(c, [
+      (1, "P", point(0, 0, 0)),
+      (2, "P", point(999_990, 0, 0)),
+      (3, "P", point(999_995, 0, 0)),
+    ])
+    id = factory.add_routine(c, "R", [move_to(1), move_to(3), move_to(2)])
+    expect factory.refused_shift(id, `{"x":10.001,"y":0,"z":0}`)
+      == "out_of_range: position 3 would be beyond a pose's limits"
+    expect factory.refused_shift(id, `{"x":10.001,"y":0,"z":0,"except":[3]}`)
+      == "out_of_range: position 2 would be beyond a pose's limits"
+    expect factory.refused_shift(id, `{"x":10.001,"y":0,"z":0,"except":[4]}`)
+      == "position_unused: the routine doesn't use position 4"
+
+    expect factory.shift(id, `{"x":10,"y":0,"z":0,"except":[3]}`).json_at("shifted") == "[1,2]"
+    expect factory.poses(c) == [point(10, 0, 0), point(1_000_000, 0, 0), point(999_995, 0, 0)]
+  })
+}
+
+test "a repeated shift counts once, and two at the same time both count" {
+  with_server(() => {
+    factory = open_factory()
+    d = factory.add_cell("D")
+    factory.define_points(d, [(1, "P", point(0, 0, 0))])
+    (id, body) = (factory.add_routine(d, "R", [move_to(1)]), `{"x":0.1,"y":0,"z":0}`)
+    keyed = factory.programmer.with_header("idempotency-key", "k")
+    for _ in 0..2 {
+      expect keyed.post("/routines/{id}/shift", body).json_at("shifted") == "[1]"
+    }
+
+    expect factory.poses(d) == [point(0.1, 0, 0)]
+
+    expect simulate(only: [], () => tasks.map_index(2, _ => factory.shift(id, body).status()))
+      == [200, 200]
+    expect factory.poses(d) == [point(0.3, 0, 0)]
+  })
+}
+
+test "a shift never moves a position that a released routine uses" {
+  with_server(() => {
+    factory = open_factory()
+    (released, a) = (factory.add_released_picking(), factory.cell_a)
+    factory.define(a, 3, position("置く", "0"))
+    draft = factory.add_routine(a, "S", [move_to(3), move_to(2), move_to(1)])
+    refusal = "released: routine {released} is released and uses position"
+    expect factory.refused_shift(released, `{"x":1,"y":0,"z":0}`) == "{refusal} 1"
+    expect factory.refused_shift(draft, `{"x":1,"y":0,"z":0}`) == "{refusal} 2"
+    expect factory.refused_shift(draft, `{"x":1,"y":0,"z":0,"except":[2]}`) == "{refusal} 1"
+    expect factory.refused_shift(released, `{"x":1,"y":0,"z":0,"except":[5,3]}`)
+      == "position_unused: the routine doesn't use position 5"
+    expect factory.refused_shift(released, `{"x":1000000,"y":0,"z":0}`)
+      == "out_of_range: position 2 would be beyond a pose's limits"
+
+    before = factory.review(released).body
+    expect factory.shift(released, `{"x":1,"y":0,"z":0,"except":[1,2]}`).json_at("shifted") == "[]"
+    expect factory.shift(draft, `{"x":1,"y":0,"z":0,"except":[1,2]}`).json_at("shifted") == "[3]"
+    expect factory.review(released).body == before
+
+    expect factory.supervisor.delete("/routines/{released}/release").status() == 204
+    expect factory.shift(draft, `{"x":1,"y":0,"z":0,"except":[1]}`).json_at("shifted") == "[3,2]"
+    expect factory.review(released).json_at("needs_teaching") == "[2]"
+    expect is_conflict(factory.release(released), "unconfirmed_positions")
+  })
+}
+
+test "a shift ends the links from the positions that it moves, and leaves those to them" {
+  with_server(() => {
+    factory = open_factory()
+    (original, b) = (factory.add_picking(), factory.cell_b)
+    expect factory.shift(factory.copy_to_b(original), `{"x":0,"y":40,"z":0}`).status() == 200
+    expect stored_links() == ["1/1→2/1", "1/2→2/2"]
+    expect factory.shift(original, `{"x":5,"y":0,"z":0,"except":[1]}`).status() == 200
+    expect shown_by(factory.preview(original, into(b))).filter(line => line[0].is_digit())
+      == ["1→1 link", "2→3 new [2]"]
+  })
+}
+
 // ## Names
 
 // Gives the name to one of each thing that has one, and returns the statuses.
@@ -1810,9 +2002,9 @@ fn set_up_team(name: Str) -> Customer {
     _ = factory.programmer.post("/routines/{original}/{route}", body.finish())
   }
 
-  _ = factory.review(
-    factory.programmer.get("/cells/{factory.cell_b}/routines").int_at("items.0.id")
-  )
+  copied = factory.programmer.get("/cells/{factory.cell_b}/routines").int_at("items.0.id")
+  _ = factory.review(copied)
+  _ = factory.shift(copied, `{"x":1,"y":0,"z":0,"except":[1]}`)
   _ = factory.teach(factory.cell_b, 1, "5")
   factory.define(factory.cell_b, 3, input("予備"))
   _ = factory.programmer.delete("/cells/{factory.cell_b}/slots/input/3")
