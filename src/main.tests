@@ -10,7 +10,7 @@ import server/db { Schema }
 import server/request_search
 import server/scenarios { Call, Reply, TestClient, anonymous, as_user }
 import server/test_db
-import ./model { Action, Choices, Held, Model }
+import ./model { Action, Choices, Held, Model, Shift }
 import ./names { Name }
 import ./slots { Capacity, Definition, Kind, Millimeters, Number, Pose, Position, Signal, Slot }
 import ./steps { Move, Pause, SelectTool, SetOutput, Step, WaitForInput }
@@ -1478,6 +1478,36 @@ test "a repeated shift counts once, and two at the same time both count" {
   })
 }
 
+test "a shift is whole or absent whatever fails, and a retry doesn't add it twice" {
+  set_time_limit(5m)
+  with_server(() => {
+    var factory = open_factory()
+    (id, body) = (factory.add_picking(), `{"x":1,"y":0,"z":0}`)
+    (before, after) = (factory.poses(factory.cell_a), [point(1, 0, 250.5), point(421, 0, 250.5)])
+    factory.programmer = factory.programmer.with_header("idempotency-key", "k")
+    reply = simulate(() => factory.shift(id, body))
+
+    poses = factory.poses(factory.cell_a)
+    expect poses == after or (poses == before and reply.end is not :status(200))
+    expect factory.shift(id, body).json_at("shifted") == "[1,2]"
+    expect factory.poses(factory.cell_a) == after
+  })
+}
+
+test "a shift that races with teaching never undoes it" {
+  with_server(() => {
+    factory = open_factory()
+    id = factory.add_picking()
+    statuses = simulate(only: [], () => tasks.map_index(2, i => {
+      if i == 0 { return factory.shift(id, `{"x":1,"y":0,"z":0}`).status() }
+      factory.teach(factory.cell_a, 2, "50").status()
+    }))
+
+    poses = factory.poses(factory.cell_a)
+    expect statuses == [200, 204] and poses[0].x == 1 and (poses[1].x == 50 or poses[1].x == 51)
+  })
+}
+
 test "a shift never moves a position that a released routine uses" {
   with_server(() => {
     factory = open_factory()
@@ -1735,6 +1765,11 @@ fn Ids.send(self, client: TestClient, action: Action, copy_route: Str = "copies"
     :teach(cell, number, pose) => {
       client.put("/cells/{@cells[cell]}/slots/position/{number}/pose", json.encode(pose))
     }
+    :shift(id, shift) => {
+      var body = json.object().put("x", shift.x).put("y", shift.y).put("z", shift.z)
+      if not shift.except.is_empty() { body = body.put("except", shift.except) }
+      client.post("/routines/{@routines[id]}/shift", body.finish())
+    }
     :confirm(cell, number, pose) => {
       client.post("/cells/{@cells[cell]}/slots/position/{number}/confirmation", json.encode(pose))
     }
@@ -1839,6 +1874,10 @@ fn Comparison.send(self, role: Role, action: Action) -> Reply {
 // Gives the model a request that the server has answered.
 fn Comparison.follow(edit self, role: Role, action: Action, reply: Reply) {
   expect (action, outcome_of(reply)) == (action, @expected.request(role, action))
+  if action is :shift(id, shift) and reply.status() == 200 {
+    expect reply.json_at("shifted") == json.encode(@expected.shifted(id, shift))
+  }
+
   if @expected.routines_added == @ids.routines.size { return }
 
   added = @expected.routines.last() else panic("one was just added")
@@ -1906,6 +1945,13 @@ test "the server agrees with the model on where positions go" (seed: model.Posit
   expect_agreement(model.draw_position_requests(seed))
 }
 
+test "the server agrees with the model on shifts, among copies and releases" (
+  seed: model.ShiftSeed,
+) {
+  set_time_limit(5m)
+  expect_agreement(model.draw_shift_requests(seed))
+}
+
 // Cell 1 has a match for routine 0's first position, which it doesn't use. Routine 1 is in cell 2,
 // and is ready for release. Cell 1's output 1 is waiting, and was left by a copy of routine 2.
 fn before_races() -> List<Action> {
@@ -1937,6 +1983,9 @@ fn races() -> List<(Action, Action)> {
     (:confirm(1, 3, at(0)), :teach(1, 3, at(5))),
     (:release(1), :teach(2, 1, at(5))),
     (:release(1), :delete_routine(1)),
+    (:release(1), :shift(1, Shift { x: 5 })),
+    (:confirm(0, 2, at(0)), :shift(0, Shift { x: 5 })),
+    (:shift(0, Shift { x: 5 }), :delete_routine(0)),
     (:confirm_equipment(1, unwired, clamp()), :free(1, unwired)),
     (:copy_routine(2, 1, none, Choices {}), :free(1, unwired)),
     (

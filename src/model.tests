@@ -5,7 +5,7 @@ import random { Rng }
 import ./access { Role }
 import ./copies { ChosenSlot, Remapping }
 import ./remap { ReusedBy }
-import ./slots { Definition, Kind, Number, Pose, Position, Signal, Slot, Tool }
+import ./slots { Definition, Kind, Millimeters, Number, Pose, Position, Signal, Slot, Tool }
 import ./steps { Move, Pause, SelectTool, SetOutput, Step, WaitForInput }
 
 // A cell or a routine is named by its place in the order that they were added.
@@ -16,12 +16,20 @@ pub type Action =
   | delete_routine(routine: Int)
   | copy_routine(routine: Int, cell: Int, name: Text?, choices: Choices)
   | teach(cell: Int, number: Number, pose: Pose)
+  | shift(routine: Int, shift: Shift)
   | confirm(cell: Int, number: Number, pose: Pose)
   | confirm_equipment(cell: Int, slot: Slot, definition: Definition)
   | release(routine: Int)
   | withdraw(routine: Int)
 
 pub data Choices { reuse: List<ChosenSlot> = [], separate: List<Number> = [] }
+
+pub data Shift {
+  x: Millimeters = 0,
+  y: Millimeters = 0,
+  z: Millimeters = 0,
+  except: List<Number> = [],
+}
 
 pub data Held { cell: Int, slot: Slot, definition: Definition, is_confirmed: Bool = false }
 
@@ -230,6 +238,11 @@ fn Model.apply(edit self, action: Action) {
       @held[at].is_confirmed = false
       @links.retain(link => (link.from_cell, link.from) != (cell, number))
     }
+    :shift(id, shift) => {
+      refuse_if(shift.x == 0 and shift.y == 0 and shift.z == 0, "400")
+      refuse_if(shift.except.any(left => shift.except.count(it => it == left) > 1), "400")
+      @shift(@routines[@routine_at(id)], shift)
+    }
     :confirm(cell, number, pose) => {
       edit held = @held[@slot_at(cell, Slot { kind: :position, number })]
       refuse_if(held.definition is :position(position) and position.pose != pose, "pose_differs")
@@ -258,6 +271,34 @@ fn Model.add(edit self, take new: Routine) {
   refuse_if(namesakes > 0, "name_taken")
   @routines.push(new)
   @routines_added += 1
+}
+
+fn positions_of(routine: Routine) -> List<Number> {
+  var numbers = List<Number>()
+  for step in routine.steps {
+    if step is :move(to) { numbers.push_unique(to.position) }
+  }
+
+  numbers
+}
+
+pub fn Model.shifted(self, id: Int, shift: Shift) -> List<Number> {
+  positions_of(@routines[@routine_at(id)]).filter(number => not shift.except.has(number))
+}
+
+// Does what a programmer would by hand: works out every sum, and then teaches each position.
+fn Model.shift(edit self, routine: Routine, shift: Shift) {
+  refuse_if(shift.except.any(left => not positions_of(routine).has(left)), "position_unused")
+  var teachings = List<Action>()
+  for number in @shifted(routine.id, shift) {
+    held = @held[@slot_at(routine.cell, Slot { kind: :position, number })]
+    :position(Position { pose, .. }) = held.definition else panic("it's a position")
+    (x, y, z) = (pose.x + shift.x, pose.y + shift.y, pose.z + shift.z)
+    refuse_if([x, y, z].any(sum => sum < -1_000_000 or sum > 1_000_000), "out_of_range")
+    teachings.push(:teach(routine.cell, number, Pose { ..pose, x, y, z }))
+  }
+
+  for teaching in teachings { @apply(teaching) }
 }
 
 fn Choices.named(self) -> List<Number> { @reuse.map(chosen => chosen.from) + @separate }
@@ -544,6 +585,62 @@ fn draw_choices(edit rng: Rng, routine: Routine) -> Choices {
   }
 
   choices
+}
+
+// These mix shifts with copies and releases.
+const shift_seed_count = 6
+
+pub type ShiftSeed = Int where 0 <= it < shift_seed_count
+
+pub fn draw_shift_requests(seed: ShiftSeed) -> List<(Role, Action)> {
+  var rng = random.new(seed), model = Model {}, requests = List<(Role, Action)>()
+  for _ in 0..160 {
+    action = match if model.routines.is_empty() { 0 } else { rng.below(8) } {
+      0..=2 => model.draw_for_positions(edit rng)
+      3..=4 => model.next_toward_release(pick(edit rng, model.routines.last_items(2)))
+      else => model.draw_shift(edit rng)
+    }
+
+    role = if action is :shift(_, _) { pick(edit rng, Role.all) } else { Role.supervisor }
+    _ = model.request(role, action)
+    requests.push((role, action))
+  }
+
+  requests
+}
+
+fn Model.draw_shift(self, edit rng: Rng) -> Action {
+  routine = pick(edit rng, @routines.last_items(3))
+  var shift = Shift { x: draw_offset(edit rng), y: draw_offset(edit rng), z: draw_offset(edit rng) }
+  for slot in routine.steps.filter_map(slot_of) {
+    if rng.below(5) > 0 { continue }
+    shift.except.push(if rng.below(5) == 0 { draw_slot(edit rng).number } else { slot.number })
+  }
+
+  :shift(if rng.below(8) == 0 { rng.below(@routines_added) } else { routine.id }, shift)
+}
+
+fn draw_offset(edit rng: Rng) -> Millimeters {
+  offsets: List<Millimeters> = [0, 0, 0, 0.001, -0.001, 15, -2.5, 1_000_000, -1_000_000]
+  pick(edit rng, offsets)
+}
+
+test "the drawn shifts reach every outcome, and end links and confirmations" {
+  var seen = Set<Text>()
+  for seed in 0..shift_seed_count {
+    var model = Model {}
+    for (role, action) in draw_shift_requests(seed) {
+      (links, confirmed) = (model.links.size, model.held.count(held => held.is_confirmed))
+      outcome = model.request(role, action)
+      if action is not :shift(_, _) { continue }
+      seen.add(outcome)
+      if model.links.size < links { seen.add("unlinked") }
+      if model.held.count(held => held.is_confirmed) < confirmed { seen.add("unconfirmed") }
+    }
+  }
+
+  expect seen.keys().sorted().join(" ")
+    == "400 404 done out_of_range position_unused released unconfirmed unlinked"
 }
 
 test "the drawn requests for positions reach each way to reuse one, end a link or refuse a copy" {
