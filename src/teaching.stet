@@ -40,12 +40,13 @@ pub data ReleasedUse is Row { routine_id: Int, number: Number }
 // Each position is unconfirmed afterward, and the database ends the links from it, even if its pose
 // is the same. If released routines use any of them, it fails with the first, and records none.
 pub fn record_poses(edit tx: Tx, cell_id: Int, poses: [NewPose]) {
-  if poses.is_empty() { return }
-
   numbers = poses.map(new => Int(new.number))
+  (some(lowest), some(highest)) = (numbers.min(), numbers.max()) else return
+
+  // This asks for a range, since Postgres may search a whole list for each of the cell's uses.
   released = tx.all<ReleasedUse>("""
     select min(routine_id) as routine_id, number from {access.uses()}
-    where cell_id = {cell_id} and kind = 'position' and number = any({numbers})
+    where cell_id = {cell_id} and kind = 'position' and number between {lowest} and {highest}
       and routine_id in (select id from {access.routines()} where released_at is not null)
     group by number
     """)

@@ -221,7 +221,8 @@ def largest(token):
     call(token, "POST", f"/cells/{target}/slots", slot)
 
 
-def main():
+def run(*scenes):
+    """Starts both servers, and calls each scene with a supervisor's token."""
     settings = [{**os.environ, "PORT": str(port), "ADMIN_TOKEN": ADMIN} for port in PORTS]
     servers = [subprocess.Popen([os.environ["PROGRAM"]], env=env) for env in settings]
     try:
@@ -229,13 +230,13 @@ def main():
             wait_until_up(port)
         id = call(ADMIN, "POST", "/accounts", {"name": "sato", "role": "supervisor"})["id"]
         token = call(ADMIN, "POST", f"/accounts/{id}/token")["token"]
-        race(token)
-        most_choices(token)
-        largest(token)
+        for scene in scenes:
+            scene(token)
     finally:
         for server in servers:
             server.terminate()
             server.wait()
 
 
-main()
+if __name__ == "__main__":
+    run(race, most_choices, largest)
