@@ -9,7 +9,7 @@ import ./access { Employee, Login }
 import ./cell_slots
 import ./routines
 import ./slots { Layout, Millimeters, Number, Pose, Slot }
-import ./steps { Step, used_slots }
+import ./steps { Step, first_use, used_slots }
 import ./teaching { NewPose, ReleasedUse }
 
 // The body has room to list every position in `except`.
@@ -43,25 +43,108 @@ type Refusal = unused(Number) | out_of_range(Number)
 
 // The new pose of each position that moves, in order of first use.
 fn plan(steps: [Step], cell: Layout, shift: Shift) -> List<NewPose> {
-  used = used_slots(steps)
-  (is_used, is_left) = (Set.of(used), Set.of(shift.except))
-  for number in shift.except {
-    if not is_used.has(Slot { kind: :position, number }) { fail Refusal.unused(number) }
+  // A position moves just if the routine moves to it and it isn't in `except`.
+  claim if succeeds {
+    every number: Number {
+      result.any(new => new.number == number) == is_moved(steps, shift, number)
+    }
   }
 
+  claim if succeeds {
+    every i in 0..result.size {
+      every j in 0..i {
+        first_move(steps, result[j].number) < first_move(steps, result[i].number)
+      }
+    }
+  }
+
+  // Each moves by exactly the offset, and doesn't turn.
+  claim if succeeds {
+    every new in result {
+      held_at(cell, new.number) is some(was)
+        and new.pose.x - was.x == shift.x
+        and new.pose.y - was.y == shift.y
+        and new.pose.z - was.z == shift.z
+        and (new.pose.rx, new.pose.ry, new.pose.rz) == (was.rx, was.ry, was.rz)
+    }
+  }
+
+  // It's refused for one of two reasons, in this order, and names a position that's at fault.
+  claim if fails Refusal.unused(number) { shift.except.has(number) and not moves_to(steps, number) }
+  claim (fails Refusal.unused(_)) == any number in shift.except { not moves_to(steps, number) }
+  claim if fails Refusal.out_of_range(number) {
+    is_moved(steps, shift, number) and is_too_far(cell, shift, number) and every other: Number {
+      if is_moved(steps, shift, other) and is_too_far(cell, shift, other) {
+        first_move(steps, number) <= first_move(steps, other)
+      }
+    }
+  }
+
+  used = Set.of(used_slots(steps))
+  for number in shift.except {
+    if not used.has(Slot { kind: :position, number }) { fail Refusal.unused(number) }
+  }
+
+  numbers = moved_positions(steps, shift)
   var poses = List<NewPose>()
-  for slot in used {
-    if slot.kind != :position or is_left.has(slot.number) { continue }
-    pose = shift.applied_to(pose_at(cell, slot.number)) else fail Refusal.out_of_range(slot.number)
-    poses.push(NewPose { number: slot.number, pose })
+  for at, number in numbers {
+    invariant poses.size == at and every i in 0..at {
+      poses[i].number == numbers[i] and not is_too_far(cell, shift, numbers[i])
+    }
+
+    pose = shift.applied_to(pose_at(cell, number)) else fail Refusal.out_of_range(number)
+    poses.push(NewPose { number, pose })
   }
 
   poses
 }
 
+fn moved_positions(steps: [Step], shift: Shift) -> List<Number> {
+  claim every number: Number { result.has(number) == is_moved(steps, shift, number) }
+  claim every i in 0..result.size {
+    every j in 0..i { first_move(steps, result[j]) < first_move(steps, result[i]) }
+  }
+
+  left = Set.of(shift.except)
+  used_slots(steps)
+    .filter(slot => slot.kind == :position and not left.has(slot.number))
+    .map(slot => slot.number)
+}
+
 data Shifted is Json { shifted: List<Number> }
 
 fn shift_routine(_: Employee, edit tx: Tx, id: Int, shift: Shift) -> Shifted {
+  // The plan is for this routine's steps, and the poses that were read in its own cell.
+  claim before routines.find(_, routine_id) { routine_id == id }
+  claim before cell_slots.layout_used_by(_, cell_id, routine_id) {
+    routine_id == id and last routines.find returned found and cell_id == found.summary.cell_id
+  }
+
+  claim before plan(steps, layout, asked) {
+    asked == shift
+      and last routines.find returned found
+      and steps == found.steps.value
+      and last cell_slots.layout_used_by returned used
+      and identical(used, layout)
+  }
+
+  // The whole plan is recorded once, in that cell, and the reply lists it.
+  claim before teaching.record_poses(_, cell_id, recorded) {
+    last plan returned planned
+      and recorded == planned
+      and last routines.find returned found
+      and cell_id == found.summary.cell_id
+  }
+
+  claim teaching.record_poses.calls.size <= 1
+  claim if succeeds {
+    any teaching.record_poses(_, _, recorded) returned _ {
+      result.shifted == recorded.map(new => new.number)
+    }
+  }
+
+  claim never uses Db.write except [teaching.record_poses]
+
   routine = routines.find(edit tx, id)
   cell_id = routine.summary.cell_id
   cell = cell_slots.layout_used_by(edit tx, cell_id, id)
@@ -84,4 +167,30 @@ fn shift_routine(_: Employee, edit tx: Tx, id: Int, shift: Shift) -> Shifted {
   }
 
   Shifted { shifted: poses.map(new => new.number) }
+}
+
+spec fn moves_to(steps: [Step], number: Number) -> Bool {
+  steps.any(step => step is :move(to) and to.position == number)
+}
+
+spec fn is_moved(steps: [Step], shift: Shift, number: Number) -> Bool {
+  moves_to(steps, number) and not shift.except.has(number)
+}
+
+spec fn first_move(steps: [Step], number: Number) -> Int {
+  first_use(steps, Slot { kind: :position, number })
+}
+
+spec fn held_at(cell: Layout, number: Number) -> Pose? {
+  match cell.definitions.get(Slot { kind: :position, number }) {
+    some(:position(position)) => position.pose
+    else => none
+  }
+}
+
+spec fn is_too_far(cell: Layout, shift: Shift, number: Number) -> Bool {
+  held_at(cell, number) is some(was)
+    and not (-1_000_000 <= was.x + shift.x <= 1_000_000
+      and -1_000_000 <= was.y + shift.y <= 1_000_000
+      and -1_000_000 <= was.z + shift.z <= 1_000_000)
 }
