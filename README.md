@@ -1,6 +1,6 @@
 # Copying robot cell programs
 
-An HTTP service, on Postgres, that copies a robot routine from one work cell to another. It reuses the positions, tools and signals that the target cell already has, puts the rest in free slots, and rewrites the routine's steps. It remembers where each position went, so one that has been taught is reused by later copies. A programmer can choose otherwise, and preview a copy first. A supervisor releases the copy once each position that it uses is confirmed in that cell, and so is each of its tools and signals that a copy put there. NOTES.md has the rules.
+An HTTP service, on Postgres, that copies a robot routine from one work cell to another. It reuses the positions, tools and signals that the target cell already has, puts the rest in free slots, and rewrites the routine's steps. It remembers where each position went, so one that has been taught is reused by later copies. A programmer can choose otherwise, and preview a copy first. They can also shift a routine's positions by one offset. A supervisor releases the copy once each position that it uses is confirmed in that cell, and so is each of its tools and signals that a copy put there. NOTES.md has the rules.
 
 ## Running it
 Postgres 14 or later has to be installed.
@@ -53,6 +53,7 @@ An account is a `programmer`, a `supervisor` or an `admin`. "Any" means any of t
 | `POST /routines/:id/copy-preview` | Any | Takes a copy's body, and shows the `slots`, `needs_teaching` and `needs_confirming` that the copy would have, or its refusal. A new position's `namesakes` are the lowest five of the target's positions with that name |
 | `GET /routines/:id/review` | Any | Shows its slots, the positions in `needs_teaching`, the waiting tools and signals in `needs_confirming`, and how a copy was remapped |
 | `PUT /cells/:id/slots/position/:number/pose` | Any | Records the pose that was taught on the robot |
+| `POST /routines/:id/shift` | Any | Adds `x`, `y` and `z` to each position that the routine moves to, apart from any in `except`, and lists them in `shifted`, in order of first use |
 | `POST /cells/:id/slots/position/:number/confirmation` | Supervisor | Confirms the position, if it has the pose that's sent |
 | `POST /cells/:id/slots/:kind/:number/confirmation` | Supervisor | Confirms a `tool`, `input` or `output`, if the definition that's sent matches it as a copy would judge |
 | `POST`, `DELETE /routines/:id/release` | Supervisor | Releases a routine, or withdraws it |
@@ -62,8 +63,9 @@ An account is a `programmer`, a `supervisor` or an `admin`. "Any" means any of t
 - A listed slot has `is_waiting`. That's true for an unconfirmed position, and for a tool or a signal that a copy added and that no supervisor has confirmed.
 - A step's `type` is `move` (`position`, `motion` of `joint` or `linear`, `speed_percent`), `select_tool` (`tool`), `set_output` (`output`, `is_on`), `wait_for_input` (`input`, `is_on`) or `pause` (`milliseconds`).
 - In a copy's body, `"reuse": [{"from": 7, "to": 12}]` uses the target's position 12 for the source's 7, and `"separate": [8]` gives the source's 8 a new slot. Any other position follows its link from an earlier copy, or else takes the lowest match, or else a new slot. Each line of `origin.slots` that isn't new says which in `reused_by`: `choice`, `link` or `match`.
+- A shift's body is like `{"x": 15, "y": -2.5, "z": 0, "except": [1]}`, and its offset can't be all zeros. It counts as teaching each position that it moves. So that position moves for every routine in the cell that uses it, has to be confirmed again, and loses its links to other cells. If a released routine uses one, the shift gets `released` and moves none.
 - A list has `items`, and a `next` to pass as `?after=` if there are more.
-- A refusal has an `error` in words. A 409 also has a `code`: `too_few_slots`, `ambiguous_signal`, `positions_merged`, `position_unused`, `name_taken`, `same_cell`, `slot_occupied`, `beyond_capacity`, `slot_undefined`, `slot_in_use`, `pose_differs`, `definition_differs`, `unconfirmed_positions`, `unconfirmed_equipment`, `released` or `token_is_setting`.
+- A refusal has an `error` in words. A 409 also has a `code`: `too_few_slots`, `ambiguous_signal`, `positions_merged`, `position_unused`, `out_of_range`, `name_taken`, `same_cell`, `slot_occupied`, `beyond_capacity`, `slot_undefined`, `slot_in_use`, `pose_differs`, `definition_differs`, `unconfirmed_positions`, `unconfirmed_equipment`, `released` or `token_is_setting`.
 - To retry a write safely, send it with the same `Idempotency-Key` header.
 
 ## What's proved, and what isn't
@@ -80,11 +82,17 @@ An account is a `programmer`, a `supervisor` or an `admin`. "Any" means any of t
   4. Two positions that don't match would go to one slot.
   5. Some kind has fewer free slots than the routine needs new ones.
 
+**Proved,** for any routine, poses and offset, of the plan that a shift works out:
+- It has just the positions that the routine moves to and that aren't in `except`, once each, in order of first use.
+- Each new pose is the old one plus exactly the offset, with the same angles.
+- It's refused if `except` names a position that the routine doesn't use. Failing that, it's refused for the first position that would be beyond a pose's limits, and for nothing else.
+
 **Proved** of the routes:
 - A copy is planned from what was read for that routine, its own cell, the cell that was asked for and the links from the one to the other, with just the choices that were sent. The plan's slots and steps go unaltered to the code that saves them in that cell, with the slots marked as a copy's. A copy that succeeds has called the code that saves its slots, its routine, its origin and its links, and it writes in no other way.
 - The remapping that a copy saves and replies with has one line for each slot that the original uses. That has the number that the copied steps use in its place, says that it's new just when the copy fills it, and otherwise gives the plan's reason for reusing it.
 - The links that a copy passes to be saved are those from each of its positions to the slot that it got, apart from any that was kept separate or that followed its link.
 - A preview is planned by the same function as a copy, and only succeeds if that does. It shows that plan's remapping. Its `needs_teaching` is worked out as a review's is, and its `needs_confirming` has the tools and signals that the copy would use and that it would add or that were read as waiting. The compiler checks that it saves nothing.
+- A shift is planned from what was read for that routine and its own cell. One that succeeds has passed the whole plan, once, to the code that records poses in that cell, and replies with the plan's numbers. It writes in no other way.
 - A release reads the routine, and its own cell's confirmed positions and waiting tools and signals. If those reads succeed, it goes ahead if, and only if, the routine is unreleased, every position that it moves to was read as confirmed, and no slot that it uses was read as waiting. No other route calls the code that releases.
 - A review's `needs_teaching` is exactly the positions that the routine moves to, and that aren't among those read as confirmed in its cell. Its `needs_confirming` is exactly the slots that it uses and that were read as waiting there, once each, in order of first use.
 - A route that asks for a supervisor lets in that role, and no other, once their token has been checked.
@@ -102,12 +110,13 @@ An account is a `programmer`, a `supervisor` or an `admin`. "Any" means any of t
 - The account that's recorded as confirming or releasing is a supervisor's. That it's the caller's is only tested.
 
 **Only tested:**
-- The SQL that reads and saves, and the routes' other refusals. The server has to agree with a plain model (src/model.tests) over 32 drawn sequences of 160 requests, and over ten pairs of requests that race. In those sequences each copy is previewed first, and the stored links are compared after every request.
+- The SQL that reads and saves, and the routes' other refusals. The server has to agree with a plain model (src/model.tests) over 38 drawn sequences of 160 requests, and over thirteen pairs of requests that race. In those sequences each copy is previewed first, and the stored links are compared after every request.
 - A preview's `namesakes`, and the order of its `needs_confirming`. That a position can't be named twice, and where `same_cell` and `name_taken` come among the refusals.
 - A slot's `is_waiting`, that a confirmation is refused unless the definition matches, and the order of a release's refusals.
 - Who is signed in, and which routes ask for a supervisor or an admin. A test that finds every route by itself checks that no request from a programmer or an admin confirms a slot, or changes a released routine or a slot that it uses.
 - That every route refuses a token that was revoked or replaced while the request was arriving.
 - That an upgrade keeps stored names, leaves stored tools and signals not waiting, shows what older copies reused as `match`, and lets nothing new take a stored name's twin.
 - Which names are accepted, the name that a copy gets, and the codes and numbers in a copy's refusals.
-- That a copy is saved whole or not at all, through crashes, retries and races.
-- The real program. test/real_size.py races two servers, and runs the largest cell and routine, with the names that are slowest to compare. That copy takes about five seconds. One with 9,999 choices or links, and short names, takes about one.
+- A shift's 400s, its `released`, and the codes and messages of its other refusals.
+- That a copy or a shift is saved whole or not at all, through crashes, retries and races.
+- The real program. test/real_size.py races two servers, and runs the largest cell and routine, with the names that are slowest to compare. That copy takes about five seconds. One with 9,999 choices or links, and short names, takes about one. test/real_shifts.py races shifts, and shifts 9,999 positions, which takes one or two seconds.
