@@ -69,38 +69,42 @@ An account is a `programmer`, a `supervisor` or an `admin`. "Any" means any of t
 - To retry a write safely, send it with the same `Idempotency-Key` header.
 
 ## What's proved, and what isn't
-**Proved,** for any routine, cells, choices and links, of the plan that a copy works out:
+A copy or a shift first reads from the database, then works out a plan, and then saves it. **The proofs cover the plan, and not the reading or the saving.** So everything that's proved below goes by what was read, and ends where a result is handed over to be saved. Nor do the proofs say that a request always succeeds, or finishes in time.
+
+They also rely on three things that are only tested: which spellings of a name count as the same, which slot each step refers to, and which of a cell's capacities is for each kind of slot.
+
+**Proved of one copy's plan,** for any routine, cells, choices and links:
 - It only fills slots that the target cell has, that are free and that the copied steps use. No two of the original's slots share a new one.
-- It has the original's steps in their order, with only their slot numbers changed. Each step's slot holds a matching definition: a signal of the same name and direction, or a position or a tool of the same name and measurements. The only exception is a position that goes to the existing one that its choice or its link names.
+- It has the original's steps in their order, with only their slot numbers changed.
+- Each step's slot matches the original's: a signal has the same name and direction, and a position or a tool has the same name and measurements. The only exception is a position that goes by a choice or a link, which may have any name and pose.
 - A position goes by its choice, or else its link, or else the lowest match, or else takes a new slot. A tool or a signal takes the lowest match, or else a new slot. So it adds nothing that the target has a match for, except a position that's kept separate.
-- Two positions that don't match each other never share a slot.
+- Two of the routine's positions that don't match each other never share a slot. Separate copies may still put two such positions in one.
 - It takes the lowest free numbers, in the order that the steps first use them.
 - It's refused for the first of these that applies, and for nothing else:
   1. A choice is for a position that the routine doesn't use.
   2. A choice is of a position that the target doesn't have.
-  3. The routine uses a signal that has two matches in the target, or two signals that match each other. So a signal that it reuses is the only match.
+  3. The routine uses a signal that has two matches in the target, or two signals that match each other.
   4. Two positions that don't match would go to one slot.
-  5. Some kind has fewer free slots than the routine needs new ones.
+  5. The target has too few free slots of some kind.
 
-**Proved,** for any routine, poses and offset, of the plan that a shift works out:
+**Proved of a shift's plan,** for any routine, poses and offset:
 - It has just the positions that the routine moves to and that aren't in `except`, once each, in order of first use.
 - Each new pose is the old one plus exactly the offset, with the same angles.
-- It's refused if `except` names a position that the routine doesn't use. Failing that, it's refused for the first position that would be beyond a pose's limits, and for nothing else.
+- It's refused if `except` names a position that the routine doesn't use. Failing that, it's refused if a position would be beyond a pose's limits. It's never refused for either reason wrongly, and the position that it names as out of range is the first. That it has no other reason to refuse is only tested.
 
-**Proved** of the routes:
-- A copy is planned from what was read for that routine, its own cell, the cell that was asked for and the links from the one to the other, with just the choices that were sent. The plan's slots and steps go unaltered to the code that saves them in that cell, with the slots marked as a copy's. A copy that succeeds has called the code that saves its slots, its routine, its origin and its links, and it writes in no other way.
-- The remapping that a copy saves and replies with has one line for each slot that the original uses. That has the number that the copied steps use in its place, says that it's new just when the copy fills it, and otherwise gives the plan's reason for reusing it.
-- The links that a copy passes to be saved are those from each of its positions to the slot that it got, apart from any that was kept separate or that followed its link.
-- A preview is planned by the same function as a copy, and only succeeds if that does. It shows that plan's remapping. Its `needs_teaching` is worked out as a review's is, and its `needs_confirming` has the tools and signals that the copy would use and that it would add or that were read as waiting. The compiler checks that it saves nothing.
-- A shift is planned from what was read for that routine and its own cell. One that succeeds has passed the whole plan, once, to the code that records poses in that cell, and replies with the plan's numbers. It writes in no other way.
-- A release reads the routine, and its own cell's confirmed positions and waiting tools and signals. If those reads succeed, it goes ahead if, and only if, the routine is unreleased, every position that it moves to was read as confirmed, and no slot that it uses was read as waiting. No other route calls the code that releases.
-- A review's `needs_teaching` is exactly the positions that the routine moves to, and that aren't among those read as confirmed in its cell. Its `needs_confirming` is exactly the slots that it uses and that were read as waiting there, once each, in order of first use.
+**Proved of the routes:**
+- A copy is planned for the routine, the target cell and the choices that were sent, with the links from the routine's cell to that one.
+- A copy that succeeds hands over its plan's slots and steps, unaltered, to be saved in the target cell, with each new slot marked as added by a copy. It also hands over its `origin` and its links, and nothing else.
+- A copy's `origin.slots` has one line for each slot that the original uses. Each line has the right number in the copy, and the right `is_new` and `reused_by`.
+- A copy links each of its positions to the slot that it got, unless that position was kept separate or already followed its link.
+- A preview is planned just as a copy is, is refused if that planning is, and shows the same `slots`. It lists the positions that would need teaching, and the tools and signals that would be waiting. The compiler checks that it saves nothing.
+- A shift is planned for the routine and the offset that were sent, from the poses in that routine's cell. One that succeeds hands over the whole plan, once, to be saved in that cell, and nothing else. Its reply lists the plan's positions.
+- A release goes ahead if, and only if, the routine is unreleased, each position that it moves to is confirmed in its cell, and none of its tools and signals is waiting there. No other route calls the code that releases.
+- A review's `needs_teaching` is exactly the unconfirmed positions that the routine moves to. Its `needs_confirming` is exactly the waiting tools and signals that it uses, once each, in order of first use.
 - A route that asks for a supervisor lets in that role, and no other, once their token has been checked.
 
-**The proofs stop at the SQL.** They say which function is called with which routine, cell and values, and not which rows its statements read or write. They also share three helpers with the code, which are only tested: which spellings of a name count as the same, which kind of slot each step refers to, and which capacity is for each kind.
-
 **Checked by the database on every write,** whichever route makes it:
-- A slot has one definition, and can't be freed and refilled in one transaction. Only a position's pose can be changed, and that ends its confirmation.
+- A slot has one definition, and can't be freed and refilled in one transaction. Only a position's pose can be changed, and its confirmation can't outlast a change.
 - A link joins two positions that exist, and a position has at most one for each other cell. It's deleted when either slot is freed, or when its source's pose is recorded, even the same pose.
 - A routine's steps and cell never change, and a released one isn't deleted.
 - The table of the slots that each routine uses lists exactly those in its steps. Going by that table, a slot isn't freed while a routine uses it, and no released routine uses an unconfirmed position or a waiting tool or signal.
@@ -110,7 +114,7 @@ An account is a `programmer`, a `supervisor` or an `admin`. "Any" means any of t
 - The account that's recorded as confirming or releasing is a supervisor's. That it's the caller's is only tested.
 
 **Only tested:**
-- The SQL that reads and saves, and the routes' other refusals. The server has to agree with a plain model (src/model.tests) over 38 drawn sequences of 160 requests, and over thirteen pairs of requests that race. In those sequences each copy is previewed first, and the stored links are compared after every request.
+- All reading and saving, such as that each position is stored with the pose that a shift planned for it, and the routes' other refusals. The server has to agree with a plain model (src/model.tests) over 38 drawn sequences of 160 requests, and over thirteen pairs of requests that race. In those sequences each copy is previewed first, and the stored links are compared after every request.
 - A preview's `namesakes`, and the order of its `needs_confirming`. That a position can't be named twice, and where `same_cell` and `name_taken` come among the refusals.
 - A slot's `is_waiting`, that a confirmation is refused unless the definition matches, and the order of a release's refusals.
 - Who is signed in, and which routes ask for a supervisor or an admin. A test that finds every route by itself checks that no request from a programmer or an admin confirms a slot, or changes a released routine or a slot that it uses.
