@@ -1631,6 +1631,29 @@ test "a copy finds a signal whose name another computer converted from Shift_JIS
   })
 }
 
+// Gives the outputs consecutive numbers, and returns a step that sets each.
+fn Factory.define_outputs(self, cell: Int, first: Number, outputs: [Str]) -> List<Step> {
+  for index, name in outputs { @define(cell, first + index, output(name)) }
+  List.filled_by(outputs.size, index => turn_on(first + index))
+}
+
+test "a copy doesn't take シリンダ1② for シリンダ12" {
+  with_server(() => {
+    factory = open_factory(size_of_b: 20)
+    (a, b) = (factory.add_cell("C"), factory.cell_b)
+    steps = factory.define_outputs(a, 1, ["シリンダ1②", "弁①②", "軸10²", "弁③", "軸１２"])
+    _ = factory.define_outputs(b, 11, ["シリンダ12", "弁⑫", "軸102", "弁3", "軸⑫"])
+
+    copied = factory.try_copy(factory.add_routine(a, "R", steps), b)
+    expect origin_of(copied)
+      == ["1→1 new", "2→2 new", "3→3 new", "4→14 match", "5→15 match"].map(it => "output {it}")
+    expect is_conflict(factory.release(copied.int_at("routine.id")), "unconfirmed_equipment")
+
+    _ = factory.define_outputs(a, 6, ["シリンダ12", "シリンダ1 2"])
+    expect is_conflict(factory.try_define(a, 8, output("シリンダ①2")), "name_taken")
+  })
+}
+
 // Cell 1 has twin outputs, and twin routines. The first is released, and the second uses both.
 const twin_rows: Sql = """
   insert into account (name, role) values ('old', 'supervisor');
