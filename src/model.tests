@@ -62,6 +62,8 @@ const spellings: List<List<Text>> = [
   ["clamp", "ＣＬＡＭＰ　"],
   ["原点"],
   ["SOL\u{2212}1", "SOL\u{ff0d}1", "sol-1"],
+  ["弁1②", "弁①2", "弁①②"],
+  ["弁12", "弁⑫"],
 ]
 
 // No request can give a cell two signals of one name, so these are in the database at the start.
@@ -696,7 +698,7 @@ test "the drawn requests reach every outcome, and release copies that brought ea
     "add_routine: done name_taken slot_undefined",
     "confirm: 403 404 done pose_differs",
     "confirm_equipment: 403 404 definition_differs done",
-    "copy_routine: 404 ambiguous_signal done name_taken same_cell too_few_slots",
+    "copy_routine: 404 ambiguous_signal done name_taken positions_merged same_cell too_few_slots",
     "define: beyond_capacity done name_taken slot_occupied",
     "delete_routine: 404 done released",
     "free: 404 done slot_in_use",

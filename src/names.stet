@@ -74,6 +74,48 @@ test "every character is its plain form, and only the twins' forms are the same 
     == [Set.of(["-", "\u{2212}"]), Set.of(["~", "\u{301c}"]), Set.of(["\u{2016}", "\u{2225}"])]
 }
 
+// How a person reads a name, as whole numbers and other characters. Only plain digits run together.
+fn reading(name: Str) -> List<Text> {
+  var parts = List<Text>(), follows_plain = false
+  for written in name.chars {
+    is_plain = written is '0'..='9' | '０'..='９'
+    var may_join = is_plain and follows_plain
+    for char in unicode.nfkc("{written}").chars {
+      if not (may_join and char.is_digit()) { parts.push("") }
+      parts[parts.size - 1].push_char(char)
+      may_join = char.is_digit()
+    }
+
+    follows_plain = is_plain
+  }
+
+  parts
+}
+
+test "names with any kind of digit are the same if, and only if, they're read the same" {
+  neighbors: List<Text> = ["", "1", "２", "12", "①", "⑫", "²", " 1", "1 ", "1月", "m"]
+  var readings = Map<Text, List<Text>>(), keys = Map<List<Text>, Text>()
+  for code in 0..=0x10ffff {
+    char = Char.of(u32(code)) else continue
+    if not unicode.nfkc("{char}").bytes.any(byte => byte.is_digit()) { continue }
+    for left in neighbors {
+      for right in neighbors {
+        name = "弁{left}{char}{right}開"
+        expect (name, readings.get_or_insert(key(name), reading(name))) == (name, reading(name))
+        expect (name, keys.get_or_insert(reading(name), key(name))) == (name, key(name))
+      }
+    }
+  }
+}
+
+test "no character that's written between two digits makes them the same as 1②" {
+  parted = key("1②")
+  for code in 0..=0x10ffff {
+    name = "1{Char.of(u32(code)) else continue}2"
+    expect key(name) != parted or not is_name(name)
+  }
+}
+
 // test/real_size.py fills its largest cells with this one, to try the most work for a copy.
 test "no character makes a longer key than U+FDFA" {
   longest = key("\u{fdfa}").size
