@@ -159,3 +159,9 @@ pub type Links {}
 Links is tables.Shared { name = "position_link" }
 
 pub fn links() -> sql.Writable<Links, sql.Everyone> { Links.rows() }
+
+// Has a row for each change to `names.key` that the stored keys haven't caught up with.
+pub type StaleKeys {}
+StaleKeys is tables.Shared { name = "stale_keys" }
+
+pub fn stale_keys() -> sql.Writable<StaleKeys, sql.Everyone> { StaleKeys.rows() }

@@ -271,5 +271,9 @@ pub Migrations is db.Schema {
           for each row execute function end_links()
         """,
     ),
+    // While this has a row, a server makes every name's key again before it serves.
+    db.step("create_stale_keys", "create table stale_keys (reason text not null)").ignorable(),
+    db.step("keep_numbers_apart", "insert into stale_keys values ('1② is not 12')")
+      .block_rollback(),
   ]
 }

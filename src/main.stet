@@ -18,6 +18,7 @@ import ./previews
 import ./releases
 import ./routines
 import ./shifts
+import ./stored_keys
 import ./teaching
 
 // A routine is only released by the route whose claims say when it may be.
@@ -58,6 +59,7 @@ fn main() {
   // A copy's transaction sends nothing while the copy is being planned.
   opened.idle_transaction_timeout = copies.max_planning_time
   opened.migrate<database.Migrations>()
+  with Db = opened { stored_keys.refresh() }
 
   // Up to four cores serve requests. They share what's created above, and the database's
   // connections. Each has its own copy of anything that's created inside this call

@@ -737,7 +737,7 @@ test "a database from before the rule on slot_use keeps its released routine, an
   rows: Sql = """
     insert into account (name, role) values ('sato', 'supervisor');
     insert into cell (name, name_key, positions, tools, inputs, outputs) values ('a', 'a', 9, 0, 0, 0);
-    insert into slot values (1, 'position', 7, 'p', '\{"kind": "position"}', 2, now());
+    insert into slot values (1, 'position', 7, 'p', '\{"kind": "position", "name": "p"}', 2, now());
     insert into routine (cell_id, name, name_key, steps, created_by, released_by, released_at)
     values (1, 'r', 'r', '[\{"type": "move", "position": 7, "motion": "joint", "speed_percent": 5}]',
       2, 2, now());
@@ -1706,12 +1706,13 @@ test "stored twins stay as they were, and a copy never guesses between two signa
   })
 }
 
-// Cell 1's routines and inputs have the same names as the cells. Each name is its own old key.
+// Cell 1's routines and inputs have the same names as the cells. Each has its old key.
 const stored_name_rows: Sql = """
   insert into cell (name, name_key, positions, tools, inputs, outputs)
-  select name, name, 20, 20, 20, 20 from unnest(array[
+  select name, lower(normalize(name, nfkc)), 20, 20, 20, 20 from unnest(array[
     'a\u{2212}', 'b\u{301c}', 'c\u{2016}', 'd\u{2225}', 'e\u{2226}',
-    'f--', 'f-\u{2212}', 'f\u{2212}-', 'f\u{2212}\u{2212}']) name;
+    'f--', 'f-\u{2212}', 'f\u{2212}-', 'f\u{2212}\u{2212}',
+    'G1②', 'h⑫', 'i\u{2212}①②', 'i-1²']) name;
   insert into routine (cell_id, name, name_key, steps, created_by)
   select 1, name, name_key, '[\{"type": "pause", "milliseconds": 1}]', 1 from cell;
   insert into slot (cell_id, kind, number, name_key, definition)
@@ -1724,7 +1725,7 @@ test "every stored name gets its new key, and nothing new can take it" {
       select name, name_key from cell union all select name, name_key from routine
       union all select definition ->> 'name', name_key from slot
       """)
-    expect stored.size == 27
+    expect stored.size == 39
 
     factory = open_factory()
     pause = [Step.pause(Pause { milliseconds: 1 })]
@@ -1732,15 +1733,25 @@ test "every stored name gets its new key, and nothing new can take it" {
     for row in stored {
       [some(name), some(key)] = row else panic("neither can be null")
       expect key == names.key(name)
-      copying = json.object().put("cell_id", 1).put("name", key).finish()
-      expect is_conflict(factory.supervisor.post("/cells", new_cell(key)), "name_taken")
-      expect is_conflict(factory.try_define(1, 20, input(key)), "name_taken")
-      expect is_conflict(factory.try_add_routine(1, key, pause), "name_taken")
+      twin = key.replace("\t2", "₂")  // A name can't have the tab that parts two numbers.
+      copying = json.object().put("cell_id", 1).put("name", twin).finish()
+      expect is_conflict(factory.supervisor.post("/cells", new_cell(twin)), "name_taken")
+      expect is_conflict(factory.try_define(1, 20, input(twin)), "name_taken")
+      expect is_conflict(factory.try_add_routine(1, twin, pause), "name_taken")
       expect is_conflict(
         factory.programmer.post("/routines/{original}/copies", copying),
         "name_taken",
       )
     }
+  })
+}
+
+test "a stored name gives up its old key" {
+  with_older_database(stored_name_rows, () => {
+    factory = open_factory()
+    expect factory.supervisor.post("/cells", new_cell("g12")).status() == 201
+    factory.define(1, 20, input("g12"))
+    expect factory.try_add_routine(1, "g12", [:pause(Pause { milliseconds: 1 })]).status() == 201
   })
 }
 

@@ -31,18 +31,39 @@ pub fn is_visible(text: Str) -> Bool {
 // Two names are the same if their keys are. Teach pendants often write half-width katakana, and
 // Japanese keyboards full-width letters, so width is ignored, along with case and outer spaces.
 // Computers also convert three of Shift_JIS's characters in two ways, and each pair counts as one.
-// Keys are stored, so a change here needs a migration.
+// Keys are stored, so a change here needs a migration that adds a row to stale_keys.
 pub fn key(name: Str) -> Text {
-  unicode.name_key(unicode.nfkc(name))
+  unicode.name_key(unicode.nfkc(with_numbers_apart(name)))
     .replace("\u{2212}", "-")
     .replace("\u{301c}", "~")
     .replace("\u{2225}", "\u{2016}")
     .replace("\u{2226}", "\u{2016}\u{338}")  // NFKC makes this of U+2225 and a combining stroke.
 }
 
+// Writes a sign such as ② or ½ in plain digits. A tab, which no name has, parts it from any digit
+// beside it.
+fn with_numbers_apart(name: Str) -> Text {
+  var text = "", follows_sign = false
+  for char in name.chars {
+    if unicode.category(char) is not :decimal_number | :other_number | :other_symbol {
+      text.push_char(char)
+      continue
+    }
+
+    (plain, is_sign) = (unicode.nfkc("{char}"), char is not '0'..='9' | '０'..='９')
+    would_join = text.bytes.last() is some('0'..='9') and plain.get(0) is some('0'..='9')
+    if would_join and (is_sign or follows_sign) { text.push('\t') }
+    text.add(plain)
+    follows_sign = is_sign
+  }
+
+  text
+}
+
 expect key("ﾊﾝﾄﾞ開") == key("ハンド開")
 expect key("ＣＬＡＭＰ１　") == key("clamp1")
 expect key("弁①") == key("弁1")
+expect key("1②") == key(each("①2", "①②")) and key("12") == key("⑫") and key("1②") != key("12")
 expect key("ハンド") != key("はんど") and key("ワーク有り") != key("ワーク 有り")
 expect key("ハンド開") != key("ハンド閉")
 expect key("ハンド") != key("ハント")
