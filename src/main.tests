@@ -1654,6 +1654,20 @@ test "a copy doesn't take シリンダ1② for シリンダ12" {
   })
 }
 
+test "a copy takes ハント゛閉 for ﾊﾝﾄﾞ閉, but not a yen sign for a backslash" {
+  with_server(() => {
+    factory = open_factory()
+    (i, j) = (factory.add_cell("I"), factory.add_cell("J"))
+    steps = factory.define_outputs(i, 1, ["ハント゛閉", "ハ゜レット", "¥1"])
+    _ = factory.define_outputs(j, 12, ["ﾊﾝﾄﾞ閉", "パレット", `\1`])
+
+    expect origin_of(factory.try_copy(factory.add_routine(i, "R", steps), j))
+      == ["output 1→12 match", "output 2→13 match", "output 3→1 new"]
+    expect is_conflict(factory.try_define(i, 4, output("ハンド閉")), "name_taken")
+    factory.define(i, 4, output("ハント閉"))
+  })
+}
+
 // Cell 1 has twin outputs, and twin routines. The first is released, and the second uses both.
 const twin_rows: Sql = """
   insert into account (name, role) values ('old', 'supervisor');
