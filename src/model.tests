@@ -57,7 +57,7 @@ const capacities: List<List<Int>> = [[5, 3, 4, 2], [4, 2, 1, 3], [6, 4, 2, 0]]
 
 // The spellings in each list are the same name.
 const spellings: List<List<Text>> = [
-  ["ハンド", "ﾊﾝﾄﾞ"],
+  ["ハンド", "ﾊﾝﾄﾞ", "ハント゛"],
   ["はんど"],
   ["clamp", "ＣＬＡＭＰ　"],
   ["原点"],

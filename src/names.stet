@@ -95,6 +95,25 @@ test "every character is its plain form, and only the twins' forms are the same 
     == [Set.of(["-", "\u{2212}"]), Set.of(["~", "\u{301c}"]), Set.of(["\u{2016}", "\u{2225}"])]
 }
 
+// This is the table that a teach pendant or an editor converts by, and it isn't Unicode's.
+test "a name is the same when its kana are made full-width one at a time" {
+  narrow = "｡｢｣､･ｦｧｨｩｪｫｬｭｮｯｰｱｲｳｴｵｶｷｸｹｺｻｼｽｾｿﾀﾁﾂﾃﾄﾅﾆﾇﾈﾉﾊﾋﾌﾍﾎﾏﾐﾑﾒﾓﾔﾕﾖﾗﾘﾙﾚﾛﾜﾝﾞﾟ 1a".char_list()
+  wide = (
+    "。「」、・ヲァィゥェォャュョッーアイウエオカキクケコサシスセソタチツテト"
+      + "ナニヌネノハヒフヘホマミムメモヤユヨラリルレロワン゛゜　１ａ"
+  ).char_list()
+  var keys = Set<Text>()
+  for i, first in narrow {
+    for j, second in narrow {
+      its_key = key("弁{first}{second}開")
+      expect keys.add(its_key)
+      for name in ["弁{wide[i]}{wide[j]}開", "弁{first}{wide[j]}開", "弁{wide[i]}{second}開"] {
+        expect (name, key(name)) == (name, its_key)
+      }
+    }
+  }
+}
+
 // How a person reads a name, as whole numbers and other characters. Only plain digits run together.
 fn reading(name: Str) -> List<Text> {
   var parts = List<Text>(), follows_plain = false
