@@ -21,7 +21,7 @@
 15. A shift never moves a position that's in `except`, or one that the routine doesn't use.
 
 ## Other rules that a user would notice
-- Names are compared without regard to case, outer spaces or width, so ﾊﾝﾄﾞ is ハンド. Hiragana and katakana stay different, and a space inside a name counts, as does a variation selector.
+- Names are compared without regard to case, outer spaces or width, so ﾊﾝﾄﾞ is ハンド, and so is ハント゛, since ゛ counts as ﾞ and ゜ as ﾟ. Hiragana and katakana stay different, and a space inside a name counts, as does a variation selector.
 - A circled or raised digit is the plain one, so 弁① is 弁1. But a character that stands for digits, and isn't a plain digit of either width, never joins a digit beside it. So 1②, ①2 and ①② are one name, 12 and ⑫ are another, and `1 2` is a third. That goes for ½, ㋀ and ㎡ too. A Roman numeral such as Ⅱ counts as letters.
 - Wherever names are compared, − (U+2212), － and - are one character. So are 〜 (U+301C), ～ and ~, and so are ‖ and ∥. The long vowel mark ー is no dash. A name is shown as it was written.
 - Stored cells, routines and signals whose names have come to count as one all stay. Nothing new can take such a name until the last of them has gone.

@@ -275,5 +275,6 @@ pub Migrations is db.Schema {
     db.step("create_stale_keys", "create table stale_keys (reason text not null)").ignorable(),
     db.step("keep_numbers_apart", "insert into stale_keys values ('1② is not 12')")
       .block_rollback(),
+    db.step("join_wide_marks", "insert into stale_keys values ('ト゛ is ド')").block_rollback(),
   ]
 }

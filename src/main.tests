@@ -8,7 +8,7 @@ import unicode
 import server/access_test { Customer }
 import server/db { Schema }
 import server/request_search
-import server/scenarios { Call, Reply, TestClient, anonymous, as_user }
+import server/scenarios { Call, Reply, TestClient, anonymous, as_user, kill, start }
 import server/test_db
 import ./model { Action, Choices, Held, Model, Shift }
 import ./names { Name }
@@ -1726,7 +1726,7 @@ const stored_name_rows: Sql = """
   select name, lower(normalize(name, nfkc)), 20, 20, 20, 20 from unnest(array[
     'a\u{2212}', 'b\u{301c}', 'c\u{2016}', 'd\u{2225}', 'e\u{2226}',
     'f--', 'f-\u{2212}', 'f\u{2212}-', 'f\u{2212}\u{2212}',
-    'G1②', 'h⑫', 'i\u{2212}①②', 'i-1²']) name;
+    'G1②', 'h⑫', 'i\u{2212}①②', 'i-1²', 'ハント゛', 'ﾊﾝﾄﾞ', 'ハ゜', 'ハ ﾞ']) name;
   insert into routine (cell_id, name, name_key, steps, created_by)
   select 1, name, name_key, '[\{"type": "pause", "milliseconds": 1}]', 1 from cell;
   insert into slot (cell_id, kind, number, name_key, definition)
@@ -1739,7 +1739,7 @@ test "every stored name gets its new key, and nothing new can take it" {
       select name, name_key from cell union all select name, name_key from routine
       union all select definition ->> 'name', name_key from slot
       """)
-    expect stored.size == 39
+    expect stored.size == 51
 
     factory = open_factory()
     pause = [Step.pause(Pause { milliseconds: 1 })]
@@ -1766,6 +1766,58 @@ test "a stored name gives up its old key" {
     expect factory.supervisor.post("/cells", new_cell("g12")).status() == 201
     factory.define(1, 20, input("g12"))
     expect factory.try_add_routine(1, "g12", [:pause(Pause { milliseconds: 1 })]).status() == 201
+  })
+}
+
+// Starts on rows from before ② was kept apart from a digit, ゛ was ﾞ, and choices were marked.
+fn with_last_database(rows: Sql, scene: fn()) {
+  test_db.run(main, database.Migrations.steps[..28], inserts: [rows], scene)
+}
+
+// Cell 1 has three outputs, and a released routine that sets the first.
+const wide_mark_rows: Sql = """
+  insert into account (name, role) values ('old', 'supervisor');
+  insert into cell (name, name_key, positions, tools, inputs, outputs)
+  values ('K', 'k', 20, 20, 20, 20);
+  insert into slot (cell_id, kind, number, name_key, is_from_copy, definition)
+  select 1, 'output', number, normalize(name, nfkc), false,
+    jsonb_build_object('kind', 'output', 'name', name)
+  from (values (1, 'ハント゛閉'), (2, 'ﾊﾝﾄﾞ閉'), (3, 'シリンダ1②')) held (number, name);
+  with uses as (insert into slot_use values (1, 1, 'output', 1))
+  insert into routine (cell_id, name, name_key, steps, created_by)
+  values (1, 'r', 'r', '[\{"type": "set_output", "output": 1, "is_on": true}]', 2);
+  update routine set released_by = 2, released_at = now()
+  """
+
+test "stored outputs with ゛ and ② stay as they were, and are compared as new ones are" {
+  with_last_database(wide_mark_rows, () => {
+    (factory, k) = (open_factory(), 1)
+    for index, name in ["ハント゛閉", "ﾊﾝﾄﾞ閉", "シリンダ1②"] {
+      expect factory.slots(k).text_at("items.{index}.definition.name") == name
+    }
+
+    expect factory.review(1).int_at("routine.released_by") == 2 and factory.waiting(k).is_empty()
+    steps = factory.define_outputs(factory.cell_a, 1, ["ハンド閉"])
+    expect factory.refusal(factory.add_routine(factory.cell_a, "G", steps), into(k))
+      == "ambiguous_signal"
+    factory.define(k, 4, output("シリンダ12"))
+    expect is_conflict(factory.try_define(k, 5, output("シリンダ①2")), "name_taken")
+  })
+}
+
+test "a server never serves with stale keys, whatever fails as it starts" {
+  set_time_limit(5m)
+  with_last_database(wide_mark_rows, () => {
+    factory = open_factory()
+    kill()
+    expect verdict_on("""
+      with marked as (insert into stale_keys values ('a test')) update slot set name_key = number
+      """)
+      == "accepted"
+    simulate(() => start([]))
+    for name in ["ハンド閉", "シリンダ①2"] {
+      expect is_conflict(factory.try_define(1, 5, output(name)), "name_taken")
+    }
   })
 }
 

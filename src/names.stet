@@ -33,7 +33,9 @@ pub fn is_visible(text: Str) -> Bool {
 // Computers also convert three of Shift_JIS's characters in two ways, and each pair counts as one.
 // Keys are stored, so a change here needs a migration that adds a row to stale_keys.
 pub fn key(name: Str) -> Text {
-  unicode.name_key(unicode.nfkc(with_numbers_apart(name)))
+  // NFKC would make each of these full-width marks a space and a mark, and not join it to its kana.
+  marked = name.replace("゛", "ﾞ").replace("゜", "ﾟ")
+  unicode.name_key(unicode.nfkc(with_numbers_apart(marked)))
     .replace("\u{2212}", "-")
     .replace("\u{301c}", "~")
     .replace("\u{2225}", "\u{2016}")
@@ -67,6 +69,8 @@ expect key("1②") == key(each("①2", "①②")) and key("12") == key("⑫") an
 expect key("ハンド") != key("はんど") and key("ワーク有り") != key("ワーク 有り")
 expect key("ハンド開") != key("ハンド閉")
 expect key("ハンド") != key("ハント")
+expect key("ハンド") == key("ハント゛") and key("ハント゛") != key("ハント ﾞ")
+expect key("\u{2015}") != key("\u{2014}") and key("¥") != key("\\") and key("‾") != key("~")
 expect key("ワーク") != key("ワ－ク") and key("ﾜｰｸ") == key("ワーク")
 expect is_name("原点") and is_name("ワーク　有り") and is_name("点".repeat(100))
 expect not is_name(each("", "\u{3000}", "a\nb", "a\rb", "a\u{0}", "点".repeat(101)))

@@ -1,5 +1,6 @@
 // Makes the stored names' keys again, after a change to `names.key`. A migration can't, since
 // Postgres folds case in its own way, so it adds a row to stale_keys, and the server does the rest.
+import backoff
 import sql { Row }
 import server/db { Tx }
 import ./access
@@ -8,17 +9,19 @@ import ./names
 import ./slots { Kind, Slot }
 
 // It's one transaction, so a server that starts at the same time waits for it, and a crash leaves
-// it all for the next start.
+// it all for the next start. Like a migration, it's tried again if the database fails.
 pub fn refresh() {
-  db.transaction(tx => {
-    reasons = tx.execute_all<Text>("delete from {access.stale_keys()} returning reason")
-    if reasons.is_empty() { return }
-    for cell in tx.all<Named>("select id, name, name_key from {access.cells()}") {
-      refresh_cell(edit tx, cell)
-      refresh_routines(edit tx, cell.id)
-      for kind in Kind.all { refresh_slots(edit tx, cell.id, kind) }
-    }
-  })
+  backoff.retry_any_failure(() => db.transaction(tx => refresh_all(edit tx)))
+}
+
+fn refresh_all(edit tx: Tx) {
+  reasons = tx.execute_all<Text>("delete from {access.stale_keys()} returning reason")
+  if reasons.is_empty() { return }
+  for cell in tx.all<Named>("select id, name, name_key from {access.cells()}") {
+    refresh_cell(edit tx, cell)
+    refresh_routines(edit tx, cell.id)
+    for kind in Kind.all { refresh_slots(edit tx, cell.id, kind) }
+  }
 }
 
 // A slot's `id` is its number.
