@@ -1295,6 +1295,51 @@ test "two positions may be linked to one slot, but no one copy puts both there" 
   })
 }
 
+// Returns the id of a copy that has these lines.
+fn Factory.expect_copy(self, routine: Int, take body: json.Writer, lines: [Text]) -> Int {
+  copied = @copy_with(routine, body)
+  expect origin_of(copied) == lines
+  copied.int_at("routine.id")
+}
+
+fn Factory.expect_last_choice_keeps_link(self, r: Int, d: Int) {
+  matched = @expect_copy(r, into(d), ["1→1 match"])
+  expect @teach(d, 1, "104").status() == 204
+  @delete("/routines/{matched}")
+  expect shown_by(@preview(r, into(d))) == ["1→1 link"]
+
+  earlier = @expect_copy(r, reusing(into(d), [(1, 2)]), ["1→2 choice"])
+  later = @expect_copy(r, reusing(into(d), [(1, 2)]), ["1→2 choice"])
+  @delete("/routines/{earlier}")
+  expect shown_by(@preview(r, into(d))) == ["1→2 link"]
+
+  expect @confirm(d, 2, "900").status() == 204 and @release(later).status() == 200
+  expect is_conflict(@programmer.delete("/routines/{later}"), "released")
+  expect shown_by(@preview(r, into(d))) == ["1→2 link"]
+
+  expect @supervisor.delete("/routines/{later}/release").status() == 204
+  @delete("/routines/{later}")
+  expect shown_by(@preview(r, into(d))) == ["1→3 new [1]"]
+}
+
+test "a mistaken choice ends with the copy that last made it" {
+  with_server(() => {
+    factory = open_factory(size_of_b: 20)
+    (c, d) = (factory.cell_a, factory.cell_b)
+    factory.define(c, 1, position("取る", "100"))
+    factory.define_all(d, [(1, "取る", "100"), (2, "廃棄", "900")])
+    r = factory.add_routine(c, "R", [move_to(1)])
+
+    mistaken = factory.expect_copy(r, reusing(into(d), [(1, 2)]), ["1→2 choice"])
+    following = factory.expect_copy(r, into(d), ["1→2 link"])
+    factory.delete("/routines/{mistaken}")
+    expect shown_by(factory.preview(r, into(d))) == ["1→1 match"]
+    expect factory.steps(following) == [move_to(2)]
+
+    factory.expect_last_choice_keeps_link(r, d)
+  })
+}
+
 // Routine 2 is a copy of routine 1. It reused position 4, and added 1, which was then taught.
 const older_copy_rows: Sql = """
   insert into cell (name, name_key, positions, tools, inputs, outputs)
