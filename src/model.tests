@@ -42,7 +42,8 @@ pub data Routine {
   is_released: Bool = false,
 }
 
-pub data Link { from_cell: Int, from: Number, cell: Int, to: Number }
+// `chosen_by` is the copy whose `reuse` last named it.
+pub data Link { from_cell: Int, from: Number, cell: Int, to: Number, chosen_by: Int? }
 
 pub data Model {
   held: List<Held> = stored_twins(),
@@ -228,6 +229,7 @@ fn Model.apply(edit self, action: Action) {
     :delete_routine(id) => {
       refuse_if(@routines[@routine_at(id)].is_released, "released")
       @routines.remove(@routine_at(id))
+      @links.retain(link => link.chosen_by != id)
     }
     :copy_routine(id, cell, name, choices) => {
       refuse_if(choices.named().any(from => choices.named().count(it => it == from) > 1), "400")
@@ -372,12 +374,13 @@ fn Model.copy_routine(edit self, original: Routine, cell: Int, name: Text?, choi
         if kind != :position { @waiting.add((cell, Slot { kind, number: to })) }
       }
 
-      if kind == :position and not choices.separate.has(from) {
+      reused_by = found.map(reuse => reuse.1)
+      if kind == :position and not choices.separate.has(from) and reused_by != :link {
+        chosen_by = if reused_by == :choice { some(@routines_added) } else { none }
         @links.retain(link => (link.from_cell, link.from, link.cell) != (original.cell, from, cell))
-        @links.push(Link { from_cell: original.cell, from, cell, to })
+        @links.push(Link { from_cell: original.cell, from, cell, to, chosen_by })
       }
 
-      reused_by = found.map(reuse => reuse.1)
       lines.push(Remapping { kind, from, to, is_new: found is none, reused_by })
     }
 
@@ -656,7 +659,12 @@ test "the drawn requests for positions reach each way to reuse one, end a link o
         seen.add(match action {
           :free(cell, _) => if cell == link.cell { "target freed" } else { "source freed" }
           :teach(_, _, _) => "source taught"
-          else => "replaced"
+          :delete_routine(_) => "chooser deleted"
+          else => if model.links.any(now => now == Link { ..link, chosen_by: now.chosen_by }) {
+            "taken over"
+          } else {
+            "replaced"
+          }
         })
       }
 
@@ -668,8 +676,9 @@ test "the drawn requests for positions reach each way to reuse one, end a link o
   }
 
   expect seen.keys().sorted().join(", ")
-    == "400, choice, done, link, match, position_unused, positions_merged, replaced, "
-      + "slot_undefined, source freed, source taught, target freed, too_few_slots"
+    == "400, choice, chooser deleted, done, link, match, position_unused, positions_merged, "
+      + "replaced, slot_undefined, source freed, source taught, taken over, target freed, "
+      + "too_few_slots"
 }
 
 // Otherwise a change to the drawing could leave the server's comparison with little to compare.
