@@ -14,7 +14,7 @@
 8. No released routine uses a waiting tool or signal. One that a copy adds waits, even if other copies reuse it or that copy is deleted.
 9. Only a supervisor's confirmation of that very slot ends its wait. A confirmation never travels with a copy, or outlasts the freeing of its slot.
 10. A copy never adds a signal that has a match, and never guesses between two.
-11. A link never outlasts the freeing of either slot, or the teaching or shifting of its source.
+11. A link never outlasts the freeing of either slot, or the teaching or shifting of its source. One that a choice set never outlasts the copy that last chose it.
 12. Two positions that don't match each other never share a slot in a copy.
 13. A preview changes nothing, and a copy made straight after it does just what it showed.
 14. A shift moves all of its positions by exactly the offset, or moves none.
@@ -29,8 +29,9 @@
 - A cell's name is unique in the factory, a routine's in its cell, and a signal's among its cell's signals of that direction. Positions and tools may share a name.
 - Two positions, or two tools, match if the name and every number are the same. So a position that has been taught again no longer matches its original, and only a link or a choice finds it.
 - A position goes by its choice, or else its link, or else the lowest match, or else takes a new slot. One that's reused keeps its name, pose and confirmation. Tools and signals have no choices or links.
-- A copy links each position that it uses to the slot that it got, whether new or reused. One that's kept separate gets no link, and keeps any that it had. A position has at most one link for each target cell, which the latest copy sets. Links run one way, and never chain through a third cell.
-- A link ends for good when either slot is freed, or when any pose is recorded for its source, even the same one. Teaching its target and deleting routines leave it, and so does a request that's refused. Copies from before links were kept left none, and show each slot that they reused as a `match`.
+- A copy links each position that it uses to the slot that it got, whether new or reused. One that's kept separate gets no link, and keeps any that it had. A position has at most one link for each target cell, which the latest copy that didn't follow it sets. Links run one way, and never chain through a third cell.
+- A link ends for good when either slot is freed, or when any pose is recorded for its source, even the same one. Teaching or shifting its target leaves it, and so does a request that's refused. Copies from before links were kept left none, and show each slot that they reused as a `match`.
+- A link that a `reuse` set also ends when that copy is deleted, even if later copies followed it. Those keep their steps. A later `reuse` takes the link over, even for the same slot, and a link that was replaced doesn't come back. Deleting a routine leaves every other link, and any that was stored before this rule.
 - A copy that names one position twice in its choices gets 400, even if the two agree, and so does one whose `reuse` or `separate` is null. Its 409s come in this order: `same_cell`, `position_unused`, `slot_undefined`, `ambiguous_signal`, `positions_merged`, `too_few_slots`, `name_taken`.
 - `positions_merged` is about the first position, in order of use, that would share a slot with an earlier one that it doesn't match. Separate copies may still put two such positions in one slot.
 - A preview ignores an `Idempotency-Key`, so it always shows the cells as they are now. A new position's `namesakes` are the lowest five of the target's positions with its name, whatever their poses, and don't include those that the same copy adds.

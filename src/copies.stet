@@ -170,7 +170,9 @@ fn copy_routine(caller: Employee, edit tx: Tx, id: Int, new: NewCopy) -> Created
   }
 
   claim before links.save(_, saved) {
-    last prepare returned made and saved == new_links(made.origin, new)
+    last prepare returned made and any routines.insert(_, _, _, _, _) returned copied {
+      saved == new_links(made.origin, new, copied.id.value)
+    }
   }
 
   // A success has saved all four parts, and replies with what it saved.
@@ -187,12 +189,12 @@ fn copy_routine(caller: Employee, edit tx: Tx, id: Int, new: NewCopy) -> Created
   cell_slots.fill(edit tx, new.cell_id, draft.plan.added, is_from_copy: true)
   routine = routines.insert(edit tx, caller, new.cell_id, draft.name, draft.plan.steps)
   save_origin(edit tx, routine.id.value, draft.origin)
-  links.save(edit tx, new_links(draft.origin, new))
+  links.save(edit tx, new_links(draft.origin, new, routine.id.value))
   Created(Copied { routine, origin: draft.origin })
 }
 
 // A link that the copy followed is already as it should be, and a separate position gets none.
-fn new_links(origin: Origin, new: NewCopy) -> List<Link> {
+fn new_links(origin: Origin, new: NewCopy, copy_id: Int) -> List<Link> {
   claim every link: Link {
     result.has(link)
       == (link.source_cell_id == origin.cell_id
@@ -203,6 +205,7 @@ fn new_links(origin: Origin, new: NewCopy) -> List<Link> {
             and line.from == link.source_number
             and line.to == link.target_number
             and line.reused_by != :link
+            and link.chosen_by == if line.reused_by == :choice { some(copy_id) } else { none }
         })
   }
 
@@ -216,6 +219,7 @@ fn new_links(origin: Origin, new: NewCopy) -> List<Link> {
       source_number: line.from,
       target_cell_id: new.cell_id,
       target_number: line.to,
+      chosen_by: if line.reused_by == :choice { copy_id } else { none },
     })
 }
 

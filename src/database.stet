@@ -276,5 +276,17 @@ pub Migrations is db.Schema {
     db.step("keep_numbers_apart", "insert into stale_keys values ('1② is not 12')")
       .block_rollback(),
     db.step("join_wide_marks", "insert into stale_keys values ('ト゛ is ド')").block_rollback(),
+    // A link that a choice set also goes with the copy that last chose it. Stored links have none.
+    db.step(
+      "add_chosen_by",
+      """
+        alter table position_link
+          add chosen_by bigint,
+          add foreign key (target_cell_id, chosen_by) references routine (cell_id, id)
+            on delete cascade;
+        create index position_link_by_chooser on position_link (chosen_by)
+          where chosen_by is not null
+        """,
+    ).block_rollback(),
   ]
 }

@@ -1,5 +1,5 @@
-// Where earlier copies put each position. The database ends a link, when either slot is freed or
-// its source is taught.
+// Where earlier copies put each position. The database ends a link, when either slot is freed, its
+// source is taught, or the copy that chose it is deleted.
 import sql { Row }
 import server/db { Tx }
 import ./access
@@ -10,6 +10,7 @@ pub data Link is Row {
   source_number: Number,
   target_cell_id: Int,
   target_number: Number,
+  chosen_by: Int?,  // The copy whose `reuse` set it.
 }
 
 // The target's number for each of the source's positions that's linked to it.
@@ -25,6 +26,6 @@ pub fn between(edit tx: Tx, source_id: Int, target_id: Int) -> Map<Number, Numbe
 pub fn save(edit tx: Tx, links: [Link]) {
   _ = tx.insert_all(access.links(), links, on_conflict: """
     (source_cell_id, source_number, target_cell_id)
-    do update set target_number = excluded.target_number
+    do update set target_number = excluded.target_number, chosen_by = excluded.chosen_by
     """)
 }

@@ -1208,9 +1208,10 @@ fn Factory.expect_only_reuse_links(self, r: Int, b: Int) {
   chosen = @copy_with(r, reusing(into(b), [(7, 2)]))
   expect origin_of(chosen) == ["1→1 link", "7→2 choice"]
   expect @review(chosen.int_at("routine.id")).json_at("needs_teaching") == "[]"
-  @delete("/routines/{chosen.int_at("routine.id")}")
-  expect origin_of(@copy_with(r, into(b).raw("separate", "[1]"))) == ["1→5 new", "7→2 link"]
   expect shown_by(@preview(r, into(b))) == ["1→1 link", "7→2 link"]
+  @delete("/routines/{chosen.int_at("routine.id")}")
+  expect origin_of(@copy_with(r, into(b).raw("separate", "[1]"))) == ["1→5 new", "7→4 match"]
+  expect shown_by(@preview(r, into(b))) == ["1→1 link", "7→4 link"]
 }
 
 // Returns R, which it has deleted and added again.
@@ -1337,6 +1338,26 @@ test "a mistaken choice ends with the copy that last made it" {
     expect factory.steps(following) == [move_to(2)]
 
     factory.expect_last_choice_keeps_link(r, d)
+  })
+}
+
+test "a copy that races with a chooser's deletion only keeps the link by choosing it again" {
+  with_server(() => {
+    factory = open_factory()
+    (r, b) = (factory.add_moves(1)[0], factory.cell_b)
+    factory.define_all(b, [(1, "P1", "1"), (2, "廃棄", "900")])
+    mistaken = factory.expect_copy(r, reusing(into(b), [(1, 2)]), ["1→2 choice"])
+    (body, copying) = (each(into(b), reusing(into(b), [(1, 2)])), each(0, 1))
+    replies = simulate(only: [], () => tasks.map_index(2, i => {
+      if i == copying { return factory.copy_with(r, copy body) }
+      factory.programmer.delete("/routines/{mistaken}")
+    }))
+
+    expect replies[1 - copying].status() == 204
+    outcome = (origin_of(replies[copying])[0], shown_by(factory.preview(r, into(b)))[0])
+    expect outcome is ("1→2 choice", "1→2 link")
+      | ("1→2 link", "1→1 match")
+      | ("1→1 match", "1→1 link")
   })
 }
 
