@@ -1361,6 +1361,33 @@ test "a copy that races with a chooser's deletion only keeps the link by choosin
   })
 }
 
+test "a position that's kept separate is only reached by a choice, until it's freed" {
+  with_server(() => {
+    factory = open_factory()
+    (e, f, g) = (factory.add_cell("E"), factory.add_cell("F"), factory.add_cell("G"))
+    factory.define(e, 7, position("取る", "100"))
+    (r, s) = (factory.add_routine(e, "R", [move_to(7)]), factory.add_routine(e, "S", [move_to(7)]))
+
+    apart = factory.expect_copy(r, into(f).raw("separate", "[7]"), ["7→1 new"])
+    expect shown_by(factory.preview(s, into(f))) == ["7→2 new [1]"]
+    _ = factory.expect_copy(s, into(f), ["7→2 new"])
+
+    // Being separate doesn't travel with a copy, but does outlast it.
+    _ = factory.expect_copy(apart, into(g), ["1→1 new"])
+    expect shown_by(factory.preview(s, into(g))) == ["7→1 match"]
+    factory.delete("/routines/{apart}")
+    expect factory.teach(e, 7, "100").status() == 204
+    expect shown_by(factory.preview(s, into(f))) == ["7→2 match"]
+
+    chosen = factory.expect_copy(s, reusing(into(f), [(7, 1)]), ["7→1 choice"])
+    expect shown_by(factory.preview(s, into(f))) == ["7→1 link"]
+    factory.delete("/routines/{chosen}")
+    factory.delete("/cells/{f}/slots/position/1")
+    factory.define(f, 1, position("取る", "100"))
+    expect shown_by(factory.preview(s, into(f))) == ["7→1 match"]
+  })
+}
+
 // Routine 2 is a copy of routine 1. It reused position 4, and added 1, which was then taught.
 const older_copy_rows: Sql = """
   insert into cell (name, name_key, positions, tools, inputs, outputs)
