@@ -47,7 +47,8 @@ pub data Link { from_cell: Int, from: Number, cell: Int, to: Number, chosen_by: 
 
 pub data Model {
   held: List<Held> = stored_twins(),
-  waiting: Set<(Int, Slot)> = Set(),  // Tools and signals, each with its cell.
+  waiting: Set<(Int, Slot)> = Set(),   // Tools and signals, each with its cell.
+  separate: Set<(Int, Slot)> = Set(),  // The positions that `separate` added.
   links: List<Link> = [],
   routines: List<Routine> = [],
   routines_added: Int = 0,
@@ -138,6 +139,7 @@ fn Model.routine_at(self, id: Int) -> Int {
 fn Model.lowest_match(self, cell: Int, wanted: Definition) -> Number? {
   @held
     .filter(held => held.cell == cell and is_match(held.definition, wanted))
+    .filter(held => not @separate.has((cell, held.slot)))
     .map(held => held.slot.number)
     .min()
 }
@@ -220,6 +222,7 @@ fn Model.apply(edit self, action: Action) {
       }
 
       @waiting.swap_remove((cell, slot))
+      @separate.swap_remove((cell, slot))
     }
     :add_routine(cell, name, steps) => {
       used = steps.filter_map(slot_of)
@@ -372,6 +375,9 @@ fn Model.copy_routine(edit self, original: Routine, cell: Int, name: Text?, choi
       if found is none {
         @held.push(Held { cell, slot: Slot { kind, number: to }, definition: held.definition })
         if kind != :position { @waiting.add((cell, Slot { kind, number: to })) }
+        if kind == :position and choices.separate.has(from) {
+          @separate.add((cell, Slot { kind, number: to }))
+        }
       }
 
       reused_by = found.map(reuse => reuse.1)
@@ -679,6 +685,39 @@ test "the drawn requests for positions reach each way to reuse one, end a link o
     == "400, choice, chooser deleted, done, link, match, position_unused, positions_merged, "
       + "replaced, slot_undefined, source freed, source taught, taken over, target freed, "
       + "too_few_slots"
+}
+
+// This is the harm itself, whatever the rules above say of matches and links.
+test "the drawn copies only enter a separate position by a choice, and pass over some that match" {
+  var seen = Set<Text>()
+  for seed in 0..position_seed_count {
+    var model = Model {}
+    for (role, action) in draw_position_requests(seed) {
+      before = copy model
+      if model.request(role, action) != "done" { continue }
+      if model.separate.size < before.separate.size { seen.add("freed") }
+      :copy_routine(id, cell, _, _) = action else continue
+
+      source = before.routines[before.routine_at(id)].cell
+      kept =
+        before.held.filter(held => held.cell == cell and before.separate.has((cell, held.slot)))
+      for line in model.routines.last()?.remapping else [] {
+        wanted = before.held[before.slot_at(source, Slot { kind: line.kind, number: line.from })]
+        if kept.any(held => held.slot == Slot { kind: line.kind, number: line.to }) {
+          expect model.links.any(link => {
+            (link.from_cell, link.from, link.cell) == (source, line.from, cell)
+              and link.chosen_by is not none
+          })
+
+          seen.add(line.reused_by?.name else "new")
+        } else if line.is_new and kept.any(held => is_match(held.definition, wanted.definition)) {
+          seen.add("passed over")
+        }
+      }
+    }
+  }
+
+  expect seen.keys().sorted().join(", ") == "choice, freed, link, passed over"
 }
 
 // Otherwise a change to the drawing could leave the server's comparison with little to compare.
