@@ -7,7 +7,7 @@
 1. A copy never overwrites an occupied slot, or changes a routine that's already in the cell.
 2. A copy is made whole or not at all. If there are too few free slots, nothing changes.
 3. A copied routine does what the original does: the same steps in the same order, each with a slot that means the same thing. That's one that matches, or for a position, the one that it's linked to or that the programmer chose.
-4. A copy reuses what the cell already has, unless the programmer keeps a position separate. A signal is matched by its name and direction, never by its number.
+4. A copy reuses what the cell already has, unless a position is to be kept separate, or was. A signal is matched by its name and direction, never by its number.
 5. No released routine uses a position that's unconfirmed in its cell. A confirmation doesn't travel with a copy, or outlast a change to the pose.
 6. Only a supervisor confirms a slot or releases a routine.
 7. A slot isn't freed while a routine uses it.
@@ -19,6 +19,7 @@
 13. A preview changes nothing, and a copy made straight after it does just what it showed.
 14. A shift moves all of its positions by exactly the offset, or moves none.
 15. A shift never moves a position that's in `except`, or one that the routine doesn't use.
+16. Only a programmer's choice lets another copy into a position that was kept separate.
 
 ## Other rules that a user would notice
 - Names are compared without regard to case, outer spaces or width, so ﾊﾝﾄﾞ is ハンド, and so is ハント゛, since ゛ counts as ﾞ and ゜ as ﾟ. Hiragana and katakana stay different, and a space inside a name counts, as does a variation selector.
@@ -32,6 +33,7 @@
 - A copy links each position that it uses to the slot that it got, whether new or reused. One that's kept separate gets no link, and keeps any that it had. A position has at most one link for each target cell, which the latest copy that didn't follow it sets. Links run one way, and never chain through a third cell.
 - A link ends for good when either slot is freed, or when any pose is recorded for its source, even the same one. Teaching or shifting its target leaves it, and so does a request that's refused. Copies from before links were kept left none, and show each slot that they reused as a `match`.
 - A link that a `reuse` set also ends when that copy is deleted, even if later copies followed it. Those keep their steps. A later `reuse` takes the link over, even for the same slot, and a link that was replaced doesn't come back. Deleting a routine leaves every other link, and any that was stored before this rule.
+- A slot that `separate` adds is never a match until it's freed, even if it's taught or its copy is deleted. It can still be chosen, reached by that choice's link, listed in `namesakes`, and used by a routine that's written by hand. That doesn't travel with a copy, or apply to a slot that was stored before this rule.
 - A copy that names one position twice in its choices gets 400, even if the two agree, and so does one whose `reuse` or `separate` is null. Its 409s come in this order: `same_cell`, `position_unused`, `slot_undefined`, `ambiguous_signal`, `positions_merged`, `too_few_slots`, `name_taken`.
 - `positions_merged` is about the first position, in order of use, that would share a slot with an earlier one that it doesn't match. Separate copies may still put two such positions in one slot.
 - A preview ignores an `Idempotency-Key`, so it always shows the cells as they are now. A new position's `namesakes` are the lowest five of the target's positions with its name, whatever their poses, and don't include those that the same copy adds.

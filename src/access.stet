@@ -123,7 +123,7 @@ pub type Slots {}
 
 Slots is tables.Shared {
   name = "slot"
-  fixed = ["cell_id", "kind", "number", "is_from_copy"]
+  fixed = ["cell_id", "kind", "number", "is_from_copy", "is_separate"]
 }
 
 pub fn slots() -> sql.Writable<Slots, sql.Everyone> { Slots.rows() }

@@ -24,10 +24,17 @@ data NewRow is Row {
   name_key: Text,
   definition: AsText<Definition>,
   is_from_copy: Bool,
+  is_separate: Bool,
 }
 
 // Only ever inserts, so if a slot is occupied, the primary key fails the whole transaction.
-pub fn fill(edit tx: Tx, cell_id: Int, definitions: Map<Slot, Definition>, is_from_copy: Bool) {
+pub fn fill(
+  edit tx: Tx,
+  cell_id: Int,
+  definitions: Map<Slot, Definition>,
+  is_from_copy: Bool,
+  separate: Set<Number>,
+) {
   rows = definitions.map((slot, definition) => NewRow {
     cell_id,
     kind: slot.kind,
@@ -35,6 +42,7 @@ pub fn fill(edit tx: Tx, cell_id: Int, definitions: Map<Slot, Definition>, is_fr
     name_key: names.key(definition.name()),
     definition: AsText(definition),
     is_from_copy,
+    is_separate: slot.kind == :position and separate.has(slot.number),
   })
 
   _ = tx.insert_all(access.slots(), rows)
@@ -44,14 +52,17 @@ pub fn is_slot(cell_id: Int, slot: Slot) -> sql.Fragment<Slot> {
   "cell_id = {cell_id} and kind = {slot.kind} and number = {slot.number}"
 }
 
-pub data OccupiedSlot is Json, Row {
+pub data OccupiedSlot is Row {
   kind: Kind,
   number: Number,
   definition: AsText<Definition>,
   confirmed_by: Int?,
   confirmed_at: Moment?,
   is_waiting: Bool,
+  is_separate: Bool = false,
 }
+
+pub OccupiedSlot is Json { skip is_separate }
 
 // Any position waits until it's confirmed, and so does a tool or a signal that a copy added.
 const is_waiting: Sql = "(confirmed_at is null and (kind = 'position' or is_from_copy))"
@@ -83,6 +94,7 @@ fn layout_of(edit tx: Tx, cell_id: Int, held: [OccupiedSlot]) -> Layout {
       held,
       row => (Slot { kind: row.kind, number: row.number }, row.definition.value),
     ),
+    separate: Set.of(held.filter(row => row.is_separate).map(row => row.number)),
   }
 }
 
@@ -130,7 +142,13 @@ fn define_slot(_: Employee, edit tx: Tx, cell_id: Int, new: NewSlot) -> Created<
     fail error.conflict("{slot.kind} {number} has that name", code: "name_taken")
   }
 
-  fill(edit tx, cell_id, Map.of_pairs([(slot, new.definition)]), is_from_copy: false)
+  fill(
+    edit tx,
+    cell_id,
+    Map.of_pairs([(slot, new.definition)]),
+    is_from_copy: false,
+    separate: Set(),
+  )
   Created(slot)
 }
 

@@ -151,7 +151,7 @@ fn copy_routine(caller: Employee, edit tx: Tx, id: Int, new: NewCopy) -> Created
   claim prepare.calls.size <= 1
 
   // What's saved is what was planned, so the plan's claims hold of it.
-  claim before cell_slots.fill(_, cell_id, definitions, _) {
+  claim before cell_slots.fill(_, cell_id, definitions, _, _) {
     cell_id == new.cell_id and last prepare returned made and made.plan.added == definitions
   }
 
@@ -160,7 +160,12 @@ fn copy_routine(caller: Employee, edit tx: Tx, id: Int, new: NewCopy) -> Created
   }
 
   // Each slot that it adds is marked as a copy's, which makes it wait.
-  claim before cell_slots.fill(_, _, _, is_from_copy) { is_from_copy }
+  claim before cell_slots.fill(_, _, _, is_from_copy, _) { is_from_copy }
+
+  // Those that were to be kept separate are marked as that too, and no others are.
+  claim before cell_slots.fill(_, _, _, _, separate) {
+    last prepare returned made and separate == kept_separate(made.origin, new)
+  }
 
   // The draft's origin is kept for the copy's review.
   claim before save_origin(_, copy_id, origin) {
@@ -186,11 +191,25 @@ fn copy_routine(caller: Employee, edit tx: Tx, id: Int, new: NewCopy) -> Created
   claim never uses Db.write except [cell_slots.fill, routines.insert, save_origin, links.save]
 
   draft = prepare(edit tx, id, new)
-  cell_slots.fill(edit tx, new.cell_id, draft.plan.added, is_from_copy: true)
+  apart = kept_separate(draft.origin, new)
+  cell_slots.fill(edit tx, new.cell_id, draft.plan.added, is_from_copy: true, separate: apart)
   routine = routines.insert(edit tx, caller, new.cell_id, draft.name, draft.plan.steps)
   save_origin(edit tx, routine.id.value, draft.origin)
   links.save(edit tx, new_links(draft.origin, new, routine.id.value))
   Created(Copied { routine, origin: draft.origin })
+}
+
+// The target's numbers for the positions in `separate`.
+fn kept_separate(origin: Origin, new: NewCopy) -> Set<Number> {
+  claim every number: Number {
+    result.has(number) == any line in origin.slots {
+      line.kind == :position and new.separate.has(line.from) and line.to == number
+    }
+  }
+
+  separate = Set.of(new.separate)
+  lines = origin.slots.filter(line => line.kind == :position and separate.has(line.from))
+  Set.of(lines.map(line => line.to))
 }
 
 // A link that the copy followed is already as it should be, and a separate position gets none.

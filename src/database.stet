@@ -288,5 +288,14 @@ pub Migrations is db.Schema {
           where chosen_by is not null
         """,
     ).block_rollback(),
+    // A position that `separate` added is never a match. One that's already stored still is.
+    db.step(
+      "add_is_separate",
+      """
+        alter table slot
+          add is_separate boolean not null default false check (kind = 'position' or not is_separate)
+        """,
+    ).block_rollback(),
+    db_rules.on_update("is_separate_never_changes", "slot", "new.is_separate = old.is_separate"),
   ]
 }

@@ -30,6 +30,11 @@ fn with_older_database(rows: Sql, scene: fn()) {
   test_db.run(main, database.Migrations.steps[..20], inserts: [rows], scene)
 }
 
+// Starts on rows from before ② was kept apart from a digit, ゛ was ﾞ, and choices were marked.
+fn with_last_database(rows: Sql, scene: fn()) {
+  test_db.run(main, database.Migrations.steps[..28], inserts: [rows], scene)
+}
+
 fn with_token(name: Str, token: Str) -> TestClient {
   as_user(name).with_header("authorization", "Bearer {token}")
 }
@@ -1388,6 +1393,18 @@ test "a position that's kept separate is only reached by a choice, until it's fr
   })
 }
 
+test "a separate position stays so when it's taught, and the database refuses to unmark it" {
+  with_server(() => {
+    factory = open_factory()
+    (r, b) = (factory.add_moves(1)[0], factory.cell_b)
+    _ = factory.expect_copy(r, into(b).raw("separate", "[1]"), ["1→1 new"])
+    expect factory.teach(b, 1, "1").status() == 204
+    expect verdict_on("update slot set is_separate = false").contains("is_separate_never_changes")
+    expect shown_by(factory.preview(r, into(b))) == ["1→2 new [1]"]
+    expect not factory.slots(b).contains("separate")
+  })
+}
+
 // Routine 2 is a copy of routine 1. It reused position 4, and added 1, which was then taught.
 const older_copy_rows: Sql = """
   insert into cell (name, name_key, positions, tools, inputs, outputs)
@@ -1415,6 +1432,34 @@ test "an older copy shows what it reused as a match, and left no links" {
     factory = open_factory()
     expect origin_of(factory.review(2)) == ["1→4 match", "2→1 new"]
     expect origin_of(factory.try_copy(1, 2)) == ["1→4 match", "2→2 new"]
+  })
+}
+
+// Routine 2 is a copy of routine 1. It reused 1 for 1, and kept 2 separate.
+const older_choice_rows: Sql = """
+  insert into cell (name, name_key, positions, tools, inputs, outputs)
+  values ('K', 'k', 20, 20, 20, 20), ('L', 'l', 20, 20, 20, 20);
+  insert into slot (cell_id, kind, number, name_key, definition)
+  select cell_id, 'position', number, name, jsonb_build_object('kind', 'position', 'name', name,
+    'pose', jsonb_build_object('x', x, 'y', 0, 'z', 0, 'rx', 0, 'ry', 0, 'rz', 0))
+  from (values (1, 1, '取る', 100), (1, 2, '置く', 200), (2, 1, '廃棄', 900), (2, 2, '置く', 200))
+    held (cell_id, number, name, x);
+  with uses as (insert into slot_use select cell_id, cell_id, kind, number from slot)
+  insert into routine (cell_id, name, name_key, steps, created_by)
+  select id, 'r', 'r', '[\{"type": "move", "position": 1, "motion": "joint", "speed_percent": 5},
+    \{"type": "move", "position": 2, "motion": "joint", "speed_percent": 5}]', 1
+  from cell order by id;
+  insert into routine_origin values (2, '\{"routine_id": 1, "cell_id": 1, "slots": [
+    \{"kind": "position", "from": 1, "to": 1, "is_new": false, "reused_by": "choice"},
+    \{"kind": "position", "from": 2, "to": 2, "is_new": true}]}');
+  insert into position_link values (1, 1, 2, 1)
+  """
+
+test "an older copy's chosen link outlasts it, and its separate position is still a match" {
+  with_last_database(older_choice_rows, () => {
+    factory = open_factory()
+    factory.delete("/routines/2")
+    expect shown_by(factory.preview(1, into(2))) == ["1→1 link", "2→2 match"]
   })
 }
 
@@ -1860,11 +1905,6 @@ test "a stored name gives up its old key" {
     factory.define(1, 20, input("g12"))
     expect factory.try_add_routine(1, "g12", [:pause(Pause { milliseconds: 1 })]).status() == 201
   })
-}
-
-// Starts on rows from before ② was kept apart from a digit, ゛ was ﾞ, and choices were marked.
-fn with_last_database(rows: Sql, scene: fn()) {
-  test_db.run(main, database.Migrations.steps[..28], inserts: [rows], scene)
 }
 
 // Cell 1 has three outputs, and a released routine that sets the first.

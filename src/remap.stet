@@ -66,10 +66,19 @@ pub fn plan(steps: [Step], source: Layout, target: Layout, guide: Guide) -> Plan
     }
   }
 
-  // It adds nothing that the cell has already, unless that's to be kept separate.
+  // Only a choice or a link takes a step into a position that was kept separate.
+  claim if succeeds {
+    every i in 0..steps.size {
+      if result.steps[i] is :move(to) and target.separate.has(to.position) {
+        steps[i].slot() is some(from) and is_guided_to(from, to.position, guide)
+      }
+    }
+  }
+
+  // It adds nothing that the cell has a match for, unless that's to be kept separate.
   claim if succeeds {
     every to, definition in result.added {
-      not has_match(target, definition) or is_separate_slot(to, result.assigned, guide)
+      not has_match(target, definition) or is_added_separately(to, result.assigned, guide)
     }
   }
 
@@ -390,7 +399,10 @@ fn find_matches(used: [Slot], source: Layout, target: Layout) -> Map<Slot, Numbe
 
     wanted = source.definitions[slot]
     key = identity(wanted)
-    prove every _, held in target.definitions { matches(held, wanted) == (identity(held) == key) }
+    prove every other, held in target.definitions {
+      is_separate(target, other) or matches(held, wanted) == (identity(held) == key)
+    }
+
     prove every done in used[..index] {
       done != slot
         and holds_match(source, done, wanted) == (identity(source.definitions[done]) == key)
@@ -504,24 +516,28 @@ fn identity(definition: Definition) -> Identity {
 // The first and last of the slots that hold the same thing.
 data Span { lowest: Number, highest: Number }
 
+// Leaves out the positions that were kept separate.
 fn by_identity(layout: Layout) -> Map<Identity, Span> {
-  claim every _, held in layout.definitions {
-    identity(held) returns _ and result.has(identity(held))
+  claim every slot, held in layout.definitions {
+    is_separate(layout, slot) or (identity(held) returns _ and result.has(identity(held)))
   }
 
   claim every key, span in result {
     layout.definitions.get(Slot { kind: key.kind, number: span.lowest }) is some(first)
       and identity(first) == key
+      and not is_separate(layout, Slot { kind: key.kind, number: span.lowest })
       and layout.definitions.get(Slot { kind: key.kind, number: span.highest }) is some(last)
       and identity(last) == key
   }
 
   claim every slot, held in layout.definitions {
-    result.get(identity(held)) is some(span) and span.lowest <= slot.number <= span.highest
+    is_separate(layout, slot)
+      or (result.get(identity(held)) is some(span) and span.lowest <= slot.number <= span.highest)
   }
 
   var spans = Map<Identity, Span>()
   for slot, definition in layout.definitions {
+    if slot.kind == :position and layout.separate.has(slot.number) { continue }
     alone = Span { lowest: slot.number, highest: slot.number }
     edit span = spans.get_or_insert(identity(definition), alone)
     span.lowest = min(span.lowest, slot.number)
@@ -568,8 +584,12 @@ spec fn holds_match(cell: Layout, slot: Slot, wanted: Definition) -> Bool {
   cell.definitions.get(slot) is some(held) and matches(held, wanted)
 }
 
+spec fn is_separate(cell: Layout, slot: Slot) -> Bool {
+  slot.kind == :position and cell.separate.has(slot.number)
+}
+
 spec fn has_match(cell: Layout, wanted: Definition) -> Bool {
-  any _, held in cell.definitions { matches(held, wanted) }
+  any slot, held in cell.definitions { matches(held, wanted) and not is_separate(cell, slot) }
 }
 
 // A signal that's used has two matches in the target, or matches another that's used.
@@ -593,6 +613,7 @@ spec fn are_matches(numbers: Map<Slot, Number>, source: Layout, target: Layout) 
   every slot, number in numbers {
     source.definitions.get(slot) is some(wanted)
       and holds_match(target, Slot { kind: slot.kind, number }, wanted)
+      and not is_separate(target, Slot { kind: slot.kind, number })
   }
 }
 
@@ -638,8 +659,9 @@ spec fn is_guided_to(slot: Slot, number: Number, guide: Guide) -> Bool {
 spec fn is_lowest_match(slot: Slot, number: Number, source: Layout, target: Layout) -> Bool {
   source.definitions.get(slot) is some(wanted)
     and holds_match(target, Slot { kind: slot.kind, number }, wanted)
+    and not is_separate(target, Slot { kind: slot.kind, number })
     and every other, held in target.definitions {
-      if matches(held, wanted) { number <= other.number }
+      if matches(held, wanted) and not is_separate(target, other) { number <= other.number }
     }
 }
 
@@ -661,7 +683,7 @@ spec fn needs_slot(slot: Slot, source: Layout, target: Layout, guide: Guide) -> 
 }
 
 // Whether the target's slot was assigned to a position that's to be kept separate.
-spec fn is_separate_slot(to: Slot, assigned: Map<Slot, Number>, guide: Guide) -> Bool {
+spec fn is_added_separately(to: Slot, assigned: Map<Slot, Number>, guide: Guide) -> Bool {
   any from, number in assigned {
     to == Slot { kind: from.kind, number } and choice_of(from, guide) == Choice.separate
   }
@@ -729,7 +751,7 @@ spec fn skips_no_free_slot(assigned: Map<Slot, Number>, target: Layout) -> Bool 
 spec fn skips_no_match(reused: Map<Slot, Number>, source: Layout, target: Layout) -> Bool {
   every slot, number in reused {
     source.definitions.get(slot) is some(wanted) and every other, held in target.definitions {
-      if matches(held, wanted) { number <= other.number }
+      if matches(held, wanted) and not is_separate(target, other) { number <= other.number }
     }
   }
 }

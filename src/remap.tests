@@ -158,6 +158,18 @@ test "a choice comes before a link and a match, and only guides a position" {
   expect numbers_after(source, target, Guide { ..choosing([(1, :separate)]), links }) == [3, 3]
 }
 
+test "a separate position is never a match, but a tool of its number is, and it can be chosen" {
+  source = cell([(1, position("home", 0)), (1, tool("hand", 0, 1))])
+  var target = cell([(1, position("home", 0)), (3, position("home", 0)), (1, tool("hand", 0, 1))])
+  target.separate.add(1)
+  expect numbers_after(source, target) == [3, 1]
+
+  target.separate.add(3)
+  expect numbers_after(source, target) == [2, 1]
+  expect numbers_after(source, target, each(linking([(1, 3)]), choosing([(1, :reuse(3))])))
+    == [3, 1]
+}
+
 test "a choice is refused as unused first, then as undefined, and both before an ambiguous signal" {
   source = cell([(1, position("a", 0)), (2, input("a")), (3, input("A"))])
   target = cell([(1, tool("hand", 0, 1))])

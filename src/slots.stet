@@ -77,6 +77,12 @@ pub fn Definition.name(self) -> Str {
   }
 }
 
-// A cell's slots. Those that have no definition are free.
-pub data Layout { capacity: Capacity, definitions: Map<Slot, Definition> }
-  where every slot, definition in definitions { slot.kind == definition.kind() }
+// A cell's slots. Those that have no definition are free. `separate` has the positions that a copy
+// was told to keep separate, which are never a match.
+pub data Layout {
+  capacity: Capacity,
+  definitions: Map<Slot, Definition>,
+  separate: Set<Number> = Set(),
+}
+  where every slot, definition in definitions { slot.kind == definition.kind() },
+    every number in separate { definitions.has(Slot { kind: :position, number }) }
