@@ -1685,6 +1685,43 @@ test "a shift ends the links from the positions that it moves, and leaves those 
   })
 }
 
+test "a shift only moves a position that another routine uses if it's told to" {
+  with_server(() => {
+    factory = open_factory()
+    h = factory.add_cell("H")
+    factory.define_all(h, [(1, "取る", "100"), (5, "原点", "0"), (6, "置く", "300")])
+    expect factory.confirm(h, 5, "0").status() == 204
+    q = factory.add_routine(h, "Q", [move_to(5), move_to(6)])
+    r = factory.add_routine(h, "R", [move_to(1), move_to(5), move_to(5)])
+
+    (plain, told) = (`{"x":15,"y":0,"z":0}`, `{"x":15,"y":0,"z":0,"move_shared":true}`)
+    for body in [plain, `{"x":15,"y":0,"z":0,"move_shared":false}`] {
+      expect factory.refused_shift(r, body) == "position_shared: routine {q} also uses position 5"
+    }
+
+    for id in [q, r] {
+      expect factory.review(id).json_at("shared_positions") == "[5]"
+    }
+
+    expect factory.shift(r, `{"x":15,"y":0,"z":0,"except":[5]}`).json_at("shifted") == "[1]"
+    expect factory.shift(q, told).json_at("shifted") == "[5,6]"
+    expect factory.poses(h).map(pose => pose.x) == [115, 15, 315]
+
+    expect factory.confirm(h, 5, "15").status() == 204
+      and factory.confirm(h, 6, "315").status() == 204
+    expect factory.release(q).status() == 200
+    for body in [plain, told] {
+      expect factory.refused_shift(r, body)
+        == "released: routine {q} is released and uses position 5"
+    }
+
+    expect factory.supervisor.delete("/routines/{q}/release").status() == 204
+    factory.delete("/routines/{q}")
+    expect factory.review(r).json_at("shared_positions") == "[]"
+    expect factory.shift(r, plain).json_at("shifted") == "[1,5]"
+  })
+}
+
 // ## Names
 
 // Gives the name to one of each thing that has one, and returns the statuses.
