@@ -2038,6 +2038,7 @@ fn Ids.send(self, client: TestClient, action: Action, copy_route: Str = "copies"
     :shift(id, shift) => {
       var body = json.object().put("x", shift.x).put("y", shift.y).put("z", shift.z)
       if not shift.except.is_empty() { body = body.put("except", shift.except) }
+      if shift.move_shared { body = body.put("move_shared", true) }
       client.post("/routines/{@routines[id]}/shift", body.finish())
     }
     :confirm(cell, number, pose) => {
@@ -2256,6 +2257,7 @@ fn races() -> List<(Action, Action)> {
     (:release(1), :shift(1, Shift { x: 5 })),
     (:confirm(0, 2, at(0)), :shift(0, Shift { x: 5 })),
     (:shift(0, Shift { x: 5 }), :delete_routine(0)),
+    (:shift(0, Shift { x: 5 }), :add_routine(0, "R3", [move_to(2)])),
     (:confirm_equipment(1, unwired, clamp()), :free(1, unwired)),
     (:copy_routine(2, 1, none, Choices {}), :free(1, unwired)),
     (

@@ -29,6 +29,7 @@ pub data Shift {
   y: Millimeters = 0,
   z: Millimeters = 0,
   except: List<Number> = [],
+  move_shared: Bool = false,
 }
 
 pub data Held { cell: Int, slot: Slot, definition: Definition, is_confirmed: Bool = false }
@@ -293,6 +294,19 @@ pub fn Model.shifted(self, id: Int, shift: Shift) -> List<Number> {
   positions_of(@routines[@routine_at(id)]).filter(number => not shift.except.has(number))
 }
 
+pub fn Model.shared_positions(self, routine: Routine) -> List<Number> {
+  others = @routines.filter(other => other.cell == routine.cell and other.id != routine.id)
+  positions_of(routine).filter(number => others.any(other => positions_of(other).has(number)))
+}
+
+// Each position of every routine but this one, as it is now.
+fn Model.others_positions(self, routine: Routine) -> List<Held> {
+  @held.filter(held => {
+    held.slot.kind == :position
+      and @routines.any(other => other.id != routine.id and other.uses(held))
+  })
+}
+
 // Does what a programmer would by hand: works out every sum, and then teaches each position.
 fn Model.shift(edit self, routine: Routine, shift: Shift) {
   refuse_if(shift.except.any(left => not positions_of(routine).has(left)), "position_unused")
@@ -305,7 +319,9 @@ fn Model.shift(edit self, routine: Routine, shift: Shift) {
     teachings.push(:teach(routine.cell, number, Pose { ..pose, x, y, z }))
   }
 
+  others = @others_positions(routine)
   for teaching in teachings { @apply(teaching) }
+  refuse_if(@others_positions(routine) != others and not shift.move_shared, "position_shared")
 }
 
 fn Choices.named(self) -> List<Number> { @reuse.map(chosen => chosen.from) + @separate }
@@ -628,6 +644,7 @@ fn Model.draw_shift(self, edit rng: Rng) -> Action {
     shift.except.push(if rng.below(5) == 0 { draw_slot(edit rng).number } else { slot.number })
   }
 
+  shift.move_shared = rng.below(2) == 0
   :shift(if rng.below(8) == 0 { rng.below(@routines_added) } else { routine.id }, shift)
 }
 
@@ -651,7 +668,7 @@ test "the drawn shifts reach every outcome, and end links and confirmations" {
   }
 
   expect seen.keys().sorted().join(" ")
-    == "400 404 done out_of_range position_unused released unconfirmed unlinked"
+    == "400 404 done out_of_range position_shared position_unused released unconfirmed unlinked"
 }
 
 test "the drawn requests for positions reach each way to reuse one, end a link or refuse a copy" {
