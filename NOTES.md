@@ -20,6 +20,7 @@
 14. A shift moves all of its positions by exactly the offset, or moves none.
 15. A shift never moves a position that's in `except`, or one that the routine doesn't use.
 16. Only a programmer's choice lets another copy into a position that was kept separate.
+17. A shift never moves another routine's position unless it's told to.
 
 ## Other rules that a user would notice
 - Names are compared without regard to case, outer spaces or width, so ﾊﾝﾄﾞ is ハンド, and so is ハント゛, since ゛ counts as ﾞ and ゜ as ﾟ. Hiragana and katakana stay different, and a space inside a name counts, as does a variation selector.
@@ -48,8 +49,8 @@
 - Deleting a routine leaves its slots defined, even those that its copy added. A released routine can't be deleted.
 - Recording a pose makes the position unconfirmed, even if the pose is the same. It changes the position for every unreleased routine in the cell that uses it, and is refused if a released one does.
 - A shift records a pose for each position that it moves, with all that follows from that. The positions that it leaves keep their confirmations and links. So a released routine only stands in its way by using a position that would move, and one that moves nothing succeeds even for a released routine.
-- A shift's 400 comes before its 404, and its 409s come in this order: `position_unused`, `out_of_range`, `released`. `position_unused` is about the first such position in `except`. `released` is about the first in order of use, and the released routine with the lowest id that uses it.
-- A shift gets 400 if its `except` is null, or has a number that no slot can have, such as 0.
+- A shift's 400 comes before its 404, and its 409s come in this order: `position_unused`, `out_of_range`, `released`, `position_shared`. `move_shared` only lifts the last. `position_unused` is about the first such position in `except`. `released` is about the first in order of use, and the released routine with the lowest id that uses it. `position_shared` is about the first that would move, in order of use, and the other routine with the lowest id that uses it.
+- A shift gets 400 if its `except` or `move_shared` is null, or if `except` has a number that no slot can have, such as 0.
 - A position is confirmed for all tools, so a copy that brings a new tool leaves it confirmed.
 - A position that's defined by hand also starts unconfirmed.
 - Withdrawing a routine that isn't released does nothing. Only the latest confirmation and release are kept.

@@ -1546,6 +1546,8 @@ fn Factory.expect_refused_shifts(self, r: Int) {
     `{"x":1,"y":0,"z":0,"except":[9,1,9]}`,
     `{"x":1,"y":0,"z":0,"except":[0]}`,
     `{"x":1,"y":0,"z":0,"except":null}`,
+    `{"x":1,"y":0,"z":0,"move_shared":null}`,
+    `{"x":1,"y":0,"z":0,"move_shared":"true"}`,
   ] {
     expect (body, @refused_shift(r, body), @refused_shift(99, body)) == (body, "400", "400")
   }
@@ -1667,7 +1669,8 @@ test "a shift never moves a position that a released routine uses" {
     expect factory.review(released).body == before
 
     expect factory.supervisor.delete("/routines/{released}/release").status() == 204
-    expect factory.shift(draft, `{"x":1,"y":0,"z":0,"except":[1]}`).json_at("shifted") == "[3,2]"
+    body = `{"x":1,"y":0,"z":0,"except":[1],"move_shared":true}`
+    expect factory.shift(draft, body).json_at("shifted") == "[3,2]"
     expect factory.review(released).json_at("needs_teaching") == "[2]"
     expect is_conflict(factory.release(released), "unconfirmed_positions")
   })
@@ -1719,6 +1722,38 @@ test "a shift only moves a position that another routine uses if it's told to" {
     factory.delete("/routines/{q}")
     expect factory.review(r).json_at("shared_positions") == "[]"
     expect factory.shift(r, plain).json_at("shifted") == "[1,5]"
+  })
+}
+
+test "a shared position is refused last, and is the first to be used, with its lowest other user" {
+  with_server(() => {
+    factory = open_factory()
+    a = factory.cell_a
+    _ = factory.copy_to_b(factory.add_picking())
+    factory.define_all(a, [(3, "P", "3"), (4, "P", "4"), (5, "P", "5")])
+    factory.define(a, 3, output("弁"))
+    r = factory.add_routine(a, "R", [move_to(3), move_to(5), move_to(1), move_to(4), turn_on(3)])
+    s = factory.add_routine(a, "S", [move_to(5), turn_on(3)])
+    t = factory.add_routine(a, "T", [move_to(5), move_to(4)])
+    expect factory.review(r).json_at("shared_positions") == "[5,1,4]"
+    expect factory.refused_shift(r, `{"x":1,"y":0,"z":0}`)
+      == "position_shared: routine {s} also uses position 5"
+    expect factory.refused_shift(r, `{"x":1,"y":0,"z":0,"except":[5,1]}`)
+      == "position_shared: routine {t} also uses position 4"
+
+    // The released routine only uses a later position.
+    expect factory.confirm(a, 1, "0").status() == 204
+      and factory.confirm(a, 2, "420").status() == 204
+    expect factory.release(1).status() == 200
+    told = each("false", "true")
+    for (x, except, code) in [
+      (1, "[2]", "position_unused"),
+      (1_000_000, "[]", "out_of_range"),
+      (1, "[]", "released"),
+    ] {
+      body = "\{\"x\":{x},\"y\":0,\"z\":0,\"except\":{except},\"move_shared\":{told}}"
+      expect factory.refused_shift(r, body).starts_with(code)
+    }
   })
 }
 
@@ -2111,6 +2146,7 @@ fn Ids.expect_routine(self, client: TestClient, expected: Model, routine: model.
   review = client.get("{path}/review")
   expect review.json_at("needs_teaching") == json.encode(expected.needs_teaching(routine))
   expect review.json_at("needs_confirming") == json.encode(expected.needs_confirming(routine))
+  expect review.json_at("shared_positions") == json.encode(expected.shared_positions(routine))
   expect held_in(routine.cell, review.json_at("slots"))
     == as_listed(expected, held => routine.uses(held))
   match routine.remapping {
@@ -2325,7 +2361,7 @@ fn set_up_team(name: Str) -> Customer {
 
   copied = factory.programmer.get("/cells/{factory.cell_b}/routines").int_at("items.0.id")
   _ = factory.review(copied)
-  _ = factory.shift(copied, `{"x":1,"y":0,"z":0,"except":[1]}`)
+  _ = factory.shift(copied, `{"x":1,"y":0,"z":0,"except":[1],"move_shared":true}`)
   _ = factory.teach(factory.cell_b, 1, "5")
   factory.define(factory.cell_b, 3, input("予備"))
   _ = factory.programmer.delete("/cells/{factory.cell_b}/slots/input/3")

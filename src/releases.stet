@@ -8,6 +8,7 @@ import ./access { Employee, Login, Supervisor }
 import ./cell_slots { OccupiedSlot }
 import ./copies { Origin }
 import ./routines { Summary }
+import ./sharing
 import ./slots { Number, Slot }
 import ./steps { Step, first_use, used_slots }
 
@@ -56,6 +57,7 @@ data Review is Json {
   routine: Summary,
   needs_teaching: List<Number>,
   needs_confirming: List<Slot>,
+  shared_positions: List<Number>,
   slots: List<OccupiedSlot>,
   origin: Origin?,
 }
@@ -79,14 +81,24 @@ fn review(_: Employee, edit tx: Tx, id: Int) -> Review {
       and result.needs_confirming == needs_confirming(found.steps.value, slots)
   }
 
+  // It lists this routine's positions that others use.
+  claim before sharing.other_users(_, user) { last routines.find returned found and user == found }
+  claim if succeeds {
+    last routines.find returned found
+      and last sharing.other_users returned users
+      and result.shared_positions == sharing.shared_positions(found.steps.value, users)
+  }
+
   routine = routines.find(edit tx, id)
   confirmed = confirmed_positions(edit tx, routine.summary.cell_id)
   waiting = cell_slots.waiting_equipment(edit tx, routine.summary.cell_id)
+  others = sharing.other_users(edit tx, routine)
   used = cell_slots.used_by(edit tx, id)
   Review {
     routine: routine.summary,
     needs_teaching: needs_teaching(routine.steps.value, confirmed),
     needs_confirming: needs_confirming(routine.steps.value, waiting),
+    shared_positions: sharing.shared_positions(routine.steps.value, others),
     slots: used,
     origin: copies.find_origin(edit tx, id),
   }

@@ -7,7 +7,8 @@ import server/http
 import server/verbs { Verbs }
 import ./access { Employee, Login }
 import ./cell_slots
-import ./routines
+import ./routines { Routine }
+import ./sharing
 import ./slots { Layout, Millimeters, Number, Pose, Slot }
 import ./steps { Step, first_use, used_slots }
 import ./teaching { NewPose, ReleasedUse }
@@ -19,7 +20,13 @@ pub fn add_routes(edit router: http.Router<Login>) {
   router.with(limits, group => group.change("POST /routines/:id/shift", shift_routine))
 }
 
-data Shift is Json { x: Millimeters, y: Millimeters, z: Millimeters, except: List<Number> = [] }
+data Shift is Json {
+  x: Millimeters,
+  y: Millimeters,
+  z: Millimeters,
+  except: List<Number> = [],
+  move_shared: Bool = false,
+}
   where x != 0 or y != 0 or z != 0, "x, y and z can't all be zero",
     Set.of(except).size == except.size, "except can't name a position twice"
 
@@ -136,6 +143,14 @@ fn shift_routine(_: Employee, edit tx: Tx, id: Int, shift: Shift) -> Shifted {
       and cell_id == found.summary.cell_id
   }
 
+  // No other routine's position moves, unless the request says that it may.
+  claim before sharing.other_users(_, user) { last routines.find returned found and user == found }
+  claim before teaching.record_poses(_, _, recorded) {
+    shift.move_shared
+      or (last sharing.other_users returned others
+        and every new in recorded { not others.has(new.number) })
+  }
+
   claim teaching.record_poses.calls.size <= 1
   claim if succeeds {
     any teaching.record_poses(_, _, recorded) returned _ {
@@ -159,7 +174,10 @@ fn shift_routine(_: Employee, edit tx: Tx, id: Int, shift: Shift) -> Shifted {
     }
   }
 
-  teaching.record_poses(edit tx, cell_id, poses) catch ReleasedUse(used) {
+  {
+    if not shift.move_shared { check_unshared(edit tx, routine, poses) }
+    teaching.record_poses(edit tx, cell_id, poses)
+  } catch ReleasedUse(used) {
     fail error.conflict(
       "routine {used.routine_id} is released and uses position {used.number}",
       code: "released",
@@ -167,6 +185,18 @@ fn shift_routine(_: Employee, edit tx: Tx, id: Int, shift: Shift) -> Shifted {
   }
 
   Shifted { shifted: poses.map(new => new.number) }
+}
+
+fn check_unshared(edit tx: Tx, routine: Routine, poses: [NewPose]) {
+  others = sharing.other_users(edit tx, routine)
+  shared = poses.first_where(new => others.has(new.number)) else return
+
+  // That refusal comes first, since `move_shared` wouldn't lift it.
+  teaching.check_unreleased(edit tx, routine.summary.cell_id, poses)
+  fail error.conflict(
+    "routine {others[shared.number]} also uses position {shared.number}",
+    code: "position_shared",
+  )
 }
 
 spec fn moves_to(steps: [Step], number: Number) -> Bool {

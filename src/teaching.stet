@@ -37,9 +37,8 @@ fn teach(_: Employee, edit tx: Tx, cell_id: Int, number: Number, pose: Pose) {
 pub data NewPose { number: Number, pose: Pose }
 pub data ReleasedUse is Row { routine_id: Int, number: Number }
 
-// Each position is unconfirmed afterward, and the database ends the links from it, even if its pose
-// is the same. If released routines use any of them, it fails with the first, and records none.
-pub fn record_poses(edit tx: Tx, cell_id: Int, poses: [NewPose]) {
+// If released routines use any of the positions, it fails with the first.
+pub fn check_unreleased(edit tx: Tx, cell_id: Int, poses: [NewPose]) {
   numbers = poses.map(new => Int(new.number))
   (some(lowest), some(highest)) = (numbers.min(), numbers.max()) else return
 
@@ -54,7 +53,14 @@ pub fn record_poses(edit tx: Tx, cell_id: Int, poses: [NewPose]) {
   for new in poses {
     if uses.get(new.number) is some(use) { fail use }
   }
+}
 
+// Each position is unconfirmed afterward, and the database ends the links from it, even if its pose
+// is the same. If a released routine uses any of them, it records none.
+pub fn record_poses(edit tx: Tx, cell_id: Int, poses: [NewPose]) {
+  if poses.is_empty() { return }
+  check_unreleased(edit tx, cell_id, poses)
+  numbers = poses.map(new => Int(new.number))
   by_number = Map.of(poses, new => ("{new.number}", new.pose))
   tx.must_change("""
     update {access.slots()}

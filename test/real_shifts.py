@@ -40,7 +40,8 @@ def longest_shift(token):
     assert shift(token, routine, up, expect=[409])["code"] == "released"
     assert shift(token, routine, {**up, "except": numbers})["shifted"] == []
     call(token, "DELETE", f"/routines/{sharing[0]}/release")
-    assert shift(token, routine, up)["shifted"] == numbers
+    assert shift(token, routine, up, expect=[409])["code"] == "position_shared"
+    assert shift(token, routine, {**up, "move_shared": True})["shifted"] == numbers
     assert poses_in(token, routine) == [{**pose(n), "z": 10} for n in reversed(numbers)]
     assert call(token, "GET", f"/routines/{routine}/review")["needs_teaching"] == numbers
 
@@ -54,7 +55,7 @@ def racing_shifts(token):
     routines = [add_routine(token, cell, f"R{n}", [move(n), move(3 - n)]) for n in [1, 2]]
 
     def nudge(i):
-        body = {"x": 0.1, "y": 0, "z": 0}
+        body = {"x": 0.1, "y": 0, "z": 0, "move_shared": True}
         return send(token, "POST", f"/routines/{routines[i // 8]}/shift", body, PORTS[i % 2])[0]
 
     with ThreadPoolExecutor(16) as pool:
