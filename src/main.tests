@@ -2349,6 +2349,10 @@ fn set_up_team(name: Str) -> Customer {
 
   original = factory.add_released_picking()
   factory.confirm_picking_equipment(factory.cell_a)
+
+  // If the cell's name were free, the test would give it to every routine that it tries, and each
+  // type of step after the first would get `name_taken`.
+  _ = factory.add_routine(factory.cell_a, "{name}-A", [move_to(1)])
   for route in ["copy-preview", "copies"] {
     body = json.object().put("cell_id", factory.cell_b).raw("separate", "[1,2]")
     _ = factory.programmer.post("/routines/{original}/{route}", body.finish())
@@ -2361,6 +2365,7 @@ fn set_up_team(name: Str) -> Customer {
 
   copied = factory.programmer.get("/cells/{factory.cell_b}/routines").int_at("items.0.id")
   _ = factory.review(copied)
+  _ = factory.shift(copied, `{"x":1,"y":0,"z":0,"except":[1,2],"move_shared":false}`)
   _ = factory.shift(copied, `{"x":1,"y":0,"z":0,"except":[1],"move_shared":true}`)
   _ = factory.teach(factory.cell_b, 1, "5")
   factory.define(factory.cell_b, 3, input("予備"))
