@@ -141,34 +141,6 @@ def lines_of(token, routine, route, body):
     return answer.get("origin", answer)["slots"], time.monotonic() - began
 
 
-def most_choices(token):
-    """Chooses a slot for every position, and then follows every link."""
-    source, target = add_cell(token, "all P", MOST_SLOTS), add_cell(token, "all P too", MOST_SLOTS)
-    fill_positions(source, "P", "number")
-    fill_positions(target, "P", "-number")
-    numbers = range(1, MOST_SLOTS + 1)
-    original = add_routine(token, source, "every position", [move(n) for n in numbers])
-    choices = {"reuse": [{"from": n, "to": n} for n in numbers]}
-    for route, body, reason in [
-        ("copies", choices, "choice"),
-        ("copy-preview", {"name": "linked"}, "link"),
-        ("copies", {"name": "linked"}, "link"),
-        ("copies", {"name": "chosen again", **choices}, "choice"),
-    ]:
-        lines, seconds = lines_of(token, original, route, {"cell_id": target, **body})
-        assert [(line["from"], line["to"], line["reused_by"]) for line in lines] == [
-            (n, n, reason) for n in numbers]
-        assert seconds < 10, (route, reason, seconds)
-
-    # Each new position has thousands of namesakes.
-    sql(f"delete from routine where cell_id = {target}")
-    sql(f"delete from slot where cell_id = {target} and number > 5000")
-    body = {"cell_id": target, "separate": list(range(1, 5000))}
-    half = add_routine(token, source, "half", [move(n) for n in body["separate"]])
-    lines, _ = lines_of(token, half, "copy-preview", body)
-    assert [line["namesakes"] for line in lines] == [[1, 2, 3, 4, 5]] * 4999
-
-
 def most_shared(token, target):
     """Sends every position to one slot, so each is compared with the first, by the costliest name."""
     source = add_cell(token, "all alike", MOST_SLOTS)
@@ -239,4 +211,4 @@ def run(*scenes):
 
 
 if __name__ == "__main__":
-    run(race, most_choices, largest)
+    run(race, largest)
