@@ -399,10 +399,7 @@ fn find_matches(used: [Slot], source: Layout, target: Layout) -> Map<Slot, Numbe
 
     wanted = source.definitions[slot]
     key = identity(wanted)
-    prove every other, held in target.definitions {
-      is_separate(target, other) or matches(held, wanted) == (identity(held) == key)
-    }
-
+    prove every _, held in target.definitions { matches(held, wanted) == (identity(held) == key) }
     prove every done in used[..index] {
       done != slot
         and holds_match(source, done, wanted) == (identity(source.definitions[done]) == key)
@@ -519,7 +516,7 @@ data Span { lowest: Number, highest: Number }
 // Leaves out the positions that were kept separate.
 fn by_identity(layout: Layout) -> Map<Identity, Span> {
   claim every slot, held in layout.definitions {
-    is_separate(layout, slot) or (identity(held) returns _ and result.has(identity(held)))
+    identity(held) returns _ and (is_separate(layout, slot) or result.has(identity(held)))
   }
 
   claim every key, span in result {
@@ -537,9 +534,10 @@ fn by_identity(layout: Layout) -> Map<Identity, Span> {
 
   var spans = Map<Identity, Span>()
   for slot, definition in layout.definitions {
+    its = identity(definition)
     if slot.kind == :position and layout.separate.has(slot.number) { continue }
     alone = Span { lowest: slot.number, highest: slot.number }
-    edit span = spans.get_or_insert(identity(definition), alone)
+    edit span = spans.get_or_insert(its, alone)
     span.lowest = min(span.lowest, slot.number)
     span.highest = max(span.highest, slot.number)
   }
