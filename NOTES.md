@@ -1,7 +1,7 @@
 # Notes
 
 ## Open questions about the spec
-- Should a shift be able to move a position that a released routine uses? The ticket on shifts doesn't mention releases, confirmations or links. Rule 5 forbids it, so such a shift gets 409 `released`, and a supervisor has to withdraw the routine first. A shift counts as teaching each position that it moves, so those have to be confirmed again, and the links from them end.
+None.
 
 ## Rules that must always hold
 1. A copy never overwrites an occupied slot, or changes a routine that's already in the cell.
@@ -37,6 +37,7 @@
 - A slot that `separate` adds is never a match until it's freed, even if it's taught or its copy is deleted. It can still be chosen, reached by that choice's link, listed in `namesakes`, and used by a routine that's written by hand. That doesn't travel with a copy, or apply to a slot that was stored before this rule.
 - A copy that names one position twice in its choices gets 400, even if the two agree, and so does one whose `reuse` or `separate` is null. Its 409s come in this order: `same_cell`, `position_unused`, `slot_undefined`, `ambiguous_signal`, `positions_merged`, `too_few_slots`, `name_taken`.
 - `positions_merged` is about the first position, in order of use, that would share a slot with an earlier one that it doesn't match. Separate copies may still put two such positions in one slot.
+- A huge copy may get 503 while its source keeps changing, and then saves nothing.
 - A preview ignores an `Idempotency-Key`, so it always shows the cells as they are now. A new position's `namesakes` are the lowest five of the target's positions with its name, whatever their poses, and don't include those that the same copy adds.
 - Inputs and outputs are numbered apart, so input 1 and output 1 are different slots.
 - A copy takes the lowest free numbers, in the order that its steps first use them. If several slots match, it reuses the lowest.
@@ -47,7 +48,7 @@
 - Any routine can be copied, released or not, and its copy starts unreleased. It can't be copied into its own cell.
 - A routine's steps, a tool, a signal and a cell can't be edited. To change a routine, delete it and add another. A routine can't call another.
 - Deleting a routine leaves its slots defined, even those that its copy added. A released routine can't be deleted.
-- Recording a pose makes the position unconfirmed, even if the pose is the same. It changes the position for every unreleased routine in the cell that uses it, and is refused if a released one does.
+- Recording a pose makes the position unconfirmed, even if the pose is the same. It replaces whatever pose is there, even one that was shifted since it was read. It changes the position for every unreleased routine in the cell that uses it, and is refused if a released one does.
 - A shift records a pose for each position that it moves, with all that follows from that. The positions that it leaves keep their confirmations and links. So a released routine only stands in its way by using a position that would move, and one that moves nothing succeeds even for a released routine.
 - A shift's 400 comes before its 404, and its 409s come in this order: `position_unused`, `out_of_range`, `released`, `position_shared`. `move_shared` only lifts the last. `position_unused` is about the first such position in `except`. `released` is about the first in order of use, and the released routine with the lowest id that uses it. `position_shared` is about the first that would move, in order of use, and the other routine with the lowest id that uses it.
 - A shift gets 400 if its `except` or `move_shared` is null, or if `except` has a number that no slot can have, such as 0.

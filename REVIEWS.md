@@ -1,4 +1,5 @@
 # Reviews
+The owner has since settled all of the questions below. NOTES.md has the rules as they are now.
 
 ## 2027-01-07, at a946a8c (shifts)
 **No bug found.**
