@@ -12,7 +12,9 @@ import server/scenarios { Call, Reply, TestClient, anonymous, as_user, kill, sta
 import server/test_db
 import ./model { Action, Choices, Held, Model, Shift }
 import ./names { Name }
-import ./slots { Capacity, Definition, Kind, Millimeters, Number, Pose, Position, Signal, Slot }
+import ./slots {
+  Capacity, Definition, Kind, Millimeters, Number, Pose, Position, Signal, Slot, Thousandths,
+}
 import ./steps { Move, Pause, SelectTool, SetOutput, Step, WaitForInput }
 
 with scenarios
@@ -148,16 +150,18 @@ fn open_factory(size_of_b: Int = 10) -> Factory {
   }
 }
 
-fn pose(x: Str) -> Text {
-  "\{\"x\":{x},\"y\":0,\"z\":250.5,\"rx\":180,\"ry\":0,\"rz\":-90}"
+fn pose(x: Millimeters, y: Millimeters = 0, z: Millimeters = 250.5) -> Pose {
+  Pose { x, y, z, rx: 180, ry: 0, rz: -90 }
 }
 
 fn named(kind: Str, name: Str) -> json.Writer { json.object().put("kind", kind).put("name", name) }
 
-fn position(name: Str, x: Str) -> json.Writer { named("position", name).raw("pose", pose(x)) }
+fn position(name: Str, x: Millimeters, y: Millimeters = 0, z: Millimeters = 250.5) -> json.Writer {
+  named("position", name).put("pose", pose(x, y, z))
+}
 
-fn tool(name: Str, payload_kg: Int) -> json.Writer {
-  named("tool", name).raw("offset", pose("0")).put("payload_kg", payload_kg)
+fn tool(name: Str, payload_kg: Int, length: Millimeters = 300) -> json.Writer {
+  named("tool", name).put("offset", pose(0, 0, length)).put("payload_kg", payload_kg)
 }
 
 fn input(name: Str) -> json.Writer { named("input", name) }
@@ -173,21 +177,24 @@ fn Factory.define(self, cell: Int, number: Int, take definition: json.Writer) {
   expect @try_define(cell, number, definition).status() == 201
 }
 
+fn Factory.define_all(self, cell: Int, slots: [(Number, json.Writer)]) {
+  for (number, definition) in slots { @define(cell, number, copy definition) }
+}
+
 fn Factory.slots(self, cell: Int) -> Reply { @programmer.get("/cells/{cell}/slots") }
 
 test "a slot is only defined if the cell has it and it's free" {
   with_server(() => {
     factory = open_factory()
     cell = factory.cell_a
-    factory.define(cell, 10, position("原点", "100.125"))
+    factory.define(cell, 10, position("原点", 100.125))
     factory.define(cell, 10, tool("ハンド", 3))
-    factory.define(factory.cell_b, 10, position("別", "1"))
+    factory.define(factory.cell_b, 10, position("別", 1))
 
-    expect is_conflict(factory.try_define(cell, 10, position("置く", "1")), "slot_occupied")
-    expect is_conflict(factory.try_define(cell, 11, position("置く", "1")), "beyond_capacity")
-    expect factory.try_define(cell, 0, position("置く", "1")).status() == 400
-    expect factory.try_define(cell, 1, position("置く", "0.0001")).status() == 400
-    expect factory.try_define(99, 1, position("置く", "1")).status() == 404
+    expect is_conflict(factory.try_define(cell, 10, position("置く", 1)), "slot_occupied")
+    expect is_conflict(factory.try_define(cell, 11, position("置く", 1)), "beyond_capacity")
+    expect factory.try_define(cell, 0, position("置く", 1)).status() == 400
+    expect factory.try_define(99, 1, position("置く", 1)).status() == 404
 
     expect factory.slots(cell).int_at("items.size") == 2
     expect factory.slots(cell).text_at("items.0.definition.name") == "原点"
@@ -199,7 +206,7 @@ test "a slot is only defined if the cell has it and it's free" {
     expect factory.programmer.delete("/cells/{cell}/slots/position/10").status() == 404
     expect factory.slots(cell).int_at("items.size") == 1
     expect factory.slots(factory.cell_b).int_at("items.size") == 1
-    factory.define(cell, 10, position("置く", "1"))
+    factory.define(cell, 10, position("置く", 1))
   })
 }
 
@@ -268,8 +275,8 @@ fn Factory.steps(self, routine: Int) -> List<Step> {
 
 // Adds that routine to cell A, with its slots.
 fn Factory.add_picking(self) -> Int {
-  @define(@cell_a, 1, position("原点", "0"))
-  @define(@cell_a, 2, position("取る", "420"))
+  @define(@cell_a, 1, position("原点", 0))
+  @define(@cell_a, 2, position("取る", 420))
   @define(@cell_a, 1, tool("ハンド", 3))
   @define(@cell_a, 1, input("ワーク有り"))
   @define(@cell_a, 1, output("ハンド閉"))
@@ -338,8 +345,8 @@ test "a copy reuses what matches, fills free slots, and leaves the rest alone" {
   with_server(() => {
     factory = open_factory()
     (original, b) = (factory.add_picking(), factory.cell_b)
-    factory.define(b, 1, position("取る", "-300"))
-    factory.define(b, 7, position("原点", "0.000"))
+    factory.define(b, 1, position("取る", -300))
+    factory.define(b, 7, position("原点", 0))
     factory.define(b, 1, tool("トーチ", 5))
     factory.define(b, 1, output("ワーク有り"))
     factory.define(b, 5, output("ﾊﾝﾄﾞ閉"))
@@ -403,7 +410,7 @@ test "a copy whose name is taken changes nothing, and can be given another" {
 fn Factory.add_moves(self, count: Number) -> List<Int> {
   var routines = List<Int>()
   for number in 1..=count {
-    @define(@cell_a, number, position("P{number}", "{number}"))
+    @define(@cell_a, number, position("P{number}", Thousandths(number)))
     routines.push(@add_routine(@cell_a, "R{number}", [move_to(number)]))
   }
 
@@ -457,12 +464,12 @@ test "a copy is whole or absent whatever fails, and a retry doesn't make two" {
 
 // ## Teaching
 
-fn Factory.teach(self, cell: Int, number: Int, x: Str) -> Reply {
-  @programmer.put("/cells/{cell}/slots/position/{number}/pose", pose(x))
+fn Factory.teach(self, cell: Int, number: Int, x: Millimeters) -> Reply {
+  @programmer.put("/cells/{cell}/slots/position/{number}/pose", json.encode(pose(x)))
 }
 
-fn Factory.confirm(self, cell: Int, number: Int, x: Str) -> Reply {
-  @supervisor.post("/cells/{cell}/slots/position/{number}/confirmation", pose(x))
+fn Factory.confirm(self, cell: Int, number: Int, x: Millimeters) -> Reply {
+  @supervisor.post("/cells/{cell}/slots/position/{number}/confirmation", json.encode(pose(x)))
 }
 
 // Sends a statement straight to the database, as a route that forgot a check would. Returns why it
@@ -479,22 +486,41 @@ test "a supervisor confirms the pose that they checked, until it's taught again"
   with_server(() => {
     factory = open_factory()
     cell = factory.cell_a
-    factory.define(cell, 1, position("原点", "0"))
+    factory.define(cell, 1, position("原点", 0))
     expect not factory.slots(cell).contains("confirmed_by")
     for other in [factory.programmer, admin()] {
-      expect other.post("/cells/{cell}/slots/position/1/confirmation", pose("0")).status() == 403
+      expect other.post("/cells/{cell}/slots/position/1/confirmation", json.encode(pose(0)))
+          .status()
+        == 403
     }
 
-    expect factory.confirm(cell, 1, "0").status() == 204
+    expect factory.confirm(cell, 1, 0).status() == 204
     expect factory.slots(cell).int_at("items.0.confirmed_by") == 2
 
-    expect factory.teach(cell, 1, "1.5").status() == 204
+    expect factory.teach(cell, 1, 1.5).status() == 204
     expect factory.slots(cell).json_at("items.0.definition.pose.x") == "1.500"
-    expect is_conflict(factory.confirm(cell, 1, "0"), "pose_differs")
+    expect is_conflict(factory.confirm(cell, 1, 0), "pose_differs")
     expect not factory.slots(cell).contains("confirmed_by")
 
-    expect factory.teach(cell, 2, "0").status() == 404
-    expect factory.confirm(factory.cell_b, 1, "1.5").status() == 404
+    expect factory.teach(cell, 2, 0).status() == 404
+    expect factory.confirm(factory.cell_b, 1, 1.5).status() == 404
+  })
+}
+
+test "a pose is the same however its numbers are written, and they have at most three places" {
+  with_server(() => {
+    factory = open_factory()
+    (original, b) = (factory.add_moves(1)[0], factory.cell_b)
+    brief = `{"x":1,"y":0,"z":250.5,"rx":180,"ry":0,"rz":-90}`
+    too_fine = brief.replace("250.5", "0.0001")
+    expect factory.try_define(b, 7, named("position", "P1").raw("pose", too_fine)).status() == 400
+
+    factory.define(b, 7, named("position", "P1").raw("pose", brief))
+    expect factory.steps(factory.copy_to_b(original)) == [move_to(7)]
+    path = "/cells/{factory.cell_a}/slots/position/1"
+    expect factory.supervisor.post("{path}/confirmation", brief).status() == 204
+    expect factory.programmer.put("{path}/pose", brief).status() == 204
+    expect factory.slots(factory.cell_a).json_at("items.0.definition.pose.z") == "250.500"
   })
 }
 
@@ -518,7 +544,7 @@ test "a supervisor confirms the tool or signal that they checked, however they s
       expect reply.status() == 403
     }
 
-    for wrong in [position("ハンド", "0"), tool("ハンド", 4), input("扉"), output("扉")] {
+    for wrong in [position("ハンド", 0), tool("ハンド", 4), input("扉"), output("扉")] {
       expect is_conflict(factory.confirm_slot(cell, slot, wrong), "definition_differs")
     }
 
@@ -535,8 +561,8 @@ test "a supervisor confirms the tool or signal that they checked, however they s
 test "a position is confirmed by its pose, and not by its definition" {
   with_server(() => {
     factory = open_factory()
-    factory.define(factory.cell_a, 1, position("原点", "0"))
-    expect factory.confirm_slot(factory.cell_a, "position/1", position("原点", "0")).status() == 400
+    factory.define(factory.cell_a, 1, position("原点", 0))
+    expect factory.confirm_slot(factory.cell_a, "position/1", position("原点", 0)).status() == 400
   })
 }
 
@@ -544,7 +570,7 @@ test "the database refuses to overwrite a slot, or to keep a confirmation for an
   with_server(() => {
     factory = open_factory()
     _ = factory.add_picking()
-    expect factory.confirm(factory.cell_a, 1, "0").status() == 204
+    expect factory.confirm(factory.cell_a, 1, 0).status() == 204
     expect verdict_on("insert into slot select * from slot where kind = 'tool'")
       .contains("slot_pkey")
     expect verdict_on("delete from slot where kind = 'tool'").contains("slot_use")
@@ -569,7 +595,7 @@ test "the database refuses a routine whose steps and recorded uses differ" {
   with_server(() => {
     factory = open_factory()
     _ = factory.add_picking()
-    factory.define(factory.cell_a, 3, position("予備", "0"))
+    factory.define(factory.cell_a, 3, position("予備", 0))
     verdicts = [
       verdict_on("delete from slot_use where kind = {each(Kind.all)} and number = 1"),
       verdict_on("update slot_use set number = 3 where number = 2"),
@@ -595,7 +621,7 @@ fn Factory.release(self, routine: Int) -> Reply {
 
 fn Factory.add_released_picking(self) -> Int {
   id = @add_picking()
-  expect @confirm(@cell_a, 1, "0").status() == 204 and @confirm(@cell_a, 2, "420").status() == 204
+  expect @confirm(@cell_a, 1, 0).status() == 204 and @confirm(@cell_a, 2, 420).status() == 204
   expect @release(id).status() == 200
   id
 }
@@ -610,9 +636,9 @@ test "a copy isn't released until its new positions are confirmed in its own cel
   with_server(() => {
     factory = open_factory()
     (original, b) = (factory.add_released_picking(), factory.cell_b)
-    factory.define(b, 1, position("原点", "0"))
-    factory.define(b, 9, position("使わない", "0"))
-    expect factory.confirm(b, 1, "0").status() == 204
+    factory.define(b, 1, position("原点", 0))
+    factory.define(b, 9, position("使わない", 0))
+    expect factory.confirm(b, 1, 0).status() == 204
 
     id = factory.copy_to_b(original)
     review = factory.review(id)
@@ -621,11 +647,11 @@ test "a copy isn't released until its new positions are confirmed in its own cel
     expect is_conflict(factory.release(id), "unconfirmed_positions")
 
     // Teaching isn't enough, and doesn't reach the original.
-    expect factory.teach(b, 2, "418.5").status() == 204
+    expect factory.teach(b, 2, 418.5).status() == 204
     expect is_conflict(factory.release(id), "unconfirmed_positions")
     expect factory.review(original).json_at("slots.3.definition.pose.x") == "420.000"
 
-    expect factory.confirm(b, 2, "418.5").status() == 204
+    expect factory.confirm(b, 2, 418.5).status() == 204
     expect factory.review(id).json_at("needs_teaching") == "[]"
     factory.confirm_picking_equipment(b)
     expect factory.release(id).int_at("released_by") == 2
@@ -637,10 +663,10 @@ test "a reused position that's unconfirmed holds up a release too" {
   with_server(() => {
     factory = open_factory()
     original = factory.add_released_picking()
-    factory.define(factory.cell_b, 4, position("原点", "0"))
+    factory.define(factory.cell_b, 4, position("原点", 0))
     id = factory.copy_to_b(original)
     expect factory.review(id).json_at("needs_teaching") == "[4,1]"
-    expect factory.confirm(factory.cell_b, 1, "420").status() == 204
+    expect factory.confirm(factory.cell_b, 1, 420).status() == 204
     expect is_conflict(factory.release(id), "unconfirmed_positions")
   })
 }
@@ -649,14 +675,14 @@ test "a released routine is left alone until a supervisor withdraws it" {
   with_server(() => {
     factory = open_factory()
     id = factory.add_released_picking()
-    expect is_conflict(factory.teach(factory.cell_a, 2, "1"), "released")
+    expect is_conflict(factory.teach(factory.cell_a, 2, 1), "released")
     expect is_conflict(factory.programmer.delete("/routines/{id}"), "released")
     expect verdict_on("update slot set confirmed_by = null, confirmed_at = null")
       .contains("released_is_confirmed")
 
     // The same number in another cell is another position.
-    factory.define(factory.cell_b, 2, position("別", "0"))
-    expect factory.teach(factory.cell_b, 2, "1").status() == 204
+    factory.define(factory.cell_b, 2, position("別", 0))
+    expect factory.teach(factory.cell_b, 2, 1).status() == 204
 
     for other in [factory.programmer, admin()] {
       expect other.delete("/routines/{id}/release").status() == 403
@@ -667,7 +693,7 @@ test "a released routine is left alone until a supervisor withdraws it" {
       expect other.post("/routines/{id}/release", "").status() == 403
     }
 
-    expect factory.teach(factory.cell_a, 2, "1").status() == 204
+    expect factory.teach(factory.cell_a, 2, 1).status() == 204
     expect is_conflict(factory.release(id), "unconfirmed_positions")
     expect verdict_on("update routine set released_by = 2, released_at = now()")
       .contains("released_is_confirmed")
@@ -680,9 +706,9 @@ test "a teaching that's refused names the first released routine that uses the p
     a = factory.cell_a
     _ = factory.add_moves(1)
     others = ["S", "T"].map(name => factory.add_routine(a, name, [move_to(1)]))
-    expect factory.confirm(a, 1, "1").status() == 204
+    expect factory.confirm(a, 1, 1).status() == 204
     for id in reverse others { expect factory.release(id).status() == 200 }
-    expect factory.teach(a, 1, "2").text_at("error")
+    expect factory.teach(a, 1, 2).text_at("error")
       == "routine {others[0]} is released and uses that position"
   })
 }
@@ -758,11 +784,11 @@ test "when a release races with teaching, only one of them happens" {
   with_server(() => {
     factory = open_factory()
     id = factory.add_moves(1)[0]
-    expect factory.confirm(factory.cell_a, 1, "1").status() == 204
+    expect factory.confirm(factory.cell_a, 1, 1).status() == 204
     releasing = each(0, 1)
     statuses = tasks.map_index(2, i => {
       if i == releasing { return factory.release(id).status() }
-      factory.teach(factory.cell_a, 1, "2").status()
+      factory.teach(factory.cell_a, 1, 2).status()
     })
 
     expect statuses.count(status => status == 409) == 1
@@ -790,7 +816,7 @@ test "a supervisor whose token is revoked while their request arrives doesn't re
   with_server(() => {
     factory = open_factory()
     id = factory.add_moves(1)[0]
-    expect factory.confirm(factory.cell_a, 1, "1").status() == 204
+    expect factory.confirm(factory.cell_a, 1, 1).status() == 204
     revoking = admin().new_request("DELETE", "/accounts/2/token", "")
     expect send_during(revoking, factory.supervisor, "POST", "/routines/{id}/release").status()
       == 401
@@ -814,16 +840,11 @@ test "a copy keeps its origin after the original is deleted" {
 
 fn turn_on(output: Number) -> Step { :set_output(SetOutput { output, is_on: true }) }
 
-fn hand(z: Int) -> json.Writer {
-  offset = "\{\"x\":0,\"y\":0,\"z\":{z},\"rx\":0,\"ry\":0,\"rz\":0}"
-  named("tool", "ハンド").raw("offset", offset).put("payload_kg", 2)
-}
-
 // Adds a routine to cell A that uses a hand and its output. Cell B gets a shorter hand.
 fn Factory.add_gripping(self) -> Int {
-  @define(@cell_a, 2, hand(300))
+  @define(@cell_a, 2, tool("ハンド", 2))
   @define(@cell_a, 3, output("ハンド閉"))
-  @define(@cell_b, 1, hand(100))
+  @define(@cell_b, 1, tool("ハンド", 2, length: 100))
   turn_off = Step.set_output(SetOutput { output: 3, is_on: false })
   @add_routine(@cell_a, "R", [turn_on(3), :select_tool(SelectTool { tool: 2 }), turn_off])
 }
@@ -869,11 +890,14 @@ test "a tool or a signal that a copy adds waits until it's confirmed in that cel
 
     expect factory.confirm_slot(b, "output/1", output("ﾊﾝﾄﾞ閉")).status() == 204
     expect is_conflict(factory.confirm_slot(b, "output/1", input("ﾊﾝﾄﾞ閉")), "definition_differs")
-    expect is_conflict(factory.confirm_slot(b, "tool/2", hand(100)), "definition_differs")
+    expect is_conflict(
+      factory.confirm_slot(b, "tool/2", tool("ハンド", 2, length: 100)),
+      "definition_differs",
+    )
     expect factory.confirm_slot(b, "input/1", input("ﾊﾝﾄﾞ閉")).status() == 404
     expect factory.needs_confirming(id) == `[{"kind":"tool","number":2}]`
     expect is_conflict(factory.release(id), "unconfirmed_equipment")
-    expect factory.confirm_slot(b, "tool/2", hand(300)).status() == 204
+    expect factory.confirm_slot(b, "tool/2", tool("ハンド", 2)).status() == 204
     expect factory.release(id).status() == 200
 
     // A confirmation doesn't travel with a copy, or outlast its slot.
@@ -882,7 +906,7 @@ test "a tool or a signal that a copy adds waits until it's confirmed in that cel
     expect factory.needs_confirming(in_c)
       == `[{"kind":"output","number":1},{"kind":"tool","number":1}]`
     expect factory.confirm_slot(c, "output/1", output("ハンド閉")).status() == 204
-    expect factory.confirm_slot(c, "tool/1", hand(300)).status() == 204
+    expect factory.confirm_slot(c, "tool/1", tool("ハンド", 2)).status() == 204
     expect factory.programmer.delete("/routines/{in_c}").status() == 204
     expect factory.programmer.delete("/cells/{c}/slots/output/1").status() == 204
     expect factory.needs_confirming(factory.try_copy(id, c).int_at("routine.id"))
@@ -895,12 +919,12 @@ test "a release is refused for its positions first, and then for its equipment" 
     factory = open_factory(size_of_b: 20)
     (a, b) = (factory.cell_a, factory.cell_b)
     factory.define(a, 1, input("ワーク有り"))
-    factory.define(a, 1, position("原点", "0"))
+    factory.define(a, 1, position("原点", 0))
     steps = [Step.wait_for_input(WaitForInput { input: 1, is_on: true }), move_to(1)]
     id = factory.copy_to_b(factory.add_routine(a, "R", steps))
     expect factory.waiting(b) == ["input/1", "position/1"]
     expect is_conflict(factory.release(id), "unconfirmed_positions")
-    expect factory.confirm(b, 1, "0").status() == 204
+    expect factory.confirm(b, 1, 0).status() == 204
     expect is_conflict(factory.release(id), "unconfirmed_equipment")
     expect factory.confirm_slot(b, "input/1", input("ワーク有り")).status() == 204
     expect factory.release(id).status() == 200
@@ -976,8 +1000,8 @@ test "any account can preview a copy, and sees what its review would" {
   with_server(() => {
     var factory = open_factory()
     (original, b) = (factory.add_picking(), factory.cell_b)
-    factory.define(b, 7, position("原点", "0"))
-    expect factory.confirm(b, 7, "0").status() == 204
+    factory.define(b, 7, position("原点", 0))
+    expect factory.confirm(b, 7, 0).status() == 204
     factory.define(b, 5, output("ﾊﾝﾄﾞ閉"))
 
     factory.programmer = each(factory.programmer, factory.supervisor, admin())
@@ -998,11 +1022,15 @@ test "a new position's namesakes are the lowest five positions of its name, howe
   with_server(() => {
     factory = open_factory()
     (a, b) = (factory.cell_a, factory.cell_b)
-    factory.define(a, 1, position("ハンド", "0"))
+    factory.define(a, 1, position("ハンド", 0))
     factory.define(b, 1, tool("ハンド", 3))
-    factory.define(b, 2, position("はんど", "0"))
+    factory.define(b, 2, position("はんど", 0))
     for number in [10, 9, 4, 8, 3, 6] {
-      factory.define(b, number, position(if number < 5 { "ﾊﾝﾄﾞ" } else { "ハンド" }, "{number}"))
+      factory.define(
+        b,
+        number,
+        position(if number < 5 { "ﾊﾝﾄﾞ" } else { "ハンド" }, Thousandths(number)),
+      )
     }
 
     expect shown_by(factory.preview(factory.add_routine(a, "R", [move_to(1)]), into(b)))
@@ -1020,7 +1048,7 @@ test "a preview neither uses up an idempotency key, nor repeats what it showed u
     }
 
     expect shown_by(keyed.preview(original, into(b))) == ["1→1 new []"]
-    factory.define(b, 4, position("P1", "1"))
+    factory.define(b, 4, position("P1", 1))
     expect shown_by(keyed.preview(original, into(b))) == ["1→4 match"]
     expect origin_of(keyed.try_copy(original, b)) == ["1→4 match"]
   })
@@ -1042,7 +1070,7 @@ test "a position's link leads to one cell, and never on through it" {
     (original, b) = (factory.add_moves(1)[0], factory.cell_b)
     c = factory.add_cell("C")
     expect origin_of(factory.try_copy(factory.copy_to_b(original), c)) == ["1→1 new"]
-    expect factory.teach(c, 1, "5").status() == 204
+    expect factory.teach(c, 1, 5).status() == 204
     expect shown_by(factory.preview(original, into(c))) == ["1→2 new [1]"]
     expect shown_by(factory.preview(original, into(b))) == ["1→1 link"]
   })
@@ -1053,8 +1081,8 @@ test "a link outlasts a refused teaching, a confirmation, and the freeing of ano
     factory = open_factory()
     (original, a, b) = (factory.add_moves(1)[0], factory.cell_a, factory.cell_b)
     _ = factory.copy_to_b(original)
-    expect factory.confirm(a, 1, "1").status() == 204 and factory.release(original).status() == 200
-    expect is_conflict(factory.teach(a, 1, "2"), "released")
+    expect factory.confirm(a, 1, 1).status() == 204 and factory.release(original).status() == 200
+    expect is_conflict(factory.teach(a, 1, 2), "released")
     for cell in [a, b] {
       factory.define(cell, 1, tool("ハンド", 3))
       expect factory.programmer.delete("/cells/{cell}/slots/tool/1").status() == 204
@@ -1086,7 +1114,7 @@ test "a copy that races with the teaching of its source is only linked if it has
     (original, copying) = (factory.add_moves(1)[0], each(0, 1))
     statuses = simulate(only: [], () => tasks.map_index(2, i => {
       if i == copying { return factory.try_copy(original, factory.cell_b).status() }
-      factory.teach(factory.cell_a, 1, "2").status()
+      factory.teach(factory.cell_a, 1, 2).status()
     }))
 
     expect statuses.sorted() == [201, 204]
@@ -1100,10 +1128,10 @@ test "a position that's taught to match another doesn't merge the two" {
   with_server(() => {
     factory = open_factory()
     (a, b) = (factory.cell_a, factory.cell_b)
-    factory.define(a, 3, position("P", "0"))
-    factory.define(a, 4, position("P", "9"))
+    factory.define(a, 3, position("P", 0))
+    factory.define(a, 4, position("P", 9))
     _ = factory.copy_to_b(factory.add_routine(a, "R", [move_to(3)]))
-    expect factory.teach(b, 1, "9").status() == 204
+    expect factory.teach(b, 1, 9).status() == 204
 
     refused = factory.try_copy(factory.add_routine(a, "S", [move_to(3), move_to(4)]), b)
     expect is_conflict(refused, "positions_merged")
@@ -1149,8 +1177,8 @@ test "a chosen position is left as it was, and holds up a release only if it's u
   with_server(() => {
     factory = open_factory()
     (original, b) = (factory.add_moves(1)[0], factory.cell_b)
-    for number in [4, 5] { factory.define(b, number, position("HOME", "50")) }
-    expect factory.confirm(b, 4, "50").status() == 204
+    for number in [4, 5] { factory.define(b, number, position("HOME", 50)) }
+    expect factory.confirm(b, 4, 50).status() == 204
     before = factory.slots(b).body
 
     for (to, outcome) in [(4, "done"), (5, "unconfirmed_positions")] {
@@ -1166,23 +1194,17 @@ fn Factory.add_cell(self, name: Str, size: Int = 20) -> Int {
   @supervisor.post("/cells", new_cell(name, size)).int_at("id")
 }
 
-// Adds positions, each with its number, name and x.
-fn Factory.define_all(self, cell: Int, positions: [(Number, Str, Str)]) {
-  for (number, name, x) in positions { @define(cell, number, position(name, x)) }
-}
-
 fn Factory.delete(self, path: Str) { expect @programmer.delete(path).status() == 204 }
 
 // Copies two routines that share positions into B, and teaches them once. Returns both originals.
 fn Factory.expect_taught_once(self, a: Int, b: Int) -> (Int, Int) {
-  @define_all(a, [(1, "原点", "0"), (7, "取る", "100"), (8, "置く", "200")])
+  @define_all(a, [(1, position("原点", 0)), (7, position("取る", 100)), (8, position("置く", 200))])
   r = @add_routine(a, "R", [move_to(1), move_to(7)])
   s = @add_routine(a, "S", [move_to(8), move_to(7), move_to(1)])
   first = @try_copy(r, b)
   expect origin_of(first) == ["1→1 new", "7→2 new"]
-  for (number, x) in [(1, "5"), (2, "105")] {
-    expect @teach(b, number, x).status() == 204 and @confirm(b, number, x).status() == 204
-  }
+  expect @teach(b, 1, 5).status() == 204 and @confirm(b, 1, 5).status() == 204
+  expect @teach(b, 2, 105).status() == 204 and @confirm(b, 2, 105).status() == 204
 
   r_in_b = first.int_at("routine.id")
   expect @release(r_in_b).status() == 200
@@ -1198,7 +1220,7 @@ fn Factory.expect_taught_once(self, a: Int, b: Int) -> (Int, Int) {
 }
 
 fn Factory.expect_teaching_ends_link(self, s: Int, a: Int, b: Int) {
-  expect @teach(a, 7, "100").status() == 204
+  expect @teach(a, 7, 100).status() == 204
   preview = @preview(s, into(b))
   expect shown_by(preview) == ["8→3 link", "7→4 new [2]", "1→1 link"]
   expect preview.json_at("needs_teaching") == "[3,4]"
@@ -1224,13 +1246,13 @@ fn Factory.expect_freeing_ends_links(self, r: Int, s: Int, a: Int) -> Int {
   c = @add_cell("C")
   @delete("/routines/{@try_copy(r, c).int_at("routine.id")}")
   @delete("/cells/{c}/slots/position/2")
-  @define(c, 2, position("退避", "900"))
+  @define(c, 2, position("退避", 900))
   expect origin_of(@try_copy(r, c)) == ["1→1 link", "7→3 new"]
 
-  expect @teach(c, 1, "6").status() == 204
+  expect @teach(c, 1, 6).status() == 204
   for id in [r, s] { @delete("/routines/{id}") }
   @delete("/cells/{a}/slots/position/1")
-  @define(a, 1, position("原点", "0"))
+  @define(a, 1, position("原点", 0))
   again = @add_routine(a, "R", [move_to(1), move_to(7)])
   expect shown_by(@preview(again, into(c))) == ["1→4 new [1]", "7→3 link"]
   again
@@ -1238,7 +1260,7 @@ fn Factory.expect_freeing_ends_links(self, r: Int, s: Int, a: Int) -> Int {
 
 fn Factory.expect_refusals_leave_no_link(self, r: Int) {
   d = @add_cell("D", 2)
-  @define_all(d, [(1, "HOME", "50"), (2, "取る", "100")])
+  @define_all(d, [(1, position("HOME", 50)), (2, position("取る", 100))])
   expect @refusal(r, reusing(into(d), [(1, 1)]).raw("separate", "[1]")) == "400"
   expect @refusal(r, reusing(into(d), [(8, 1)])) == "position_unused"
   expect @refusal(r, reusing(into(d), [(1, 3)])) == "slot_undefined"
@@ -1247,7 +1269,7 @@ fn Factory.expect_refusals_leave_no_link(self, r: Int) {
   expect @refusal(r, into(d)) == "too_few_slots"
 
   expect origin_of(@copy_with(r, reusing(into(d), [(1, 1)]))) == ["1→1 choice", "7→2 match"]
-  expect @teach(d, 2, "101").status() == 204
+  expect @teach(d, 2, 101).status() == 204
   expect shown_by(@preview(r, into(d))) == ["1→1 link", "7→2 link"]
 }
 
@@ -1266,9 +1288,9 @@ test "identical positions share a match, unless one is kept separate or they're 
   with_server(() => {
     factory = open_factory()
     (e, f, g) = (factory.add_cell("E"), factory.add_cell("F"), factory.add_cell("G"))
-    factory.define_all(e, [(1, "待機", "0"), (2, "待機", "0")])
+    factory.define_all(e, [(1, position("待機", 0)), (2, position("待機", 0))])
     factory.define(e, 3, output("ハンド閉"))
-    factory.define(f, 9, position("待機", "0"))
+    factory.define(f, 9, position("待機", 0))
     id = factory.add_routine(e, "R", [move_to(1), move_to(2), turn_on(3)])
 
     preview = factory.preview(id, into(f))
@@ -1287,8 +1309,8 @@ test "two positions may be linked to one slot, but no one copy puts both there" 
   with_server(() => {
     factory = open_factory()
     (h, i) = (factory.add_cell("H"), factory.add_cell("I"))
-    factory.define_all(h, [(1, "上", "1"), (2, "下", "2")])
-    factory.define(i, 6, position("中", "3"))
+    factory.define_all(h, [(1, position("上", 1)), (2, position("下", 2))])
+    factory.define(i, 6, position("中", 3))
     for from in 1..=2 {
       one = factory.add_routine(h, "R{from}", [move_to(from)])
       expect origin_of(factory.copy_with(one, reusing(into(i), [(from, 6)]))) == ["{from}→6 choice"]
@@ -1310,7 +1332,7 @@ fn Factory.expect_copy(self, routine: Int, take body: json.Writer, lines: [Text]
 
 fn Factory.expect_last_choice_keeps_link(self, r: Int, d: Int) {
   matched = @expect_copy(r, into(d), ["1→1 match"])
-  expect @teach(d, 1, "104").status() == 204
+  expect @teach(d, 1, 104).status() == 204
   @delete("/routines/{matched}")
   expect shown_by(@preview(r, into(d))) == ["1→1 link"]
 
@@ -1319,7 +1341,7 @@ fn Factory.expect_last_choice_keeps_link(self, r: Int, d: Int) {
   @delete("/routines/{earlier}")
   expect shown_by(@preview(r, into(d))) == ["1→2 link"]
 
-  expect @confirm(d, 2, "900").status() == 204 and @release(later).status() == 200
+  expect @confirm(d, 2, 900).status() == 204 and @release(later).status() == 200
   expect is_conflict(@programmer.delete("/routines/{later}"), "released")
   expect shown_by(@preview(r, into(d))) == ["1→2 link"]
 
@@ -1332,8 +1354,8 @@ test "a mistaken choice ends with the copy that last made it" {
   with_server(() => {
     factory = open_factory(size_of_b: 20)
     (c, d) = (factory.cell_a, factory.cell_b)
-    factory.define(c, 1, position("取る", "100"))
-    factory.define_all(d, [(1, "取る", "100"), (2, "廃棄", "900")])
+    factory.define(c, 1, position("取る", 100))
+    factory.define_all(d, [(1, position("取る", 100)), (2, position("廃棄", 900))])
     r = factory.add_routine(c, "R", [move_to(1)])
 
     mistaken = factory.expect_copy(r, reusing(into(d), [(1, 2)]), ["1→2 choice"])
@@ -1350,7 +1372,7 @@ test "a copy that races with a chooser's deletion only keeps the link by choosin
   with_server(() => {
     factory = open_factory()
     (r, b) = (factory.add_moves(1)[0], factory.cell_b)
-    factory.define_all(b, [(1, "P1", "1"), (2, "廃棄", "900")])
+    factory.define_all(b, [(1, position("P1", 1)), (2, position("廃棄", 900))])
     mistaken = factory.expect_copy(r, reusing(into(b), [(1, 2)]), ["1→2 choice"])
     (body, copying) = (each(into(b), reusing(into(b), [(1, 2)])), each(0, 1))
     replies = simulate(only: [], () => tasks.map_index(2, i => {
@@ -1370,7 +1392,7 @@ test "a position that's kept separate is only reached by a choice, until it's fr
   with_server(() => {
     factory = open_factory()
     (e, f, g) = (factory.add_cell("E"), factory.add_cell("F"), factory.add_cell("G"))
-    factory.define(e, 7, position("取る", "100"))
+    factory.define(e, 7, position("取る", 100))
     (r, s) = (factory.add_routine(e, "R", [move_to(7)]), factory.add_routine(e, "S", [move_to(7)]))
 
     apart = factory.expect_copy(r, into(f).raw("separate", "[7]"), ["7→1 new"])
@@ -1381,14 +1403,14 @@ test "a position that's kept separate is only reached by a choice, until it's fr
     _ = factory.expect_copy(apart, into(g), ["1→1 new"])
     expect shown_by(factory.preview(s, into(g))) == ["7→1 match"]
     factory.delete("/routines/{apart}")
-    expect factory.teach(e, 7, "100").status() == 204
+    expect factory.teach(e, 7, 100).status() == 204
     expect shown_by(factory.preview(s, into(f))) == ["7→2 match"]
 
     chosen = factory.expect_copy(s, reusing(into(f), [(7, 1)]), ["7→1 choice"])
     expect shown_by(factory.preview(s, into(f))) == ["7→1 link"]
     factory.delete("/routines/{chosen}")
     factory.delete("/cells/{f}/slots/position/1")
-    factory.define(f, 1, position("取る", "100"))
+    factory.define(f, 1, position("取る", 100))
     expect shown_by(factory.preview(s, into(f))) == ["7→1 match"]
   })
 }
@@ -1398,7 +1420,7 @@ test "a separate position stays so when it's taught, and the database refuses to
     factory = open_factory()
     (r, b) = (factory.add_moves(1)[0], factory.cell_b)
     _ = factory.expect_copy(r, into(b).raw("separate", "[1]"), ["1→1 new"])
-    expect factory.teach(b, 1, "1").status() == 204
+    expect factory.teach(b, 1, 1).status() == 204
     expect verdict_on("update slot set is_separate = false").contains("is_separate_never_changes")
     expect shown_by(factory.preview(r, into(b))) == ["1→2 new [1]"]
     expect not factory.slots(b).contains("separate")
@@ -1465,16 +1487,6 @@ test "an older copy's chosen link outlasts it, and its separate position is stil
 
 // ## Shifts
 
-fn point(x: Millimeters, y: Millimeters, z: Millimeters) -> Pose {
-  Pose { x, y, z, rx: 180, ry: 0, rz: -90 }
-}
-
-fn Factory.define_points(self, cell: Int, points: [(Number, Str, Pose)]) {
-  for (number, name, at) in points {
-    @define(cell, number, named("position", name).put("pose", at))
-  }
-}
-
 // The poses of the cell's positions, from the lowest number up.
 fn Factory.poses(self, cell: Int) -> List<Pose> {
   listed = json.parse(@programmer.get("/cells/{cell}/slots?kind=position").json_at("items"))
@@ -1496,13 +1508,13 @@ fn Factory.refused_shift(self, routine: Int, body: Str) -> Text {
 
 // Shifts a routine there and back, but leaves position 1 shifted. Returns the routine.
 fn Factory.expect_shifts(self, a: Int) -> Int {
-  @define_points(a, [
-    (1, "原点", point(0, 0, 500)),
-    (7, "取る", point(100, 20, 250.5)),
-    (8, "置く", point(200, -20, 250.5)),
-    (9, "退避", point(900, 0, 0)),
+  @define_all(a, [
+    (1, position("原点", 0, 0, 500)),
+    (7, position("取る", 100, 20, 250.5)),
+    (8, position("置く", 200, -20, 250.5)),
+    (9, position("退避", 900, 0, 0)),
   ])
-  @define(a, 1, named("tool", "ハンド").put("offset", point(0, 0, 300)).put("payload_kg", 2))
+  @define(a, 1, tool("ハンド", 2))
   steps = [:select_tool(SelectTool { tool: 1 }), move_to(8), move_to(7), move_to(1), move_to(7)]
   r = @add_routine(a, "R", steps)
   defined = @slots(a)
@@ -1510,10 +1522,10 @@ fn Factory.expect_shifts(self, a: Int) -> Int {
   shifted = @shift(r, `{"x":15,"y":-2.5,"z":0.001}`)
   expect shifted.status() == 200 and shifted.body == `{"shifted":[8,7,1]}`
   expect @poses(a) == [
-    point(15, -2.5, 500.001),
-    point(115, 17.5, 250.501),
-    point(215, -22.5, 250.501),
-    point(900, 0, 0),
+    pose(15, -2.5, 500.001),
+    pose(115, 17.5, 250.501),
+    pose(215, -22.5, 250.501),
+    pose(900, 0, 0),
   ]
   expect @slots(a).json_at("items.4") == defined.json_at("items.4") and @steps(r) == steps
   for index, name in ["原点", "取る", "置く", "退避"] {
@@ -1522,7 +1534,7 @@ fn Factory.expect_shifts(self, a: Int) -> Int {
 
   expect @shift(r, `{"x":-15,"y":2.5,"z":-0.001,"except":[1]}`).json_at("shifted") == "[8,7]"
   for item in ["items.1", "items.2"] { expect @slots(a).json_at(item) == defined.json_at(item) }
-  expect @poses(a)[0] == point(15, -2.5, 500.001)
+  expect @poses(a)[0] == pose(15, -2.5, 500.001)
   r
 }
 
@@ -1571,8 +1583,7 @@ test "any account shifts each of a routine's positions once, and only in its own
     in_a = factory.slots(a).body
     expect factory.shift(factory.copy_to_b(r), `{"x":0,"y":40,"z":0}`).json_at("shifted")
       == "[1,2,3]"
-    expect factory.poses(b)
-      == [point(200, 20, 250.5), point(100, 60, 250.5), point(15, 37.5, 500.001)]
+    expect factory.poses(b) == [pose(200, 20, 250.5), pose(100, 60, 250.5), pose(15, 37.5, 500.001)]
     expect factory.slots(a).body == in_a
   })
 }
@@ -1581,10 +1592,10 @@ test "a shift that would take one position out of range moves none" {
   with_server(() => {
     factory = open_factory()
     c = factory.add_cell("C")
-    factory.define_points(c, [
-      (1, "P", point(0, 0, 0)),
-      (2, "P", point(999_990, 0, 0)),
-      (3, "P", point(999_995, 0, 0)),
+    factory.define_all(c, [
+      (1, position("P", 0, 0, 0)),
+      (2, position("P", 999_990, 0, 0)),
+      (3, position("P", 999_995, 0, 0)),
     ])
     id = factory.add_routine(c, "R", [move_to(1), move_to(3), move_to(2)])
     expect factory.refused_shift(id, `{"x":10.001,"y":0,"z":0}`)
@@ -1595,7 +1606,7 @@ test "a shift that would take one position out of range moves none" {
       == "position_unused: the routine doesn't use position 4"
 
     expect factory.shift(id, `{"x":10,"y":0,"z":0,"except":[3]}`).json_at("shifted") == "[1,2]"
-    expect factory.poses(c) == [point(10, 0, 0), point(1_000_000, 0, 0), point(999_995, 0, 0)]
+    expect factory.poses(c) == [pose(10, 0, 0), pose(1_000_000, 0, 0), pose(999_995, 0, 0)]
   })
 }
 
@@ -1603,18 +1614,18 @@ test "a repeated shift counts once, and two at the same time both count" {
   with_server(() => {
     factory = open_factory()
     d = factory.add_cell("D")
-    factory.define_points(d, [(1, "P", point(0, 0, 0))])
+    factory.define_all(d, [(1, position("P", 0, 0, 0))])
     (id, body) = (factory.add_routine(d, "R", [move_to(1)]), `{"x":0.1,"y":0,"z":0}`)
     keyed = factory.programmer.with_header("idempotency-key", "k")
     for _ in 0..2 {
       expect keyed.post("/routines/{id}/shift", body).json_at("shifted") == "[1]"
     }
 
-    expect factory.poses(d) == [point(0.1, 0, 0)]
+    expect factory.poses(d) == [pose(0.1, 0, 0)]
 
     expect simulate(only: [], () => tasks.map_index(2, _ => factory.shift(id, body).status()))
       == [200, 200]
-    expect factory.poses(d) == [point(0.3, 0, 0)]
+    expect factory.poses(d) == [pose(0.3, 0, 0)]
   })
 }
 
@@ -1623,7 +1634,7 @@ test "a shift is whole or absent whatever fails, and a retry doesn't add it twic
   with_server(() => {
     var factory = open_factory()
     (id, body) = (factory.add_picking(), `{"x":1,"y":0,"z":0}`)
-    (before, after) = (factory.poses(factory.cell_a), [point(1, 0, 250.5), point(421, 0, 250.5)])
+    (before, after) = (factory.poses(factory.cell_a), [pose(1, 0, 250.5), pose(421, 0, 250.5)])
     factory.programmer = factory.programmer.with_header("idempotency-key", "k")
     reply = simulate(() => factory.shift(id, body))
 
@@ -1640,7 +1651,7 @@ test "a shift that races with teaching never undoes it" {
     id = factory.add_picking()
     statuses = simulate(only: [], () => tasks.map_index(2, i => {
       if i == 0 { return factory.shift(id, `{"x":1,"y":0,"z":0}`).status() }
-      factory.teach(factory.cell_a, 2, "50").status()
+      factory.teach(factory.cell_a, 2, 50).status()
     }))
 
     poses = factory.poses(factory.cell_a)
@@ -1652,7 +1663,7 @@ test "a shift never moves a position that a released routine uses" {
   with_server(() => {
     factory = open_factory()
     (released, a) = (factory.add_released_picking(), factory.cell_a)
-    factory.define(a, 3, position("置く", "0"))
+    factory.define(a, 3, position("置く", 0))
     draft = factory.add_routine(a, "S", [move_to(3), move_to(2), move_to(1)])
     refusal = "released: routine {released} is released and uses position"
     expect factory.refused_shift(released, `{"x":1,"y":0,"z":0}`) == "{refusal} 1"
@@ -1692,8 +1703,12 @@ test "a shift only moves a position that another routine uses if it's told to" {
   with_server(() => {
     factory = open_factory()
     h = factory.add_cell("H")
-    factory.define_all(h, [(1, "取る", "100"), (5, "原点", "0"), (6, "置く", "300")])
-    expect factory.confirm(h, 5, "0").status() == 204
+    factory.define_all(h, [
+      (1, position("取る", 100)),
+      (5, position("原点", 0)),
+      (6, position("置く", 300)),
+    ])
+    expect factory.confirm(h, 5, 0).status() == 204
     q = factory.add_routine(h, "Q", [move_to(5), move_to(6)])
     r = factory.add_routine(h, "R", [move_to(1), move_to(5), move_to(5)])
 
@@ -1710,8 +1725,7 @@ test "a shift only moves a position that another routine uses if it's told to" {
     expect factory.shift(q, told).json_at("shifted") == "[5,6]"
     expect factory.poses(h).map(pose => pose.x) == [115, 15, 315]
 
-    expect factory.confirm(h, 5, "15").status() == 204
-      and factory.confirm(h, 6, "315").status() == 204
+    expect factory.confirm(h, 5, 15).status() == 204 and factory.confirm(h, 6, 315).status() == 204
     expect factory.release(q).status() == 200
     for body in [plain, told] {
       expect factory.refused_shift(r, body)
@@ -1730,7 +1744,7 @@ test "a shared position is refused last, and is the first to be used, with its l
     factory = open_factory()
     a = factory.cell_a
     _ = factory.copy_to_b(factory.add_picking())
-    factory.define_all(a, [(3, "P", "3"), (4, "P", "4"), (5, "P", "5")])
+    factory.define_all(a, [(3, position("P", 3)), (4, position("P", 4)), (5, position("P", 5))])
     factory.define(a, 3, output("弁"))
     r = factory.add_routine(a, "R", [move_to(3), move_to(5), move_to(1), move_to(4), turn_on(3)])
     s = factory.add_routine(a, "S", [move_to(5), turn_on(3)])
@@ -1742,8 +1756,7 @@ test "a shared position is refused last, and is the first to be used, with its l
       == "position_shared: routine {t} also uses position 4"
 
     // The released routine only uses a later position.
-    expect factory.confirm(a, 1, "0").status() == 204
-      and factory.confirm(a, 2, "420").status() == 204
+    expect factory.confirm(a, 1, 0).status() == 204 and factory.confirm(a, 2, 420).status() == 204
     expect factory.release(1).status() == 200
     told = each("false", "true")
     for (x, except, code) in [
@@ -1766,7 +1779,7 @@ fn Factory.try_name(self, name: Str, routine: Int) -> List<Int> {
   replies = [
     admin().post("/accounts", account),
     @supervisor.post("/cells", new_cell(name)),
-    @try_define(@cell_a, 9, position(name, "0")),
+    @try_define(@cell_a, 9, position(name, 0)),
     @try_define(@cell_a, 9, tool(name, 1)),
     @try_define(@cell_a, 9, input(name)),
     @try_define(@cell_a, 9, output(name)),
@@ -2268,7 +2281,7 @@ fn before_races() -> List<Action> {
     :add_routine(0, "R0", [move_to(1), move_to(2)]),
     :define(1, 3, place("原点")),
     :define(2, 1, place("原点")),
-    :confirm(2, 1, at(0)),
+    :confirm(2, 1, pose(0)),
     :add_routine(2, "R1", [move_to(1)]),
     :define(0, 1, clamp()),
     :add_routine(0, "R2", [turn_on(1)]),
@@ -2287,11 +2300,11 @@ fn races() -> List<(Action, Action)> {
     (copying, :free(1, spare)),
     (copying, :delete_routine(0)),
     (:add_routine(1, "R3", [move_to(3)]), :free(1, spare)),
-    (:confirm(1, 3, at(0)), :teach(1, 3, at(5))),
-    (:release(1), :teach(2, 1, at(5))),
+    (:confirm(1, 3, pose(0)), :teach(1, 3, pose(5))),
+    (:release(1), :teach(2, 1, pose(5))),
     (:release(1), :delete_routine(1)),
     (:release(1), :shift(1, Shift { x: 5 })),
-    (:confirm(0, 2, at(0)), :shift(0, Shift { x: 5 })),
+    (:confirm(0, 2, pose(0)), :shift(0, Shift { x: 5 })),
     (:shift(0, Shift { x: 5 }), :delete_routine(0)),
     (:shift(0, Shift { x: 5 }), :add_routine(0, "R3", [move_to(2)])),
     (:confirm_equipment(1, unwired, clamp()), :free(1, unwired)),
@@ -2306,9 +2319,7 @@ fn races() -> List<(Action, Action)> {
   ]
 }
 
-fn at(x: Millimeters) -> Pose { Pose { x, y: 0, z: 0, rx: 0, ry: 0, rz: 0 } }
-
-fn place(name: Name) -> Definition { :position(Position { name, pose: at(0) }) }
+fn place(name: Name) -> Definition { :position(Position { name, pose: pose(0) }) }
 
 fn clamp() -> Definition { :output(Signal { name: "clamp" }) }
 
@@ -2367,7 +2378,7 @@ fn set_up_team(name: Str) -> Customer {
   _ = factory.review(copied)
   _ = factory.shift(copied, `{"x":1,"y":0,"z":0,"except":[1,2],"move_shared":false}`)
   _ = factory.shift(copied, `{"x":1,"y":0,"z":0,"except":[1],"move_shared":true}`)
-  _ = factory.teach(factory.cell_b, 1, "5")
+  _ = factory.teach(factory.cell_b, 1, 5)
   factory.define(factory.cell_b, 3, input("予備"))
   _ = factory.programmer.delete("/cells/{factory.cell_b}/slots/input/3")
   others = [factory.programmer, admin()]
