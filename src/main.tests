@@ -27,14 +27,17 @@ with Keys, KeyChecks =
 
 fn with_server(scene: fn()) { test_db.run(main, database.Migrations.steps, scene) }
 
-// Starts on rows from before tools and signals waited, and before twin dashes matched.
-fn with_older_database(rows: Sql, scene: fn()) {
-  test_db.run(main, database.Migrations.steps[..20], inserts: [rows], scene)
+// The databases of earlier builds. Each is named for the first migration that it hasn't had.
+table OldDatabase                        | migrations_run: Size {
+  before_uses_match_steps                | 11
+  before_first_admin_has_no_stored_token | 19
+  before_confirm_any_slot                | 20  // Equipment didn't wait, and − wasn't -.
+  before_create_stale_keys               | 28  // 1② was 12, and choices left no mark.
 }
 
-// Starts on rows from before ② was kept apart from a digit, ゛ was ﾞ, and choices were marked.
-fn with_last_database(rows: Sql, scene: fn()) {
-  test_db.run(main, database.Migrations.steps[..28], inserts: [rows], scene)
+// The server starts on that database with these rows in it, and upgrades it.
+fn with_upgrade(from: OldDatabase, rows: Sql, scene: fn()) {
+  test_db.run(main, database.Migrations.steps[..from.migrations_run], inserts: [rows], scene)
 }
 
 fn with_token(name: Str, token: Str) -> TestClient {
@@ -60,6 +63,10 @@ fn new_cell(name: Str, size: Int = 10) -> Text {
   capacity =
     json.object().put("positions", size).put("tools", size).put("inputs", size).put("outputs", size)
   json.object().put("name", name).object("capacity", capacity).finish()
+}
+
+fn add_cell_as(supervisor: TestClient, name: Str, size: Int) -> Int {
+  supervisor.post("/cells", new_cell(name, size)).int_at("id")
 }
 
 test "only an admin hands out tokens, and a new token ends the last one" {
@@ -109,7 +116,7 @@ test "an older database loses the first admin's stored token, and keeps the othe
     update account set token_hash = sha256('spare');
     insert into account (name, role, token_hash) values ('sato', 'supervisor', sha256('sato'))
     """
-  test_db.run(main, database.Migrations.steps[..19], inserts: [rows], () => {
+  with_upgrade(:before_first_admin_has_no_stored_token, rows, () => {
     expect with_token("spare", "spare").get("/cells").status() == 401
     expect with_token("sato", "sato").get("/cells").status() == 200
     expect verdict_on("update account set token_hash = 'x' where id = 1")
@@ -140,15 +147,20 @@ test "a supervisor adds a cell, under a name of its own" {
 // The people in a scene, and two empty cells.
 data Factory { programmer: TestClient, supervisor: TestClient, cell_a: Int, cell_b: Int }
 
-fn open_factory(size_of_b: Int = 10) -> Factory {
-  supervisor = add_person("sato", :supervisor)
+// A scene with several factories gives each a `team`, which begins its names.
+fn open_factory(size_of_a: Int = 10, size_of_b: Int = 10, team: Str = "") -> Factory {
+  supervisor = add_person("{team}sato", :supervisor)
   Factory {
-    programmer: add_person("ito", :programmer),
-    cell_a: supervisor.post("/cells", new_cell("A")).int_at("id"),
-    cell_b: supervisor.post("/cells", new_cell("B", size_of_b)).int_at("id"),
+    programmer: add_person("{team}ito", :programmer),
+    cell_a: add_cell_as(supervisor, "{team}A", size_of_a),
+    cell_b: add_cell_as(supervisor, "{team}B", size_of_b),
     supervisor,
   }
 }
+
+fn Factory.add_cell(self, name: Str, size: Int = 20) -> Int { add_cell_as(@supervisor, name, size) }
+
+fn Factory.delete(self, path: Str) { expect @programmer.delete(path).status() == 204 }
 
 fn pose(x: Millimeters, y: Millimeters = 0, z: Millimeters = 250.5) -> Pose {
   Pose { x, y, z, rx: 180, ry: 0, rz: -90 }
@@ -202,7 +214,7 @@ test "a slot is only defined if the cell has it and it's free" {
     tools = factory.programmer.get("/cells/{cell}/slots?kind=tool")
     expect tools.int_at("items.size") == 1 and tools.text_at("items.0.definition.name") == "ハンド"
 
-    expect factory.programmer.delete("/cells/{cell}/slots/position/10").status() == 204
+    factory.delete("/cells/{cell}/slots/position/10")
     expect factory.programmer.delete("/cells/{cell}/slots/position/10").status() == 404
     expect factory.slots(cell).int_at("items.size") == 1
     expect factory.slots(factory.cell_b).int_at("items.size") == 1
@@ -247,15 +259,23 @@ fn move_to(position: Number) -> Step {
   :move(Move { position, motion: :linear, speed_percent: 40 })
 }
 
+fn select_tool(tool: Number) -> Step { :select_tool(SelectTool { tool }) }
+
+fn turn_on(output: Number) -> Step { :set_output(SetOutput { output, is_on: true }) }
+
+fn wait_for(input: Number) -> Step { :wait_for_input(WaitForInput { input, is_on: true }) }
+
+fn pause(milliseconds: Size) -> Step { :pause(Pause { milliseconds }) }
+
 // The steps of a routine that picks up a part, with the slots that it has in some cell.
 fn picking(home: Number, part: Number, tool: Number, ready: Number, grip: Number) -> List<Step> {
   [
-    :select_tool(SelectTool { tool }),
+    select_tool(tool),
     move_to(home),
-    :wait_for_input(WaitForInput { input: ready, is_on: true }),
+    wait_for(ready),
     move_to(part),
-    :set_output(SetOutput { output: grip, is_on: true }),
-    :pause(Pause { milliseconds: 200 }),
+    turn_on(grip),
+    pause(200),
     move_to(home),
   ]
 }
@@ -304,7 +324,7 @@ test "a routine needs a name of its own, some steps, and slots that its cell def
     expect is_conflict(factory.try_add_routine(b, "戻る", [move_to(1)]), "slot_undefined")
 
     // The cell has a position 2, but no tool 2.
-    refused = factory.try_add_routine(a, "戻る", [move_to(2), :select_tool(SelectTool { tool: 2 })])
+    refused = factory.try_add_routine(a, "戻る", [move_to(2), select_tool(2)])
     expect refused.text_at("error") == "step 2 uses tool 2, which isn't defined"
   })
 }
@@ -316,21 +336,37 @@ test "a slot can't be freed until its last routine is deleted" {
     home = "/cells/{factory.cell_a}/slots/position/1"
     for id in routines {
       expect is_conflict(factory.programmer.delete(home), "slot_in_use")
-      expect factory.programmer.delete("/routines/{id}").status() == 204
+      factory.delete("/routines/{id}")
       expect factory.programmer.get("/routines/{id}").status() == 404
     }
 
-    expect factory.programmer.delete(home).status() == 204
+    factory.delete(home)
   })
 }
 
 // ## Copies
 
-fn Factory.try_copy(self, routine: Int, cell: Int) -> Reply {
-  @programmer.post("/routines/{routine}/copies", json.object().put("cell_id", cell).finish())
+// The body of a copy that keeps the original's name.
+fn into(cell: Int) -> json.Writer { json.object().put("cell_id", cell) }
+
+// The body of a copy whose name is free.
+fn renamed_into(cell: Int) -> json.Writer {
+  into(cell).put("name", "copy {test_db.rows("select max(id) from routine")[0][0] else ""}")
 }
 
-fn Factory.copy_to_b(self, routine: Int) -> Int { @try_copy(routine, @cell_b).int_at("routine.id") }
+// Adds a `reuse` for each `from` and `to`.
+fn reusing(take body: json.Writer, pairs: [(Number, Number)]) -> json.Writer {
+  listed = pairs.map(((from, to)) => json.object().put("from", from).put("to", to).finish())
+  body.raw("reuse", "[{listed.join(",")}]")
+}
+
+fn Factory.try_copy(self, routine: Int, take body: json.Writer) -> Reply {
+  @programmer.post("/routines/{routine}/copies", body.finish())
+}
+
+fn Factory.copy_to_b(self, routine: Int) -> Int {
+  @try_copy(routine, into(@cell_b)).int_at("routine.id")
+}
 
 fn all_rows() -> List<List<Text?>> {
   test_db.rows("""
@@ -353,7 +389,7 @@ test "a copy reuses what matches, fills free slots, and leaves the rest alone" {
     _ = factory.add_routine(b, "溶接", [move_to(7), move_to(1)])
     before = all_rows()
 
-    copied = factory.try_copy(original, b)
+    copied = factory.try_copy(original, into(b))
     expect copied.status() == 201 and copied.text_at("routine.name") == "取り出し"
     expect factory.steps(copied.int_at("routine.id"))
       == picking(home: 7, part: 2, tool: 2, ready: 1, grip: 5)
@@ -376,7 +412,7 @@ test "a copy that doesn't fit changes nothing, and says what's short" {
     factory.define(factory.cell_b, 1, output("溶接"))
     before = all_rows()
 
-    refused = factory.try_copy(original, factory.cell_b)
+    refused = factory.try_copy(original, into(factory.cell_b))
     expect is_conflict(refused, "too_few_slots")
     expect refused.text_at("error")
       == "too few free slots: positions (2 needed, 1 free), outputs (1 needed, 0 free)"
@@ -388,19 +424,17 @@ test "a copy whose name is taken changes nothing, and can be given another" {
   with_server(() => {
     factory = open_factory()
     (original, b) = (factory.add_picking(), factory.cell_b)
-    _ = factory.add_routine(b, "取り出し", [:pause(Pause { milliseconds: 1 })])
+    _ = factory.add_routine(b, "取り出し", [pause(1)])
     before = all_rows()
-    expect is_conflict(factory.try_copy(original, b), "name_taken")
-    expect is_conflict(factory.try_copy(original, factory.cell_a), "same_cell")
-    expect factory.try_copy(original, 99).status() == 404
-    expect factory.try_copy(99, b).status() == 404
+    expect is_conflict(factory.try_copy(original, into(b)), "name_taken")
+    expect is_conflict(factory.try_copy(original, into(factory.cell_a)), "same_cell")
+    expect factory.try_copy(original, into(99)).status() == 404
+    expect factory.try_copy(99, into(b)).status() == 404
     expect all_rows() == before
 
     // The second of these finds every slot that the first added.
     for name in ["取り出し2", "取り出し3"] {
-      body = json.object().put("cell_id", b).put("name", name).finish()
-      expect factory.programmer.post("/routines/{original}/copies", body).text_at("routine.name")
-        == name
+      expect factory.try_copy(original, into(b).put("name", name)).text_at("routine.name") == name
       expect factory.slots(b).int_at("items.size") == 5
     }
   })
@@ -421,7 +455,7 @@ test "copies that race for the last slots never share one" {
   with_server(() => {
     factory = open_factory(size_of_b: 2)
     routines = factory.add_moves(3)
-    replies = tasks.map_index(3, i => factory.try_copy(routines[i], factory.cell_b))
+    replies = tasks.map_index(3, i => factory.try_copy(routines[i], into(factory.cell_b)))
     expect replies.count(reply => is_conflict(reply, "too_few_slots")) == 1
 
     held = factory.slots(factory.cell_b)
@@ -438,7 +472,7 @@ test "copies that race to add the same signal add it once" {
     factory = open_factory()
     steps = picking(home: 1, part: 2, tool: 1, ready: 1, grip: 1)
     routines = [factory.add_picking(), factory.add_routine(factory.cell_a, "別", steps)]
-    statuses = tasks.map_index(2, i => factory.try_copy(routines[i], factory.cell_b).status())
+    statuses = tasks.map_index(2, i => factory.try_copy(routines[i], into(factory.cell_b)).status())
     expect statuses == [201, 201] and factory.slots(factory.cell_b).int_at("items.size") == 5
   })
 }
@@ -449,7 +483,7 @@ test "a copy is whole or absent whatever fails, and a retry doesn't make two" {
     var factory = open_factory()
     original = factory.add_picking()
     factory.programmer = factory.programmer.with_header("idempotency-key", "k")
-    _ = simulate(() => factory.try_copy(original, factory.cell_b))
+    _ = simulate(() => factory.try_copy(original, into(factory.cell_b)))
 
     routines = "/cells/{factory.cell_b}/routines"
     made = factory.programmer.get(routines).int_at("items.size")
@@ -457,7 +491,7 @@ test "a copy is whole or absent whatever fails, and a retry doesn't make two" {
     expect test_db.rows("select routine_id from routine_origin").size == made
     expect test_db.rows("select source_number from position_link").size == 2 * made
 
-    expect factory.try_copy(original, factory.cell_b).status() == 201
+    expect factory.try_copy(original, into(factory.cell_b)).status() == 201
     expect factory.programmer.get(routines).int_at("items.size") == 1
   })
 }
@@ -774,7 +808,7 @@ test "a database from before the rule on slot_use keeps its released routine, an
       2, 2, now());
     insert into slot_use values (1, 1, 'position', 7)
     """
-  test_db.run(main, database.Migrations.steps[..11], inserts: [rows], () => {
+  with_upgrade(:before_uses_match_steps, rows, () => {
     expect admin().get("/routines/1").int_at("released_by") == 2
     expect verdict_on("delete from slot_use").contains("uses_match_steps")
   })
@@ -830,15 +864,13 @@ test "a copy keeps its origin after the original is deleted" {
     original = factory.add_picking()
     id = factory.copy_to_b(original)
     expect not factory.review(original).contains("origin")
-    expect factory.programmer.delete("/routines/{original}").status() == 204
+    factory.delete("/routines/{original}")
     expect factory.review(id).int_at("origin.cell_id") == factory.cell_a
-    expect factory.programmer.delete("/routines/{id}").status() == 204
+    factory.delete("/routines/{id}")
   })
 }
 
 // ## Waiting tools and signals
-
-fn turn_on(output: Number) -> Step { :set_output(SetOutput { output, is_on: true }) }
 
 // Adds a routine to cell A that uses a hand and its output. Cell B gets a shorter hand.
 fn Factory.add_gripping(self) -> Int {
@@ -846,16 +878,16 @@ fn Factory.add_gripping(self) -> Int {
   @define(@cell_a, 3, output("ハンド閉"))
   @define(@cell_b, 1, tool("ハンド", 2, length: 100))
   turn_off = Step.set_output(SetOutput { output: 3, is_on: false })
-  @add_routine(@cell_a, "R", [turn_on(3), :select_tool(SelectTool { tool: 2 }), turn_off])
+  @add_routine(@cell_a, "R", [turn_on(3), select_tool(2), turn_off])
 }
 
 test "a copy that's deleted and made again isn't released with a tool and an output nobody fitted" {
   with_server(() => {
     factory = open_factory(size_of_b: 20)
     original = factory.add_gripping()
-    expect factory.programmer.delete("/routines/{factory.copy_to_b(original)}").status() == 204
+    factory.delete("/routines/{factory.copy_to_b(original)}")
 
-    again = factory.try_copy(original, factory.cell_b)
+    again = factory.try_copy(original, into(factory.cell_b))
     expect remapping_in(again).map(line => line.is_new) == [false, false]
     expect outcome_of(factory.release(again.int_at("routine.id"))) == "unconfirmed_equipment"
   })
@@ -884,7 +916,7 @@ test "a tool or a signal that a copy adds waits until it's confirmed in that cel
     expect factory.needs_confirming(first) == both
     expect is_conflict(factory.release(first), "unconfirmed_equipment")
     expect factory.waiting(b) == ["output/1", "tool/2"]
-    expect factory.programmer.delete("/routines/{first}").status() == 204
+    factory.delete("/routines/{first}")
     id = factory.copy_to_b(original)
     expect factory.needs_confirming(id) == both
 
@@ -901,15 +933,15 @@ test "a tool or a signal that a copy adds waits until it's confirmed in that cel
     expect factory.release(id).status() == 200
 
     // A confirmation doesn't travel with a copy, or outlast its slot.
-    c = factory.supervisor.post("/cells", new_cell("C", 20)).int_at("id")
-    in_c = factory.try_copy(id, c).int_at("routine.id")
+    c = factory.add_cell("C")
+    in_c = factory.try_copy(id, into(c)).int_at("routine.id")
     expect factory.needs_confirming(in_c)
       == `[{"kind":"output","number":1},{"kind":"tool","number":1}]`
     expect factory.confirm_slot(c, "output/1", output("ハンド閉")).status() == 204
     expect factory.confirm_slot(c, "tool/1", tool("ハンド", 2)).status() == 204
-    expect factory.programmer.delete("/routines/{in_c}").status() == 204
-    expect factory.programmer.delete("/cells/{c}/slots/output/1").status() == 204
-    expect factory.needs_confirming(factory.try_copy(id, c).int_at("routine.id"))
+    factory.delete("/routines/{in_c}")
+    factory.delete("/cells/{c}/slots/output/1")
+    expect factory.needs_confirming(factory.try_copy(id, into(c)).int_at("routine.id"))
       == `[{"kind":"output","number":1}]`
   })
 }
@@ -920,7 +952,7 @@ test "a release is refused for its positions first, and then for its equipment" 
     (a, b) = (factory.cell_a, factory.cell_b)
     factory.define(a, 1, input("ワーク有り"))
     factory.define(a, 1, position("原点", 0))
-    steps = [Step.wait_for_input(WaitForInput { input: 1, is_on: true }), move_to(1)]
+    steps = [wait_for(1), move_to(1)]
     id = factory.copy_to_b(factory.add_routine(a, "R", steps))
     expect factory.waiting(b) == ["input/1", "position/1"]
     expect is_conflict(factory.release(id), "unconfirmed_positions")
@@ -973,22 +1005,6 @@ fn shown_by(preview: Reply) -> List<Text> {
   lines_in(json.parse(preview.json_at("slots")).root())
 }
 
-// The body of a copy whose name is free.
-fn into(cell: Int) -> json.Writer {
-  name = "copy {test_db.rows("select max(id) from routine")[0][0] else ""}"
-  json.object().put("cell_id", cell).put("name", name)
-}
-
-// Adds a `reuse` for each `from` and `to`.
-fn reusing(take body: json.Writer, pairs: [(Number, Number)]) -> json.Writer {
-  listed = pairs.map(((from, to)) => json.object().put("from", from).put("to", to).finish())
-  body.raw("reuse", "[{listed.join(",")}]")
-}
-
-fn Factory.copy_with(self, routine: Int, take body: json.Writer) -> Reply {
-  @programmer.post("/routines/{routine}/copies", body.finish())
-}
-
 fn Factory.preview(self, routine: Int, take body: json.Writer) -> Reply {
   before = all_rows()
   reply = @programmer.post("/routines/{routine}/copy-preview", body.finish())
@@ -1005,7 +1021,7 @@ test "any account can preview a copy, and sees what its review would" {
     factory.define(b, 5, output("ﾊﾝﾄﾞ閉"))
 
     factory.programmer = each(factory.programmer, factory.supervisor, admin())
-    preview = factory.preview(original, into(b))
+    preview = factory.preview(original, renamed_into(b))
     expect shown_by(preview)
       == ["tool 1→1 new", "1→7 match", "input 1→1 new", "2→1 new []", "output 1→5 match"]
     expect preview.json_at("needs_teaching") == "[1]"
@@ -1033,7 +1049,7 @@ test "a new position's namesakes are the lowest five positions of its name, howe
       )
     }
 
-    expect shown_by(factory.preview(factory.add_routine(a, "R", [move_to(1)]), into(b)))
+    expect shown_by(factory.preview(factory.add_routine(a, "R", [move_to(1)]), renamed_into(b)))
       == ["1→1 new [3,4,6,8,9]"]
   })
 }
@@ -1047,10 +1063,10 @@ test "a preview neither uses up an idempotency key, nor repeats what it showed u
       programmer: factory.programmer.with_header("idempotency-key", "k"),
     }
 
-    expect shown_by(keyed.preview(original, into(b))) == ["1→1 new []"]
+    expect shown_by(keyed.preview(original, renamed_into(b))) == ["1→1 new []"]
     factory.define(b, 4, position("P1", 1))
-    expect shown_by(keyed.preview(original, into(b))) == ["1→4 match"]
-    expect origin_of(keyed.try_copy(original, b)) == ["1→4 match"]
+    expect shown_by(keyed.preview(original, renamed_into(b))) == ["1→4 match"]
+    expect origin_of(keyed.try_copy(original, into(b))) == ["1→4 match"]
   })
 }
 
@@ -1069,10 +1085,10 @@ test "a position's link leads to one cell, and never on through it" {
     factory = open_factory()
     (original, b) = (factory.add_moves(1)[0], factory.cell_b)
     c = factory.add_cell("C")
-    expect origin_of(factory.try_copy(factory.copy_to_b(original), c)) == ["1→1 new"]
+    expect origin_of(factory.try_copy(factory.copy_to_b(original), into(c))) == ["1→1 new"]
     expect factory.teach(c, 1, 5).status() == 204
-    expect shown_by(factory.preview(original, into(c))) == ["1→2 new [1]"]
-    expect shown_by(factory.preview(original, into(b))) == ["1→1 link"]
+    expect shown_by(factory.preview(original, renamed_into(c))) == ["1→2 new [1]"]
+    expect shown_by(factory.preview(original, renamed_into(b))) == ["1→1 link"]
   })
 }
 
@@ -1085,10 +1101,10 @@ test "a link outlasts a refused teaching, a confirmation, and the freeing of ano
     expect is_conflict(factory.teach(a, 1, 2), "released")
     for cell in [a, b] {
       factory.define(cell, 1, tool("ハンド", 3))
-      expect factory.programmer.delete("/cells/{cell}/slots/tool/1").status() == 204
+      factory.delete("/cells/{cell}/slots/tool/1")
     }
 
-    expect shown_by(factory.preview(original, into(b))) == ["1→1 link"]
+    expect shown_by(factory.preview(original, renamed_into(b))) == ["1→1 link"]
   })
 }
 
@@ -1113,13 +1129,16 @@ test "a copy that races with the teaching of its source is only linked if it has
     factory = open_factory()
     (original, copying) = (factory.add_moves(1)[0], each(0, 1))
     statuses = simulate(only: [], () => tasks.map_index(2, i => {
-      if i == copying { return factory.try_copy(original, factory.cell_b).status() }
+      if i == copying {
+        return factory.try_copy(original, into(factory.cell_b)).status()
+      }
+
       factory.teach(factory.cell_a, 1, 2).status()
     }))
 
     expect statuses.sorted() == [201, 204]
     has_new_pose = factory.slots(factory.cell_b).json_at("items.0.definition.pose.x") == "2.000"
-    expect shown_by(factory.preview(original, into(factory.cell_b)))
+    expect shown_by(factory.preview(original, renamed_into(factory.cell_b)))
       == [if has_new_pose { "1→1 link" } else { "1→2 new [1]" }]
   })
 }
@@ -1133,7 +1152,7 @@ test "a position that's taught to match another doesn't merge the two" {
     _ = factory.copy_to_b(factory.add_routine(a, "R", [move_to(3)]))
     expect factory.teach(b, 1, 9).status() == 204
 
-    refused = factory.try_copy(factory.add_routine(a, "S", [move_to(3), move_to(4)]), b)
+    refused = factory.try_copy(factory.add_routine(a, "S", [move_to(3), move_to(4)]), into(b))
     expect is_conflict(refused, "positions_merged")
     expect refused.text_at("error")
       == "positions 3 and 4 don't match, but would share the target cell's position 1"
@@ -1143,7 +1162,7 @@ test "a position that's taught to match another doesn't merge the two" {
 // The copy and its preview get the same refusal, and change nothing.
 fn Factory.refusal(self, routine: Int, take body: json.Writer) -> Text {
   before = all_rows()
-  (preview, copied) = (@preview(routine, copy body), @copy_with(routine, body))
+  (preview, copied) = (@preview(routine, copy body), @try_copy(routine, body))
   expect (preview.status(), preview.body) == (copied.status(), copied.body) and all_rows() == before
   outcome_of(copied)
 }
@@ -1153,13 +1172,13 @@ test "a position can't be named twice, and that's refused before anything else" 
     factory = open_factory()
     (original, a) = (factory.add_moves(1)[0], factory.cell_a)
     body = each(
-      reusing(into(a), [(1, 1), (1, 1)]),
-      reusing(into(a), [(1, 1), (1, 2)]),
-      into(a).raw("separate", "[1, 1]"),
-      reusing(into(a), [(1, 1)]).raw("separate", "[1]"),
+      reusing(renamed_into(a), [(1, 1), (1, 1)]),
+      reusing(renamed_into(a), [(1, 1), (1, 2)]),
+      renamed_into(a).raw("separate", "[1, 1]"),
+      reusing(renamed_into(a), [(1, 1)]).raw("separate", "[1]"),
     )
     expect factory.refusal(original, body) == "400"
-    expect factory.refusal(original, reusing(into(a), [(2, 2)])) == "same_cell"
+    expect factory.refusal(original, reusing(renamed_into(a), [(2, 2)])) == "same_cell"
   })
 }
 
@@ -1167,8 +1186,8 @@ test "a list of choices may be empty, but not null" {
   with_server(() => {
     factory = open_factory()
     (original, list) = (factory.add_moves(1)[0], each("reuse", "separate"))
-    expect factory.refusal(original, into(factory.cell_b).raw(list, "null")) == "400"
-    expect origin_of(factory.copy_with(original, into(factory.cell_b).raw(list, "[]")))
+    expect factory.refusal(original, renamed_into(factory.cell_b).raw(list, "null")) == "400"
+    expect origin_of(factory.try_copy(original, renamed_into(factory.cell_b).raw(list, "[]")))
       == ["1→1 new"]
   })
 }
@@ -1182,7 +1201,7 @@ test "a chosen position is left as it was, and holds up a release only if it's u
     before = factory.slots(b).body
 
     for (to, outcome) in [(4, "done"), (5, "unconfirmed_positions")] {
-      id = factory.copy_with(original, reusing(into(b), [(1, to)])).int_at("routine.id")
+      id = factory.try_copy(original, reusing(renamed_into(b), [(1, to)])).int_at("routine.id")
       expect origin_of(factory.review(id)) == ["1→{to} choice"]
       expect factory.steps(id) == [move_to(to)] and factory.slots(b).body == before
       expect outcome_of(factory.release(id)) == outcome
@@ -1190,18 +1209,12 @@ test "a chosen position is left as it was, and holds up a release only if it's u
   })
 }
 
-fn Factory.add_cell(self, name: Str, size: Int = 20) -> Int {
-  @supervisor.post("/cells", new_cell(name, size)).int_at("id")
-}
-
-fn Factory.delete(self, path: Str) { expect @programmer.delete(path).status() == 204 }
-
 // Copies two routines that share positions into B, and teaches them once. Returns both originals.
 fn Factory.expect_taught_once(self, a: Int, b: Int) -> (Int, Int) {
   @define_all(a, [(1, position("原点", 0)), (7, position("取る", 100)), (8, position("置く", 200))])
   r = @add_routine(a, "R", [move_to(1), move_to(7)])
   s = @add_routine(a, "S", [move_to(8), move_to(7), move_to(1)])
-  first = @try_copy(r, b)
+  first = @try_copy(r, into(b))
   expect origin_of(first) == ["1→1 new", "7→2 new"]
   expect @teach(b, 1, 5).status() == 204 and @confirm(b, 1, 5).status() == 204
   expect @teach(b, 2, 105).status() == 204 and @confirm(b, 2, 105).status() == 204
@@ -1210,67 +1223,67 @@ fn Factory.expect_taught_once(self, a: Int, b: Int) -> (Int, Int) {
   expect @release(r_in_b).status() == 200
   taught = @slots(b)
 
-  second = @try_copy(s, b)
+  second = @try_copy(s, into(b))
   expect origin_of(second) == ["8→3 new", "7→2 link", "1→1 link"]
   expect @review(second.int_at("routine.id")).json_at("needs_teaching") == "[3]"
   expect @slots(b).int_at("items.size") == 3 and @review(r_in_b).contains("released_at")
   for item in ["items.0", "items.1"] { expect @slots(b).json_at(item) == taught.json_at(item) }
-  expect shown_by(@preview(r_in_b, into(a))) == ["1→2 new [1]", "2→3 new [7]"]
+  expect shown_by(@preview(r_in_b, renamed_into(a))) == ["1→2 new [1]", "2→3 new [7]"]
   (r, s)
 }
 
 fn Factory.expect_teaching_ends_link(self, s: Int, a: Int, b: Int) {
   expect @teach(a, 7, 100).status() == 204
-  preview = @preview(s, into(b))
+  preview = @preview(s, renamed_into(b))
   expect shown_by(preview) == ["8→3 link", "7→4 new [2]", "1→1 link"]
   expect preview.json_at("needs_teaching") == "[3,4]"
     and preview.json_at("needs_confirming") == "[]"
   expect @slots(b).int_at("items.size") == 3
   expect @programmer.get("/cells/{b}/routines").int_at("items.size") == 2
-  expect @refusal(s, json.object().put("cell_id", b)) == "name_taken"
-  expect origin_of(@copy_with(s, into(b))) == ["8→3 link", "7→4 new", "1→1 link"]
+  expect @refusal(s, into(b)) == "name_taken"
+  expect origin_of(@try_copy(s, renamed_into(b))) == ["8→3 link", "7→4 new", "1→1 link"]
 }
 
 fn Factory.expect_only_reuse_links(self, r: Int, b: Int) {
-  chosen = @copy_with(r, reusing(into(b), [(7, 2)]))
+  chosen = @try_copy(r, reusing(renamed_into(b), [(7, 2)]))
   expect origin_of(chosen) == ["1→1 link", "7→2 choice"]
   expect @review(chosen.int_at("routine.id")).json_at("needs_teaching") == "[]"
-  expect shown_by(@preview(r, into(b))) == ["1→1 link", "7→2 link"]
+  expect shown_by(@preview(r, renamed_into(b))) == ["1→1 link", "7→2 link"]
   @delete("/routines/{chosen.int_at("routine.id")}")
-  expect origin_of(@copy_with(r, into(b).raw("separate", "[1]"))) == ["1→5 new", "7→4 match"]
-  expect shown_by(@preview(r, into(b))) == ["1→1 link", "7→4 link"]
+  expect origin_of(@try_copy(r, renamed_into(b).raw("separate", "[1]"))) == ["1→5 new", "7→4 match"]
+  expect shown_by(@preview(r, renamed_into(b))) == ["1→1 link", "7→4 link"]
 }
 
 // Returns R, which it has deleted and added again.
 fn Factory.expect_freeing_ends_links(self, r: Int, s: Int, a: Int) -> Int {
   c = @add_cell("C")
-  @delete("/routines/{@try_copy(r, c).int_at("routine.id")}")
+  @delete("/routines/{@try_copy(r, into(c)).int_at("routine.id")}")
   @delete("/cells/{c}/slots/position/2")
   @define(c, 2, position("退避", 900))
-  expect origin_of(@try_copy(r, c)) == ["1→1 link", "7→3 new"]
+  expect origin_of(@try_copy(r, into(c))) == ["1→1 link", "7→3 new"]
 
   expect @teach(c, 1, 6).status() == 204
   for id in [r, s] { @delete("/routines/{id}") }
   @delete("/cells/{a}/slots/position/1")
   @define(a, 1, position("原点", 0))
   again = @add_routine(a, "R", [move_to(1), move_to(7)])
-  expect shown_by(@preview(again, into(c))) == ["1→4 new [1]", "7→3 link"]
+  expect shown_by(@preview(again, renamed_into(c))) == ["1→4 new [1]", "7→3 link"]
   again
 }
 
 fn Factory.expect_refusals_leave_no_link(self, r: Int) {
   d = @add_cell("D", 2)
   @define_all(d, [(1, position("HOME", 50)), (2, position("取る", 100))])
-  expect @refusal(r, reusing(into(d), [(1, 1)]).raw("separate", "[1]")) == "400"
-  expect @refusal(r, reusing(into(d), [(8, 1)])) == "position_unused"
-  expect @refusal(r, reusing(into(d), [(1, 3)])) == "slot_undefined"
-  expect @refusal(r, reusing(into(d), [(1, 2)])) == "positions_merged"
-  expect @refusal(r, reusing(into(d), [(1, 1)]).raw("separate", "[7]")) == "too_few_slots"
-  expect @refusal(r, into(d)) == "too_few_slots"
+  expect @refusal(r, reusing(renamed_into(d), [(1, 1)]).raw("separate", "[1]")) == "400"
+  expect @refusal(r, reusing(renamed_into(d), [(8, 1)])) == "position_unused"
+  expect @refusal(r, reusing(renamed_into(d), [(1, 3)])) == "slot_undefined"
+  expect @refusal(r, reusing(renamed_into(d), [(1, 2)])) == "positions_merged"
+  expect @refusal(r, reusing(renamed_into(d), [(1, 1)]).raw("separate", "[7]")) == "too_few_slots"
+  expect @refusal(r, renamed_into(d)) == "too_few_slots"
 
-  expect origin_of(@copy_with(r, reusing(into(d), [(1, 1)]))) == ["1→1 choice", "7→2 match"]
+  expect origin_of(@try_copy(r, reusing(renamed_into(d), [(1, 1)]))) == ["1→1 choice", "7→2 match"]
   expect @teach(d, 2, 101).status() == 204
-  expect shown_by(@preview(r, into(d))) == ["1→1 link", "7→2 link"]
+  expect shown_by(@preview(r, renamed_into(d))) == ["1→1 link", "7→2 link"]
 }
 
 test "routines that share positions are taught once, for as long as the links last" {
@@ -1293,15 +1306,16 @@ test "identical positions share a match, unless one is kept separate or they're 
     factory.define(f, 9, position("待機", 0))
     id = factory.add_routine(e, "R", [move_to(1), move_to(2), turn_on(3)])
 
-    preview = factory.preview(id, into(f))
+    preview = factory.preview(id, renamed_into(f))
     expect shown_by(preview) == ["1→9 match", "2→9 match", "output 3→1 new"]
     expect preview.json_at("needs_teaching") == "[9]"
     expect preview.json_at("needs_confirming") == `[{"kind":"output","number":1}]`
-    expect shown_by(factory.preview(id, into(f).raw("separate", "[2]")))
+    expect shown_by(factory.preview(id, renamed_into(f).raw("separate", "[2]")))
       == ["1→9 match", "2→1 new [9]", "output 3→1 new"]
 
-    expect factory.copy_with(id, into(g)).status() == 201
-    expect origin_of(factory.copy_with(id, into(g))) == ["1→1 link", "2→2 link", "output 3→1 match"]
+    expect factory.try_copy(id, renamed_into(g)).status() == 201
+    expect origin_of(factory.try_copy(id, renamed_into(g)))
+      == ["1→1 link", "2→2 link", "output 3→1 match"]
   })
 }
 
@@ -1313,41 +1327,42 @@ test "two positions may be linked to one slot, but no one copy puts both there" 
     factory.define(i, 6, position("中", 3))
     for from in 1..=2 {
       one = factory.add_routine(h, "R{from}", [move_to(from)])
-      expect origin_of(factory.copy_with(one, reusing(into(i), [(from, 6)]))) == ["{from}→6 choice"]
+      expect origin_of(factory.try_copy(one, reusing(renamed_into(i), [(from, 6)])))
+        == ["{from}→6 choice"]
     }
 
     both = factory.add_routine(h, "both", [move_to(1), move_to(2)])
-    expect factory.refusal(both, into(i)) == "positions_merged"
-    expect origin_of(factory.copy_with(both, into(i).raw("separate", "[2]")))
+    expect factory.refusal(both, renamed_into(i)) == "positions_merged"
+    expect origin_of(factory.try_copy(both, renamed_into(i).raw("separate", "[2]")))
       == ["1→6 link", "2→1 new"]
   })
 }
 
 // Returns the id of a copy that has these lines.
 fn Factory.expect_copy(self, routine: Int, take body: json.Writer, lines: [Text]) -> Int {
-  copied = @copy_with(routine, body)
+  copied = @try_copy(routine, body)
   expect origin_of(copied) == lines
   copied.int_at("routine.id")
 }
 
 fn Factory.expect_last_choice_keeps_link(self, r: Int, d: Int) {
-  matched = @expect_copy(r, into(d), ["1→1 match"])
+  matched = @expect_copy(r, renamed_into(d), ["1→1 match"])
   expect @teach(d, 1, 104).status() == 204
   @delete("/routines/{matched}")
-  expect shown_by(@preview(r, into(d))) == ["1→1 link"]
+  expect shown_by(@preview(r, renamed_into(d))) == ["1→1 link"]
 
-  earlier = @expect_copy(r, reusing(into(d), [(1, 2)]), ["1→2 choice"])
-  later = @expect_copy(r, reusing(into(d), [(1, 2)]), ["1→2 choice"])
+  earlier = @expect_copy(r, reusing(renamed_into(d), [(1, 2)]), ["1→2 choice"])
+  later = @expect_copy(r, reusing(renamed_into(d), [(1, 2)]), ["1→2 choice"])
   @delete("/routines/{earlier}")
-  expect shown_by(@preview(r, into(d))) == ["1→2 link"]
+  expect shown_by(@preview(r, renamed_into(d))) == ["1→2 link"]
 
   expect @confirm(d, 2, 900).status() == 204 and @release(later).status() == 200
   expect is_conflict(@programmer.delete("/routines/{later}"), "released")
-  expect shown_by(@preview(r, into(d))) == ["1→2 link"]
+  expect shown_by(@preview(r, renamed_into(d))) == ["1→2 link"]
 
   expect @supervisor.delete("/routines/{later}/release").status() == 204
   @delete("/routines/{later}")
-  expect shown_by(@preview(r, into(d))) == ["1→3 new [1]"]
+  expect shown_by(@preview(r, renamed_into(d))) == ["1→3 new [1]"]
 }
 
 test "a mistaken choice ends with the copy that last made it" {
@@ -1358,10 +1373,10 @@ test "a mistaken choice ends with the copy that last made it" {
     factory.define_all(d, [(1, position("取る", 100)), (2, position("廃棄", 900))])
     r = factory.add_routine(c, "R", [move_to(1)])
 
-    mistaken = factory.expect_copy(r, reusing(into(d), [(1, 2)]), ["1→2 choice"])
-    following = factory.expect_copy(r, into(d), ["1→2 link"])
+    mistaken = factory.expect_copy(r, reusing(renamed_into(d), [(1, 2)]), ["1→2 choice"])
+    following = factory.expect_copy(r, renamed_into(d), ["1→2 link"])
     factory.delete("/routines/{mistaken}")
-    expect shown_by(factory.preview(r, into(d))) == ["1→1 match"]
+    expect shown_by(factory.preview(r, renamed_into(d))) == ["1→1 match"]
     expect factory.steps(following) == [move_to(2)]
 
     factory.expect_last_choice_keeps_link(r, d)
@@ -1373,15 +1388,15 @@ test "a copy that races with a chooser's deletion only keeps the link by choosin
     factory = open_factory()
     (r, b) = (factory.add_moves(1)[0], factory.cell_b)
     factory.define_all(b, [(1, position("P1", 1)), (2, position("廃棄", 900))])
-    mistaken = factory.expect_copy(r, reusing(into(b), [(1, 2)]), ["1→2 choice"])
-    (body, copying) = (each(into(b), reusing(into(b), [(1, 2)])), each(0, 1))
+    mistaken = factory.expect_copy(r, reusing(renamed_into(b), [(1, 2)]), ["1→2 choice"])
+    (body, copying) = (each(renamed_into(b), reusing(renamed_into(b), [(1, 2)])), each(0, 1))
     replies = simulate(only: [], () => tasks.map_index(2, i => {
-      if i == copying { return factory.copy_with(r, copy body) }
+      if i == copying { return factory.try_copy(r, copy body) }
       factory.programmer.delete("/routines/{mistaken}")
     }))
 
     expect replies[1 - copying].status() == 204
-    outcome = (origin_of(replies[copying])[0], shown_by(factory.preview(r, into(b)))[0])
+    outcome = (origin_of(replies[copying])[0], shown_by(factory.preview(r, renamed_into(b)))[0])
     expect outcome is ("1→2 choice", "1→2 link")
       | ("1→2 link", "1→1 match")
       | ("1→1 match", "1→1 link")
@@ -1395,23 +1410,23 @@ test "a position that's kept separate is only reached by a choice, until it's fr
     factory.define(e, 7, position("取る", 100))
     (r, s) = (factory.add_routine(e, "R", [move_to(7)]), factory.add_routine(e, "S", [move_to(7)]))
 
-    apart = factory.expect_copy(r, into(f).raw("separate", "[7]"), ["7→1 new"])
-    expect shown_by(factory.preview(s, into(f))) == ["7→2 new [1]"]
-    _ = factory.expect_copy(s, into(f), ["7→2 new"])
+    apart = factory.expect_copy(r, renamed_into(f).raw("separate", "[7]"), ["7→1 new"])
+    expect shown_by(factory.preview(s, renamed_into(f))) == ["7→2 new [1]"]
+    _ = factory.expect_copy(s, renamed_into(f), ["7→2 new"])
 
     // Being separate doesn't travel with a copy, but does outlast it.
-    _ = factory.expect_copy(apart, into(g), ["1→1 new"])
-    expect shown_by(factory.preview(s, into(g))) == ["7→1 match"]
+    _ = factory.expect_copy(apart, renamed_into(g), ["1→1 new"])
+    expect shown_by(factory.preview(s, renamed_into(g))) == ["7→1 match"]
     factory.delete("/routines/{apart}")
     expect factory.teach(e, 7, 100).status() == 204
-    expect shown_by(factory.preview(s, into(f))) == ["7→2 match"]
+    expect shown_by(factory.preview(s, renamed_into(f))) == ["7→2 match"]
 
-    chosen = factory.expect_copy(s, reusing(into(f), [(7, 1)]), ["7→1 choice"])
-    expect shown_by(factory.preview(s, into(f))) == ["7→1 link"]
+    chosen = factory.expect_copy(s, reusing(renamed_into(f), [(7, 1)]), ["7→1 choice"])
+    expect shown_by(factory.preview(s, renamed_into(f))) == ["7→1 link"]
     factory.delete("/routines/{chosen}")
     factory.delete("/cells/{f}/slots/position/1")
     factory.define(f, 1, position("取る", 100))
-    expect shown_by(factory.preview(s, into(f))) == ["7→1 match"]
+    expect shown_by(factory.preview(s, renamed_into(f))) == ["7→1 match"]
   })
 }
 
@@ -1419,10 +1434,10 @@ test "a separate position stays so when it's taught, and the database refuses to
   with_server(() => {
     factory = open_factory()
     (r, b) = (factory.add_moves(1)[0], factory.cell_b)
-    _ = factory.expect_copy(r, into(b).raw("separate", "[1]"), ["1→1 new"])
+    _ = factory.expect_copy(r, renamed_into(b).raw("separate", "[1]"), ["1→1 new"])
     expect factory.teach(b, 1, 1).status() == 204
     expect verdict_on("update slot set is_separate = false").contains("is_separate_never_changes")
-    expect shown_by(factory.preview(r, into(b))) == ["1→2 new [1]"]
+    expect shown_by(factory.preview(r, renamed_into(b))) == ["1→2 new [1]"]
     expect not factory.slots(b).contains("separate")
   })
 }
@@ -1450,10 +1465,10 @@ const older_copy_rows: Sql = """
   """
 
 test "an older copy shows what it reused as a match, and left no links" {
-  with_older_database(older_copy_rows, () => {
+  with_upgrade(:before_confirm_any_slot, older_copy_rows, () => {
     factory = open_factory()
     expect origin_of(factory.review(2)) == ["1→4 match", "2→1 new"]
-    expect origin_of(factory.try_copy(1, 2)) == ["1→4 match", "2→2 new"]
+    expect origin_of(factory.try_copy(1, into(2))) == ["1→4 match", "2→2 new"]
   })
 }
 
@@ -1478,10 +1493,10 @@ const older_choice_rows: Sql = """
   """
 
 test "an older copy's chosen link outlasts it, and its separate position is still a match" {
-  with_last_database(older_choice_rows, () => {
+  with_upgrade(:before_create_stale_keys, older_choice_rows, () => {
     factory = open_factory()
     factory.delete("/routines/2")
-    expect shown_by(factory.preview(1, into(2))) == ["1→1 link", "2→2 match"]
+    expect shown_by(factory.preview(1, renamed_into(2))) == ["1→1 link", "2→2 match"]
   })
 }
 
@@ -1515,7 +1530,7 @@ fn Factory.expect_shifts(self, a: Int) -> Int {
     (9, position("退避", 900, 0, 0)),
   ])
   @define(a, 1, tool("ハンド", 2))
-  steps = [:select_tool(SelectTool { tool: 1 }), move_to(8), move_to(7), move_to(1), move_to(7)]
+  steps = [select_tool(1), move_to(8), move_to(7), move_to(1), move_to(7)]
   r = @add_routine(a, "R", steps)
   defined = @slots(a)
 
@@ -1539,7 +1554,7 @@ fn Factory.expect_shifts(self, a: Int) -> Int {
 }
 
 fn Factory.expect_empty_shifts(self, r: Int, a: Int) {
-  pausing = @add_routine(a, "待つ", [:pause(Pause { milliseconds: 1 })])
+  pausing = @add_routine(a, "待つ", [pause(1)])
   before = all_rows()
   expect @shift(r, `{"x":1,"y":0,"z":0,"except":[1,7,8]}`).body == `{"shifted":[]}`
   expect @shift(pausing, `{"x":1,"y":0,"z":0}`).body == `{"shifted":[]}`
@@ -1694,7 +1709,7 @@ test "a shift ends the links from the positions that it moves, and leaves those 
     expect factory.shift(factory.copy_to_b(original), `{"x":0,"y":40,"z":0}`).status() == 200
     expect stored_links() == ["1/1→2/1", "1/2→2/2"]
     expect factory.shift(original, `{"x":5,"y":0,"z":0,"except":[1]}`).status() == 200
-    expect shown_by(factory.preview(original, into(b))).filter(line => line[0].is_digit())
+    expect shown_by(factory.preview(original, renamed_into(b))).filter(line => line[0].is_digit())
       == ["1→1 link", "2→3 new [2]"]
   })
 }
@@ -1775,7 +1790,6 @@ test "a shared position is refused last, and is the first to be used, with its l
 // Gives the name to one of each thing that has one, and returns the statuses.
 fn Factory.try_name(self, name: Str, routine: Int) -> List<Int> {
   account = json.object().put("name", name).put("role", Role.programmer).finish()
-  copying = json.object().put("cell_id", @cell_b).put("name", name).finish()
   replies = [
     admin().post("/accounts", account),
     @supervisor.post("/cells", new_cell(name)),
@@ -1784,7 +1798,7 @@ fn Factory.try_name(self, name: Str, routine: Int) -> List<Int> {
     @try_define(@cell_a, 9, input(name)),
     @try_define(@cell_a, 9, output(name)),
     @try_add_routine(@cell_a, name, [move_to(1)]),
-    @programmer.post("/routines/{routine}/copies", copying),
+    @try_copy(routine, into(@cell_b).put("name", name)),
   ]
 
   replies.map(reply => reply.status())
@@ -1817,13 +1831,13 @@ test "a name may have a variant of a kanji or a symbol, a separate dakuten or a 
 test "a routine and a signal that are stored with invisible names are still read, copied and confirmed" {
   with_server(() => {
     factory = open_factory()
-    (hidden, set) = ("\u{200b}", Step.set_output(SetOutput { output: 1, is_on: true }))
+    hidden = "\u{200b}"
     expect verdict_on("""
       insert into slot (cell_id, kind, number, name_key, definition)
       values ({factory.cell_a}, 'output', 1, {hidden}, {output(hidden).finish()}::text::jsonb)
       """)
       == "accepted"
-    original = factory.add_routine(factory.cell_a, "R", [set])
+    original = factory.add_routine(factory.cell_a, "R", [turn_on(1)])
     expect verdict_on("update routine set name = {hidden}") == "accepted"
 
     review = factory.review(factory.copy_to_b(original))
@@ -1867,7 +1881,7 @@ test "a copy doesn't take シリンダ1② for シリンダ12" {
     steps = factory.define_outputs(a, 1, ["シリンダ1②", "弁①②", "軸10²", "弁③", "軸１２"])
     _ = factory.define_outputs(b, 11, ["シリンダ12", "弁⑫", "軸102", "弁3", "軸⑫"])
 
-    copied = factory.try_copy(factory.add_routine(a, "R", steps), b)
+    copied = factory.try_copy(factory.add_routine(a, "R", steps), into(b))
     expect origin_of(copied)
       == ["1→1 new", "2→2 new", "3→3 new", "4→14 match", "5→15 match"].map(it => "output {it}")
     expect is_conflict(factory.release(copied.int_at("routine.id")), "unconfirmed_equipment")
@@ -1884,7 +1898,7 @@ test "a copy takes ハント゛閉 for ﾊﾝﾄﾞ閉, but not a yen sign for a
     steps = factory.define_outputs(i, 1, ["ハント゛閉", "ハ゜レット", "¥1"])
     _ = factory.define_outputs(j, 12, ["ﾊﾝﾄﾞ閉", "パレット", `\1`])
 
-    expect origin_of(factory.try_copy(factory.add_routine(i, "R", steps), j))
+    expect origin_of(factory.try_copy(factory.add_routine(i, "R", steps), into(j)))
       == ["output 1→12 match", "output 2→13 match", "output 3→1 new"]
     expect is_conflict(factory.try_define(i, 4, output("ハンド閉")), "name_taken")
     factory.define(i, 4, output("ハント閉"))
@@ -1909,7 +1923,7 @@ const twin_rows: Sql = """
   """
 
 test "stored twins stay as they were, and a copy never guesses between two signals" {
-  with_older_database(twin_rows, () => {
+  with_upgrade(:before_confirm_any_slot, twin_rows, () => {
     (factory, f) = (open_factory(size_of_b: 20), 1)
     expect factory.slots(f).text_at("items.0.definition.name") == "SOL\u{2212}1"
     expect factory.slots(f).text_at("items.1.definition.name") == "SOL\u{ff0d}1"
@@ -1920,22 +1934,22 @@ test "stored twins stay as they were, and a copy never guesses between two signa
     expect listed.text_at("items.1.name") == "1\u{ff5e}3"
     expect is_conflict(factory.try_add_routine(f, "1~3", [turn_on(1)]), "name_taken")
 
-    expect factory.try_copy(1, factory.cell_b).status() == 201
-    uses_both = factory.try_copy(2, factory.cell_a)
+    expect factory.try_copy(1, into(factory.cell_b)).status() == 201
+    uses_both = factory.try_copy(2, into(factory.cell_a))
     expect is_conflict(uses_both, "ambiguous_signal")
     expect uses_both.text_at("error").starts_with("the routine's outputs 1, 12 have the same name")
 
     factory.define(factory.cell_a, 5, output("SOL-1"))
     g = factory.add_routine(factory.cell_a, "G", [turn_on(5)])
     before = all_rows()
-    has_two = factory.try_copy(g, f)
+    has_two = factory.try_copy(g, into(f))
     expect is_conflict(has_two, "ambiguous_signal") and all_rows() == before
     expect has_two.text_at("error")
       .starts_with("the target cell's outputs 1, 12 have the same name")
 
-    expect factory.programmer.delete("/routines/2").status() == 204
-    expect factory.programmer.delete("/cells/{f}/slots/output/12").status() == 204
-    expect factory.steps(factory.try_copy(g, f).int_at("routine.id")) == [turn_on(1)]
+    factory.delete("/routines/2")
+    factory.delete("/cells/{f}/slots/output/12")
+    expect factory.steps(factory.try_copy(g, into(f)).int_at("routine.id")) == [turn_on(1)]
 
     // The twins that are left still hold their names.
     expect is_conflict(factory.try_add_routine(f, "1~3", [turn_on(1)]), "name_taken")
@@ -1957,7 +1971,7 @@ const stored_name_rows: Sql = """
   """
 
 test "every stored name gets its new key, and nothing new can take it" {
-  with_older_database(stored_name_rows, () => {
+  with_upgrade(:before_confirm_any_slot, stored_name_rows, () => {
     stored = test_db.rows("""
       select name, name_key from cell union all select name, name_key from routine
       union all select definition ->> 'name', name_key from slot
@@ -1965,30 +1979,25 @@ test "every stored name gets its new key, and nothing new can take it" {
     expect stored.size == 51
 
     factory = open_factory()
-    pause = [Step.pause(Pause { milliseconds: 1 })]
-    original = factory.add_routine(factory.cell_a, "R", pause)
+    original = factory.add_routine(factory.cell_a, "R", [pause(1)])
     for row in stored {
       [some(name), some(key)] = row else panic("neither can be null")
       expect key == names.key(name)
       twin = key.replace("\t2", "₂")  // A name can't have the tab that parts two numbers.
-      copying = json.object().put("cell_id", 1).put("name", twin).finish()
       expect is_conflict(factory.supervisor.post("/cells", new_cell(twin)), "name_taken")
       expect is_conflict(factory.try_define(1, 20, input(twin)), "name_taken")
-      expect is_conflict(factory.try_add_routine(1, twin, pause), "name_taken")
-      expect is_conflict(
-        factory.programmer.post("/routines/{original}/copies", copying),
-        "name_taken",
-      )
+      expect is_conflict(factory.try_add_routine(1, twin, [pause(1)]), "name_taken")
+      expect is_conflict(factory.try_copy(original, into(1).put("name", twin)), "name_taken")
     }
   })
 }
 
 test "a stored name gives up its old key" {
-  with_older_database(stored_name_rows, () => {
+  with_upgrade(:before_confirm_any_slot, stored_name_rows, () => {
     factory = open_factory()
     expect factory.supervisor.post("/cells", new_cell("g12")).status() == 201
     factory.define(1, 20, input("g12"))
-    expect factory.try_add_routine(1, "g12", [:pause(Pause { milliseconds: 1 })]).status() == 201
+    expect factory.try_add_routine(1, "g12", [pause(1)]).status() == 201
   })
 }
 
@@ -2008,7 +2017,7 @@ const wide_mark_rows: Sql = """
   """
 
 test "stored outputs with ゛ and ② stay as they were, and are compared as new ones are" {
-  with_last_database(wide_mark_rows, () => {
+  with_upgrade(:before_create_stale_keys, wide_mark_rows, () => {
     (factory, k) = (open_factory(), 1)
     for index, name in ["ハント゛閉", "ﾊﾝﾄﾞ閉", "シリンダ1②"] {
       expect factory.slots(k).text_at("items.{index}.definition.name") == name
@@ -2016,7 +2025,7 @@ test "stored outputs with ゛ and ② stay as they were, and are compared as new
 
     expect factory.review(1).int_at("routine.released_by") == 2 and factory.waiting(k).is_empty()
     steps = factory.define_outputs(factory.cell_a, 1, ["ハンド閉"])
-    expect factory.refusal(factory.add_routine(factory.cell_a, "G", steps), into(k))
+    expect factory.refusal(factory.add_routine(factory.cell_a, "G", steps), renamed_into(k))
       == "ambiguous_signal"
     factory.define(k, 4, output("シリンダ12"))
     expect is_conflict(factory.try_define(k, 5, output("シリンダ①2")), "name_taken")
@@ -2025,7 +2034,7 @@ test "stored outputs with ゛ and ② stay as they were, and are compared as new
 
 test "a server never serves with stale keys, whatever fails as it starts" {
   set_time_limit(5m)
-  with_last_database(wide_mark_rows, () => {
+  with_upgrade(:before_create_stale_keys, wide_mark_rows, () => {
     factory = open_factory()
     kill()
     expect verdict_on("""
@@ -2045,8 +2054,7 @@ test "of two requests that race for twin names, one is told that it's taken" {
     (twins, thing) = (["1\u{301c}3", "1\u{ff5e}3"], each("cell", "routine", "signal"))
     outcomes = simulate(only: [], () => tasks.map_index(2, i => outcome_of(match thing {
       "cell" => factory.supervisor.post("/cells", new_cell(twins[i]))
-      "routine" =>
-        factory.try_add_routine(factory.cell_a, twins[i], [:pause(Pause { milliseconds: 1 })])
+      "routine" => factory.try_add_routine(factory.cell_a, twins[i], [pause(1)])
       else => factory.try_define(factory.cell_a, 1 + i, input(twins[i]))
     })))
 
@@ -2072,7 +2080,7 @@ fn Ids.send(self, client: TestClient, action: Action, copy_route: Str = "copies"
     }
     :delete_routine(id) => client.delete("/routines/{@routines[id]}")
     :copy_routine(id, cell, name, choices) => {
-      var body = json.object().put("cell_id", @cells[cell]).put("name", name)
+      var body = into(@cells[cell]).put("name", name)
       if not choices.reuse.is_empty() {
         body = reusing(body, choices.reuse.map(it => (it.from, it.to)))
       }
@@ -2240,7 +2248,7 @@ fn Comparison.expect_everything(self) {
 }
 
 fn expect_agreement(requests: [(Role, Action)]) {
-  with_older_database(model_rows, () => {
+  with_upgrade(:before_confirm_any_slot, model_rows, () => {
     var both = start_comparison()
     for (role, action) in requests {
       both.expect_preview(role, action)
@@ -2325,7 +2333,7 @@ fn clamp() -> Definition { :output(Signal { name: "clamp" }) }
 
 test "two requests that race end as if one had followed the other" {
   set_time_limit(5m)
-  with_older_database(model_rows, () => {
+  with_upgrade(:before_confirm_any_slot, model_rows, () => {
     var both = start_comparison()
     for action in before_races() {
       both.follow(:supervisor, action, both.send(:supervisor, action))
@@ -2350,14 +2358,7 @@ test "two requests that race end as if one had followed the other" {
 
 // Takes a routine through each of its states, in cells that are small enough to fill.
 fn set_up_team(name: Str) -> Customer {
-  supervisor = add_person("{name}-sato", :supervisor)
-  factory = Factory {
-    programmer: add_person("{name}-ito", :programmer),
-    cell_a: supervisor.post("/cells", new_cell("{name}-A", 3)).int_at("id"),
-    cell_b: supervisor.post("/cells", new_cell("{name}-B", 3)).int_at("id"),
-    supervisor,
-  }
-
+  factory = open_factory(size_of_a: 3, size_of_b: 3, team: "{name}-")
   original = factory.add_released_picking()
   factory.confirm_picking_equipment(factory.cell_a)
 
@@ -2365,12 +2366,12 @@ fn set_up_team(name: Str) -> Customer {
   // type of step after the first would get `name_taken`.
   _ = factory.add_routine(factory.cell_a, "{name}-A", [move_to(1)])
   for route in ["copy-preview", "copies"] {
-    body = json.object().put("cell_id", factory.cell_b).raw("separate", "[1,2]")
+    body = into(factory.cell_b).raw("separate", "[1,2]")
     _ = factory.programmer.post("/routines/{original}/{route}", body.finish())
   }
 
   for route in ["copy-preview", "copies"] {
-    body = reusing(json.object().put("cell_id", factory.cell_b).put("name", name), [(1, 1), (2, 2)])
+    body = reusing(into(factory.cell_b).put("name", name), [(1, 1), (2, 2)])
     _ = factory.programmer.post("/routines/{original}/{route}", body.finish())
   }
 
