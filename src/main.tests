@@ -160,6 +160,11 @@ fn open_factory(size_of_a: Int = 10, size_of_b: Int = 10, team: Str = "") -> Fac
 
 fn Factory.add_cell(self, name: Str, size: Int = 20) -> Int { add_cell_as(@supervisor, name, size) }
 
+// Runs the rest of the test once for each role, with that account in the programmer's place.
+fn Factory.with_each_role(self) -> Factory {
+  Factory { ..copy self, programmer: each(@programmer, @supervisor, admin()) }
+}
+
 fn Factory.delete(self, path: Str) { expect @programmer.delete(path).status() == 204 }
 
 fn pose(x: Millimeters, y: Millimeters = 0, z: Millimeters = 250.5) -> Pose {
@@ -1020,7 +1025,7 @@ test "any account can preview a copy, and sees what its review would" {
     expect factory.confirm(b, 7, 0).status() == 204
     factory.define(b, 5, output("ﾊﾝﾄﾞ閉"))
 
-    factory.programmer = each(factory.programmer, factory.supervisor, admin())
+    factory = factory.with_each_role()
     preview = factory.preview(original, renamed_into(b))
     expect shown_by(preview)
       == ["tool 1→1 new", "1→7 match", "input 1→1 new", "2→1 new []", "output 1→5 match"]
@@ -1209,91 +1214,128 @@ test "a chosen position is left as it was, and holds up a release only if it's u
   })
 }
 
-// Copies two routines that share positions into B, and teaches them once. Returns both originals.
-fn Factory.expect_taught_once(self, a: Int, b: Int) -> (Int, Int) {
-  @define_all(a, [(1, position("原点", 0)), (7, position("取る", 100)), (8, position("置く", 200))])
-  r = @add_routine(a, "R", [move_to(1), move_to(7)])
-  s = @add_routine(a, "S", [move_to(8), move_to(7), move_to(1)])
-  first = @try_copy(r, into(b))
-  expect origin_of(first) == ["1→1 new", "7→2 new"]
-  expect @teach(b, 1, 5).status() == 204 and @confirm(b, 1, 5).status() == 204
-  expect @teach(b, 2, 105).status() == 204 and @confirm(b, 2, 105).status() == 204
-
-  r_in_b = first.int_at("routine.id")
-  expect @release(r_in_b).status() == 200
-  taught = @slots(b)
-
-  second = @try_copy(s, into(b))
-  expect origin_of(second) == ["8→3 new", "7→2 link", "1→1 link"]
-  expect @review(second.int_at("routine.id")).json_at("needs_teaching") == "[3]"
-  expect @slots(b).int_at("items.size") == 3 and @review(r_in_b).contains("released_at")
-  for item in ["items.0", "items.1"] { expect @slots(b).json_at(item) == taught.json_at(item) }
-  expect shown_by(@preview(r_in_b, renamed_into(a))) == ["1→2 new [1]", "2→3 new [7]"]
-  (r, s)
+// Adds a routine to cell A that moves to 1, 原点 (x 0), and then to 7, 取る (x 100).
+fn Factory.add_approach(self) -> Int {
+  @define_all(@cell_a, [(1, position("原点", 0)), (7, position("取る", 100))])
+  @add_routine(@cell_a, "R", [move_to(1), move_to(7)])
 }
 
-fn Factory.expect_teaching_ends_link(self, s: Int, a: Int, b: Int) {
-  expect @teach(a, 7, 100).status() == 204
-  preview = @preview(s, renamed_into(b))
-  expect shown_by(preview) == ["8→3 link", "7→4 new [2]", "1→1 link"]
-  expect preview.json_at("needs_teaching") == "[3,4]"
-    and preview.json_at("needs_confirming") == "[]"
-  expect @slots(b).int_at("items.size") == 3
-  expect @programmer.get("/cells/{b}/routines").int_at("items.size") == 2
-  expect @refusal(s, into(b)) == "name_taken"
-  expect origin_of(@try_copy(s, renamed_into(b))) == ["8→3 link", "7→4 new", "1→1 link"]
+fn Factory.teach_and_confirm(self, cell: Int, number: Int, x: Millimeters) {
+  expect @teach(cell, number, x).status() == 204 and @confirm(cell, number, x).status() == 204
 }
 
-fn Factory.expect_only_reuse_links(self, r: Int, b: Int) {
-  chosen = @try_copy(r, reusing(renamed_into(b), [(7, 2)]))
-  expect origin_of(chosen) == ["1→1 link", "7→2 choice"]
-  expect @review(chosen.int_at("routine.id")).json_at("needs_teaching") == "[]"
-  expect shown_by(@preview(r, renamed_into(b))) == ["1→1 link", "7→2 link"]
-  @delete("/routines/{chosen.int_at("routine.id")}")
-  expect origin_of(@try_copy(r, renamed_into(b).raw("separate", "[1]"))) == ["1→5 new", "7→4 match"]
-  expect shown_by(@preview(r, renamed_into(b))) == ["1→1 link", "7→4 link"]
-}
-
-// Returns R, which it has deleted and added again.
-fn Factory.expect_freeing_ends_links(self, r: Int, s: Int, a: Int) -> Int {
-  c = @add_cell("C")
-  @delete("/routines/{@try_copy(r, into(c)).int_at("routine.id")}")
-  @delete("/cells/{c}/slots/position/2")
-  @define(c, 2, position("退避", 900))
-  expect origin_of(@try_copy(r, into(c))) == ["1→1 link", "7→3 new"]
-
-  expect @teach(c, 1, 6).status() == 204
-  for id in [r, s] { @delete("/routines/{id}") }
-  @delete("/cells/{a}/slots/position/1")
-  @define(a, 1, position("原点", 0))
-  again = @add_routine(a, "R", [move_to(1), move_to(7)])
-  expect shown_by(@preview(again, renamed_into(c))) == ["1→4 new [1]", "7→3 link"]
-  again
-}
-
-fn Factory.expect_refusals_leave_no_link(self, r: Int) {
-  d = @add_cell("D", 2)
-  @define_all(d, [(1, position("HOME", 50)), (2, position("取る", 100))])
-  expect @refusal(r, reusing(renamed_into(d), [(1, 1)]).raw("separate", "[1]")) == "400"
-  expect @refusal(r, reusing(renamed_into(d), [(8, 1)])) == "position_unused"
-  expect @refusal(r, reusing(renamed_into(d), [(1, 3)])) == "slot_undefined"
-  expect @refusal(r, reusing(renamed_into(d), [(1, 2)])) == "positions_merged"
-  expect @refusal(r, reusing(renamed_into(d), [(1, 1)]).raw("separate", "[7]")) == "too_few_slots"
-  expect @refusal(r, renamed_into(d)) == "too_few_slots"
-
-  expect origin_of(@try_copy(r, reusing(renamed_into(d), [(1, 1)]))) == ["1→1 choice", "7→2 match"]
-  expect @teach(d, 2, 101).status() == 204
-  expect shown_by(@preview(r, renamed_into(d))) == ["1→1 link", "7→2 link"]
-}
-
-test "routines that share positions are taught once, for as long as the links last" {
+test "routines that share positions are taught once, and their links run one way" {
   with_server(() => {
-    factory = open_factory(size_of_b: 20)
+    factory = open_factory()
+    (r, a, b) = (factory.add_approach(), factory.cell_a, factory.cell_b)
+    factory.define(a, 8, position("置く", 200))
+    s = factory.add_routine(a, "S", [move_to(8), move_to(7), move_to(1)])
+
+    r_in_b = factory.expect_copy(r, into(b), ["1→1 new", "7→2 new"])
+    factory.teach_and_confirm(b, 1, 5)
+    factory.teach_and_confirm(b, 2, 105)
+    expect factory.release(r_in_b).status() == 200
+    taught = factory.slots(b)
+
+    s_in_b = factory.expect_copy(s, into(b), ["8→3 new", "7→2 link", "1→1 link"])
+    expect factory.review(s_in_b).json_at("needs_teaching") == "[3]"
+    held = factory.slots(b)
+    expect held.int_at("items.size") == 3 and factory.review(r_in_b).contains("released_at")
+    for item in ["items.0", "items.1"] { expect held.json_at(item) == taught.json_at(item) }
+    expect shown_by(factory.preview(r_in_b, renamed_into(a))) == ["1→2 new [1]", "2→3 new [7]"]
+  })
+}
+
+test "recording a source's pose, even the same one, ends that position's link and no other" {
+  with_server(() => {
+    factory = open_factory()
     (a, b) = (factory.cell_a, factory.cell_b)
-    (r, s) = factory.expect_taught_once(a, b)
-    factory.expect_teaching_ends_link(s, a, b)
-    factory.expect_only_reuse_links(r, b)
-    factory.expect_refusals_leave_no_link(factory.expect_freeing_ends_links(r, s, a))
+    factory.define_all(a, [(1, position("原点", 0)), (7, position("取る", 100))])
+    factory.define(a, 8, position("置く", 200))
+    r = factory.add_routine(a, "R", [move_to(1), move_to(7), move_to(8)])
+    _ = factory.expect_copy(r, into(b), ["1→1 new", "7→2 new", "8→3 new"])
+    factory.teach_and_confirm(b, 1, 5)
+    factory.teach_and_confirm(b, 2, 105)
+
+    expect factory.teach(a, 7, 100).status() == 204
+    preview = factory.preview(r, renamed_into(b))
+    expect shown_by(preview) == ["1→1 link", "7→4 new [2]", "8→3 link"]
+    expect preview.json_at("needs_teaching") == "[4,3]"
+    expect preview.json_at("needs_confirming") == "[]"
+    expect factory.slots(b).int_at("items.size") == 3
+    expect factory.programmer.get("/cells/{b}/routines").int_at("items.size") == 1
+    expect factory.refusal(r, into(b)) == "name_taken"
+    _ = factory.expect_copy(r, renamed_into(b), ["1→1 link", "7→4 new", "8→3 link"])
+  })
+}
+
+test "a choice replaces a link for good, but keeping a position separate leaves its link" {
+  with_server(() => {
+    factory = open_factory()
+    (r, b) = (factory.add_approach(), factory.cell_b)
+    _ = factory.expect_copy(r, into(b), ["1→1 new", "7→2 new"])
+    factory.teach_and_confirm(b, 1, 5)
+    factory.define(b, 9, position("取る", 105))
+    expect factory.confirm(b, 9, 105).status() == 204
+    expect factory.release(factory.add_routine(b, "S", [move_to(1), move_to(9)])).status() == 200
+
+    chosen = factory.expect_copy(r, reusing(renamed_into(b), [(7, 9)]), ["1→1 link", "7→9 choice"])
+    expect factory.review(chosen).json_at("needs_teaching") == "[]"
+    expect shown_by(factory.preview(r, renamed_into(b))) == ["1→1 link", "7→9 link"]
+
+    factory.delete("/routines/{chosen}")
+    _ = factory.expect_copy(r, renamed_into(b).raw("separate", "[1]"), ["1→3 new", "7→2 match"])
+    expect shown_by(factory.preview(r, renamed_into(b))) == ["1→1 link", "7→2 link"]
+  })
+}
+
+test "a link ends when either of its slots is freed, even if that's filled again" {
+  with_server(() => {
+    factory = open_factory()
+    (r, a, b) = (factory.add_approach(), factory.cell_a, factory.cell_b)
+    first = factory.expect_copy(r, into(b), ["1→1 new", "7→2 new"])
+    factory.delete("/routines/{first}")
+    factory.delete("/cells/{b}/slots/position/2")
+    factory.define(b, 2, position("退避", 900))
+    _ = factory.expect_copy(r, into(b), ["1→1 link", "7→3 new"])
+
+    expect factory.teach(b, 1, 6).status() == 204
+    factory.delete("/routines/{r}")
+    factory.delete("/cells/{a}/slots/position/1")
+    factory.define(a, 1, position("原点", 0))
+    again = factory.add_routine(a, "R", [move_to(1), move_to(7)])
+    expect shown_by(factory.preview(again, renamed_into(b))) == ["1→4 new [1]", "7→3 link"]
+  })
+}
+
+test "a refused copy leaves no link, and one that's made links even what it reused" {
+  with_server(() => {
+    factory = open_factory(size_of_b: 2)
+    (r, b) = (factory.add_approach(), factory.cell_b)
+    factory.define_all(b, [(1, position("HOME", 50)), (2, position("取る", 100))])
+    factory.define(factory.cell_a, 8, position("置く", 200))
+    expect factory.refusal(r, reusing(into(b), [(1, 1)]).raw("separate", "[1]")) == "400"
+    expect factory.refusal(r, reusing(into(b), [(8, 1)])) == "position_unused"
+    expect factory.refusal(r, reusing(into(b), [(1, 3)])) == "slot_undefined"
+    expect factory.refusal(r, reusing(into(b), [(1, 2)])) == "positions_merged"
+    expect factory.refusal(r, reusing(into(b), [(1, 1)]).raw("separate", "[7]")) == "too_few_slots"
+    expect factory.refusal(r, into(b)) == "too_few_slots"
+
+    _ = factory.expect_copy(r, reusing(into(b), [(1, 1)]), ["1→1 choice", "7→2 match"])
+    expect factory.teach(b, 2, 101).status() == 204
+    expect shown_by(factory.preview(r, renamed_into(b))) == ["1→1 link", "7→2 link"]
+  })
+}
+
+test "a position has a link of its own for each cell that it's copied to" {
+  with_server(() => {
+    factory = open_factory()
+    (r, b, c) = (factory.add_approach(), factory.cell_b, factory.add_cell("C"))
+    factory.define(c, 1, position("退避", 900))
+    _ = factory.expect_copy(r, into(b), ["1→1 new", "7→2 new"])
+    _ = factory.expect_copy(r, into(c), ["1→2 new", "7→3 new"])
+    expect shown_by(factory.preview(r, renamed_into(b))) == ["1→1 link", "7→2 link"]
+    expect shown_by(factory.preview(r, renamed_into(c))) == ["1→2 link", "7→3 link"]
   })
 }
 
@@ -1345,26 +1387,6 @@ fn Factory.expect_copy(self, routine: Int, take body: json.Writer, lines: [Text]
   copied.int_at("routine.id")
 }
 
-fn Factory.expect_last_choice_keeps_link(self, r: Int, d: Int) {
-  matched = @expect_copy(r, renamed_into(d), ["1→1 match"])
-  expect @teach(d, 1, 104).status() == 204
-  @delete("/routines/{matched}")
-  expect shown_by(@preview(r, renamed_into(d))) == ["1→1 link"]
-
-  earlier = @expect_copy(r, reusing(renamed_into(d), [(1, 2)]), ["1→2 choice"])
-  later = @expect_copy(r, reusing(renamed_into(d), [(1, 2)]), ["1→2 choice"])
-  @delete("/routines/{earlier}")
-  expect shown_by(@preview(r, renamed_into(d))) == ["1→2 link"]
-
-  expect @confirm(d, 2, 900).status() == 204 and @release(later).status() == 200
-  expect is_conflict(@programmer.delete("/routines/{later}"), "released")
-  expect shown_by(@preview(r, renamed_into(d))) == ["1→2 link"]
-
-  expect @supervisor.delete("/routines/{later}/release").status() == 204
-  @delete("/routines/{later}")
-  expect shown_by(@preview(r, renamed_into(d))) == ["1→3 new [1]"]
-}
-
 test "a mistaken choice ends with the copy that last made it" {
   with_server(() => {
     factory = open_factory(size_of_b: 20)
@@ -1378,8 +1400,31 @@ test "a mistaken choice ends with the copy that last made it" {
     factory.delete("/routines/{mistaken}")
     expect shown_by(factory.preview(r, renamed_into(d))) == ["1→1 match"]
     expect factory.steps(following) == [move_to(2)]
+  })
+}
 
-    factory.expect_last_choice_keeps_link(r, d)
+test "deleting a copy only ends a link if that copy was the last to choose it" {
+  with_server(() => {
+    factory = open_factory()
+    (r, b) = (factory.add_moves(1)[0], factory.cell_b)
+    factory.define_all(b, [(1, position("P1", 1)), (2, position("廃棄", 900))])
+    matched = factory.expect_copy(r, renamed_into(b), ["1→1 match"])
+    expect factory.teach(b, 1, 104).status() == 204
+    factory.delete("/routines/{matched}")
+    expect shown_by(factory.preview(r, renamed_into(b))) == ["1→1 link"]
+
+    earlier = factory.expect_copy(r, reusing(renamed_into(b), [(1, 2)]), ["1→2 choice"])
+    later = factory.expect_copy(r, reusing(renamed_into(b), [(1, 2)]), ["1→2 choice"])
+    factory.delete("/routines/{earlier}")
+    expect shown_by(factory.preview(r, renamed_into(b))) == ["1→2 link"]
+
+    expect factory.confirm(b, 2, 900).status() == 204 and factory.release(later).status() == 200
+    expect is_conflict(factory.programmer.delete("/routines/{later}"), "released")
+    expect shown_by(factory.preview(r, renamed_into(b))) == ["1→2 link"]
+
+    expect factory.supervisor.delete("/routines/{later}/release").status() == 204
+    factory.delete("/routines/{later}")
+    expect shown_by(factory.preview(r, renamed_into(b))) == ["1→3 new [1]"]
   })
 }
 
@@ -1521,85 +1566,103 @@ fn Factory.refused_shift(self, routine: Int, body: Str) -> Text {
   "{reply.text_at("code")}: {reply.text_at("error")}"
 }
 
-// Shifts a routine there and back, but leaves position 1 shifted. Returns the routine.
-fn Factory.expect_shifts(self, a: Int) -> Int {
-  @define_all(a, [
+// It moves to position 7 twice, and never to 9.
+fn placing() -> List<Step> {
+  [select_tool(1), move_to(8), move_to(7), move_to(1), move_to(7)]
+}
+
+// Adds that routine to cell A, with its slots.
+fn Factory.add_placing(self) -> Int {
+  @define_all(@cell_a, [
     (1, position("原点", 0, 0, 500)),
     (7, position("取る", 100, 20, 250.5)),
     (8, position("置く", 200, -20, 250.5)),
     (9, position("退避", 900, 0, 0)),
+    (1, tool("ハンド", 2)),
   ])
-  @define(a, 1, tool("ハンド", 2))
-  steps = [select_tool(1), move_to(8), move_to(7), move_to(1), move_to(7)]
-  r = @add_routine(a, "R", steps)
-  defined = @slots(a)
-
-  shifted = @shift(r, `{"x":15,"y":-2.5,"z":0.001}`)
-  expect shifted.status() == 200 and shifted.body == `{"shifted":[8,7,1]}`
-  expect @poses(a) == [
-    pose(15, -2.5, 500.001),
-    pose(115, 17.5, 250.501),
-    pose(215, -22.5, 250.501),
-    pose(900, 0, 0),
-  ]
-  expect @slots(a).json_at("items.4") == defined.json_at("items.4") and @steps(r) == steps
-  for index, name in ["原点", "取る", "置く", "退避"] {
-    expect @slots(a).text_at("items.{index}.definition.name") == name
-  }
-
-  expect @shift(r, `{"x":-15,"y":2.5,"z":-0.001,"except":[1]}`).json_at("shifted") == "[8,7]"
-  for item in ["items.1", "items.2"] { expect @slots(a).json_at(item) == defined.json_at(item) }
-  expect @poses(a)[0] == pose(15, -2.5, 500.001)
-  r
+  @add_routine(@cell_a, "R", placing())
 }
 
-fn Factory.expect_empty_shifts(self, r: Int, a: Int) {
-  pausing = @add_routine(a, "待つ", [pause(1)])
-  before = all_rows()
-  expect @shift(r, `{"x":1,"y":0,"z":0,"except":[1,7,8]}`).body == `{"shifted":[]}`
-  expect @shift(pausing, `{"x":1,"y":0,"z":0}`).body == `{"shifted":[]}`
-  expect all_rows() == before
-}
-
-fn Factory.expect_refused_shifts(self, r: Int) {
-  for body in [
-    `{"x":0,"y":0,"z":0}`,
-    `{"x":-0.000,"y":0,"z":0}`,
-    `{"x":1,"y":0}`,
-    `{"x":0.0001,"y":0,"z":0}`,
-    `{"x":1000000.001,"y":0,"z":0}`,
-    `{"x":1,"y":0,"z":0,"rx":0}`,
-    `{"x":1,"y":0,"z":0,"except":[7,7]}`,
-    `{"x":1,"y":0,"z":0,"except":[9,1,9]}`,
-    `{"x":1,"y":0,"z":0,"except":[0]}`,
-    `{"x":1,"y":0,"z":0,"except":null}`,
-    `{"x":1,"y":0,"z":0,"move_shared":null}`,
-    `{"x":1,"y":0,"z":0,"move_shared":"true"}`,
-  ] {
-    expect (body, @refused_shift(r, body), @refused_shift(99, body)) == (body, "400", "400")
-  }
-
-  expect @refused_shift(r, `{"x":1,"y":0,"z":0,"except":[9]}`)
-    == "position_unused: the routine doesn't use position 9"
-  expect @refused_shift(99, `{"x":1,"y":0,"z":0}`) == "404"
-  stranger = Factory { ..copy self, programmer: anonymous() }
-  expect stranger.refused_shift(r, `{"x":1,"y":0,"z":0}`) == "401"
-}
-
-test "any account shifts each of a routine's positions once, and only in its own cell" {
+test "any account shifts each of a routine's positions once, apart from those in except" {
   with_server(() => {
-    var factory = open_factory(size_of_b: 20)
-    factory.programmer = each(factory.programmer, factory.supervisor, admin())
-    (a, b) = (factory.cell_a, factory.cell_b)
-    r = factory.expect_shifts(a)
-    factory.expect_empty_shifts(r, a)
-    factory.expect_refused_shifts(r)
+    factory = open_factory().with_each_role()
+    (r, a) = (factory.add_placing(), factory.cell_a)
+    defined = factory.slots(a)
 
-    in_a = factory.slots(a).body
-    expect factory.shift(factory.copy_to_b(r), `{"x":0,"y":40,"z":0}`).json_at("shifted")
-      == "[1,2,3]"
-    expect factory.poses(b) == [pose(200, 20, 250.5), pose(100, 60, 250.5), pose(15, 37.5, 500.001)]
-    expect factory.slots(a).body == in_a
+    shifted = factory.shift(r, `{"x":15,"y":-2.5,"z":0.001}`)
+    expect shifted.status() == 200 and shifted.body == `{"shifted":[8,7,1]}`
+    expect factory.poses(a) == [
+      pose(15, -2.5, 500.001),
+      pose(115, 17.5, 250.501),
+      pose(215, -22.5, 250.501),
+      pose(900, 0, 0),
+    ]
+    expect factory.slots(a).json_at("items.4") == defined.json_at("items.4")
+    expect factory.steps(r) == placing()
+    for index, name in ["原点", "取る", "置く", "退避"] {
+      expect factory.slots(a).text_at("items.{index}.definition.name") == name
+    }
+
+    back = `{"x":-15,"y":2.5,"z":-0.001,"except":[1]}`
+    expect factory.shift(r, back).json_at("shifted") == "[8,7]"
+    expect factory.poses(a)[0] == pose(15, -2.5, 500.001)
+    for item in ["items.1", "items.2"] {
+      expect factory.slots(a).json_at(item) == defined.json_at(item)
+    }
+  })
+}
+
+test "a shift only moves positions in the routine's own cell" {
+  with_server(() => {
+    factory = open_factory().with_each_role()
+    original = factory.add_placing()
+    in_a = factory.slots(factory.cell_a).body
+    copied = factory.copy_to_b(original)
+    expect factory.shift(copied, `{"x":0,"y":40,"z":0}`).json_at("shifted") == "[1,2,3]"
+    expect factory.poses(factory.cell_b)
+      == [pose(200, 20, 250.5), pose(100, 60, 250.5), pose(0, 40, 500)]
+    expect factory.slots(factory.cell_a).body == in_a
+  })
+}
+
+test "a shift that has no position to move changes nothing" {
+  with_server(() => {
+    factory = open_factory().with_each_role()
+    (r, pausing) = (factory.add_placing(), factory.add_routine(factory.cell_a, "待つ", [pause(1)]))
+    before = all_rows()
+    expect factory.shift(r, `{"x":1,"y":0,"z":0,"except":[1,7,8]}`).body == `{"shifted":[]}`
+    expect factory.shift(pausing, `{"x":1,"y":0,"z":0}`).body == `{"shifted":[]}`
+    expect all_rows() == before
+  })
+}
+
+test "a shift needs a valid body, a routine and an account" {
+  with_server(() => {
+    factory = open_factory().with_each_role()
+    r = factory.add_placing()
+    for body in [
+      `{"x":0,"y":0,"z":0}`,
+      `{"x":-0.000,"y":0,"z":0}`,
+      `{"x":1,"y":0}`,
+      `{"x":0.0001,"y":0,"z":0}`,
+      `{"x":1000000.001,"y":0,"z":0}`,
+      `{"x":1,"y":0,"z":0,"rx":0}`,
+      `{"x":1,"y":0,"z":0,"except":[7,7]}`,
+      `{"x":1,"y":0,"z":0,"except":[9,1,9]}`,
+      `{"x":1,"y":0,"z":0,"except":[0]}`,
+      `{"x":1,"y":0,"z":0,"except":null}`,
+      `{"x":1,"y":0,"z":0,"move_shared":null}`,
+      `{"x":1,"y":0,"z":0,"move_shared":"true"}`,
+    ] {
+      expect (body, factory.refused_shift(r, body), factory.refused_shift(99, body))
+        == (body, "400", "400")
+    }
+
+    expect factory.refused_shift(r, `{"x":1,"y":0,"z":0,"except":[9]}`)
+      == "position_unused: the routine doesn't use position 9"
+    expect factory.refused_shift(99, `{"x":1,"y":0,"z":0}`) == "404"
+    stranger = Factory { ..copy factory, programmer: anonymous() }
+    expect stranger.refused_shift(r, `{"x":1,"y":0,"z":0}`) == "401"
   })
 }
 
