@@ -1,69 +1,28 @@
 // These tests run the real server beside an empty database, on a simulated network and clock.
 import format
 import json
-import keys { FakeKeys }
 import sql
 import tasks
 import unicode
 import server/access_test { Customer }
-import server/db { Schema }
 import server/request_search
-import server/scenarios { Call, Reply, TestClient, anonymous, as_user, kill, start }
+import server/scenarios { Call, Reply, TestClient, anonymous, kill, start }
 import server/test_db
 import ./model { Action, Choices, Held, Model, Shift }
 import ./names { Name }
-import ./slots {
-  Capacity, Definition, Kind, Millimeters, Number, Pose, Position, Signal, Slot, Thousandths,
+import ./scenes/helpers/replies { is_conflict, origin_of, outcome_of, remapping_in, shown_by }
+import ./scenes/helpers/samples {
+  input, into, move_to, named, new_cell, output, pause, picking, pose, position, renamed_into,
+  reusing, select_tool, tool, turn_on, wait_for,
 }
-import ./steps { Move, Pause, SelectTool, SetOutput, Step, WaitForInput }
+import ./scenes/helpers/service { add_person, admin, with_server, with_token, with_upgrade }
+import ./scenes/helpers/stored { all_rows, stored_links, verdict_on }
+import ./slots { Definition, Kind, Millimeters, Number, Pose, Position, Signal, Slot, Thousandths }
+import ./steps { SetOutput, Step }
 
-with scenarios
-
-const admin_token: Str = "the admin's token for tests"
-
-// The test database accepts any client, so its password is empty.
-with Keys, KeyChecks =
-  FakeKeys.with_keys([("DATABASE_URL", "".bytes), ("ADMIN_TOKEN", admin_token.bytes)])
-
-fn with_server(scene: fn()) { test_db.run(main, database.Migrations.steps, scene) }
-
-// The databases of earlier builds. Each is named for the first migration that it hasn't had.
-table OldDatabase                        | migrations_run: Size {
-  before_uses_match_steps                | 11
-  before_first_admin_has_no_stored_token | 19
-  before_confirm_any_slot                | 20  // Equipment didn't wait, and − wasn't -.
-  before_create_stale_keys               | 28  // 1② was 12, and choices left no mark.
-}
-
-// The server starts on that database with these rows in it, and upgrades it.
-fn with_upgrade(from: OldDatabase, rows: Sql, scene: fn()) {
-  test_db.run(main, database.Migrations.steps[..from.migrations_run], inserts: [rows], scene)
-}
-
-fn with_token(name: Str, token: Str) -> TestClient {
-  as_user(name).with_header("authorization", "Bearer {token}")
-}
-
-fn admin() -> TestClient { with_token("admin", admin_token) }
-
-fn add_person(name: Str, role: Role) -> TestClient {
-  body = json.object().put("name", name).put("role", role).finish()
-  id = admin().post("/accounts", body).int_at("id")
-  with_token(name, admin().post("/accounts/{id}/token", "").text_at("token"))
-}
-
-fn is_conflict(reply: Reply, code: Str) -> Bool {
-  reply.status() == 409 and reply.text_at("code") == code
-}
+with main
 
 // ## Accounts and cells
-
-// The cell has `size` slots of each kind.
-fn new_cell(name: Str, size: Int = 10) -> Text {
-  capacity =
-    json.object().put("positions", size).put("tools", size).put("inputs", size).put("outputs", size)
-  json.object().put("name", name).object("capacity", capacity).finish()
-}
 
 fn add_cell_as(supervisor: TestClient, name: Str, size: Int) -> Int {
   supervisor.post("/cells", new_cell(name, size)).int_at("id")
@@ -167,24 +126,6 @@ fn Factory.with_each_role(self) -> Factory {
 
 fn Factory.delete(self, path: Str) { expect @programmer.delete(path).status() == 204 }
 
-fn pose(x: Millimeters, y: Millimeters = 0, z: Millimeters = 250.5) -> Pose {
-  Pose { x, y, z, rx: 180, ry: 0, rz: -90 }
-}
-
-fn named(kind: Str, name: Str) -> json.Writer { json.object().put("kind", kind).put("name", name) }
-
-fn position(name: Str, x: Millimeters, y: Millimeters = 0, z: Millimeters = 250.5) -> json.Writer {
-  named("position", name).put("pose", pose(x, y, z))
-}
-
-fn tool(name: Str, payload_kg: Int, length: Millimeters = 300) -> json.Writer {
-  named("tool", name).put("offset", pose(0, 0, length)).put("payload_kg", payload_kg)
-}
-
-fn input(name: Str) -> json.Writer { named("input", name) }
-
-fn output(name: Str) -> json.Writer { named("output", name) }
-
 fn Factory.try_define(self, cell: Int, number: Int, take definition: json.Writer) -> Reply {
   body = json.object().put("number", number).object("definition", definition).finish()
   @programmer.post("/cells/{cell}/slots", body)
@@ -260,31 +201,6 @@ test "a list of slots can be read a page at a time" {
 
 // ## Routines
 
-fn move_to(position: Number) -> Step {
-  :move(Move { position, motion: :linear, speed_percent: 40 })
-}
-
-fn select_tool(tool: Number) -> Step { :select_tool(SelectTool { tool }) }
-
-fn turn_on(output: Number) -> Step { :set_output(SetOutput { output, is_on: true }) }
-
-fn wait_for(input: Number) -> Step { :wait_for_input(WaitForInput { input, is_on: true }) }
-
-fn pause(milliseconds: Size) -> Step { :pause(Pause { milliseconds }) }
-
-// The steps of a routine that picks up a part, with the slots that it has in some cell.
-fn picking(home: Number, part: Number, tool: Number, ready: Number, grip: Number) -> List<Step> {
-  [
-    select_tool(tool),
-    move_to(home),
-    wait_for(ready),
-    move_to(part),
-    turn_on(grip),
-    pause(200),
-    move_to(home),
-  ]
-}
-
 fn Factory.try_add_routine(self, cell: Int, name: Str, steps: [Step]) -> Reply {
   body = json.object().put("name", name).put("steps", steps).finish()
   @programmer.post("/cells/{cell}/routines", body)
@@ -351,35 +267,12 @@ test "a slot can't be freed until its last routine is deleted" {
 
 // ## Copies
 
-// The body of a copy that keeps the original's name.
-fn into(cell: Int) -> json.Writer { json.object().put("cell_id", cell) }
-
-// The body of a copy whose name is free.
-fn renamed_into(cell: Int) -> json.Writer {
-  into(cell).put("name", "copy {test_db.rows("select max(id) from routine")[0][0] else ""}")
-}
-
-// Adds a `reuse` for each `from` and `to`.
-fn reusing(take body: json.Writer, pairs: [(Number, Number)]) -> json.Writer {
-  listed = pairs.map(((from, to)) => json.object().put("from", from).put("to", to).finish())
-  body.raw("reuse", "[{listed.join(",")}]")
-}
-
 fn Factory.try_copy(self, routine: Int, take body: json.Writer) -> Reply {
   @programmer.post("/routines/{routine}/copies", body.finish())
 }
 
 fn Factory.copy_to_b(self, routine: Int) -> Int {
   @try_copy(routine, into(@cell_b)).int_at("routine.id")
-}
-
-fn all_rows() -> List<List<Text?>> {
-  test_db.rows("""
-    select slot::text from slot union all select routine::text from routine
-    union all select slot_use::text from slot_use
-    union all select routine_origin::text from routine_origin
-    union all select position_link::text from position_link order by 1
-    """)
 }
 
 test "a copy reuses what matches, fills free slots, and leaves the rest alone" {
@@ -509,16 +402,6 @@ fn Factory.teach(self, cell: Int, number: Int, x: Millimeters) -> Reply {
 
 fn Factory.confirm(self, cell: Int, number: Int, x: Millimeters) -> Reply {
   @supervisor.post("/cells/{cell}/slots/position/{number}/confirmation", json.encode(pose(x)))
-}
-
-// Sends a statement straight to the database, as a route that forgot a check would. Returns why it
-// was refused, or "accepted".
-fn verdict_on(statement: sql.Statement) -> Text {
-  with db.Pool = db.new_pool(), db.Db = test_db.of_scene() {
-    db.transaction(tx => tx.execute(statement)) catch e { return e.operator_message() }
-  }
-
-  "accepted"
 }
 
 test "a supervisor confirms the pose that they checked, until it's taught again" {
@@ -989,27 +872,6 @@ test "the database refuses a release with a waiting slot, or a wait that ends un
 
 // ## Previews, links and choices
 
-// Each line is like "7→2 link" or "output 3→1 match", or with its namesakes, "8→3 new [2,5]".
-fn lines_in(slots: json.Node) -> List<Text> {
-  slots.items().map(line => {
-    (kind, reused_by) = (line.at("kind").text(), line.at("reused_by").opt_text())
-    expect line.at("is_new").bool() == (reused_by is none)
-    var text = "{line.at("from").int()}→{line.at("to").int()} {reused_by else "new"}"
-    if line.get("namesakes") is some(namesakes) { text += " {namesakes.json()}" }
-    if kind == "position" { text } else { "{kind} {text}" }
-  })
-}
-
-// For a copy's reply or its review.
-fn origin_of(reply: Reply) -> List<Text> {
-  lines_in(json.parse(reply.json_at("origin.slots")).root())
-}
-
-fn shown_by(preview: Reply) -> List<Text> {
-  expect preview.status() == 200
-  lines_in(json.parse(preview.json_at("slots")).root())
-}
-
 fn Factory.preview(self, routine: Int, take body: json.Writer) -> Reply {
   before = all_rows()
   reply = @programmer.post("/routines/{routine}/copy-preview", body.finish())
@@ -1073,16 +935,6 @@ test "a preview neither uses up an idempotency key, nor repeats what it showed u
     expect shown_by(keyed.preview(original, renamed_into(b))) == ["1→4 match"]
     expect origin_of(keyed.try_copy(original, into(b))) == ["1→4 match"]
   })
-}
-
-// Each is like "1/7→2/3", from cell 1's position 7 to cell 2's position 3.
-fn stored_links() -> List<Text> {
-  test_db.rows("""
-    select concat(source_cell_id, '/', source_number, '→', target_cell_id, '/', target_number)
-    from position_link
-    """)
-    .filter_map(row => row[0])
-    .sorted()
 }
 
 test "a position's link leads to one cell, and never on through it" {
@@ -2172,14 +2024,6 @@ fn Ids.send(self, client: TestClient, action: Action, copy_route: Str = "copies"
   }
 }
 
-fn outcome_of(reply: Reply) -> Text {
-  match reply.status() {
-    200..=204 => "done"
-    409 => reply.text_at("code")
-    else => "{reply.status()}"
-  }
-}
-
 // Each slot, and whether it's waiting.
 fn held_in(cell: Int, slots_json: Str) -> List<(Held, Bool)> {
   json.decode<List<cell_slots.OccupiedSlot>>(slots_json).map(row => {
@@ -2192,10 +2036,6 @@ fn held_in(cell: Int, slots_json: Str) -> List<(Held, Bool)> {
 
     (held, row.is_waiting)
   })
-}
-
-fn remapping_in(reply: Reply) -> List<copies.Remapping> {
-  json.decode<copies.Origin>(reply.json_at("origin")).slots
 }
 
 fn as_listed(expected: Model, is_listed: fn(Held) -> Bool) -> List<(Held, Bool)> {
