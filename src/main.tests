@@ -10,6 +10,7 @@ import server/scenarios { Call, Reply, TestClient, anonymous, kill, start }
 import server/test_db
 import ./model { Action, Choices, Held, Model, Shift }
 import ./names { Name }
+import ./scenes/helpers/factories { Factory, open_factory }
 import ./scenes/helpers/replies { is_conflict, origin_of, outcome_of, remapping_in, shown_by }
 import ./scenes/helpers/samples {
   input, into, move_to, named, new_cell, output, pause, picking, pose, position, renamed_into,
@@ -17,16 +18,12 @@ import ./scenes/helpers/samples {
 }
 import ./scenes/helpers/service { add_person, admin, with_server, with_token, with_upgrade }
 import ./scenes/helpers/stored { all_rows, stored_links, verdict_on }
-import ./slots { Definition, Kind, Millimeters, Number, Pose, Position, Signal, Slot, Thousandths }
-import ./steps { SetOutput, Step }
+import ./slots { Definition, Kind, Number, Pose, Position, Signal, Slot, Thousandths }
+import ./steps { Step }
 
 with main
 
 // ## Accounts and cells
-
-fn add_cell_as(supervisor: TestClient, name: Str, size: Int) -> Int {
-  supervisor.post("/cells", new_cell(name, size)).int_at("id")
-}
 
 test "only an admin hands out tokens, and a new token ends the last one" {
   with_server(() => {
@@ -103,44 +100,6 @@ test "a supervisor adds a cell, under a name of its own" {
 
 // ## Slots
 
-// The people in a scene, and two empty cells.
-data Factory { programmer: TestClient, supervisor: TestClient, cell_a: Int, cell_b: Int }
-
-// A scene with several factories gives each a `team`, which begins its names.
-fn open_factory(size_of_a: Int = 10, size_of_b: Int = 10, team: Str = "") -> Factory {
-  supervisor = add_person("{team}sato", :supervisor)
-  Factory {
-    programmer: add_person("{team}ito", :programmer),
-    cell_a: add_cell_as(supervisor, "{team}A", size_of_a),
-    cell_b: add_cell_as(supervisor, "{team}B", size_of_b),
-    supervisor,
-  }
-}
-
-fn Factory.add_cell(self, name: Str, size: Int = 20) -> Int { add_cell_as(@supervisor, name, size) }
-
-// Runs the rest of the test once for each role, with that account in the programmer's place.
-fn Factory.with_each_role(self) -> Factory {
-  Factory { ..copy self, programmer: each(@programmer, @supervisor, admin()) }
-}
-
-fn Factory.delete(self, path: Str) { expect @programmer.delete(path).status() == 204 }
-
-fn Factory.try_define(self, cell: Int, number: Int, take definition: json.Writer) -> Reply {
-  body = json.object().put("number", number).object("definition", definition).finish()
-  @programmer.post("/cells/{cell}/slots", body)
-}
-
-fn Factory.define(self, cell: Int, number: Int, take definition: json.Writer) {
-  expect @try_define(cell, number, definition).status() == 201
-}
-
-fn Factory.define_all(self, cell: Int, slots: [(Number, json.Writer)]) {
-  for (number, definition) in slots { @define(cell, number, copy definition) }
-}
-
-fn Factory.slots(self, cell: Int) -> Reply { @programmer.get("/cells/{cell}/slots") }
-
 test "a slot is only defined if the cell has it and it's free" {
   with_server(() => {
     factory = open_factory()
@@ -201,29 +160,6 @@ test "a list of slots can be read a page at a time" {
 
 // ## Routines
 
-fn Factory.try_add_routine(self, cell: Int, name: Str, steps: [Step]) -> Reply {
-  body = json.object().put("name", name).put("steps", steps).finish()
-  @programmer.post("/cells/{cell}/routines", body)
-}
-
-fn Factory.add_routine(self, cell: Int, name: Str, steps: [Step]) -> Int {
-  @try_add_routine(cell, name, steps).int_at("id")
-}
-
-fn Factory.steps(self, routine: Int) -> List<Step> {
-  json.decode<List<Step>>(@programmer.get("/routines/{routine}").json_at("steps"))
-}
-
-// Adds that routine to cell A, with its slots.
-fn Factory.add_picking(self) -> Int {
-  @define(@cell_a, 1, position("原点", 0))
-  @define(@cell_a, 2, position("取る", 420))
-  @define(@cell_a, 1, tool("ハンド", 3))
-  @define(@cell_a, 1, input("ワーク有り"))
-  @define(@cell_a, 1, output("ハンド閉"))
-  @add_routine(@cell_a, "取り出し", picking(home: 1, part: 2, tool: 1, ready: 1, grip: 1))
-}
-
 test "a routine reads back as it was written, and only from its own cell" {
   with_server(() => {
     factory = open_factory()
@@ -266,14 +202,6 @@ test "a slot can't be freed until its last routine is deleted" {
 }
 
 // ## Copies
-
-fn Factory.try_copy(self, routine: Int, take body: json.Writer) -> Reply {
-  @programmer.post("/routines/{routine}/copies", body.finish())
-}
-
-fn Factory.copy_to_b(self, routine: Int) -> Int {
-  @try_copy(routine, into(@cell_b)).int_at("routine.id")
-}
 
 test "a copy reuses what matches, fills free slots, and leaves the rest alone" {
   with_server(() => {
@@ -338,17 +266,6 @@ test "a copy whose name is taken changes nothing, and can be given another" {
   })
 }
 
-// Adds routines to cell A that each move to a position of their own.
-fn Factory.add_moves(self, count: Number) -> List<Int> {
-  var routines = List<Int>()
-  for number in 1..=count {
-    @define(@cell_a, number, position("P{number}", Thousandths(number)))
-    routines.push(@add_routine(@cell_a, "R{number}", [move_to(number)]))
-  }
-
-  routines
-}
-
 test "copies that race for the last slots never share one" {
   with_server(() => {
     factory = open_factory(size_of_b: 2)
@@ -396,14 +313,6 @@ test "a copy is whole or absent whatever fails, and a retry doesn't make two" {
 
 // ## Teaching
 
-fn Factory.teach(self, cell: Int, number: Int, x: Millimeters) -> Reply {
-  @programmer.put("/cells/{cell}/slots/position/{number}/pose", json.encode(pose(x)))
-}
-
-fn Factory.confirm(self, cell: Int, number: Int, x: Millimeters) -> Reply {
-  @supervisor.post("/cells/{cell}/slots/position/{number}/confirmation", json.encode(pose(x)))
-}
-
 test "a supervisor confirms the pose that they checked, until it's taught again" {
   with_server(() => {
     factory = open_factory()
@@ -444,11 +353,6 @@ test "a pose is the same however its numbers are written, and they have at most 
     expect factory.programmer.put("{path}/pose", brief).status() == 204
     expect factory.slots(factory.cell_a).json_at("items.0.definition.pose.z") == "250.500"
   })
-}
-
-// `slot` is like "tool/2".
-fn Factory.confirm_slot(self, cell: Int, slot: Str, take checked: json.Writer) -> Reply {
-  @supervisor.post("/cells/{cell}/slots/{slot}/confirmation", checked.finish())
 }
 
 test "a supervisor confirms the tool or signal that they checked, however they spell its name" {
@@ -534,25 +438,6 @@ test "the database refuses a routine whose steps and recorded uses differ" {
 }
 
 // ## Releases
-
-fn Factory.review(self, routine: Int) -> Reply { @supervisor.get("/routines/{routine}/review") }
-
-fn Factory.release(self, routine: Int) -> Reply {
-  @supervisor.post("/routines/{routine}/release", "")
-}
-
-fn Factory.add_released_picking(self) -> Int {
-  id = @add_picking()
-  expect @confirm(@cell_a, 1, 0).status() == 204 and @confirm(@cell_a, 2, 420).status() == 204
-  expect @release(id).status() == 200
-  id
-}
-
-fn Factory.confirm_picking_equipment(self, cell: Int) {
-  expect @confirm_slot(cell, "tool/1", tool("ハンド", 3)).status() == 204
-  expect @confirm_slot(cell, "input/1", input("ワーク有り")).status() == 204
-  expect @confirm_slot(cell, "output/1", output("ハンド閉")).status() == 204
-}
 
 test "a copy isn't released until its new positions are confirmed in its own cell" {
   with_server(() => {
@@ -760,15 +645,6 @@ test "a copy keeps its origin after the original is deleted" {
 
 // ## Waiting tools and signals
 
-// Adds a routine to cell A that uses a hand and its output. Cell B gets a shorter hand.
-fn Factory.add_gripping(self) -> Int {
-  @define(@cell_a, 2, tool("ハンド", 2))
-  @define(@cell_a, 3, output("ハンド閉"))
-  @define(@cell_b, 1, tool("ハンド", 2, length: 100))
-  turn_off = Step.set_output(SetOutput { output: 3, is_on: false })
-  @add_routine(@cell_a, "R", [turn_on(3), select_tool(2), turn_off])
-}
-
 test "a copy that's deleted and made again isn't released with a tool and an output nobody fitted" {
   with_server(() => {
     factory = open_factory(size_of_b: 20)
@@ -779,13 +655,6 @@ test "a copy that's deleted and made again isn't released with a tool and an out
     expect remapping_in(again).map(line => line.is_new) == [false, false]
     expect outcome_of(factory.release(again.int_at("routine.id"))) == "unconfirmed_equipment"
   })
-}
-
-// The cell's waiting slots, each like "tool/2".
-fn Factory.waiting(self, cell: Int) -> List<Text> {
-  json.decode<List<cell_slots.OccupiedSlot>>(@slots(cell).json_at("items"))
-    .filter(row => row.is_waiting)
-    .map(row => "{row.kind}/{row.number}")
 }
 
 fn Factory.needs_confirming(self, routine: Int) -> Text {
@@ -871,13 +740,6 @@ test "the database refuses a release with a waiting slot, or a wait that ends un
 }
 
 // ## Previews, links and choices
-
-fn Factory.preview(self, routine: Int, take body: json.Writer) -> Reply {
-  before = all_rows()
-  reply = @programmer.post("/routines/{routine}/copy-preview", body.finish())
-  expect all_rows() == before
-  reply
-}
 
 test "any account can preview a copy, and sees what its review would" {
   with_server(() => {
@@ -1016,14 +878,6 @@ test "a position that's taught to match another doesn't merge the two" {
   })
 }
 
-// The copy and its preview get the same refusal, and change nothing.
-fn Factory.refusal(self, routine: Int, take body: json.Writer) -> Text {
-  before = all_rows()
-  (preview, copied) = (@preview(routine, copy body), @try_copy(routine, body))
-  expect (preview.status(), preview.body) == (copied.status(), copied.body) and all_rows() == before
-  outcome_of(copied)
-}
-
 test "a position can't be named twice, and that's refused before anything else" {
   with_server(() => {
     factory = open_factory()
@@ -1064,16 +918,6 @@ test "a chosen position is left as it was, and holds up a release only if it's u
       expect outcome_of(factory.release(id)) == outcome
     }
   })
-}
-
-// Adds a routine to cell A that moves to 1, 原点 (x 0), and then to 7, 取る (x 100).
-fn Factory.add_approach(self) -> Int {
-  @define_all(@cell_a, [(1, position("原点", 0)), (7, position("取る", 100))])
-  @add_routine(@cell_a, "R", [move_to(1), move_to(7)])
-}
-
-fn Factory.teach_and_confirm(self, cell: Int, number: Int, x: Millimeters) {
-  expect @teach(cell, number, x).status() == 204 and @confirm(cell, number, x).status() == 204
 }
 
 test "routines that share positions are taught once, and their links run one way" {
@@ -1230,13 +1074,6 @@ test "two positions may be linked to one slot, but no one copy puts both there" 
     expect origin_of(factory.try_copy(both, renamed_into(i).raw("separate", "[2]")))
       == ["1→6 link", "2→1 new"]
   })
-}
-
-// Returns the id of a copy that has these lines.
-fn Factory.expect_copy(self, routine: Int, take body: json.Writer, lines: [Text]) -> Int {
-  copied = @try_copy(routine, body)
-  expect origin_of(copied) == lines
-  copied.int_at("routine.id")
 }
 
 test "a mistaken choice ends with the copy that last made it" {
@@ -1403,10 +1240,6 @@ test "an older copy's chosen link outlasts it, and its separate position is stil
 fn Factory.poses(self, cell: Int) -> List<Pose> {
   listed = json.parse(@programmer.get("/cells/{cell}/slots?kind=position").json_at("items"))
   listed.root().items().map(item => item.at("definition").at("pose").decode<Pose>())
-}
-
-fn Factory.shift(self, routine: Int, body: Str) -> Reply {
-  @programmer.post("/routines/{routine}/shift", body)
 }
 
 // Returns the status of a shift that changes nothing, or a 409's code and message.
@@ -1781,12 +1614,6 @@ test "a copy finds a signal whose name another computer converted from Shift_JIS
     expect is_conflict(factory.try_define(d, 5, output("sol-1")), "name_taken")
     expect factory.try_define(d, 5, input("sol-1")).status() == 201
   })
-}
-
-// Gives the outputs consecutive numbers, and returns a step that sets each.
-fn Factory.define_outputs(self, cell: Int, first: Number, outputs: [Str]) -> List<Step> {
-  for index, name in outputs { @define(cell, first + index, output(name)) }
-  List.filled_by(outputs.size, index => turn_on(first + index))
 }
 
 test "a copy doesn't take シリンダ1② for シリンダ12" {
