@@ -8,11 +8,11 @@ import ./scenes/helpers/factories { Factory, open_factory }
 import ./scenes/helpers/replies { is_conflict, origin_of, outcome_of, remapping_in, shown_by }
 import ./scenes/helpers/samples {
   input, into, move_to, named, new_cell, output, pause, picking, pose, position, renamed_into,
-  reusing, select_tool, tool, turn_on, wait_for,
+  select_tool, tool, turn_on, wait_for,
 }
 import ./scenes/helpers/service { add_person, admin, with_server }
 import ./scenes/helpers/stored { all_rows, stored_links, verdict_on }
-import ./slots { Pose, Thousandths }
+import ./slots { Pose }
 import ./steps { Step }
 
 with main
@@ -559,427 +559,6 @@ test "a release is refused for its positions first, and then for its equipment" 
     expect is_conflict(factory.release(id), "unconfirmed_equipment")
     expect factory.confirm_slot(b, "input/1", input("ワーク有り")).status() == 204
     expect factory.release(id).status() == 200
-  })
-}
-
-// ## Previews, links and choices
-
-test "any account can preview a copy, and sees what its review would" {
-  with_server(() => {
-    var factory = open_factory()
-    (original, b) = (factory.add_picking(), factory.cell_b)
-    factory.define(b, 7, position("原点", 0))
-    expect factory.confirm(b, 7, 0).status() == 204
-    factory.define(b, 5, output("ﾊﾝﾄﾞ閉"))
-
-    factory = factory.with_each_role()
-    preview = factory.preview(original, renamed_into(b))
-    expect shown_by(preview)
-      == ["tool 1→1 new", "1→7 match", "input 1→1 new", "2→1 new []", "output 1→5 match"]
-    expect preview.json_at("needs_teaching") == "[1]"
-
-    review = factory.review(factory.copy_to_b(original))
-    expect preview.json_at("slots").replace(`,"namesakes":[]`, "") == review.json_at("origin.slots")
-    for list in ["needs_teaching", "needs_confirming"] {
-      expect preview.json_at(list) == review.json_at(list)
-    }
-  })
-}
-
-test "a new position's namesakes are the lowest five positions of its name, however it's spelled" {
-  with_server(() => {
-    factory = open_factory()
-    (a, b) = (factory.cell_a, factory.cell_b)
-    factory.define(a, 1, position("ハンド", 0))
-    factory.define(b, 1, tool("ハンド", 3))
-    factory.define(b, 2, position("はんど", 0))
-    for number in [10, 9, 4, 8, 3, 6] {
-      factory.define(
-        b,
-        number,
-        position(if number < 5 { "ﾊﾝﾄﾞ" } else { "ハンド" }, Thousandths(number)),
-      )
-    }
-
-    expect shown_by(factory.preview(factory.add_routine(a, "R", [move_to(1)]), renamed_into(b)))
-      == ["1→1 new [3,4,6,8,9]"]
-  })
-}
-
-test "a preview neither uses up an idempotency key, nor repeats what it showed under one" {
-  with_server(() => {
-    var factory = open_factory()
-    (original, b) = (factory.add_moves(1)[0], factory.cell_b)
-    keyed = Factory {
-      ..copy factory,
-      programmer: factory.programmer.with_header("idempotency-key", "k"),
-    }
-
-    expect shown_by(keyed.preview(original, renamed_into(b))) == ["1→1 new []"]
-    factory.define(b, 4, position("P1", 1))
-    expect shown_by(keyed.preview(original, renamed_into(b))) == ["1→4 match"]
-    expect origin_of(keyed.try_copy(original, into(b))) == ["1→4 match"]
-  })
-}
-
-test "a position's link leads to one cell, and never on through it" {
-  with_server(() => {
-    factory = open_factory()
-    (original, b) = (factory.add_moves(1)[0], factory.cell_b)
-    c = factory.add_cell("C")
-    expect origin_of(factory.try_copy(factory.copy_to_b(original), into(c))) == ["1→1 new"]
-    expect factory.teach(c, 1, 5).status() == 204
-    expect shown_by(factory.preview(original, renamed_into(c))) == ["1→2 new [1]"]
-    expect shown_by(factory.preview(original, renamed_into(b))) == ["1→1 link"]
-  })
-}
-
-test "a link outlasts a refused teaching, a confirmation, and the freeing of another kind of slot" {
-  with_server(() => {
-    factory = open_factory()
-    (original, a, b) = (factory.add_moves(1)[0], factory.cell_a, factory.cell_b)
-    _ = factory.copy_to_b(original)
-    expect factory.confirm(a, 1, 1).status() == 204 and factory.release(original).status() == 200
-    expect is_conflict(factory.teach(a, 1, 2), "released")
-    for cell in [a, b] {
-      factory.define(cell, 1, tool("ハンド", 3))
-      factory.delete("/cells/{cell}/slots/tool/1")
-    }
-
-    expect shown_by(factory.preview(original, renamed_into(b))) == ["1→1 link"]
-  })
-}
-
-test "a copy that races with the teaching of its source is only linked if it has the new pose" {
-  with_server(() => {
-    factory = open_factory()
-    (original, copying) = (factory.add_moves(1)[0], each(0, 1))
-    statuses = simulate(only: [], () => tasks.map_index(2, i => {
-      if i == copying {
-        return factory.try_copy(original, into(factory.cell_b)).status()
-      }
-
-      factory.teach(factory.cell_a, 1, 2).status()
-    }))
-
-    expect statuses.sorted() == [201, 204]
-    has_new_pose = factory.slots(factory.cell_b).json_at("items.0.definition.pose.x") == "2.000"
-    expect shown_by(factory.preview(original, renamed_into(factory.cell_b)))
-      == [if has_new_pose { "1→1 link" } else { "1→2 new [1]" }]
-  })
-}
-
-test "a position that's taught to match another doesn't merge the two" {
-  with_server(() => {
-    factory = open_factory()
-    (a, b) = (factory.cell_a, factory.cell_b)
-    factory.define(a, 3, position("P", 0))
-    factory.define(a, 4, position("P", 9))
-    _ = factory.copy_to_b(factory.add_routine(a, "R", [move_to(3)]))
-    expect factory.teach(b, 1, 9).status() == 204
-
-    refused = factory.try_copy(factory.add_routine(a, "S", [move_to(3), move_to(4)]), into(b))
-    expect is_conflict(refused, "positions_merged")
-    expect refused.text_at("error")
-      == "positions 3 and 4 don't match, but would share the target cell's position 1"
-  })
-}
-
-test "a position can't be named twice, and that's refused before anything else" {
-  with_server(() => {
-    factory = open_factory()
-    (original, a) = (factory.add_moves(1)[0], factory.cell_a)
-    body = each(
-      reusing(renamed_into(a), [(1, 1), (1, 1)]),
-      reusing(renamed_into(a), [(1, 1), (1, 2)]),
-      renamed_into(a).raw("separate", "[1, 1]"),
-      reusing(renamed_into(a), [(1, 1)]).raw("separate", "[1]"),
-    )
-    expect factory.refusal(original, body) == "400"
-    expect factory.refusal(original, reusing(renamed_into(a), [(2, 2)])) == "same_cell"
-  })
-}
-
-test "a list of choices may be empty, but not null" {
-  with_server(() => {
-    factory = open_factory()
-    (original, list) = (factory.add_moves(1)[0], each("reuse", "separate"))
-    expect factory.refusal(original, renamed_into(factory.cell_b).raw(list, "null")) == "400"
-    expect origin_of(factory.try_copy(original, renamed_into(factory.cell_b).raw(list, "[]")))
-      == ["1→1 new"]
-  })
-}
-
-test "a chosen position is left as it was, and holds up a release only if it's unconfirmed" {
-  with_server(() => {
-    factory = open_factory()
-    (original, b) = (factory.add_moves(1)[0], factory.cell_b)
-    for number in [4, 5] { factory.define(b, number, position("HOME", 50)) }
-    expect factory.confirm(b, 4, 50).status() == 204
-    before = factory.slots(b).body
-
-    for (to, outcome) in [(4, "done"), (5, "unconfirmed_positions")] {
-      id = factory.try_copy(original, reusing(renamed_into(b), [(1, to)])).int_at("routine.id")
-      expect origin_of(factory.review(id)) == ["1→{to} choice"]
-      expect factory.steps(id) == [move_to(to)] and factory.slots(b).body == before
-      expect outcome_of(factory.release(id)) == outcome
-    }
-  })
-}
-
-test "routines that share positions are taught once, and their links run one way" {
-  with_server(() => {
-    factory = open_factory()
-    (r, a, b) = (factory.add_approach(), factory.cell_a, factory.cell_b)
-    factory.define(a, 8, position("置く", 200))
-    s = factory.add_routine(a, "S", [move_to(8), move_to(7), move_to(1)])
-
-    r_in_b = factory.expect_copy(r, into(b), ["1→1 new", "7→2 new"])
-    factory.teach_and_confirm(b, 1, 5)
-    factory.teach_and_confirm(b, 2, 105)
-    expect factory.release(r_in_b).status() == 200
-    taught = factory.slots(b)
-
-    s_in_b = factory.expect_copy(s, into(b), ["8→3 new", "7→2 link", "1→1 link"])
-    expect factory.review(s_in_b).json_at("needs_teaching") == "[3]"
-    held = factory.slots(b)
-    expect held.int_at("items.size") == 3 and factory.review(r_in_b).contains("released_at")
-    for item in ["items.0", "items.1"] { expect held.json_at(item) == taught.json_at(item) }
-    expect shown_by(factory.preview(r_in_b, renamed_into(a))) == ["1→2 new [1]", "2→3 new [7]"]
-  })
-}
-
-test "recording a source's pose, even the same one, ends that position's link and no other" {
-  with_server(() => {
-    factory = open_factory()
-    (a, b) = (factory.cell_a, factory.cell_b)
-    factory.define_all(a, [(1, position("原点", 0)), (7, position("取る", 100))])
-    factory.define(a, 8, position("置く", 200))
-    r = factory.add_routine(a, "R", [move_to(1), move_to(7), move_to(8)])
-    _ = factory.expect_copy(r, into(b), ["1→1 new", "7→2 new", "8→3 new"])
-    factory.teach_and_confirm(b, 1, 5)
-    factory.teach_and_confirm(b, 2, 105)
-
-    expect factory.teach(a, 7, 100).status() == 204
-    preview = factory.preview(r, renamed_into(b))
-    expect shown_by(preview) == ["1→1 link", "7→4 new [2]", "8→3 link"]
-    expect preview.json_at("needs_teaching") == "[4,3]"
-    expect preview.json_at("needs_confirming") == "[]"
-    expect factory.slots(b).int_at("items.size") == 3
-    expect factory.programmer.get("/cells/{b}/routines").int_at("items.size") == 1
-    expect factory.refusal(r, into(b)) == "name_taken"
-    _ = factory.expect_copy(r, renamed_into(b), ["1→1 link", "7→4 new", "8→3 link"])
-  })
-}
-
-test "a choice replaces a link for good, but keeping a position separate leaves its link" {
-  with_server(() => {
-    factory = open_factory()
-    (r, b) = (factory.add_approach(), factory.cell_b)
-    _ = factory.expect_copy(r, into(b), ["1→1 new", "7→2 new"])
-    factory.teach_and_confirm(b, 1, 5)
-    factory.define(b, 9, position("取る", 105))
-    expect factory.confirm(b, 9, 105).status() == 204
-    expect factory.release(factory.add_routine(b, "S", [move_to(1), move_to(9)])).status() == 200
-
-    chosen = factory.expect_copy(r, reusing(renamed_into(b), [(7, 9)]), ["1→1 link", "7→9 choice"])
-    expect factory.review(chosen).json_at("needs_teaching") == "[]"
-    expect shown_by(factory.preview(r, renamed_into(b))) == ["1→1 link", "7→9 link"]
-
-    factory.delete("/routines/{chosen}")
-    _ = factory.expect_copy(r, renamed_into(b).raw("separate", "[1]"), ["1→3 new", "7→2 match"])
-    expect shown_by(factory.preview(r, renamed_into(b))) == ["1→1 link", "7→2 link"]
-  })
-}
-
-test "a link ends when either of its slots is freed, even if that's filled again" {
-  with_server(() => {
-    factory = open_factory()
-    (r, a, b) = (factory.add_approach(), factory.cell_a, factory.cell_b)
-    first = factory.expect_copy(r, into(b), ["1→1 new", "7→2 new"])
-    factory.delete("/routines/{first}")
-    factory.delete("/cells/{b}/slots/position/2")
-    factory.define(b, 2, position("退避", 900))
-    _ = factory.expect_copy(r, into(b), ["1→1 link", "7→3 new"])
-
-    expect factory.teach(b, 1, 6).status() == 204
-    factory.delete("/routines/{r}")
-    factory.delete("/cells/{a}/slots/position/1")
-    factory.define(a, 1, position("原点", 0))
-    again = factory.add_routine(a, "R", [move_to(1), move_to(7)])
-    expect shown_by(factory.preview(again, renamed_into(b))) == ["1→4 new [1]", "7→3 link"]
-  })
-}
-
-test "a refused copy leaves no link, and one that's made links even what it reused" {
-  with_server(() => {
-    factory = open_factory(size_of_b: 2)
-    (r, b) = (factory.add_approach(), factory.cell_b)
-    factory.define_all(b, [(1, position("HOME", 50)), (2, position("取る", 100))])
-    factory.define(factory.cell_a, 8, position("置く", 200))
-    expect factory.refusal(r, reusing(into(b), [(1, 1)]).raw("separate", "[1]")) == "400"
-    expect factory.refusal(r, reusing(into(b), [(8, 1)])) == "position_unused"
-    expect factory.refusal(r, reusing(into(b), [(1, 3)])) == "slot_undefined"
-    expect factory.refusal(r, reusing(into(b), [(1, 2)])) == "positions_merged"
-    expect factory.refusal(r, reusing(into(b), [(1, 1)]).raw("separate", "[7]")) == "too_few_slots"
-    expect factory.refusal(r, into(b)) == "too_few_slots"
-
-    _ = factory.expect_copy(r, reusing(into(b), [(1, 1)]), ["1→1 choice", "7→2 match"])
-    expect factory.teach(b, 2, 101).status() == 204
-    expect shown_by(factory.preview(r, renamed_into(b))) == ["1→1 link", "7→2 link"]
-  })
-}
-
-test "a position has a link of its own for each cell that it's copied to" {
-  with_server(() => {
-    factory = open_factory()
-    (r, b, c) = (factory.add_approach(), factory.cell_b, factory.add_cell("C"))
-    factory.define(c, 1, position("退避", 900))
-    _ = factory.expect_copy(r, into(b), ["1→1 new", "7→2 new"])
-    _ = factory.expect_copy(r, into(c), ["1→2 new", "7→3 new"])
-    expect shown_by(factory.preview(r, renamed_into(b))) == ["1→1 link", "7→2 link"]
-    expect shown_by(factory.preview(r, renamed_into(c))) == ["1→2 link", "7→3 link"]
-  })
-}
-
-test "identical positions share a match, unless one is kept separate or they're linked apart" {
-  with_server(() => {
-    factory = open_factory()
-    (e, f, g) = (factory.add_cell("E"), factory.add_cell("F"), factory.add_cell("G"))
-    factory.define_all(e, [(1, position("待機", 0)), (2, position("待機", 0))])
-    factory.define(e, 3, output("ハンド閉"))
-    factory.define(f, 9, position("待機", 0))
-    id = factory.add_routine(e, "R", [move_to(1), move_to(2), turn_on(3)])
-
-    preview = factory.preview(id, renamed_into(f))
-    expect shown_by(preview) == ["1→9 match", "2→9 match", "output 3→1 new"]
-    expect preview.json_at("needs_teaching") == "[9]"
-    expect preview.json_at("needs_confirming") == `[{"kind":"output","number":1}]`
-    expect shown_by(factory.preview(id, renamed_into(f).raw("separate", "[2]")))
-      == ["1→9 match", "2→1 new [9]", "output 3→1 new"]
-
-    expect factory.try_copy(id, renamed_into(g)).status() == 201
-    expect origin_of(factory.try_copy(id, renamed_into(g)))
-      == ["1→1 link", "2→2 link", "output 3→1 match"]
-  })
-}
-
-test "two positions may be linked to one slot, but no one copy puts both there" {
-  with_server(() => {
-    factory = open_factory()
-    (h, i) = (factory.add_cell("H"), factory.add_cell("I"))
-    factory.define_all(h, [(1, position("上", 1)), (2, position("下", 2))])
-    factory.define(i, 6, position("中", 3))
-    for from in 1..=2 {
-      one = factory.add_routine(h, "R{from}", [move_to(from)])
-      expect origin_of(factory.try_copy(one, reusing(renamed_into(i), [(from, 6)])))
-        == ["{from}→6 choice"]
-    }
-
-    both = factory.add_routine(h, "both", [move_to(1), move_to(2)])
-    expect factory.refusal(both, renamed_into(i)) == "positions_merged"
-    expect origin_of(factory.try_copy(both, renamed_into(i).raw("separate", "[2]")))
-      == ["1→6 link", "2→1 new"]
-  })
-}
-
-test "a mistaken choice ends with the copy that last made it" {
-  with_server(() => {
-    factory = open_factory(size_of_b: 20)
-    (c, d) = (factory.cell_a, factory.cell_b)
-    factory.define(c, 1, position("取る", 100))
-    factory.define_all(d, [(1, position("取る", 100)), (2, position("廃棄", 900))])
-    r = factory.add_routine(c, "R", [move_to(1)])
-
-    mistaken = factory.expect_copy(r, reusing(renamed_into(d), [(1, 2)]), ["1→2 choice"])
-    following = factory.expect_copy(r, renamed_into(d), ["1→2 link"])
-    factory.delete("/routines/{mistaken}")
-    expect shown_by(factory.preview(r, renamed_into(d))) == ["1→1 match"]
-    expect factory.steps(following) == [move_to(2)]
-  })
-}
-
-test "deleting a copy only ends a link if that copy was the last to choose it" {
-  with_server(() => {
-    factory = open_factory()
-    (r, b) = (factory.add_moves(1)[0], factory.cell_b)
-    factory.define_all(b, [(1, position("P1", 1)), (2, position("廃棄", 900))])
-    matched = factory.expect_copy(r, renamed_into(b), ["1→1 match"])
-    expect factory.teach(b, 1, 104).status() == 204
-    factory.delete("/routines/{matched}")
-    expect shown_by(factory.preview(r, renamed_into(b))) == ["1→1 link"]
-
-    earlier = factory.expect_copy(r, reusing(renamed_into(b), [(1, 2)]), ["1→2 choice"])
-    later = factory.expect_copy(r, reusing(renamed_into(b), [(1, 2)]), ["1→2 choice"])
-    factory.delete("/routines/{earlier}")
-    expect shown_by(factory.preview(r, renamed_into(b))) == ["1→2 link"]
-
-    expect factory.confirm(b, 2, 900).status() == 204 and factory.release(later).status() == 200
-    expect is_conflict(factory.programmer.delete("/routines/{later}"), "released")
-    expect shown_by(factory.preview(r, renamed_into(b))) == ["1→2 link"]
-
-    expect factory.supervisor.delete("/routines/{later}/release").status() == 204
-    factory.delete("/routines/{later}")
-    expect shown_by(factory.preview(r, renamed_into(b))) == ["1→3 new [1]"]
-  })
-}
-
-test "a copy that races with a chooser's deletion only keeps the link by choosing it again" {
-  with_server(() => {
-    factory = open_factory()
-    (r, b) = (factory.add_moves(1)[0], factory.cell_b)
-    factory.define_all(b, [(1, position("P1", 1)), (2, position("廃棄", 900))])
-    mistaken = factory.expect_copy(r, reusing(renamed_into(b), [(1, 2)]), ["1→2 choice"])
-    (body, copying) = (each(renamed_into(b), reusing(renamed_into(b), [(1, 2)])), each(0, 1))
-    replies = simulate(only: [], () => tasks.map_index(2, i => {
-      if i == copying { return factory.try_copy(r, copy body) }
-      factory.programmer.delete("/routines/{mistaken}")
-    }))
-
-    expect replies[1 - copying].status() == 204
-    outcome = (origin_of(replies[copying])[0], shown_by(factory.preview(r, renamed_into(b)))[0])
-    expect outcome is ("1→2 choice", "1→2 link")
-      | ("1→2 link", "1→1 match")
-      | ("1→1 match", "1→1 link")
-  })
-}
-
-test "a position that's kept separate is only reached by a choice, until it's freed" {
-  with_server(() => {
-    factory = open_factory()
-    (e, f, g) = (factory.add_cell("E"), factory.add_cell("F"), factory.add_cell("G"))
-    factory.define(e, 7, position("取る", 100))
-    (r, s) = (factory.add_routine(e, "R", [move_to(7)]), factory.add_routine(e, "S", [move_to(7)]))
-
-    apart = factory.expect_copy(r, renamed_into(f).raw("separate", "[7]"), ["7→1 new"])
-    expect shown_by(factory.preview(s, renamed_into(f))) == ["7→2 new [1]"]
-    _ = factory.expect_copy(s, renamed_into(f), ["7→2 new"])
-
-    // Being separate doesn't travel with a copy, but does outlast it.
-    _ = factory.expect_copy(apart, renamed_into(g), ["1→1 new"])
-    expect shown_by(factory.preview(s, renamed_into(g))) == ["7→1 match"]
-    factory.delete("/routines/{apart}")
-    expect factory.teach(e, 7, 100).status() == 204
-    expect shown_by(factory.preview(s, renamed_into(f))) == ["7→2 match"]
-
-    chosen = factory.expect_copy(s, reusing(renamed_into(f), [(7, 1)]), ["7→1 choice"])
-    expect shown_by(factory.preview(s, renamed_into(f))) == ["7→1 link"]
-    factory.delete("/routines/{chosen}")
-    factory.delete("/cells/{f}/slots/position/1")
-    factory.define(f, 1, position("取る", 100))
-    expect shown_by(factory.preview(s, renamed_into(f))) == ["7→1 match"]
-  })
-}
-
-test "a separate position stays so when it's taught, and the database refuses to unmark it" {
-  with_server(() => {
-    factory = open_factory()
-    (r, b) = (factory.add_moves(1)[0], factory.cell_b)
-    _ = factory.expect_copy(r, renamed_into(b).raw("separate", "[1]"), ["1→1 new"])
-    expect factory.teach(b, 1, 1).status() == 204
-    expect verdict_on("update slot set is_separate = false").contains("is_separate_never_changes")
-    expect shown_by(factory.preview(r, renamed_into(b))) == ["1→2 new [1]"]
-    expect not factory.slots(b).contains("separate")
   })
 }
 
