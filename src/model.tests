@@ -1,6 +1,6 @@
 // A plain model of the service, written from SPEC.md and NOTES.md, and the requests that are drawn
-// for it. main.tests sends them to the server too, and compares. It uses the program's data types,
-// but none of its functions.
+// for it. scenes/against_model.tests sends them to the server too, and compares. It uses the
+// program's data types, but none of its functions.
 import random { Rng }
 import ./access { Role }
 import ./copies { ChosenSlot, Remapping }
