@@ -1,12 +1,18 @@
 // Cells, and the slots and routines that are added to them by hand.
+import json
+import server/scenarios { Reply }
 import server/scenarios { anonymous }
 import /src/main
 import ./helpers/factories { open_factory }
-import ./helpers/replies { is_conflict }
+import ./helpers/replies { is_conflict, refusal_in }
 import ./helpers/samples { input, move_to, new_cell, output, picking, position, select_tool, tool }
 import ./helpers/service { add_person, with_server }
 
 with main
+
+fn names_in(page: Reply) -> List<Text> {
+  json.parse(page.json_at("items")).root().items().map(item => item.at("name").text())
+}
 
 test "a supervisor adds a cell, under a name of its own" {
   with_server(() => {
@@ -23,6 +29,17 @@ test "a supervisor adds a cell, under a name of its own" {
     for bad in [new_cell(" "), new_cell("B", -1), new_cell("B", 10_000)] {
       expect sato.post("/cells", bad).status() == 400
     }
+  })
+}
+
+test "cells are listed a page at a time, in the order that they were added" {
+  with_server(() => {
+    factory = open_factory()
+    _ = factory.add_cell("C")
+    first = factory.programmer.get("/cells?limit=2")
+    expect names_in(first) == ["A", "B"]
+    second = factory.programmer.get("/cells?limit=2&after={first.text_at("next")}")
+    expect names_in(second) == ["C"] and not second.body.contains("next")
   })
 }
 
@@ -114,5 +131,23 @@ test "a slot can't be freed until its last routine is deleted" {
     }
 
     factory.delete(home)
+  })
+}
+
+test "a page of routines follows on from a deleted one, and a slot's first user is the one named" {
+  with_server(() => {
+    factory = open_factory()
+    a = factory.cell_a
+    factory.define(a, 1, position("原点", 0))
+    [z, y, _] = ["Z", "Y", "X"].map(name => factory.add_routine(a, name, [move_to(1)]))
+      else panic("there are three")
+    path = "/cells/{a}/routines?limit=2"
+    first = factory.programmer.get(path)
+    expect names_in(first) == ["Z", "Y"]
+
+    factory.delete("/routines/{y}")
+    expect names_in(factory.programmer.get("{path}&after={first.text_at("next")}")) == ["X"]
+    expect refusal_in(factory.programmer.delete("/cells/{a}/slots/position/1"))
+      == "slot_in_use: routine {z} uses that slot"
   })
 }

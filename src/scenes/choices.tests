@@ -1,7 +1,8 @@
 // A copy's `reuse` and `separate`.
+import json
 import /src/main
 import ./helpers/factories { open_factory }
-import ./helpers/replies { origin_of, outcome_of, shown_by }
+import ./helpers/replies { origin_of, outcome_of, refusal_in, shown_by }
 import ./helpers/samples { into, move_to, output, position, renamed_into, reusing, turn_on }
 import ./helpers/service { with_server }
 import ./helpers/stored { verdict_on }
@@ -147,5 +148,34 @@ test "a separate position stays so when it's taught, and the database refuses to
     expect verdict_on("update slot set is_separate = false").contains("is_separate_never_changes")
     expect shown_by(factory.preview(r, renamed_into(b))) == ["1→2 new [1]"]
     expect not factory.slots(b).contains("separate")
+  })
+}
+
+test "only the position that's named is kept separate, and a routine written by hand may share it" {
+  with_server(() => {
+    factory = open_factory()
+    (g, h) = (factory.add_cell("G"), factory.add_cell("H"))
+    factory.define_all(g, [
+      (7, position("取る", 100)),
+      (8, position("取る", 200)),
+      (7, output("弁")),
+    ])
+    r = factory.add_routine(g, "R", [move_to(7), move_to(8), turn_on(7)])
+    separating = into(h).raw("separate", "[7]")
+    expect shown_by(factory.preview(r, copy separating))
+      == ["7→1 new []", "8→2 new []", "output 7→1 new"]
+    copied = factory.try_copy(r, separating).int_at("routine.id")
+    expect shown_by(factory.preview(r, renamed_into(h)))
+      == ["7→3 new [1,2]", "8→2 link", "output 7→1 match"]
+
+    by_hand = factory.add_routine(h, "S", [move_to(1)])
+    expect factory.review(copied).json_at("shared_positions") == "[1]"
+    expect refusal_in(factory.shift(copied, `{"x":5,"y":0,"z":0}`))
+      == "position_shared: routine {by_hand} also uses position 1"
+
+    for listed in [factory.slots(h).json_at("items"), factory.review(copied).json_at("slots")] {
+      expect json.decode<List<Map<Text, json.RawJson>>>(listed).map(slot => slot.keys().join(" "))
+        == List.filled(3, "kind number definition is_waiting")
+    }
   })
 }

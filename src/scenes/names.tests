@@ -5,7 +5,7 @@ import unicode
 import /src/access { Role }
 import /src/main
 import ./helpers/factories { Factory, open_factory }
-import ./helpers/replies { is_conflict, origin_of, outcome_of }
+import ./helpers/replies { is_conflict, origin_of, outcome_of, refusal_in }
 import ./helpers/samples { input, into, move_to, new_cell, output, pause, position, tool, turn_on }
 import ./helpers/service { admin, with_server }
 import ./helpers/stored { verdict_on }
@@ -129,6 +129,24 @@ test "a copy takes ハント゛閉 for ﾊﾝﾄﾞ閉, but not a yen sign for a
       == ["output 1→12 match", "output 2→13 match", "output 3→1 new"]
     expect is_conflict(factory.try_define(i, 4, output("ハンド閉")), "name_taken")
     factory.define(i, 4, output("ハント閉"))
+  })
+}
+
+test "a Roman numeral is letters, a variant is another name, and a name is refused after its slot" {
+  with_server(() => {
+    factory = open_factory()
+    i = factory.add_cell("I")
+    factory.define(i, 4, output("弁Ⅲ"))
+    for name in ["弁iii", "弁ⅠⅡ"] {
+      expect refusal_in(factory.try_define(i, 5, output(name)))
+        == "name_taken: output 4 has that name"
+    }
+
+    _ = factory.define_outputs(i, 5, ["弁3", "葛", "葛\u{e0100}"])
+    expect refusal_in(factory.try_define(i, 4, output("弁Ⅲ")))
+      == "slot_occupied: output 4 is occupied"
+    expect refusal_in(factory.try_define(i, 21, output("弁Ⅲ")))
+      == "beyond_capacity: the cell only has 20 output slots"
   })
 }
 

@@ -2,8 +2,10 @@
 import tasks
 import /src/main
 import ./helpers/factories { Factory, open_factory }
-import ./helpers/replies { is_conflict, outcome_of, remapping_in }
-import ./helpers/samples { input, into, move_to, output, position, tool, wait_for }
+import ./helpers/replies { is_conflict, outcome_of, refusal_in, remapping_in }
+import ./helpers/samples {
+  input, into, move_to, output, position, select_tool, tool, turn_on, wait_for,
+}
 import ./helpers/service { admin, with_server }
 import ./helpers/stored { verdict_on }
 
@@ -168,5 +170,50 @@ test "a release is refused for its positions first, and then for its equipment" 
     expect is_conflict(factory.release(id), "unconfirmed_equipment")
     expect factory.confirm_slot(b, "input/1", input("ワーク有り")).status() == 204
     expect factory.release(id).status() == 200
+  })
+}
+
+// Adds a routine to cell A that uses an output, a tool and two positions. Cell B gets a match for
+// the first position, as its 9.
+fn Factory.add_clamping(self) -> Int {
+  @define_all(@cell_a, [
+    (1, position("原点", 0)),
+    (2, position("取る", 100)),
+    (3, output("弁")),
+    (4, tool("ハンド", 2)),
+  ])
+  @define(@cell_b, 9, position("原点", 0))
+  @add_routine(@cell_a, "R", [turn_on(3), select_tool(4), move_to(1), move_to(2), move_to(1)])
+}
+
+test "a refused release names the first slot that holds it up, and says how many do" {
+  with_server(() => {
+    factory = open_factory()
+    (id, b) = (factory.copy_to_b(factory.add_clamping()), factory.cell_b)
+    expect refusal_in(factory.release(id))
+      == "unconfirmed_positions: position 9 is unconfirmed (2 in all, which the review lists)"
+    expect factory.confirm(b, 9, 0).status() == 204 and factory.confirm(b, 1, 100).status() == 204
+    expect refusal_in(factory.release(id))
+      == "unconfirmed_equipment: output 1 is unconfirmed (2 in all, which the review lists)"
+  })
+}
+
+test "a waiting signal holds up a routine that's written by hand, until it's defined by hand too" {
+  with_server(() => {
+    factory = open_factory()
+    (original, b) = (factory.add_clamping(), factory.cell_b)
+    copied = factory.copy_to_b(original)
+    expect factory.confirm(b, 9, 0).status() == 204 and factory.confirm(b, 1, 100).status() == 204
+    factory.delete("/routines/{copied}")
+    by_hand = factory.add_routine(b, "S", [turn_on(1)])
+    expect is_conflict(factory.release(by_hand), "unconfirmed_equipment")
+
+    factory.delete("/routines/{by_hand}")
+    factory.delete("/cells/{b}/slots/output/1")
+    factory.define(b, 1, output("弁"))
+    preview = factory.preview(original, into(b))
+    expect preview.json_at("needs_teaching") == "[]"
+    expect preview.json_at("needs_confirming") == `[{"kind":"tool","number":1}]`
+    expect factory.release(factory.add_routine(b, "S", [turn_on(1)])).status() == 200
   })
 }

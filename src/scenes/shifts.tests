@@ -6,7 +6,7 @@ import /src/main
 import /src/slots { Pose }
 import /src/steps { Step }
 import ./helpers/factories { Factory, open_factory }
-import ./helpers/replies { is_conflict, shown_by }
+import ./helpers/replies { is_conflict, refusal_in, shown_by }
 import ./helpers/samples {
   move_to, output, pause, pose, position, renamed_into, select_tool, tool, turn_on,
 }
@@ -26,8 +26,7 @@ fn Factory.refused_shift(self, routine: Int, body: Str) -> Text {
   before = all_rows()
   reply = @shift(routine, body)
   expect all_rows() == before
-  if reply.status() != 409 { return "{reply.status()}" }
-  "{reply.text_at("code")}: {reply.text_at("error")}"
+  refusal_in(reply)
 }
 
 // It moves to position 7 twice, and never to 9.
@@ -163,6 +162,7 @@ test "a repeated shift counts once, and two at the same time both count" {
       expect keyed.post("/routines/{id}/shift", body).json_at("shifted") == "[1]"
     }
 
+    expect is_conflict(keyed.post("/routines/{id}/shift", `{"x":9,"y":0,"z":0}`), "key_reused")
     expect factory.poses(d) == [pose(0.1, 0, 0)]
 
     expect simulate(only: [], () => tasks.map_index(2, _ => factory.shift(id, body).status()))
@@ -309,5 +309,25 @@ test "a shared position is refused last, and is the first to be used, with its l
       body = "\{\"x\":{x},\"y\":0,\"z\":0,\"except\":{except},\"move_shared\":{told}}"
       expect factory.refused_shift(r, body).starts_with(code)
     }
+  })
+}
+
+test "a released routine's position doesn't hold up a shift of those numbered on either side" {
+  with_server(() => {
+    factory = open_factory()
+    f = factory.add_cell("F")
+    factory.define_all(f, [
+      (1, position("P", 100)),
+      (2, position("P", 200)),
+      (3, position("P", 300)),
+    ])
+    expect factory.confirm(f, 2, 200).status() == 204
+    expect factory.release(factory.add_routine(f, "Q", [move_to(2)])).status() == 200
+    r = factory.add_routine(f, "R", [move_to(3), move_to(1)])
+
+    expect factory.review(r).json_at("shared_positions") == "[]"
+    expect factory.shift(r, `{"x":5,"y":0,"z":0}`).json_at("shifted") == "[3,1]"
+    expect factory.poses(f) == [pose(105), pose(200), pose(305)]
+    expect factory.waiting(f) == ["position/1", "position/3"]
   })
 }

@@ -7,12 +7,19 @@ pub fn is_conflict(reply: Reply, code: Str) -> Bool {
   reply.status() == 409 and reply.text_at("code") == code
 }
 
+// It's "done", or a 409's code, or else the status.
 pub fn outcome_of(reply: Reply) -> Text {
   match reply.status() {
     200..=204 => "done"
     409 => reply.text_at("code")
     else => "{reply.status()}"
   }
+}
+
+// A 409's code and message, or else the status.
+pub fn refusal_in(reply: Reply) -> Text {
+  if reply.status() != 409 { return "{reply.status()}" }
+  "{reply.text_at("code")}: {reply.text_at("error")}"
 }
 
 pub fn remapping_in(reply: Reply) -> List<copies.Remapping> {
