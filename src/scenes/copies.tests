@@ -1,4 +1,4 @@
-// Copies that have no choices, and follow no links.
+// What a copy saves, and that it saves all of it or none.
 import tasks
 import server/test_db
 import /src/main

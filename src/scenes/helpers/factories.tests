@@ -141,7 +141,7 @@ pub fn Factory.refusal(self, routine: Int, take body: json.Writer) -> Text {
 
 // ## Sample routines
 
-// Adds that routine to cell A, with its slots.
+// Adds a routine with the steps of `picking` to cell A, and its slots.
 pub fn Factory.add_picking(self) -> Int {
   @define(@cell_a, 1, position("原点", 0))
   @define(@cell_a, 2, position("取る", 420))
@@ -173,7 +173,7 @@ pub fn Factory.add_gripping(self) -> Int {
   @add_routine(@cell_a, "R", [turn_on(3), select_tool(2), turn_off])
 }
 
-// Adds routines to cell A that each move to a position of their own.
+// Adds routines to cell A that each move to a position of their own: 1 is P1 at x 1, and so on.
 pub fn Factory.add_moves(self, count: Number) -> List<Int> {
   var routines = List<Int>()
   for number in 1..=count {
