@@ -9,12 +9,12 @@ import ./access { Employee, Login }
 import ./cell_slots
 import ./links { Link }
 import ./names { NewName }
+import ./origins { Origin }
 import ./remap {
   AmbiguousSignal, BadChoice, Choice, Guide, Plan, PositionsMerged, ReusedBy, Shortage, TooFewSlots,
 }
 import ./routines { Summary }
 import ./slots { Kind, Layout, Number, Slot }
-import ./steps { Step, used_slots }
 
 // Comparing the costliest names in the largest cell takes 3 to 7 s. This allows for a slow machine.
 pub const max_planning_time = 20s
@@ -25,19 +25,6 @@ pub const limits = http.Options { cpu: max_planning_time, max_body: 2_000_000 }
 pub fn add_routes(edit router: http.Router<Login>) {
   router.with(limits, group => group.change("POST /routines/:id/copies", copy_routine))
 }
-
-// `from` is a slot's number in the source, and `to` is its number in the copy.
-pub data Remapping {
-  kind: Kind,
-  from: Number,
-  to: Number,
-  is_new: Bool,
-  reused_by: ReusedBy? = none,
-}
-
-// Where a copy came from. It's kept for the review, even if the original is deleted.
-pub data Origin { routine_id: Int, cell_id: Int, slots: List<Remapping> }
-pub Origin is Json { is_saved = true }
 
 pub data ChosenSlot { from: Number, to: Number }
 
@@ -103,7 +90,7 @@ pub fn prepare(edit tx: Tx, id: Int, new: NewCopy) -> Draft {
     result.origin.routine_id == id
       and any routines.find(_, _) returned found { result.origin.cell_id == found.summary.cell_id }
       and any remap.plan(steps, _, _, _) returned made {
-        result.plan == made and describes(result.origin.slots, steps, made)
+        result.plan == made and origins.are_remappings(result.origin.slots, steps, made)
       }
   }
 
@@ -136,7 +123,7 @@ pub fn prepare(edit tx: Tx, id: Int, new: NewCopy) -> Draft {
   origin = Origin {
     routine_id: id,
     cell_id: source_id,
-    slots: remappings(original.steps.value, plan),
+    slots: origins.remappings(original.steps.value, plan),
   }
 
   name = new.name else original.summary.name
@@ -168,7 +155,7 @@ fn copy_routine(caller: Employee, edit tx: Tx, id: Int, new: NewCopy) -> Created
   }
 
   // The draft's origin is kept for the copy's review.
-  claim before save_origin(_, copy_id, origin) {
+  claim before origins.save(_, copy_id, origin) {
     last prepare returned made
       and origin == made.origin
       and any routines.insert(_, _, _, _, _) returned copied { copy_id == copied.id.value }
@@ -184,17 +171,17 @@ fn copy_routine(caller: Employee, edit tx: Tx, id: Int, new: NewCopy) -> Created
   claim if succeeds {
     cell_slots.fill returned _
       and routines.insert(_, _, _, _, _) returned result.value.routine
-      and save_origin(_, _, result.value.origin) returned _
+      and origins.save(_, _, result.value.origin) returned _
       and links.save returned _
   }
 
-  claim never uses Db.write except [cell_slots.fill, routines.insert, save_origin, links.save]
+  claim never uses Db.write except [cell_slots.fill, routines.insert, origins.save, links.save]
 
   draft = prepare(edit tx, id, new)
   apart = kept_separate(draft.origin, new)
   cell_slots.fill(edit tx, new.cell_id, draft.plan.added, is_from_copy: true, separate: apart)
   routine = routines.insert(edit tx, caller, new.cell_id, draft.name, draft.plan.steps)
-  save_origin(edit tx, routine.id.value, draft.origin)
+  origins.save(edit tx, routine.id.value, draft.origin)
   links.save(edit tx, new_links(draft.origin, new, routine.id.value))
   Created(Copied { routine, origin: draft.origin })
 }
@@ -242,46 +229,6 @@ fn new_links(origin: Origin, new: NewCopy, copy_id: Int) -> List<Link> {
     })
 }
 
-fn save_origin(edit tx: Tx, copy_id: Int, origin: Origin) {
-  tx.execute("""
-    insert into {access.origins()} (routine_id, origin) values ({copy_id}, {AsText(origin)})
-    """)
-}
-
-// Returns none unless the routine is a copy.
-pub fn find_origin(edit tx: Tx, id: Int) -> Origin? {
-  stored = tx.one<AsText<Origin>>("select origin from {access.origins()} where routine_id = {id}")
-  var origin = (try stored).value
-
-  // Older copies didn't record why they reused a slot, and could only match.
-  for edit line in origin.slots {
-    if not line.is_new and line.reused_by is none { line.reused_by = :match }
-  }
-
-  origin
-}
-
-fn remappings(steps: [Step], plan: Plan) -> List<Remapping> {
-  proved require plan.steps.size == steps.size and every i in 0..steps.size {
-    if steps[i].slot() is some(from) {
-      plan.steps[i].slot() is some(to)
-        and to.kind == from.kind
-        and to.number == (plan.reused.get(from)?.number else plan.assigned.get(from))
-        and plan.added.has(to) == plan.assigned.has(from)
-    }
-  }
-
-  claim describes(result, steps, plan)
-
-  used_slots(steps).map(slot => Remapping {
-    kind: slot.kind,
-    from: slot.number,
-    to: plan.reused.get(slot)?.number else plan.assigned[slot],
-    is_new: plan.assigned.has(slot),
-    reused_by: plan.reused.get(slot)?.by,
-  })
-}
-
 fn describe(shortages: [Shortage]) -> Sentence {
   var all: Sentence = ""
   for index, short in shortages {
@@ -313,26 +260,5 @@ spec fn are_choices_in(new: NewCopy, choices: Map<Number, Choice>) -> Bool {
     and every from in new.separate { choices.get(from) == Choice.separate }
     and every from, _ in choices {
       new.separate.has(from) or any chosen in new.reuse { chosen.from == from }
-    }
-}
-
-// There's one line for each slot that the original's steps use. It has the number that the copy's
-// steps have in its place, and is new only if the copy fills that slot. Otherwise it says why not.
-spec fn describes(lines: [Remapping], original: [Step], plan: Plan) -> Bool {
-  plan.steps.size == original.size
-    and every i in 0..original.size {
-      if original[i].slot() is some(from) {
-        plan.steps[i].slot() is some(to) and lines.has(Remapping {
-          kind: from.kind,
-          from: from.number,
-          to: to.number,
-          is_new: plan.added.has(to),
-          reused_by: plan.reused.get(from)?.by,
-        })
-      }
-    }
-    and every i, line in lines {
-      original.any(step => step.slot() == Slot { kind: line.kind, number: line.from })
-        and every earlier in lines[..i] { earlier.kind != line.kind or earlier.from != line.from }
     }
 }

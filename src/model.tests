@@ -3,7 +3,8 @@
 // program's data types, but none of its functions.
 import random { Rng }
 import ./access { Role }
-import ./copies { ChosenSlot, Remapping }
+import ./copies { ChosenSlot }
+import ./origins { Remapping }
 import ./remap { ReusedBy }
 import ./slots { Definition, Kind, Millimeters, Number, Pose, Position, Signal, Slot, Tool }
 import ./steps { Move, Pause, SelectTool, SetOutput, Step, WaitForInput }

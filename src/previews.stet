@@ -6,8 +6,9 @@ import server/http
 import server/verbs { Verbs }
 import ./access { Employee, Login }
 import ./cell_slots
-import ./copies { NewCopy, Remapping }
+import ./copies { NewCopy }
 import ./names
+import ./origins { Remapping }
 import ./releases
 import ./slots { Layout, Number, Slot }
 

@@ -6,7 +6,7 @@ import server/http
 import server/verbs { Verbs }
 import ./access { Employee, Login, Supervisor }
 import ./cell_slots { OccupiedSlot }
-import ./copies { Origin }
+import ./origins { Origin }
 import ./routines { Summary }
 import ./sharing
 import ./slots { Number, Slot }
@@ -100,7 +100,7 @@ fn review(_: Employee, edit tx: Tx, id: Int) -> Review {
     needs_confirming: needs_confirming(routine.steps.value, waiting),
     shared_positions: sharing.shared_positions(routine.steps.value, others),
     slots: used,
-    origin: copies.find_origin(edit tx, id),
+    origin: origins.find(edit tx, id),
   }
 }
 

@@ -10,6 +10,7 @@ import /src/copies
 import /src/main
 import /src/model { Action, Choices, Held, Model, Shift }
 import /src/names { Name }
+import /src/origins
 import /src/routines
 import /src/slots { Definition, Number, Position, Signal, Slot }
 import ./helpers/replies { outcome_of, remapping_in }
@@ -156,7 +157,7 @@ fn Comparison.follow(edit self, role: Role, action: Action, reply: Reply) {
   if added.remapping is some(lines) { expect remapping_in(reply) == lines }
 }
 
-data ShownLine is json.Json { line: format.Flat<copies.Remapping>, namesakes: List<Number>? }
+data ShownLine is json.Json { line: format.Flat<origins.Remapping>, namesakes: List<Number>? }
 
 // Previews a copy, which has to show what the model would do, and change nothing.
 fn Comparison.expect_preview(self, role: Role, action: Action) {

@@ -1,7 +1,7 @@
 // Reads the server's replies.
 import json
 import server/scenarios { Reply }
-import /src/copies
+import /src/origins
 
 pub fn is_conflict(reply: Reply, code: Str) -> Bool {
   reply.status() == 409 and reply.text_at("code") == code
@@ -22,8 +22,8 @@ pub fn refusal_in(reply: Reply) -> Text {
   "{reply.text_at("code")}: {reply.text_at("error")}"
 }
 
-pub fn remapping_in(reply: Reply) -> List<copies.Remapping> {
-  json.decode<copies.Origin>(reply.json_at("origin")).slots
+pub fn remapping_in(reply: Reply) -> List<origins.Remapping> {
+  json.decode<origins.Origin>(reply.json_at("origin")).slots
 }
 
 // Each line is like "7→2 link" or "output 3→1 match", or with its namesakes, "8→3 new [2,5]".
