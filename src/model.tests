@@ -3,7 +3,7 @@
 // program's data types, but none of its functions.
 import random { Rng }
 import ./access { Role }
-import ./copies { ChosenSlot }
+import ./drafts { ChosenSlot }
 import ./origins { Remapping }
 import ./remap { ReusedBy }
 import ./slots { Definition, Kind, Millimeters, Number, Pose, Position, Signal, Slot, Tool }

@@ -6,7 +6,8 @@ import server/http
 import server/verbs { Verbs }
 import ./access { Employee, Login }
 import ./cell_slots
-import ./copies { NewCopy }
+import ./copies
+import ./drafts { NewCopy }
 import ./names
 import ./origins { Remapping }
 import ./releases
@@ -29,9 +30,9 @@ data Preview is Json {
 
 fn preview(_: Employee, edit tx: Tx, id: Int, new: NewCopy) -> Preview {
   // It's worked out, or refused, by the same call as a copy is.
-  claim before copies.prepare(_, routine_id, request) { routine_id == id and request == new }
+  claim before drafts.prepare(_, routine_id, request) { routine_id == id and request == new }
   claim if succeeds {
-    last copies.prepare returned prepared
+    last drafts.prepare returned prepared
       and result.slots.map(line => line.remapping.value) == prepared.origin.slots
   }
 
@@ -39,13 +40,13 @@ fn preview(_: Employee, edit tx: Tx, id: Int, new: NewCopy) -> Preview {
   claim before releases.confirmed_positions(_, cell_id) { cell_id == new.cell_id }
   claim before cell_slots.waiting_equipment(_, cell_id) { cell_id == new.cell_id }
   claim if succeeds {
-    last copies.prepare returned prepared
+    last drafts.prepare returned prepared
       and last releases.confirmed_positions returned numbers
       and result.needs_teaching == releases.needs_teaching(prepared.plan.steps, numbers)
   }
 
   claim if succeeds {
-    last copies.prepare returned prepared
+    last drafts.prepare returned prepared
       and last cell_slots.waiting_equipment returned slots
       and every slot: Slot {
         result.needs_confirming.has(slot)
@@ -54,7 +55,7 @@ fn preview(_: Employee, edit tx: Tx, id: Int, new: NewCopy) -> Preview {
       }
   }
 
-  draft = copies.prepare(edit tx, id, new)
+  draft = drafts.prepare(edit tx, id, new)
   confirmed = releases.confirmed_positions(edit tx, new.cell_id)
 
   // The tools and signals that the copy adds would wait too.

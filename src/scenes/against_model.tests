@@ -6,7 +6,7 @@ import tasks
 import server/scenarios { Reply, TestClient }
 import /src/access { Role }
 import /src/cell_slots
-import /src/copies
+import /src/drafts
 import /src/main
 import /src/model { Action, Choices, Held, Model, Shift }
 import /src/names { Name }
@@ -271,7 +271,7 @@ fn races() -> List<(Action, Action)> {
     (:copy_routine(2, 1, none, Choices {}), :free(1, unwired)),
     (
       :copy_routine(0, 1, none, Choices {
-        reuse: [copies.ChosenSlot { from: 2, to: 3 }],
+        reuse: [drafts.ChosenSlot { from: 2, to: 3 }],
         separate: [1],
       }),
       :free(1, spare),
