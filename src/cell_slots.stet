@@ -17,6 +17,15 @@ pub fn add_routes(edit router: http.Router<Login>) {
   router.change("DELETE /cells/:cell_id/slots/:kind/:number", free_slot)
 }
 
+// How a slot came to be filled, and the marks that it's stored with.
+pub table Added | is_from_copy: Bool | is_separate: Bool {
+  by_hand       | false              | false
+  by_copy       | true               | false
+  as_separate   | true               | true
+}
+
+pub data Addition { slot: Slot, definition: Definition, added: Added }
+
 data NewRow is Row {
   cell_id: Int,
   kind: Kind,
@@ -28,21 +37,15 @@ data NewRow is Row {
 }
 
 // Only ever inserts, so if a slot is occupied, the primary key fails the whole transaction.
-pub fn fill(
-  edit tx: Tx,
-  cell_id: Int,
-  definitions: Map<Slot, Definition>,
-  is_from_copy: Bool,
-  separate: Set<Number>,
-) {
-  rows = definitions.map((slot, definition) => NewRow {
+pub fn fill(edit tx: Tx, cell_id: Int, additions: [Addition]) {
+  rows = additions.map(new => NewRow {
     cell_id,
-    kind: slot.kind,
-    number: slot.number,
-    name_key: names.key(definition.name()),
-    definition: AsText(definition),
-    is_from_copy,
-    is_separate: slot.kind == :position and separate.has(slot.number),
+    kind: new.slot.kind,
+    number: new.slot.number,
+    name_key: names.key(new.definition.name()),
+    definition: AsText(new.definition),
+    is_from_copy: new.added.is_from_copy,
+    is_separate: new.added.is_separate,
   })
 
   _ = tx.insert_all(access.slots(), rows)
@@ -142,13 +145,7 @@ fn define_slot(_: Employee, edit tx: Tx, cell_id: Int, new: NewSlot) -> Created<
     fail error.conflict("{slot.kind} {number} has that name", code: "name_taken")
   }
 
-  fill(
-    edit tx,
-    cell_id,
-    Map.of_pairs([(slot, new.definition)]),
-    is_from_copy: false,
-    separate: Set(),
-  )
+  fill(edit tx, cell_id, [Addition { slot, definition: new.definition, added: :by_hand }])
   Created(slot)
 }
 

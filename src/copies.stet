@@ -5,12 +5,13 @@ import server/db { Db, Tx }
 import server/http { Created }
 import server/verbs { Verbs }
 import ./access { Employee, Login }
-import ./cell_slots
-import ./drafts { NewCopy }
-import ./links { Link }
+import ./cell_slots { Addition }
+import ./drafts { Draft, NewCopy }
+import ./links
 import ./origins { Origin }
+import ./remap { Choice }
 import ./routines { Summary }
-import ./slots { Number }
+import ./slots { Slot }
 
 // Comparing the costliest names in the largest cell takes 3 to 7 s. This allows for a slow machine.
 pub const max_planning_time = 20s
@@ -29,20 +30,12 @@ fn copy_routine(caller: Employee, edit tx: Tx, id: Int, new: NewCopy) -> Created
   claim drafts.prepare.calls.size <= 1
 
   // What's saved is what was planned, so the plan's claims hold of it.
-  claim before cell_slots.fill(_, cell_id, definitions, _, _) {
-    cell_id == new.cell_id and last drafts.prepare returned made and made.plan.added == definitions
+  claim before cell_slots.fill(_, cell_id, filled) {
+    cell_id == new.cell_id and last drafts.prepare returned made and filled == additions(made)
   }
 
   claim before routines.insert(_, _, cell_id, _, steps) {
     cell_id == new.cell_id and last drafts.prepare returned made and made.plan.steps == steps
-  }
-
-  // Each slot that it adds is marked as a copy's, which makes it wait.
-  claim before cell_slots.fill(_, _, _, is_from_copy, _) { is_from_copy }
-
-  // Those that were to be kept separate are marked as that too, and no others are.
-  claim before cell_slots.fill(_, _, _, _, separate) {
-    last drafts.prepare returned made and separate == kept_separate(made.origin, new)
   }
 
   // The draft's origin is kept for the copy's review.
@@ -54,7 +47,7 @@ fn copy_routine(caller: Employee, edit tx: Tx, id: Int, new: NewCopy) -> Created
 
   claim before links.save(_, saved) {
     last drafts.prepare returned made and any routines.insert(_, _, _, _, _) returned copied {
-      saved == new_links(made.origin, new, copied.id.value)
+      saved == links.made_by(made.origin, made.choices, new.cell_id, copied.id.value)
     }
   }
 
@@ -69,53 +62,36 @@ fn copy_routine(caller: Employee, edit tx: Tx, id: Int, new: NewCopy) -> Created
   claim never uses Db.write except [cell_slots.fill, routines.insert, origins.save, links.save]
 
   draft = drafts.prepare(edit tx, id, new)
-  apart = kept_separate(draft.origin, new)
-  cell_slots.fill(edit tx, new.cell_id, draft.plan.added, is_from_copy: true, separate: apart)
+  cell_slots.fill(edit tx, new.cell_id, additions(draft))
   routine = routines.insert(edit tx, caller, new.cell_id, draft.name, draft.plan.steps)
   origins.save(edit tx, routine.id.value, draft.origin)
-  links.save(edit tx, new_links(draft.origin, new, routine.id.value))
+  links.save(edit tx, links.made_by(draft.origin, draft.choices, new.cell_id, routine.id.value))
   Created(Copied { routine, origin: draft.origin })
 }
 
-// The target's numbers for the positions in `separate`.
-fn kept_separate(origin: Origin, new: NewCopy) -> Set<Number> {
-  claim every number: Number {
-    result.has(number) == any line in origin.slots {
-      line.kind == :position and new.separate.has(line.from) and line.to == number
-    }
-  }
-
-  separate = Set.of(new.separate)
-  lines = origin.slots.filter(line => line.kind == :position and separate.has(line.from))
-  Set.of(lines.map(line => line.to))
-}
-
-// A link that the copy followed is already as it should be, and a separate position gets none.
-fn new_links(origin: Origin, new: NewCopy, copy_id: Int) -> List<Link> {
-  claim every link: Link {
-    result.has(link)
-      == (link.source_cell_id == origin.cell_id
-        and link.target_cell_id == new.cell_id
-        and not new.separate.has(link.source_number)
-        and any line in origin.slots {
+// The plan's new slots, each marked as a copy's. Just those that are to be kept separate are marked
+// as that too.
+fn additions(draft: Draft) -> List<Addition> {
+  claim result.size == draft.plan.added.size
+  claim every new: Addition {
+    result.has(new)
+      == (draft.plan.added.get(new.slot) == new.definition
+        and new.added.is_from_copy
+        and new.added.is_separate == any line in draft.origin.slots {
           line.kind == :position
-            and line.from == link.source_number
-            and line.to == link.target_number
-            and line.reused_by != :link
-            and link.chosen_by == if line.reused_by == :choice { some(copy_id) } else { none }
+            and draft.choices.get(line.from) == Choice.separate
+            and new.slot == Slot { kind: :position, number: line.to }
         })
   }
 
-  separate = Set.of(new.separate)
-  origin.slots
-    .filter(
-      line => line.kind == :position and line.reused_by != :link and not separate.has(line.from)
-    )
-    .map(line => Link {
-      source_cell_id: origin.cell_id,
-      source_number: line.from,
-      target_cell_id: new.cell_id,
-      target_number: line.to,
-      chosen_by: if line.reused_by == :choice { copy_id } else { none },
-    })
+  separate_in_target = Set.of(
+    draft.origin.slots
+      .filter(line => line.kind == :position and draft.choices.get(line.from) == Choice.separate)
+      .map(line => Slot { kind: :position, number: line.to })
+  )
+  draft.plan.added.map((slot, definition) => Addition {
+    slot,
+    definition,
+    added: if separate_in_target.has(slot) { :as_separate } else { :by_copy },
+  })
 }

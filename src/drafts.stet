@@ -13,6 +13,7 @@ import ./slots { Layout, Number }
 
 pub data ChosenSlot { from: Number, to: Number }
 
+// `reuse` and `separate` name the source's positions. Only `choices` reads those lists.
 pub data NewCopy is Json {
   cell_id: Int,
   name: NewName? = none,
@@ -38,7 +39,14 @@ fn choose(edit choices: Map<Number, Choice>, from: Number, choice: Choice) {
 }
 
 // A copy that nothing stands in the way of, and the cells that it was planned from.
-pub data Draft { name: Text, plan: Plan, origin: Origin, source: Layout, target: Layout }
+pub data Draft {
+  name: Text,
+  choices: Map<Number, Choice>,
+  plan: Plan,
+  origin: Origin,
+  source: Layout,
+  target: Layout,
+}
 
 // Every refusal of a copy is here, so that a preview gets them too.
 pub fn prepare(edit tx: Tx, id: Int, new: NewCopy) -> Draft {
@@ -70,7 +78,8 @@ pub fn prepare(edit tx: Tx, id: Int, new: NewCopy) -> Draft {
 
   claim remap.plan.calls.size <= 1
 
-  // The draft has that plan, and its remapping is the one between the two routines' steps.
+  // The draft has those choices and that plan, and the remapping between the two routines' steps.
+  claim if succeeds { are_choices_in(new, result.choices) }
   claim if succeeds {
     result.origin.routine_id == id
       and any routines.find(_, _) returned found { result.origin.cell_id == found.summary.cell_id }
@@ -106,7 +115,7 @@ pub fn prepare(edit tx: Tx, id: Int, new: NewCopy) -> Draft {
 
   name = new.name else original.summary.name
   routines.check_name_is_free(edit tx, new.cell_id, name)
-  Draft { name, plan, origin, source, target }
+  Draft { name, choices: guide.choices, plan, origin, source, target }
 }
 
 // They're just the choices that the request lists.

@@ -3,6 +3,8 @@
 import sql { Row }
 import server/db { Tx }
 import ./access
+import ./origins { Origin }
+import ./remap { Choice }
 import ./slots { Number }
 
 pub data Link is Row {
@@ -11,6 +13,43 @@ pub data Link is Row {
   target_cell_id: Int,
   target_number: Number,
   chosen_by: Int?,  // The copy whose `reuse` set it.
+}
+
+// The links that a copy sets. One that it followed is already as it should be, and a position that
+// it keeps separate gets none.
+pub fn made_by(
+  origin: Origin,
+  choices: Map<Number, Choice>,
+  target_id: Int,
+  copy_id: Int,
+) -> List<Link> {
+  claim every link: Link {
+    result.has(link)
+      == (link.source_cell_id == origin.cell_id
+        and link.target_cell_id == target_id
+        and choices.get(link.source_number) != Choice.separate
+        and any line in origin.slots {
+          line.kind == :position
+            and line.from == link.source_number
+            and line.to == link.target_number
+            and line.reused_by != :link
+            and link.chosen_by == if line.reused_by == :choice { some(copy_id) } else { none }
+        })
+  }
+
+  origin.slots
+    .filter(line => {
+      line.kind == :position
+        and line.reused_by != :link
+        and choices.get(line.from) != Choice.separate
+    })
+    .map(line => Link {
+      source_cell_id: origin.cell_id,
+      source_number: line.from,
+      target_cell_id: target_id,
+      target_number: line.to,
+      chosen_by: if line.reused_by == :choice { copy_id } else { none },
+    })
 }
 
 // The target's number for each of the source's positions that's linked to it.
