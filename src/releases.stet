@@ -10,7 +10,7 @@ import ./origins { Origin }
 import ./routines { Summary }
 import ./sharing
 import ./slots { Number, Slot }
-import ./steps { Step, first_use, used_slots }
+import ./steps { Step, first_use, moves_to, used_positions, used_slots }
 
 pub fn add_routes(edit router: http.Router<Login>) {
   router.with(http.Options { cpu: 1s }, group => group.query("GET /routines/:id/review", review))
@@ -21,14 +21,10 @@ pub fn add_routes(edit router: http.Router<Login>) {
 // The positions that hold up a release, in the order in which the robot reaches them.
 pub fn needs_teaching(steps: [Step], confirmed: Set<Number>) -> List<Number> {
   claim every number: Number {
-    result.has(number)
-      == (not confirmed.has(number)
-        and steps.any(step => step is :move(to) and to.position == number))
+    result.has(number) == (not confirmed.has(number) and moves_to(steps, number))
   }
 
-  used_slots(steps)
-    .filter(slot => slot.kind == :position and not confirmed.has(slot.number))
-    .map(slot => slot.number)
+  used_positions(steps).filter(number => not confirmed.has(number))
 }
 
 // The tools and signals that hold up a release.
@@ -82,23 +78,28 @@ fn review(_: Employee, edit tx: Tx, id: Int) -> Review {
   }
 
   // It lists this routine's positions that others use.
-  claim before sharing.other_users(_, user) { last routines.find returned found and user == found }
-  claim if succeeds {
+  claim before sharing.find(_, cell_id, positions, users) {
     last routines.find returned found
-      and last sharing.other_users returned users
-      and result.shared_positions == sharing.shared_positions(found.steps.value, users)
+      and cell_id == found.summary.cell_id
+      and positions == used_positions(found.steps.value)
+      and users == :other_than(id)
+  }
+
+  claim if succeeds {
+    last sharing.find returned uses and result.shared_positions == uses.map(use => use.number)
   }
 
   routine = routines.find(edit tx, id)
   confirmed = confirmed_positions(edit tx, routine.summary.cell_id)
   waiting = cell_slots.waiting_equipment(edit tx, routine.summary.cell_id)
-  others = sharing.other_users(edit tx, routine)
+  positions = used_positions(routine.steps.value)
+  shared = sharing.find(edit tx, routine.summary.cell_id, positions, :other_than(id))
   used = cell_slots.used_by(edit tx, id)
   Review {
     routine: routine.summary,
     needs_teaching: needs_teaching(routine.steps.value, confirmed),
     needs_confirming: needs_confirming(routine.steps.value, waiting),
-    shared_positions: sharing.shared_positions(routine.steps.value, others),
+    shared_positions: shared.map(use => use.number),
     slots: used,
     origin: origins.find(edit tx, id),
   }

@@ -55,7 +55,7 @@ pub fn check_name_is_free(edit tx: Tx, cell_id: Int, name: Str) {
   if namesake is not none { fail name_taken() }
 }
 
-data Use is Row { routine_id: Int, cell_id: Int, slot: Slot }
+pub data Use is Row { routine_id: Int, cell_id: Int, slot: Slot }
 
 // Also records the slots that the routine uses, which the database's rules go by.
 pub fn insert(

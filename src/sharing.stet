@@ -1,46 +1,49 @@
-// Which of a routine's positions other routines use too.
+// Which routines would be affected by a change to a cell's positions.
 import sql { Row }
 import server/db { Tx }
 import ./access
-import ./routines { Routine }
-import ./slots { Number, Slot }
-import ./steps { Step, first_use, used_slots }
+import ./routines { Use }
+import ./slots { Number }
 
-data OtherUse is Row { number: Number, routine_id: Int }
+// The routines to look among.
+pub type Users = released | other_than(routine_id: Int)
 
-// The lowest id among the cell's other routines that use each position. It may also have positions
-// that this one doesn't use, since it asks for a range, as `teaching.check_unreleased` does.
-pub fn other_users(edit tx: Tx, routine: Routine) -> Map<Number, Int> {
-  numbers = routine.steps.value.filter_map(step => match step {
-    :move(to) => some(Int(to.position))
-    else => none
-  })
+pub data PositionUse is Row { number: Number, routine_id: Int }
 
-  (some(lowest), some(highest)) = (numbers.min(), numbers.max()) else return Map()
-  uses = tx.all<OtherUse>("""
-    select number, min(routine_id) as routine_id from {access.uses()}
-    where cell_id = {routine.summary.cell_id} and kind = 'position'
-      and number between {lowest} and {highest} and routine_id <> {routine.summary.id.value}
+// Those of the positions that any of the `users` moves to, in the order given. Each has the lowest
+// id among those that do.
+pub fn find(edit tx: Tx, cell_id: Int, positions: [Number], users: Users) -> List<PositionUse> {
+  claim before read_range(_, cell, asked, among) {
+    cell == cell_id and asked == positions and among == users
+  }
+
+  claim if succeeds {
+    last read_range returned found
+      and result.map(use => use.number) == positions.filter(number => found.has(number))
+  }
+
+  in_range = read_range(edit tx, cell_id, positions, users)
+  positions
+    .filter(number => in_range.has(number))
+    .map(number => PositionUse { number, routine_id: in_range[number] })
+}
+
+// The lowest user of each position from the lowest of these to the highest. It asks for a range,
+// since Postgres may search a whole list for each of the cell's uses.
+fn read_range(edit tx: Tx, cell_id: Int, positions: [Number], users: Users) -> Map<Number, Int> {
+  (some(lowest), some(highest)) = (positions.min(), positions.max()) else return Map()
+  theirs: sql.Rows<Use> = match users {
+    :released => """
+      select * from {access.uses()}
+      where routine_id in (select id from {access.routines()} where released_at is not null)
+      """
+    :other_than(routine_id) => "select * from {access.uses()} where routine_id <> {routine_id}"
+  }
+
+  uses = tx.all<PositionUse>("""
+    select number, min(routine_id) as routine_id from {theirs}
+    where cell_id = {cell_id} and kind = 'position' and number between {lowest} and {highest}
     group by number
     """)
   Map.of(uses, use => (use.number, use.routine_id))
-}
-
-pub fn shared_positions(steps: [Step], others: Map<Number, Int>) -> List<Number> {
-  claim every number: Number {
-    result.has(number)
-      == (others.has(number) and steps.any(step => step is :move(to) and to.position == number))
-  }
-
-  // Each is listed once, in the order of first use.
-  claim every i in 0..result.size {
-    every j in 0..i {
-      first_use(steps, Slot { kind: :position, number: result[j] })
-        < first_use(steps, Slot { kind: :position, number: result[i] })
-    }
-  }
-
-  used_slots(steps)
-    .filter(slot => slot.kind == :position and others.has(slot.number))
-    .map(slot => slot.number)
 }

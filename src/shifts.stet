@@ -7,11 +7,11 @@ import server/http
 import server/verbs { Verbs }
 import ./access { Employee, Login }
 import ./cell_slots
-import ./routines { Routine }
-import ./sharing
+import ./routines
+import ./sharing { PositionUse }
 import ./slots { Layout, Millimeters, Number, Pose, Slot }
-import ./steps { Step, first_use, used_slots }
-import ./teaching { NewPose, ReleasedUse }
+import ./steps { Step, are_in_order, first_move, moves_to, used_positions }
+import ./teaching { NewPose }
 
 // The body has room to list every position in `except`.
 const limits = http.Options { cpu: 5s, max_body: 2_000_000 }
@@ -87,11 +87,6 @@ fn plan(steps: [Step], cell: Layout, shift: Shift) -> List<NewPose> {
     }
   }
 
-  used = Set.of(used_slots(steps))
-  for number in shift.except {
-    if not used.has(Slot { kind: :position, number }) { fail Refusal.unused(number) }
-  }
-
   numbers = moved_positions(steps, shift)
   var poses = List<NewPose>()
   for at, number in numbers {
@@ -106,16 +101,22 @@ fn plan(steps: [Step], cell: Layout, shift: Shift) -> List<NewPose> {
   poses
 }
 
+// Fails if `except` has a position that the routine doesn't move to.
 fn moved_positions(steps: [Step], shift: Shift) -> List<Number> {
-  claim every number: Number { result.has(number) == is_moved(steps, shift, number) }
-  claim every i in 0..result.size {
-    every j in 0..i { first_move(steps, result[j]) < first_move(steps, result[i]) }
+  claim fails == any number in shift.except { not moves_to(steps, number) }
+  claim if succeeds {
+    every number: Number { result.has(number) == is_moved(steps, shift, number) }
   }
 
-  left = Set.of(shift.except)
-  used_slots(steps)
-    .filter(slot => slot.kind == :position and not left.has(slot.number))
-    .map(slot => slot.number)
+  claim if succeeds { are_in_order(result, steps) }
+
+  positions = used_positions(steps)
+  (used, left) = (Set.of(positions), Set.of(shift.except))
+  for number in shift.except {
+    if not used.has(number) { fail Refusal.unused(number) }
+  }
+
+  positions.filter(number => not left.has(number))
 }
 
 data Shifted is Json { shifted: List<Number> }
@@ -136,25 +137,27 @@ fn shift_routine(_: Employee, edit tx: Tx, id: Int, shift: Shift) -> Shifted {
   }
 
   // The whole plan is recorded once, in that cell, and the reply lists it.
-  claim before teaching.record_poses(_, cell_id, recorded) {
+  claim before teaching.record_poses(_, recorded) {
     last plan returned planned
-      and recorded == planned
+      and recorded.poses == planned
       and last routines.find returned found
-      and cell_id == found.summary.cell_id
+      and recorded.cell_id == found.summary.cell_id
   }
 
   // No other routine's position moves, unless the request says that it may.
-  claim before sharing.other_users(_, user) { last routines.find returned found and user == found }
-  claim before teaching.record_poses(_, _, recorded) {
+  claim before teaching.record_poses(_, recorded) {
     shift.move_shared
-      or (last sharing.other_users returned others
-        and every new in recorded { not others.has(new.number) })
+      or (last sharing.find(_, cell_id, positions, users) returned shared
+        and cell_id == recorded.cell_id
+        and positions == recorded.poses.map(new => new.number)
+        and users == :other_than(id)
+        and shared.is_empty())
   }
 
   claim teaching.record_poses.calls.size <= 1
   claim if succeeds {
-    any teaching.record_poses(_, _, recorded) returned _ {
-      result.shifted == recorded.map(new => new.number)
+    any teaching.record_poses(_, recorded) returned _ {
+      result.shifted == recorded.poses.map(new => new.number)
     }
   }
 
@@ -174,41 +177,29 @@ fn shift_routine(_: Employee, edit tx: Tx, id: Int, shift: Shift) -> Shifted {
     }
   }
 
-  {
-    if not shift.move_shared { check_unshared(edit tx, routine, poses) }
-    teaching.record_poses(edit tx, cell_id, poses)
-  } catch ReleasedUse(used) {
+  // `released` comes before `position_shared`, since `move_shared` wouldn't lift it.
+  unreleased = teaching.check_unreleased(edit tx, cell_id, poses) catch PositionUse(use) {
     fail error.conflict(
-      "routine {used.routine_id} is released and uses position {used.number}",
+      "routine {use.routine_id} is released and uses position {use.number}",
       code: "released",
     )
   }
 
-  Shifted { shifted: poses.map(new => new.number) }
-}
+  shifted = poses.map(new => new.number)
+  if not shift.move_shared
+      and sharing.find(edit tx, cell_id, shifted, :other_than(id)).first() is some(use) {
+    fail error.conflict(
+      "routine {use.routine_id} also uses position {use.number}",
+      code: "position_shared",
+    )
+  }
 
-fn check_unshared(edit tx: Tx, routine: Routine, poses: [NewPose]) {
-  others = sharing.other_users(edit tx, routine)
-  shared = poses.first_where(new => others.has(new.number)) else return
-
-  // That refusal comes first, since `move_shared` wouldn't lift it.
-  teaching.check_unreleased(edit tx, routine.summary.cell_id, poses)
-  fail error.conflict(
-    "routine {others[shared.number]} also uses position {shared.number}",
-    code: "position_shared",
-  )
-}
-
-spec fn moves_to(steps: [Step], number: Number) -> Bool {
-  steps.any(step => step is :move(to) and to.position == number)
+  teaching.record_poses(edit tx, unreleased)
+  Shifted { shifted }
 }
 
 spec fn is_moved(steps: [Step], shift: Shift, number: Number) -> Bool {
   moves_to(steps, number) and not shift.except.has(number)
-}
-
-spec fn first_move(steps: [Step], number: Number) -> Int {
-  first_use(steps, Slot { kind: :position, number })
 }
 
 spec fn held_at(cell: Layout, number: Number) -> Pose? {

@@ -60,7 +60,32 @@ pub fn used_slots(steps: [Step]) -> List<Slot> {
   used.keys()
 }
 
+// Each position once, in the order in which the robot first reaches them.
+pub fn used_positions(steps: [Step]) -> List<Number> {
+  claim every number: Number { result.has(number) == moves_to(steps, number) }
+  claim are_in_order(result, steps)
+
+  used_slots(steps).filter(slot => slot.kind == :position).map(slot => slot.number)
+}
+
 // The index of the first step that uses the slot, or the number of steps if none does.
 pub spec fn first_use(steps: [Step], slot: Slot) -> Int {
   steps.find_where(step => step.slot() == slot) else steps.size
+}
+
+pub spec fn moves_to(steps: [Step], number: Number) -> Bool {
+  steps.any(step => step is :move(to) and to.position == number)
+}
+
+pub spec fn first_move(steps: [Step], number: Number) -> Int {
+  first_use(steps, Slot { kind: :position, number })
+}
+
+// Each position is listed once, in the order of first use.
+pub spec fn are_in_order(positions: [Number], steps: [Step]) -> Bool {
+  every i in 0..positions.size {
+    every j in 0..i {
+      first_move(steps, positions[j]) < first_move(steps, positions[i])
+    }
+  }
 }

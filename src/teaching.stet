@@ -2,13 +2,13 @@
 // position, a tool or a signal.
 import error
 import json { AsText }
-import sql { Row }
 import server/db { Tx }
 import server/http
 import server/verbs { Verbs }
 import ./access { Employee, Login, Supervisor }
 import ./cell_slots { is_slot }
 import ./remap
+import ./sharing { PositionUse }
 import ./slots { Definition, EquipmentKind, Number, Pose, Position, Slot }
 
 pub fn add_routes(edit router: http.Router<Login>) {
@@ -26,40 +26,34 @@ fn find_position(edit tx: Tx, cell_id: Int, slot: Slot) -> Position {
 
 fn teach(_: Employee, edit tx: Tx, cell_id: Int, number: Number, pose: Pose) {
   _ = find_position(edit tx, cell_id, Slot { kind: :position, number })
-  record_poses(edit tx, cell_id, [NewPose { number, pose }]) catch ReleasedUse(used) {
+  poses = [NewPose { number, pose }]
+  unreleased = check_unreleased(edit tx, cell_id, poses) catch PositionUse(use) {
     fail error.conflict(
-      "routine {used.routine_id} is released and uses that position",
+      "routine {use.routine_id} is released and uses that position",
       code: "released",
     )
   }
+
+  record_poses(edit tx, unreleased)
 }
 
 pub data NewPose { number: Number, pose: Pose }
-pub data ReleasedUse is Row { routine_id: Int, number: Number }
 
-// If released routines use any of the positions, it fails with the first.
-pub fn check_unreleased(edit tx: Tx, cell_id: Int, poses: [NewPose]) {
-  numbers = poses.map(new => Int(new.number))
-  (some(lowest), some(highest)) = (numbers.min(), numbers.max()) else return
+// New poses for positions that no released routine uses.
+pub check Unreleased { pub cell_id: Int, pub poses: [NewPose] }
 
-  // This asks for a range, since Postgres may search a whole list for each of the cell's uses.
-  released = tx.all<ReleasedUse>("""
-    select min(routine_id) as routine_id, number from {access.uses()}
-    where cell_id = {cell_id} and kind = 'position' and number between {lowest} and {highest}
-      and routine_id in (select id from {access.routines()} where released_at is not null)
-    group by number
-    """)
-  uses = Map.of(released, use => (use.number, use))
-  for new in poses {
-    if uses.get(new.number) is some(use) { fail use }
-  }
+// If released routines use any of the positions, it fails with the first one's PositionUse.
+pub fn check_unreleased(edit tx: Tx, cell_id: Int, poses: [NewPose]) -> Unreleased {
+  released = sharing.find(edit tx, cell_id, poses.map(new => new.number), :released)
+  if released.first() is some(use) { fail use }
+  Unreleased { cell_id, poses }
 }
 
 // Each position is unconfirmed afterward, and the database ends the links from it, even if its pose
-// is the same. If a released routine uses any of them, it records none.
-pub fn record_poses(edit tx: Tx, cell_id: Int, poses: [NewPose]) {
+// is the same.
+pub fn record_poses(edit tx: Tx, unreleased: Unreleased) {
+  Unreleased { cell_id, poses } = unreleased
   if poses.is_empty() { return }
-  check_unreleased(edit tx, cell_id, poses)
   numbers = poses.map(new => Int(new.number))
   by_number = Map.of(poses, new => ("{new.number}", new.pose))
   tx.must_change("""
