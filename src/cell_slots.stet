@@ -74,11 +74,23 @@ fn in_cell(cell_id: Int) -> sql.Rows<OccupiedSlot> {
   "select *, {is_waiting} as is_waiting from {access.slots()} where cell_id = {cell_id}"
 }
 
-pub fn waiting_equipment(edit tx: Tx, cell_id: Int) -> Set<Slot> {
+// The slots that are occupied and aren't waiting, from the lowest of each kind in `wanted` to the
+// highest. It asks for ranges, since Postgres may search a whole list for each of the cell's slots.
+pub fn ready(edit tx: Tx, cell_id: Int, wanted: [Slot]) -> Set<Slot> {
+  var in_range: sql.Fragment<SlotRange> = "false"
+  for kind in Kind.all {
+    numbers = wanted.filter(slot => slot.kind == kind).map(slot => slot.number)
+    (some(lowest), some(highest)) = (numbers.min(), numbers.max()) else continue
+    in_range = "({in_range} or (kind = {kind} and number between {lowest} and {highest}))"
+  }
+
   Set.of(tx.all<Slot>("""
-    select kind, number from {in_cell(cell_id)} where is_waiting and kind <> 'position'
+    select kind, number from {in_cell(cell_id)} where not is_waiting and {in_range}
     """))
 }
+
+// Only names that query's fragments, so that `stet test` can try them.
+type SlotRange {}
 
 pub fn find(edit tx: Tx, cell_id: Int, slot: Slot) -> OccupiedSlot? {
   tx.one<OccupiedSlot>("""

@@ -5,13 +5,12 @@ import server/db { Tx }
 import server/http
 import server/verbs { Verbs }
 import ./access { Employee, Login }
-import ./cell_slots
 import ./copies
 import ./drafts { NewCopy }
 import ./names
 import ./origins { Remapping }
-import ./releases
 import ./slots { Layout, Number, Slot }
+import ./waiting { Needs }
 
 const most_namesakes = 5
 
@@ -22,11 +21,7 @@ pub fn add_routes(edit router: http.Router<Login>) {
 // Only a new position has `namesakes`.
 data Line { remapping: format.Flat<Remapping>, namesakes: List<Number>? }
 
-data Preview is Json {
-  slots: List<Line>,
-  needs_teaching: List<Number>,
-  needs_confirming: List<Slot>,
-}
+data Preview is Json { slots: List<Line>, needs: format.Flat<Needs> }
 
 fn preview(_: Employee, edit tx: Tx, id: Int, new: NewCopy) -> Preview {
   // It's worked out, or refused, by the same call as a copy is.
@@ -37,39 +32,25 @@ fn preview(_: Employee, edit tx: Tx, id: Int, new: NewCopy) -> Preview {
   }
 
   // It lists what a review would for the copied steps, in the target cell.
-  claim before releases.confirmed_positions(_, cell_id) { cell_id == new.cell_id }
-  claim before cell_slots.waiting_equipment(_, cell_id) { cell_id == new.cell_id }
-  claim if succeeds {
+  claim before waiting.needs(_, cell_id, steps) {
     last drafts.prepare returned prepared
-      and last releases.confirmed_positions returned numbers
-      and result.needs_teaching == releases.needs_teaching(prepared.plan.steps, numbers)
+      and cell_id == new.cell_id
+      and steps == prepared.plan.steps
   }
 
   claim if succeeds {
-    last drafts.prepare returned prepared
-      and last cell_slots.waiting_equipment returned slots
-      and every slot: Slot {
-        result.needs_confirming.has(slot)
-          == (prepared.plan.steps.any(step => step.slot() == slot)
-            and (slots.has(slot) or (slot.kind != :position and prepared.plan.added.has(slot))))
-      }
+    last waiting.needs returned listed and result.needs.value == listed
   }
 
   draft = drafts.prepare(edit tx, id, new)
-  confirmed = releases.confirmed_positions(edit tx, new.cell_id)
-
-  // The tools and signals that the copy adds would wait too.
-  var waiting = cell_slots.waiting_equipment(edit tx, new.cell_id)
-  waiting.extend(draft.plan.added.keys().filter(slot => slot.kind != :position))
-
+  needs = waiting.needs(edit tx, new.cell_id, draft.plan.steps)
   by_name = lowest_positions_by_name(draft.target)
   Preview {
     slots: draft.origin.slots.map(line => Line {
       remapping: format.Flat(line),
       namesakes: namesakes(line, draft.source, by_name),
     }),
-    needs_teaching: releases.needs_teaching(draft.plan.steps, confirmed),
-    needs_confirming: releases.needs_confirming(draft.plan.steps, waiting),
+    needs: format.Flat(needs),
   }
 }
 

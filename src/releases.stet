@@ -1,5 +1,6 @@
 // The routes that review a routine, release it and withdraw it.
 import error
+import format
 import json { Json }
 import server/db { Db, Tx }
 import server/http
@@ -10,7 +11,8 @@ import ./origins { Origin }
 import ./routines { Summary }
 import ./sharing
 import ./slots { Number, Slot }
-import ./steps { Step, first_use, moves_to, used_positions, used_slots }
+import ./steps { used_positions }
+import ./waiting { Needs }
 
 pub fn add_routes(edit router: http.Router<Login>) {
   router.with(http.Options { cpu: 1s }, group => group.query("GET /routines/:id/review", review))
@@ -18,41 +20,10 @@ pub fn add_routes(edit router: http.Router<Login>) {
   router.change("DELETE /routines/:id/release", withdraw)
 }
 
-// The positions that hold up a release, in the order in which the robot reaches them.
-pub fn needs_teaching(steps: [Step], confirmed: Set<Number>) -> List<Number> {
-  claim every number: Number {
-    result.has(number) == (not confirmed.has(number) and moves_to(steps, number))
-  }
-
-  used_positions(steps).filter(number => not confirmed.has(number))
-}
-
-// The tools and signals that hold up a release.
-pub fn needs_confirming(steps: [Step], waiting: Set<Slot>) -> List<Slot> {
-  claim every slot: Slot {
-    result.has(slot) == (waiting.has(slot) and steps.any(step => step.slot() == slot))
-  }
-
-  // Each is listed once, in the order of first use.
-  claim every i in 0..result.size {
-    every j in 0..i { first_use(steps, result[j]) < first_use(steps, result[i]) }
-  }
-
-  used_slots(steps).filter(slot => waiting.has(slot))
-}
-
-pub fn confirmed_positions(edit tx: Tx, cell_id: Int) -> Set<Number> {
-  Set.of(tx.all<Number>("""
-    select number from {access.slots()}
-    where cell_id = {cell_id} and kind = 'position' and confirmed_at is not null
-    """))
-}
-
 // `slots` has what the routine uses, and `origin` is left out unless it's a copy.
 data Review is Json {
   routine: Summary,
-  needs_teaching: List<Number>,
-  needs_confirming: List<Slot>,
+  needs: format.Flat<Needs>,
   shared_positions: List<Number>,
   slots: List<OccupiedSlot>,
   origin: Origin?,
@@ -61,20 +32,14 @@ data Review is Json {
 fn review(_: Employee, edit tx: Tx, id: Int) -> Review {
   // It lists what needs teaching or confirming for this routine's steps, in its own cell.
   claim before routines.find(_, routine_id) { routine_id == id }
-  claim before confirmed_positions(_, cell_id) {
-    last routines.find returned found and cell_id == found.summary.cell_id
-  }
-
-  claim before cell_slots.waiting_equipment(_, cell_id) {
-    last routines.find returned found and cell_id == found.summary.cell_id
+  claim before waiting.needs(_, cell_id, steps) {
+    last routines.find returned found
+      and cell_id == found.summary.cell_id
+      and steps == found.steps.value
   }
 
   claim if succeeds {
-    last routines.find returned found
-      and last confirmed_positions returned numbers
-      and result.needs_teaching == needs_teaching(found.steps.value, numbers)
-      and last cell_slots.waiting_equipment returned slots
-      and result.needs_confirming == needs_confirming(found.steps.value, slots)
+    last waiting.needs returned listed and result.needs.value == listed
   }
 
   // It lists this routine's positions that others use.
@@ -90,15 +55,13 @@ fn review(_: Employee, edit tx: Tx, id: Int) -> Review {
   }
 
   routine = routines.find(edit tx, id)
-  confirmed = confirmed_positions(edit tx, routine.summary.cell_id)
-  waiting = cell_slots.waiting_equipment(edit tx, routine.summary.cell_id)
+  needs = waiting.needs(edit tx, routine.summary.cell_id, routine.steps.value)
   positions = used_positions(routine.steps.value)
   shared = sharing.find(edit tx, routine.summary.cell_id, positions, :other_than(id))
   used = cell_slots.used_by(edit tx, id)
   Review {
     routine: routine.summary,
-    needs_teaching: needs_teaching(routine.steps.value, confirmed),
-    needs_confirming: needs_confirming(routine.steps.value, waiting),
+    needs: format.Flat(needs),
     shared_positions: shared.map(use => use.number),
     slots: used,
     origin: origins.find(edit tx, id),
@@ -106,21 +69,24 @@ fn review(_: Employee, edit tx: Tx, id: Int) -> Review {
 }
 
 fn release(supervisor: Supervisor, edit tx: Tx, id: Int) -> Summary {
-  // The routine that's released is the one that was read. Its own cell has confirmed every
-  // position that it moves to, and none of its tools and signals is waiting there.
+  // The routine that's released is the one that was read. Every slot that it uses is ready in
+  // its own cell.
   claim before routines.find(_, routine_id) { routine_id == id }
-  claim before confirmed_positions(_, cell_id) {
-    last routines.find returned found and cell_id == found.summary.cell_id
-  }
-
-  claim before cell_slots.waiting_equipment(_, cell_id) {
-    last routines.find returned found and cell_id == found.summary.cell_id
+  claim before waiting.needs(_, cell_id, steps) {
+    last routines.find returned found
+      and cell_id == found.summary.cell_id
+      and steps == found.steps.value
   }
 
   claim before mark_released(_, _, routine_id) { routine_id == id and is_found_ready() }
+  claim before mark_released(_, _, _) {
+    last routines.find returned found
+      and last cell_slots.ready returned ready
+      and every step in found.steps.value { step.slot() is not some(slot) or ready.has(slot) }
+  }
 
   // Nothing else holds up the release, and it writes nothing else.
-  claim not is_found_taught() or cell_slots.waiting_equipment called
+  claim not is_found_unreleased() or waiting.needs called
   claim not is_found_ready() or mark_released called
   claim never uses Db.write except [mark_released]
 
@@ -129,19 +95,17 @@ fn release(supervisor: Supervisor, edit tx: Tx, id: Int) -> Summary {
     fail error.conflict("the routine is already released", code: "released")
   }
 
-  cell_id = routine.summary.cell_id
-  positions = needs_teaching(routine.steps.value, confirmed_positions(edit tx, cell_id))
-  if positions.first() is some(first) {
+  needs = waiting.needs(edit tx, routine.summary.cell_id, routine.steps.value)
+  if needs.teaching.first() is some(first) {
     fail error.conflict(
-      "position {first} is unconfirmed ({positions.size} in all, which the review lists)",
+      "position {first} is unconfirmed ({needs.teaching.size} in all, which the review lists)",
       code: "unconfirmed_positions",
     )
   }
 
-  equipment = needs_confirming(routine.steps.value, cell_slots.waiting_equipment(edit tx, cell_id))
-  if equipment.first() is some(Slot { kind, number }) {
+  if needs.confirming.first() is some(Slot { kind, number }) {
     fail error.conflict(
-      "{kind} {number} is unconfirmed ({equipment.size} in all, which the review lists)",
+      "{kind} {number} is unconfirmed ({needs.confirming.size} in all, which the review lists)",
       code: "unconfirmed_equipment",
     )
   }
@@ -150,17 +114,14 @@ fn release(supervisor: Supervisor, edit tx: Tx, id: Int) -> Summary {
 }
 
 spec fn is_found_ready() -> Bool {
-  is_found_taught()
-    and last routines.find returned routine
-    and last cell_slots.waiting_equipment returned waiting
-    and every step in routine.steps.value { step.slot() is not some(slot) or not waiting.has(slot) }
+  is_found_unreleased()
+    and last waiting.needs returned needs
+    and needs.teaching.is_empty()
+    and needs.confirming.is_empty()
 }
 
-spec fn is_found_taught() -> Bool {
-  last routines.find returned routine
-    and routine.summary.released_at is none
-    and last confirmed_positions returned confirmed
-    and every step in routine.steps.value { step is not :move(to) or confirmed.has(to.position) }
+spec fn is_found_unreleased() -> Bool {
+  last routines.find returned routine and routine.summary.released_at is none
 }
 
 fn mark_released(edit tx: Tx, supervisor: Supervisor, id: Int) -> Summary {
