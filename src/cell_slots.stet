@@ -55,17 +55,15 @@ pub fn is_slot(cell_id: Int, slot: Slot) -> sql.Fragment<Slot> {
   "cell_id = {cell_id} and kind = {slot.kind} and number = {slot.number}"
 }
 
-pub data OccupiedSlot is Row {
+// A slot as a list or a review shows it.
+pub data OccupiedSlot is Json, Row {
   kind: Kind,
   number: Number,
   definition: AsText<Definition>,
   confirmed_by: Int?,
   confirmed_at: Moment?,
   is_waiting: Bool,
-  is_separate: Bool = false,
 }
-
-pub OccupiedSlot is Json { skip is_separate }
 
 // Any position waits until it's confirmed, and so does a tool or a signal that a copy added.
 const is_waiting: Sql = "(confirmed_at is null and (kind = 'position' or is_from_copy))"
@@ -102,22 +100,6 @@ pub fn occupied(edit tx: Tx, cell_id: Int) -> Set<Slot> {
   Set.of(tx.all<Slot>("select kind, number from {access.slots()} where cell_id = {cell_id}"))
 }
 
-fn layout_of(edit tx: Tx, cell_id: Int, held: [OccupiedSlot]) -> Layout {
-  Layout {
-    capacity: cells.find(edit tx, cell_id).capacity,
-    definitions: Map.of(
-      held,
-      row => (Slot { kind: row.kind, number: row.number }, row.definition.value),
-    ),
-    separate: Set.of(held.filter(row => row.is_separate).map(row => row.number)),
-  }
-}
-
-pub fn layout(edit tx: Tx, cell_id: Int) -> Layout {
-  held = tx.all<OccupiedSlot>("select * from {in_cell(cell_id)}")
-  layout_of(edit tx, cell_id, held)
-}
-
 pub fn used_by(edit tx: Tx, routine_id: Int) -> List<OccupiedSlot> {
   tx.all<OccupiedSlot>("""
     select slot.*, {is_waiting} as is_waiting
@@ -126,10 +108,31 @@ pub fn used_by(edit tx: Tx, routine_id: Int) -> List<OccupiedSlot> {
     """)
 }
 
+// What a plan needs to know of a slot.
+data LayoutRow is Row { slot: Slot, definition: AsText<Definition>, is_separate: Bool }
+
+pub fn layout(edit tx: Tx, cell_id: Int) -> Layout {
+  rows = tx.all<LayoutRow>("select * from {access.slots()} where cell_id = {cell_id}")
+  layout_of(edit tx, cell_id, rows)
+}
+
 // Leaves out the slots that the routine doesn't use, so it can't tell which are free.
 pub fn layout_used_by(edit tx: Tx, cell_id: Int, routine_id: Int) -> Layout {
-  held = used_by(edit tx, routine_id)
-  layout_of(edit tx, cell_id, held)
+  rows = tx.all<LayoutRow>("""
+    select slot.* from {access.slots()} join {access.uses()} using (cell_id, kind, number)
+    where routine_id = {routine_id} order by kind, number
+    """)
+  layout_of(edit tx, cell_id, rows)
+}
+
+fn layout_of(edit tx: Tx, cell_id: Int, rows: [LayoutRow]) -> Layout {
+  // The table's checks keep to Layout's rules, but a proof can't see them, so they're tested here.
+  // allow(slow-guard): it's one more pass over rows that were just read and parsed.
+  Layout {
+    capacity: cells.find(edit tx, cell_id).capacity,
+    definitions: Map.of(rows, row => (row.slot, row.definition.value)),
+    separate: Set.of(rows.filter(row => row.is_separate).map(row => row.slot.number)),
+  }
 }
 
 data NewSlot is Json { number: Number, definition: Definition }
