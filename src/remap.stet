@@ -116,7 +116,7 @@ pub fn plan(steps: [Step], source: Layout, target: Layout, guide: Guide) -> Plan
   }
 
   // No two slots share a new one, even if they're identical.
-  claim if succeeds { are_free_and_apart(result.assigned, target) }
+  claim if succeeds { are_free_and_distinct(result.assigned, target) }
 
   // It only fills slots that its steps use.
   claim if succeeds {
@@ -160,8 +160,8 @@ pub fn plan(steps: [Step], source: Layout, target: Layout, guide: Guide) -> Plan
   used = used_slots(steps)
   check_choices(used, target, guide)
   reused = find_reused(used, source, target, guide)
-  proof merged_unless_apart(used, reused, source, target, guide)
-  check_apart(reused, source)
+  proof merges_agree(used, reused, source, target, guide)
+  check_unmerged(reused, source)
   prove every slot, reuse in reused {
     target.definitions.has(Slot { kind: slot.kind, number: reuse.number })
   }
@@ -334,9 +334,9 @@ fn Guide.reuse_for(self, slot: Slot, lowest_match: Number?) -> Reuse? {
 }
 
 // Fails if two positions that don't match would share a slot.
-fn check_apart(reused: Map<Slot, Reuse>, source: Layout) {
+fn check_unmerged(reused: Map<Slot, Reuse>, source: Layout) {
   require reused.all((slot, _) => source.definitions.has(slot))
-  claim succeeds == are_apart(reused, source)
+  claim succeeds == are_unmerged(reused, source)
 
   var first_in = Map<Number, Slot>()
   for slot, reuse in reused {
@@ -377,14 +377,14 @@ fn find_matches(used: [Slot], source: Layout, target: Layout) -> Map<Slot, Numbe
     every slot, _ in result { used.has(slot) }
   }
 
-  claim if succeeds { are_matches(result, source, target) }
-  claim if succeeds { skips_no_match(result, source, target) }
+  claim if succeeds {
+    every slot, number in result { is_lowest_match(slot, number, source, target) }
+  }
 
   existing = by_identity(target)
   var matched = Map<Slot, Number>(), signals = Set<Identity>()
   for index, slot in used {
-    invariant are_matches(matched, source, target)
-    invariant skips_no_match(matched, source, target)
+    invariant every done, number in matched { is_lowest_match(done, number, source, target) }
     invariant every done in used[..index] {
       matched.has(done) or not has_match(target, source.definitions[done])
     }
@@ -399,7 +399,10 @@ fn find_matches(used: [Slot], source: Layout, target: Layout) -> Map<Slot, Numbe
 
     wanted = source.definitions[slot]
     key = identity(wanted)
-    prove every _, held in target.definitions { matches(held, wanted) == (identity(held) == key) }
+    prove every other, held in target.definitions {
+      is_separate(target, other) or matches(held, wanted) == (identity(held) == key)
+    }
+
     prove every done in used[..index] {
       done != slot
         and holds_match(source, done, wanted) == (identity(source.definitions[done]) == key)
@@ -445,7 +448,7 @@ fn assign_free(unmatched: [Slot], target: Layout) -> Map<Slot, Number> {
     every slot: Slot { result.has(slot) == unmatched.has(slot) }
   }
 
-  claim if succeeds { are_free_and_apart(result, target) }
+  claim if succeeds { are_free_and_distinct(result, target) }
   claim if succeeds { skips_no_free_slot(result, target) }
   claim if succeeds { keeps_order(result, unmatched) }
 
@@ -454,7 +457,7 @@ fn assign_free(unmatched: [Slot], target: Layout) -> Map<Slot, Number> {
     invariant shortages.is_empty() == Kind.all[..done].all(
       each_kind => unmatched.count(slot => slot.kind == each_kind) <= count_free(target, each_kind)
     )
-    invariant are_free_and_apart(assigned, target)
+    invariant are_free_and_distinct(assigned, target)
     invariant skips_no_free_slot(assigned, target)
     invariant keeps_order(assigned, unmatched)
     invariant every slot, _ in assigned { unmatched.has(slot) and Int(slot.kind) < done }
@@ -469,7 +472,7 @@ fn assign_free(unmatched: [Slot], target: Layout) -> Map<Slot, Number> {
     }
 
     for index, slot in needy {
-      invariant are_free_and_apart(assigned, target)
+      invariant are_free_and_distinct(assigned, target)
       invariant every other, number in assigned {
         unmatched.has(other)
           and Int(other.kind) <= done
@@ -491,7 +494,7 @@ fn assign_free(unmatched: [Slot], target: Layout) -> Map<Slot, Number> {
   assigned
 }
 
-// Whether a copy would take one for the other.
+// Whether the two are the same thing. A copy still passes over a match that was kept separate.
 pub fn is_match(a: Definition, b: Definition) -> Bool {
   claim result == matches(a, b)
 
@@ -516,7 +519,7 @@ data Span { lowest: Number, highest: Number }
 // Leaves out the positions that were kept separate.
 fn by_identity(layout: Layout) -> Map<Identity, Span> {
   claim every slot, held in layout.definitions {
-    identity(held) returns _ and (is_separate(layout, slot) or result.has(identity(held)))
+    is_separate(layout, slot) or (identity(held) returns _ and result.has(identity(held)))
   }
 
   claim every key, span in result {
@@ -534,10 +537,9 @@ fn by_identity(layout: Layout) -> Map<Identity, Span> {
 
   var spans = Map<Identity, Span>()
   for slot, definition in layout.definitions {
-    its = identity(definition)
     if slot.kind == :position and layout.separate.has(slot.number) { continue }
     alone = Span { lowest: slot.number, highest: slot.number }
-    edit span = spans.get_or_insert(its, alone)
+    edit span = spans.get_or_insert(identity(definition), alone)
     span.lowest = min(span.lowest, slot.number)
     span.highest = max(span.highest, slot.number)
   }
@@ -562,7 +564,7 @@ fn free_numbers(layout: Layout, kind: Kind) -> List<Number> {
 }
 
 // ## What the claims mean
-// These are worded from the spec, apart from the code above. They share `names.key`, `Step.slot`
+// These are worded from the spec, and not from the code above. They share `names.key`, `Step.slot`
 // and `Capacity.of` with it, which have tests of their own.
 
 spec fn matches(a: Definition, b: Definition) -> Bool {
@@ -586,8 +588,21 @@ spec fn is_separate(cell: Layout, slot: Slot) -> Bool {
   slot.kind == :position and cell.separate.has(slot.number)
 }
 
+// Whether a copy may take the slot as a match.
+spec fn offers_match(cell: Layout, slot: Slot, wanted: Definition) -> Bool {
+  holds_match(cell, slot, wanted) and not is_separate(cell, slot)
+}
+
 spec fn has_match(cell: Layout, wanted: Definition) -> Bool {
-  any slot, held in cell.definitions { matches(held, wanted) and not is_separate(cell, slot) }
+  any slot, _ in cell.definitions { offers_match(cell, slot, wanted) }
+}
+
+spec fn is_lowest_match(slot: Slot, number: Number, source: Layout, target: Layout) -> Bool {
+  source.definitions.get(slot) is some(wanted)
+    and offers_match(target, Slot { kind: slot.kind, number }, wanted)
+    and every other, _ in target.definitions {
+      if offers_match(target, other, wanted) { number <= other.number }
+    }
 }
 
 // A signal that's used has two matches in the target, or matches another that's used.
@@ -604,14 +619,6 @@ spec fn has_two_matches(cell: Layout, wanted: Definition) -> Bool {
   any one, first in cell.definitions {
     matches(first, wanted)
       and any other, second in cell.definitions { other != one and matches(second, wanted) }
-  }
-}
-
-spec fn are_matches(numbers: Map<Slot, Number>, source: Layout, target: Layout) -> Bool {
-  every slot, number in numbers {
-    source.definitions.get(slot) is some(wanted)
-      and holds_match(target, Slot { kind: slot.kind, number }, wanted)
-      and not is_separate(target, Slot { kind: slot.kind, number })
   }
 }
 
@@ -652,15 +659,6 @@ spec fn reason_for(slot: Slot, guide: Guide) -> ReusedBy {
 spec fn is_guided_to(slot: Slot, number: Number, guide: Guide) -> Bool {
   choice = choice_of(slot, guide) else return link_of(slot, guide) == number
   choice == :reuse(number)
-}
-
-spec fn is_lowest_match(slot: Slot, number: Number, source: Layout, target: Layout) -> Bool {
-  source.definitions.get(slot) is some(wanted)
-    and holds_match(target, Slot { kind: slot.kind, number }, wanted)
-    and not is_separate(target, Slot { kind: slot.kind, number })
-    and every other, held in target.definitions {
-      if matches(held, wanted) and not is_separate(target, other) { number <= other.number }
-    }
 }
 
 // Whether the slot should reuse the one that the target has at that number.
@@ -709,7 +707,7 @@ spec fn has_merged(used: [Slot], source: Layout, target: Layout, guide: Guide) -
   }
 }
 
-spec fn are_apart(reused: Map<Slot, Reuse>, source: Layout) -> Bool {
+spec fn are_unmerged(reused: Map<Slot, Reuse>, source: Layout) -> Bool {
   every a, one in reused {
     every b, other in reused {
       one.number != other.number or not are_different_positions(a, b, source)
@@ -727,7 +725,7 @@ spec fn are_different_positions(a: Slot, b: Slot, cell: Layout) -> Bool {
     and not matches(one, other)
 }
 
-spec fn are_free_and_apart(assigned: Map<Slot, Number>, target: Layout) -> Bool {
+spec fn are_free_and_distinct(assigned: Map<Slot, Number>, target: Layout) -> Bool {
   every slot, number in assigned {
     is_free(target, Slot { kind: slot.kind, number }) and every other, its_number in assigned {
       other == slot or other.kind != slot.kind or its_number != number
@@ -742,14 +740,6 @@ spec fn skips_no_free_slot(assigned: Map<Slot, Number>, target: Layout) -> Bool 
       if lower < number and is_free(target, Slot { kind: slot.kind, number: lower }) {
         any other, its_number in assigned { other.kind == slot.kind and its_number == lower }
       }
-    }
-  }
-}
-
-spec fn skips_no_match(reused: Map<Slot, Number>, source: Layout, target: Layout) -> Bool {
-  every slot, number in reused {
-    source.definitions.get(slot) is some(wanted) and every other, held in target.definitions {
-      if matches(held, wanted) and not is_separate(target, other) { number <= other.number }
     }
   }
 }
@@ -798,7 +788,8 @@ spec fn differ_only_in_number(a: Step, b: Step) -> Bool {
   }
 }
 
-proof fn merged_unless_apart(
+// Looking for a merge in `reused` is the same as looking where the rules send each position.
+proof fn merges_agree(
   used: [Slot],
   reused: Map<Slot, Reuse>,
   source: Layout,
@@ -810,7 +801,7 @@ proof fn merged_unless_apart(
     used.has(slot) and goes_to(slot, reuse.number, source, target, guide)
   }
 
-  claim are_apart(reused, source) == not has_merged(used, source, target, guide)
+  claim are_unmerged(reused, source) == not has_merged(used, source, target, guide)
 
   prove every slot in used {
     every number: Number {
