@@ -77,21 +77,29 @@ fn additions(draft: Draft) -> List<Addition> {
     result.has(new)
       == (draft.plan.added.get(new.slot) == new.definition
         and new.added.is_from_copy
-        and new.added.is_separate == any line in draft.origin.slots {
-          line.kind == :position
-            and draft.choices.get(line.from) == Choice.separate
-            and new.slot == Slot { kind: :position, number: line.to }
-        })
+        and new.added.is_separate == separate_in_target(draft).has(new.slot))
   }
 
-  separate_in_target = Set.of(
-    draft.origin.slots
-      .filter(line => line.kind == :position and draft.choices.get(line.from) == Choice.separate)
-      .map(line => Slot { kind: :position, number: line.to })
-  )
+  marked = separate_in_target(draft)
   draft.plan.added.map((slot, definition) => Addition {
     slot,
     definition,
-    added: if separate_in_target.has(slot) { :as_separate } else { :by_copy },
+    added: if marked.has(slot) { :as_separate } else { :by_copy },
   })
+}
+
+// The target's slots for the positions that are to be kept separate.
+fn separate_in_target(draft: Draft) -> Set<Slot> {
+  claim every slot: Slot {
+    result.has(slot) == any line in draft.origin.slots {
+      line.kind == :position
+        and draft.choices.get(line.from) == Choice.separate
+        and slot == Slot { kind: :position, number: line.to }
+    }
+  }
+
+  lines = draft.origin.slots.filter(
+    line => line.kind == :position and draft.choices.get(line.from) == Choice.separate
+  )
+  Set.of(lines.map(line => Slot { kind: :position, number: line.to }))
 }

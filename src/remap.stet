@@ -421,7 +421,10 @@ fn find_matches(used: [Slot], source: Layout, target: Layout) -> Map<Slot, Numbe
       }
     }
 
-    if existing.get(key) is some(span) { matched[slot] = span.lowest }
+    if existing.get(key) is some(span) {
+      prove is_lowest_match(slot, span.lowest, source, target)
+      matched[slot] = span.lowest
+    }
   }
 
   matched

@@ -15,7 +15,11 @@ pub Needs is Json {
 
 // The steps may be a preview's. A slot that its copy would add isn't ready, so it's listed too.
 pub fn needs(edit tx: Tx, cell_id: Int, steps: [Step]) -> Needs {
+  // It asks that cell about these steps' slots, and only fails if that read does.
   claim before cell_slots.ready(_, cell, asked) { cell == cell_id and asked == used_slots(steps) }
+  claim succeeds or cell_slots.ready failed
+
+  // It lists just the slots that the steps use, and that weren't found ready.
 
   claim if succeeds {
     last cell_slots.ready returned found and every number: Number {
