@@ -1,34 +1,25 @@
 #!/usr/bin/env python3
 """Runs the most choices through the built server, and then what follows from them."""
 import sys
-import time
 
 sys.dont_write_bytecode = True
-from real_size import (
-    MOST_SLOTS, add_cell, add_routine, call, fill_positions, lines_of, move, run, sql)
-
-NUMBERS = list(range(1, MOST_SLOTS + 1))
-
-
-def in_time(token, method, path, body=None, expect=(200, 201, 204)):
-    began = time.monotonic()
-    answer = call(token, method, path, body, expect)
-    assert time.monotonic() - began < 10, (method, path, time.monotonic() - began)
-    return answer
+from harness import (
+    MOST_SLOTS, NUMBERS, add_cell, add_routine, call, fill_positions, in_time, lines_in, move, run,
+    sql)
 
 
 def add_original(token, cell_name):
+    """Adds a full cell, and a routine that moves to every position. Returns both."""
     cell = add_cell(token, cell_name, MOST_SLOTS)
     fill_positions(cell, "P", "number")
-    return add_routine(token, cell, "R", [move(n) for n in NUMBERS])
+    return cell, add_routine(token, cell, "R", [move(n) for n in NUMBERS])
 
 
 def most_choices(token):
     """Chooses a slot for every position, and then follows every link."""
-    source, target = add_cell(token, "all P", MOST_SLOTS), add_cell(token, "all P too", MOST_SLOTS)
-    fill_positions(source, "P", "number")
+    source, original = add_original(token, "all P")
+    target = add_cell(token, "all P too", MOST_SLOTS)
     fill_positions(target, "P", "-number")
-    original = add_routine(token, source, "every position", [move(n) for n in NUMBERS])
     choices = {"reuse": [{"from": n, "to": n} for n in NUMBERS]}
     for route, body, reason in [
         ("copies", choices, "choice"),
@@ -36,23 +27,24 @@ def most_choices(token):
         ("copies", {"name": "linked"}, "link"),
         ("copies", {"name": "chosen again", **choices}, "choice"),
     ]:
-        lines, seconds = lines_of(token, original, route, {"cell_id": target, **body})
+        path = f"/routines/{original}/{route}"
+        lines = lines_in(in_time(token, "POST", path, {"cell_id": target, **body}))
         assert [(line["from"], line["to"], line["reused_by"]) for line in lines] == [
             (n, n, reason) for n in NUMBERS]
-        assert seconds < 10, (route, reason, seconds)
 
     # Each new position has thousands of namesakes.
     sql(f"delete from routine where cell_id = {target}")
     sql(f"delete from slot where cell_id = {target} and number > 5000")
     body = {"cell_id": target, "separate": list(range(1, 5000))}
     half = add_routine(token, source, "half", [move(n) for n in body["separate"]])
-    lines, _ = lines_of(token, half, "copy-preview", body)
+    lines = lines_in(call(token, "POST", f"/routines/{half}/copy-preview", body))
     assert [line["namesakes"] for line in lines] == [[1, 2, 3, 4, 5]] * 4999
 
 
 def most_shared_by_choice(token):
     """Two copies share every position by the first one's choices, whose links end with it."""
-    original, target = add_original(token, "chosen from"), add_cell(token, "chosen", MOST_SLOTS)
+    _, original = add_original(token, "chosen from")
+    target = add_cell(token, "chosen", MOST_SLOTS)
     fill_positions(target, "P", "-number")
 
     def copy(**body):
@@ -74,9 +66,10 @@ def most_shared_by_choice(token):
 
 def most_separate(token):
     """Keeps every position separate, so that none of them is a match for the next copy."""
-    original, target = add_original(token, "together"), add_cell(token, "apart", MOST_SLOTS)
+    _, original = add_original(token, "together")
+    target = add_cell(token, "apart", MOST_SLOTS)
     path = f"/routines/{original}/copies"
-    lines = in_time(token, "POST", path, {"cell_id": target, "separate": NUMBERS})["origin"]["slots"]
+    lines = lines_in(in_time(token, "POST", path, {"cell_id": target, "separate": NUMBERS}))
     assert [(line["to"], line["is_new"]) for line in lines] == [(n, True) for n in NUMBERS]
     refusal = in_time(token, "POST", path, {"cell_id": target, "name": "again"}, [409])
     assert refusal["code"] == "too_few_slots"

@@ -1,20 +1,16 @@
 #!/usr/bin/env python3
 """Races shifts between two copies of the built server, and shifts the longest routine."""
 import sys
-import time
 from concurrent.futures import ThreadPoolExecutor
 
 sys.dont_write_bytecode = True
-from real_size import (
-    COSTLIEST, MOST_SLOTS, PORTS, add_cell, add_routine, call, definition, fill_positions, move,
-    pose, run, send, sql)
+from harness import (
+    COSTLIEST, MOST_SLOTS, PORTS, add_cell, add_routine, call, definition, fill_positions,
+    in_time, move, pose, run, send, sql)
 
 
 def shift(token, routine, body, expect=(200,)):
-    began = time.monotonic()
-    answer = call(token, "POST", f"/routines/{routine}/shift", body, expect)
-    assert time.monotonic() - began < 10, time.monotonic() - began
-    return answer
+    return in_time(token, "POST", f"/routines/{routine}/shift", body, expect)
 
 
 def poses_in(token, routine):

@@ -1,74 +1,14 @@
 #!/usr/bin/env python3
-"""Runs two copies of the built server on one database: a race between them, and then the largest
-cell and routine through each route."""
-import http.client
+"""Races copies between two of the built servers. Then previews, copies, reviews and releases the
+longest routines in the largest cells, with the names that are slowest to compare."""
 import json
-import os
-import subprocess
-import time
+import sys
 from concurrent.futures import ThreadPoolExecutor
 
-ADMIN = "the-admin-token-for-this-script"
-PORTS = [int(os.environ["PORT"]), int(os.environ["PORT"]) + 1]
-KINDS = ["position", "tool", "input", "output"]
-MOST_SLOTS, MOST_STEPS = 9999, 10_000
-COSTLIEST = "\ufdfa"  # No character makes a longer key, as a test in src/names.stet shows.
-
-
-def send(token, method, path, body=None, port=PORTS[0]):
-    connection = http.client.HTTPConnection("127.0.0.1", port, timeout=60)
-    headers = {"authorization": f"Bearer {token}", "content-type": "application/json"}
-    connection.request(method, path, None if body is None else json.dumps(body), headers)
-    reply = connection.getresponse()
-    text = reply.read()
-    connection.close()
-    return reply.status, json.loads(text) if text.startswith(b"{") else None
-
-
-def call(token, method, path, body=None, expect=(200, 201, 204)):
-    began = time.monotonic()
-    status, answer = send(token, method, path, body)
-    assert status in expect, (method, path, status, answer)
-    if time.monotonic() - began > 0.2:
-        print(f"{time.monotonic() - began:.1f} s: {method} {path}", flush=True)
-    return answer
-
-
-def wait_until_up(port):
-    for _ in range(300):
-        try:
-            if send(ADMIN, "GET", "/healthz", port=port)[0] == 200:
-                return
-        except OSError:
-            pass
-        time.sleep(0.1)
-    raise TimeoutError("the server didn't start")
-
-
-def sql(statement):
-    subprocess.run(["psql", os.environ["DATABASE_URL"], "-qc", statement], check=True)
-
-
-def add_cell(token, name, size):
-    capacity = {f"{kind}s": size for kind in KINDS}
-    return call(token, "POST", "/cells", {"name": name, "capacity": capacity})["id"]
-
-
-def pose(x):
-    return {"x": x, "y": 0, "z": 0, "rx": 0, "ry": 0, "rz": 0}
-
-
-def definition(kind, name):
-    details = {"position": {"pose": pose(0)}, "tool": {"offset": pose(0), "payload_kg": 1}}
-    return {"kind": kind, "name": name, **details.get(kind, {})}
-
-
-def move(number):
-    return {"type": "move", "position": number, "motion": "linear", "speed_percent": 100}
-
-
-def add_routine(token, cell, name, steps):
-    return call(token, "POST", f"/cells/{cell}/routines", {"name": name, "steps": steps})["id"]
+sys.dont_write_bytecode = True
+from harness import (
+    COSTLIEST, KINDS, MOST_SLOTS, MOST_STEPS, NUMBERS, PORTS, add_cell, add_routine, call,
+    definition, fill_positions, lines_in, move, pose, run, send, sql)
 
 
 def race(token):
@@ -109,13 +49,12 @@ def equipment(token, source):
     """Copies the most signals into a cell where every tool and signal then waits."""
     target = add_cell(token, "unwired", MOST_SLOTS)
     fill(target, ["tool", "input"], "い")
-    numbers = range(1, MOST_SLOTS + 1)
-    steps = [{"type": "set_output", "output": number, "is_on": True} for number in numbers]
+    steps = [{"type": "set_output", "output": number, "is_on": True} for number in NUMBERS]
     original = add_routine(token, source, "every output", steps)
     copy = call(token, "POST", f"/routines/{original}/copies", {"cell_id": target})["routine"]["id"]
 
     review = call(token, "GET", f"/routines/{copy}/review")
-    assert review["needs_confirming"] == [{"kind": "output", "number": n} for n in numbers]
+    assert review["needs_confirming"] == [{"kind": "output", "number": n} for n in NUMBERS]
     sql(f"""update slot set confirmed_by = 2, confirmed_at = now()
             where cell_id = {target} and kind = 'output' and number > 1""")
     refusal = call(token, "POST", f"/routines/{copy}/release", expect=[409])
@@ -125,31 +64,15 @@ def equipment(token, source):
     call(token, "POST", f"/routines/{copy}/release")
 
 
-def fill_positions(cell, name, x):
-    """Gives every position the same name. `x` is SQL, which may use the position's number."""
-    sql(f"""
-        insert into slot (cell_id, kind, number, name_key, is_from_copy, definition)
-        select {cell}, 'position', number, lower('{name}'), false, jsonb_set(
-          '{json.dumps(definition("position", name))}', '{{pose,x}}', to_jsonb({x}))
-        from generate_series(1, {MOST_SLOTS}) number""")
-
-
-def lines_of(token, routine, route, body):
-    """Sends a copy or a preview, and returns its lines and how many seconds it took."""
-    began = time.monotonic()
-    answer = call(token, "POST", f"/routines/{routine}/{route}", body)
-    return answer.get("origin", answer)["slots"], time.monotonic() - began
-
-
 def most_shared(token, target):
     """Sends every position to one slot, so each is compared with the first, by the costliest name."""
     source = add_cell(token, "all alike", MOST_SLOTS)
     fill_positions(source, COSTLIEST * 100, "0")
-    numbers = range(1, MOST_SLOTS + 1)
-    original = add_routine(token, source, "alike", [move(n) for n in numbers])
-    body = {"cell_id": target, "reuse": [{"from": n, "to": 1} for n in numbers]}
+    original = add_routine(token, source, "alike", [move(n) for n in NUMBERS])
+    body = {"cell_id": target, "reuse": [{"from": n, "to": 1} for n in NUMBERS]}
     for route in ["copy-preview", "copies"]:
-        assert [line["to"] for line in lines_of(token, original, route, body)[0]] == [1] * MOST_SLOTS
+        answer = call(token, "POST", f"/routines/{original}/{route}", body)
+        assert [line["to"] for line in lines_in(answer)] == [1] * MOST_SLOTS
 
 
 def largest(token):
@@ -162,7 +85,7 @@ def largest(token):
     call(token, "POST", f"/cells/{source}/routines", too_long, expect=[400])
 
     shown = call(token, "POST", f"/routines/{original}/copy-preview", {"cell_id": target})
-    assert shown["needs_teaching"] == list(range(1, MOST_SLOTS + 1))
+    assert shown["needs_teaching"] == NUMBERS
     copy = call(token, "POST", f"/routines/{original}/copies", {"cell_id": target})["routine"]["id"]
     copied_steps = call(token, "GET", f"/routines/{copy}")["steps"]
     assert copied_steps == [move(i % MOST_SLOTS + 1) for i in range(MOST_STEPS)]
@@ -193,22 +116,4 @@ def largest(token):
     call(token, "POST", f"/cells/{target}/slots", slot)
 
 
-def run(*scenes):
-    """Starts both servers, and calls each scene with a supervisor's token."""
-    settings = [{**os.environ, "PORT": str(port), "ADMIN_TOKEN": ADMIN} for port in PORTS]
-    servers = [subprocess.Popen([os.environ["PROGRAM"]], env=env) for env in settings]
-    try:
-        for port in PORTS:
-            wait_until_up(port)
-        id = call(ADMIN, "POST", "/accounts", {"name": "sato", "role": "supervisor"})["id"]
-        token = call(ADMIN, "POST", f"/accounts/{id}/token")["token"]
-        for scene in scenes:
-            scene(token)
-    finally:
-        for server in servers:
-            server.terminate()
-            server.wait()
-
-
-if __name__ == "__main__":
-    run(race, largest)
+run(race, largest)
