@@ -69,8 +69,8 @@ fn review(_: Employee, edit tx: Tx, id: Int) -> Review {
 }
 
 fn release(supervisor: Supervisor, edit tx: Tx, id: Int) -> Summary {
-  // The routine that's released is the one that was read. Every slot that it uses is ready in
-  // its own cell.
+  // The routine that's released is the one that was read. Every slot that it uses is ready in its
+  // own cell.
   claim before routines.find(_, routine_id) { routine_id == id }
   claim before waiting.needs(_, cell_id, steps) {
     last routines.find returned found

@@ -20,7 +20,6 @@ pub fn needs(edit tx: Tx, cell_id: Int, steps: [Step]) -> Needs {
   claim succeeds or cell_slots.ready failed
 
   // It lists just the slots that the steps use, and that weren't found ready.
-
   claim if succeeds {
     last cell_slots.ready returned found and every number: Number {
       result.teaching.has(number)

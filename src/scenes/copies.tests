@@ -129,3 +129,15 @@ test "a copy is whole or absent whatever fails, and a retry doesn't make two" {
     expect factory.programmer.get(routines).int_at("items.size") == 1
   })
 }
+
+test "a copy that's repeated under its key after it was deleted isn't made again" {
+  with_server(() => {
+    factory = open_factory()
+    path = "/routines/{factory.add_picking()}/copies"
+    keyed = factory.programmer.with_header("idempotency-key", "k")
+    body = into(factory.cell_b).finish()
+    factory.delete("/routines/{keyed.post(path, body).int_at("routine.id")}")
+    before = all_rows()
+    expect is_conflict(keyed.post(path, body), "already_done") and all_rows() == before
+  })
+}
